@@ -1,0 +1,172 @@
+// Shares out seats by the highest votes-per-divisor figure. A district is one contest, and the
+// balancing seats are another, in which each party starts with its district seats.
+import ./divisors { Divisors, SeatsHeld }
+import ./figures { Figure, Votes }
+
+pub data Contender { party: Text, votes: Votes, seats: SeatsHeld }
+pub data Contest { contenders: List<Contender>, seats: Size, divisors: Divisors }
+
+// A contender is known by its position in the contest.
+pub data Outcome {
+  standings: List<Contender>,  // The contenders, with the seats that they now hold.
+  winners: List<Size> = [],    // Who took each seat, in order.
+  tied: List<Size> = [],       // Those with equal figures, if too few seats were left for them all.
+}
+
+// The figure with which it competes for its next seat.
+pub fn Contender.next_figure(self, divisors: Divisors) -> Figure {
+  Figure { votes: @votes, divisor: divisors.after(@seats) }
+}
+
+// The figure that took its latest seat.
+pub spec fn Contender.last_figure(self, divisors: Divisors) -> Figure {
+  Figure { votes: @votes, divisor: divisors.after(max(@seats - 1, 0)) }
+}
+
+// Each contender holds the seats that it came with, and those that it won.
+pub spec fn Contest.adds_up(self, outcome: Outcome) -> Bool {
+  outcome.standings.size == @contenders.size
+    and (every winner in outcome.winners { winner < @contenders.size })
+    and every at, contender in @contenders {
+      outcome.standings[at].party == contender.party
+        and outcome.standings[at].votes == contender.votes
+        and outcome.standings[at].seats
+          == contender.seats + outcome.winners.count(winner => winner == at)
+    }
+}
+
+// Every figure that took a seat is higher than every figure that didn't.
+pub spec fn Contest.is_won_outright(self, standings: [Contender]) -> Bool {
+  standings.size == @contenders.size and every at, winner in standings {
+    if winner.seats > @contenders[at].seats {
+      every rival in standings {
+        winner.last_figure(@divisors).beats(rival.next_figure(@divisors))
+      }
+    }
+  }
+}
+
+// Awards seats until they're all taken, or a tie would decide who gets the rest.
+pub fn Contest.share_out(self) -> Outcome {
+  claim @adds_up(result)
+  claim @is_won_outright(result.standings)
+  claim result.winners.size <= @seats
+  claim if result.tied.is_empty() {
+    result.winners.size == @seats or @contenders.is_empty()
+  } else {
+    result.winners.size < @seats < result.winners.size + result.tied.size
+      and are_leaders(result.tied, result.standings, @divisors)
+  }
+
+  var outcome = Outcome { standings: @contenders }
+  while outcome.winners.size < @seats and not @contenders.is_empty() {
+    invariant @adds_up(outcome) and @is_won_outright(outcome.standings)
+    invariant outcome.winners.size <= @seats and outcome.tied.is_empty()
+
+    leaders = find_leaders(outcome.standings, @divisors)
+    if leaders.size > @seats - outcome.winners.size { return Outcome { ..outcome, tied: leaders } }
+
+    spec before = outcome.standings
+    outcome.award(leaders)
+    proof round_is_won_outright(self, before, leaders, outcome.standings)
+  }
+
+  outcome
+}
+
+// Lists, once each, just those whose next figure nobody beats.
+pub spec fn are_leaders(leaders: [Size], standings: [Contender], divisors: Divisors) -> Bool {
+  (every leader in leaders { leader < standings.size }) and every at, contender in standings {
+    leaders.count(leader => leader == at) == Int(leads(contender, standings, divisors))
+  }
+}
+
+pub spec fn leads(contender: Contender, standings: [Contender], divisors: Divisors) -> Bool {
+  every rival in standings {
+    not rival.next_figure(divisors).beats(contender.next_figure(divisors))
+  }
+}
+
+fn find_leaders(standings: [Contender], divisors: Divisors) -> List<Size> {
+  claim are_leaders(result, standings, divisors)
+  claim result.is_empty() == standings.is_empty()
+
+  figures.highest(standings.map(contender => contender.next_figure(divisors)))
+}
+
+spec fn have_gained(before: [Contender], winners: [Size], after: [Contender]) -> Bool {
+  after.size == before.size and every at, contender in before {
+    after[at].party == contender.party
+      and after[at].votes == contender.votes
+      and after[at].seats == contender.seats + winners.count(winner => winner == at)
+  }
+}
+
+fn Outcome.award(edit self, winners: [Size]) {
+  claim have_gained(old @standings, winners, @standings)
+  claim @winners == old @winners + winners and @tied == old @tied
+
+  for done, winner in winners {
+    invariant have_gained(old @standings, winners[..done], @standings)
+
+    @standings[winner].seats += 1
+  }
+
+  @winners.extend(winners)
+}
+
+proof fn round_is_won_outright(
+  contest: Contest,
+  before: [Contender],
+  leaders: [Size],
+  after: [Contender],
+) {
+  require contest.is_won_outright(before)
+  require are_leaders(leaders, before, contest.divisors)
+  require have_gained(before, leaders, after)
+  claim contest.is_won_outright(after)
+
+  prove every at in 0..after.size {
+    every other in 0..after.size {
+      if after[at].seats > contest.contenders[at].seats {
+        after[at].last_figure(contest.divisors).beats(after[other].next_figure(contest.divisors))
+      }
+    }
+  } by {
+    pair_stays_in_order(contest, before, leaders, after, at, other)
+  }
+}
+
+proof fn pair_stays_in_order(
+  contest: Contest,
+  before: [Contender],
+  leaders: [Size],
+  after: [Contender],
+  winner: Int,
+  rival: Int,
+) {
+  require contest.is_won_outright(before)
+  require are_leaders(leaders, before, contest.divisors)
+  require have_gained(before, leaders, after)
+  require 0 <= winner < after.size, 0 <= rival < after.size
+  claim if after[winner].seats > contest.contenders[winner].seats {
+    after[winner].last_figure(contest.divisors).beats(after[rival].next_figure(contest.divisors))
+  }
+
+  won = after[winner].last_figure(contest.divisors)
+  was = before[rival].next_figure(contest.divisors)
+  now = after[rival].next_figure(contest.divisors)
+  if after[winner].seats > contest.contenders[winner].seats {
+    if leads(before[rival], before, contest.divisors) {
+      divisors.divisors_rise(contest.divisors, after[rival].seats)
+      prove was.beats(now)
+      figures.order_is_transitive(won, was, now)
+    } else if leads(before[winner], before, contest.divisors) {
+      prove every other in before {
+        if other.next_figure(contest.divisors).beats(was) { won.beats(was) }
+      } by {
+        figures.order_is_transitive(won, other.next_figure(contest.divisors), was)
+      }
+    }
+  }
+}
