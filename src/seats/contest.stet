@@ -94,7 +94,7 @@ fn find_leaders(standings: [Contender], divisors: Divisors) -> List<Size> {
   figures.highest(standings.map(contender => contender.next_figure(divisors)))
 }
 
-spec fn have_gained(before: [Contender], winners: [Size], after: [Contender]) -> Bool {
+pub spec fn have_gained(before: [Contender], winners: [Size], after: [Contender]) -> Bool {
   after.size == before.size and every at, contender in before {
     after[at].party == contender.party
       and after[at].votes == contender.votes
@@ -102,7 +102,7 @@ spec fn have_gained(before: [Contender], winners: [Size], after: [Contender]) ->
   }
 }
 
-fn Outcome.award(edit self, winners: [Size]) {
+internal fn Outcome.award(edit self, winners: [Size]) {
   claim have_gained(old @standings, winners, @standings)
   claim @winners == old @winners + winners and @tied == old @tied
 
