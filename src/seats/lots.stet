@@ -13,6 +13,13 @@ pub fn Decision.waits_for_lots(self) -> Bool { not @outcome.tied.is_empty() and 
 
 pub fn Decision.seats_left(self) -> Int { @contest.seats - @outcome.winners.size }
 
+pub fn Decision.seats_won_by(self, party: Str) -> Int {
+  claim result == @outcome.winners.count(at => @contest.contenders.get(at)?.party == party)
+  claim if every contender in @contest.contenders { contender.party != party } { result == 0 }
+
+  @outcome.winners.count(at => @contest.contenders[at].party == party)
+}
+
 // No figure that missed a seat is higher than one that took a seat.
 pub spec fn Decision.passes_nobody_over(self) -> Bool {
   @outcome.standings.size == @contest.contenders.size and every at, winner in @outcome.standings {

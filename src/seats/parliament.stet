@@ -1,0 +1,172 @@
+// From the districts' votes to a parliament: the threshold, the district seats, and then balancing.
+import json { Json }
+import ./contest { Contender, Contest }
+import ./divisors { Divisors }
+import ./lots { Decision, Drawing }
+
+// Hundredths of a percent, so 5% is 500.
+pub type BasisPoints = Int where 0 <= it <= 10_000
+
+pub type ThresholdScope = balancing_seats | all_seats
+pub type BalancingSeats = Int where 0 <= it <= 1000
+
+pub data Rules is Json {
+  threshold_basis_points: BasisPoints,
+  threshold_applies_to: ThresholdScope,
+  divisors: Divisors,
+  balancing_seats: BalancingSeats,
+}
+
+// A party that isn't in `votes` has none.
+pub data District { seats: Size, votes: Map<Text, Size>, drawings: List<Drawing> = [] }
+
+pub data Election {
+  rules: Rules,
+  parties: List<Text>,
+  districts: List<District>,
+  balancing_drawings: List<Drawing> = [],
+}
+
+pub data PartyResult is Json {
+  party: Text,
+  votes: Int,
+  meets_threshold: Bool,
+  district_seats: Int = 0,
+  balancing_seats: Int = 0,
+  seats: Int = 0,
+}
+
+pub data Parliament {
+  parties: List<PartyResult>,
+  districts: List<Decision>,  // In the election's order.
+  balancing: Decision?,       // It depends on every district, so it's none while one is tied.
+}
+
+pub fn Election.parliament(self) -> Parliament {
+  // Balancing never removes a district seat.
+  claim every party in result.parties {
+    party.district_seats == seats_won(result.districts, party.party)
+      and party.balancing_seats >= 0
+      and party.seats == party.district_seats + party.balancing_seats
+  }
+
+  claim every party in result.parties {
+    party.meets_threshold
+      == (party.votes * 10_000 >= @valid_votes() * @rules.threshold_basis_points)
+  }
+
+  claim every party in result.parties {
+    if not party.meets_threshold {
+      party.balancing_seats == 0
+        and if @rules.threshold_applies_to is :all_seats { party.seats == 0 }
+    }
+  }
+
+  claim result.parties.map(party => party.party) == @parties
+  claim (result.balancing is none) == result.districts.any(district => district.waits_for_lots())
+
+  polled = @polled()
+  districts =
+    @districts.map(district => lots.decide(district.contest(@rules, polled), district.drawings))
+  prove every party in polled {
+    if not party.meets_threshold and @rules.threshold_applies_to is :all_seats {
+      seats_won(districts, party.party) == 0
+    }
+  } by {
+    prove every other in polled {
+      if other.party == party.party { other.meets_threshold == party.meets_threshold }
+    }
+
+    absent_party_wins_nothing(districts, party.party)
+  }
+
+  seated =
+    polled.map(party => PartyResult { ..party, district_seats: seats_won(districts, party.party) })
+
+  balancing = if districts.any(district => district.waits_for_lots()) {
+    none
+  } else {
+    some(lots.decide(balancing_contest(@rules, seated), @balancing_drawings))
+  }
+
+  parties = seated.map(party => party.after_balancing(balancing))
+  Parliament { parties, districts, balancing }
+}
+
+fn District.votes_for(self, party: Str) -> Size { @votes.get(party) else 0 }
+
+fn Election.votes_for(self, party: Str) -> Int {
+  @districts.sum(district => district.votes_for(party))
+}
+
+pub fn Election.valid_votes(self) -> Int { @parties.sum(party => @votes_for(party)) }
+
+// Each party's national result, before any seat is awarded.
+fn Election.polled(self) -> List<PartyResult> {
+  valid_votes = @valid_votes()
+  @parties.map(party => {
+    votes = @votes_for(party)
+    PartyResult { party, votes, meets_threshold: @rules.is_threshold_met(votes, valid_votes) }
+  })
+}
+
+fn Rules.is_threshold_met(self, votes: Int, valid_votes: Int) -> Bool {
+  i128(votes) * 10_000 >= i128(valid_votes) * @threshold_basis_points
+}
+
+fn District.contest(self, rules: Rules, parties: [PartyResult]) -> Contest {
+  claim if rules.threshold_applies_to is :all_seats { all_meet_threshold(result, parties) }
+
+  // Nobody else is left out.
+  claim every party in parties {
+    if @votes.get(party.party) is some(votes)
+        and votes > 0
+        and (party.meets_threshold or rules.threshold_applies_to is :balancing_seats) {
+      result.contenders.has(Contender { party: party.party, votes, seats: 0 })
+    }
+  }
+
+  is_open_to_all = rules.threshold_applies_to is :balancing_seats
+  contenders = parties
+    .filter(party => (party.meets_threshold or is_open_to_all) and @votes_for(party.party) > 0)
+    .map(party => Contender { party: party.party, votes: @votes_for(party.party), seats: 0 })
+
+  Contest { contenders, seats: @seats, divisors: rules.divisors }
+}
+
+// A party's divisors go on from the district seats that it holds. So the highest figure is that of
+// the party which has the fewest seats for its national vote.
+fn balancing_contest(rules: Rules, parties: [PartyResult]) -> Contest {
+  claim all_meet_threshold(result, parties)
+
+  contenders = parties
+    .filter(party => party.meets_threshold and party.votes > 0)
+    .map(party => Contender { party: party.party, votes: party.votes, seats: party.district_seats })
+
+  Contest { contenders, seats: rules.balancing_seats, divisors: rules.divisors }
+}
+
+pub fn seats_won(decisions: [Decision], party: Str) -> Int {
+  decisions.sum(decision => decision.seats_won_by(party))
+}
+
+fn PartyResult.after_balancing(self, balancing: Decision?) -> PartyResult {
+  balancing_seats = if balancing is some(decision) { decision.seats_won_by(@party) } else { 0 }
+  PartyResult { ..self, balancing_seats, seats: @district_seats + balancing_seats }
+}
+
+// ## Proofs
+
+spec fn all_meet_threshold(contest: Contest, parties: [PartyResult]) -> Bool {
+  every contender in contest.contenders {
+    any party in parties { party.party == contender.party and party.meets_threshold }
+  }
+}
+
+proof fn absent_party_wins_nothing(decisions: [Decision], party: Str) {
+  claim if every decision in decisions {
+    every contender in decision.contest.contenders { contender.party != party }
+  } {
+    seats_won(decisions, party) == 0
+  }
+}
