@@ -65,3 +65,13 @@ pub fn highest(figures: [Figure]) -> List<Size> {
 
   leaders
 }
+
+// The fewest extra votes with which this figure would beat the other.
+pub fn Figure.votes_to_beat(self, other: Figure) -> Int {
+  require not @beats(other)
+  claim result >= 1
+  claim (@votes + result) * other.divisor > other.votes * @divisor
+  claim (@votes + result - 1) * other.divisor <= other.votes * @divisor
+
+  Int((other.cross_product(self) - @cross_product(other)) / other.divisor + 1)
+}
