@@ -51,6 +51,7 @@ pub Accounts is row_ids.Table {
   fn column() -> row_ids.Column { Accounts.whole().ids_in("id") }
 }
 
+// The admin's own is left out, so that changing ADMIN_TOKEN shuts out whoever had the last one.
 pub fn accounts_for(admin: Admin) -> sql.Writable<Accounts, sql.Everyone> {
-  Accounts.whole().for_staff(admin)
+  Accounts.whole().for_staff(admin).where("role <> 'admin'")
 }

@@ -1,8 +1,10 @@
 // For tests that run the real server beside an empty database, on a simulated network and clock.
+import json
 import keys { FakeKeys }
 import server/db { Schema }
 import server/scenarios { TestClient, as_user }
 import server/test_db
+import ./access { Role }
 import ./database
 import ./main
 
@@ -20,3 +22,9 @@ fn with_token(name: Str, token: Str) -> TestClient {
 }
 
 pub fn admin() -> TestClient { with_token("admin", admin_token) }
+
+pub fn hire(id: Str, role: Role) -> TestClient {
+  account = json.object().put("id", id).put("name", id).put("role", role).finish()
+  expect admin().post("/accounts", account).status() == 201
+  with_token(id, admin().post("/accounts/{id}/token", "").text_at("token"))
+}

@@ -1,4 +1,8 @@
-// How accounts, parties, districts and stations are named.
+// Inputs that many routes take.
+import server/owned
+
+// A list's `after` and `limit`, from the query string.
+pub type Paging = owned.Wanted<200>
 
 const code_characters = ascii_set_where(c => c is 'a'..='z' | '0'..='9' | '-')
 
