@@ -1,6 +1,7 @@
 // Who is calling, and which tables they may change. A statement takes each table from one of these
 // functions, so a handler can only write what its caller's role allows.
 
+import error
 import json { Json }
 import keys
 import sql { Row }
@@ -8,6 +9,7 @@ import server/auth
 import server/http
 import server/row_ids
 import server/tables
+import server/verbs { NoDatabase }
 
 // ## Callers
 
@@ -36,7 +38,25 @@ pub fn sign_in(request: http.SignInRequest, admin_token: keys.Key) -> auth.SignI
   })
 }
 
+// Every role may read the whole count.
+pub type Reader = http.SignedIn<Text>
+
 pub type Admin = http.Staff<Text>
+
+pub check Commissioner { pub readonly id: Text }
+
+pub Commissioner is verbs.Caller<Text> {
+  checks = ["commissioner"]
+
+  fn admit(take by: Reader, _given: (), edit _tx: NoDatabase) -> Commissioner {
+    Commissioner { id: id_in_role(by, :commissioner) }
+  }
+}
+
+fn id_in_role(caller: Reader, role: Role) -> Text {
+  if caller.role != Int(role) { fail error.forbidden("Only a {role} may do this.") }
+  caller.id
+}
 
 // ## Tables
 
@@ -55,3 +75,33 @@ pub Accounts is row_ids.Table {
 pub fn accounts_for(admin: Admin) -> sql.Writable<Accounts, sql.Everyone> {
   Accounts.whole().for_staff(admin).where("role <> 'admin'")
 }
+
+pub type Parties {}
+Parties is tables.Shared { name = "party" }
+
+pub Parties is row_ids.Table {
+  fn column() -> row_ids.Column { Parties.whole().ids_in("id") }
+}
+
+pub fn parties() -> sql.Rows<Parties> { Parties.rows().read_only() }
+pub fn Commissioner.parties(self) -> sql.Writable<Parties, sql.Everyone> { Parties.rows() }
+
+pub type Districts {}
+Districts is tables.Shared { name = "district" }
+
+pub Districts is row_ids.Table {
+  fn column() -> row_ids.Column { Districts.whole().ids_in("id") }
+}
+
+pub fn districts() -> sql.Rows<Districts> { Districts.rows().read_only() }
+pub fn Commissioner.districts(self) -> sql.Writable<Districts, sql.Everyone> { Districts.rows() }
+
+pub type Stations {}
+Stations is tables.Shared { name = "station" }
+
+pub Stations is row_ids.Table {
+  fn column() -> row_ids.Column { Stations.whole().ids_in("id") }
+}
+
+pub fn stations() -> sql.Rows<Stations> { Stations.rows().read_only() }
+pub fn Commissioner.stations(self) -> sql.Writable<Stations, sql.Everyone> { Stations.rows() }

@@ -21,5 +21,20 @@ pub Migrations is db.Schema {
         insert into account (id, name, role) values ('admin', 'Administrator', 'admin')
         """,
     ),
+    db.step(
+      "create_register",
+      """
+        create table party (id text primary key, name text not null);
+        create table district (
+          id text primary key,
+          name text not null,
+          seats integer not null check (seats > 0));
+        create table station (
+          id text primary key,
+          name text not null,
+          district text not null references district);
+        create index station_by_district on station (district, id)
+        """,
+    ),
   ]
 }

@@ -2,7 +2,7 @@
 import json
 import keys { FakeKeys }
 import server/db { Schema }
-import server/scenarios { TestClient, as_user }
+import server/scenarios { Reply, TestClient, as_user }
 import server/test_db
 import ./access { Role }
 import ./database
@@ -27,4 +27,47 @@ pub fn hire(id: Str, role: Role) -> TestClient {
   account = json.object().put("id", id).put("name", id).put("role", role).finish()
   expect admin().post("/accounts", account).status() == 201
   with_token(id, admin().post("/accounts/{id}/token", "").text_at("token"))
+}
+
+pub data Center {
+  commissioner: TestClient,
+  supervisor: TestClient,
+  clerk: TestClient,
+  observer: TestClient,
+}
+
+// The parties are red, blue and green. North has three seats, and the stations n1 and n2. South has
+// two seats, and the station s1.
+pub fn open_center() -> Center {
+  center = Center {
+    commissioner: hire("cora", :commissioner),
+    supervisor: hire("sam", :supervisor),
+    clerk: hire("kim", :clerk),
+    observer: hire("otto", :observer),
+  }
+
+  for id in ["red", "blue", "green"] { expect center.add_party(id).status() == 201 }
+  for (id, seats) in [("north", 3), ("south", 2)] {
+    expect center.add_district(id, seats).status() == 201
+  }
+
+  for (district, id) in [("north", "n1"), ("north", "n2"), ("south", "s1")] {
+    expect center.add_station(district, id).status() == 201
+  }
+
+  center
+}
+
+pub fn Center.add_party(self, id: Str) -> Reply {
+  @commissioner.post("/parties", json.object().put("id", id).put("name", id).finish())
+}
+
+pub fn Center.add_district(self, id: Str, seats: Int) -> Reply {
+  body = json.object().put("id", id).put("name", id).put("seats", seats).finish()
+  @commissioner.post("/districts", body)
+}
+
+pub fn Center.add_station(self, district: Str, id: Str) -> Reply {
+  body = json.object().put("id", id).put("name", id).finish()
+  @commissioner.post("/districts/{district}/stations", body)
 }

@@ -1,0 +1,109 @@
+// Commissioners register the parties, the districts and their polling stations.
+import error
+import json { Json }
+import sql { Row }
+import server/db { Page, Tx }
+import server/http { Created }
+import server/row_ids { Id }
+import server/verbs { Verbs }
+import ./access { Commissioner, Districts, Parties, Reader, Stations }
+import ./inputs { Code, Name, Paging }
+
+pub fn add_routes(edit router: http.Router<Text>) {
+  router.change("POST /parties", add_party)
+  router.read("GET /parties", list_parties)
+  router.change("POST /districts", add_district)
+  router.read("GET /districts", list_districts)
+  router.change("POST /districts/:id/stations", add_station)
+}
+
+// Every result is worked out when it's asked for, and these quotas bound that work.
+const max_parties = 200
+const max_districts = 1000
+const max_district_seats = 5000  // In all the districts together.
+
+fn id_taken() -> error.Error { error.conflict("That id is taken.", code: "id_taken") }
+
+// ## Parties
+
+data NewParty is Json { id: Code, name: Name }
+data Party is Json, Row { id: Id<Parties>, name: Text }
+
+fn add_party(commissioner: Commissioner, edit tx: Tx, new: NewParty) -> Created<Party> {
+  party = tx.execute_one<Party>("""
+    insert into {commissioner.parties()} (id, name) values ({new.id}, {new.name})
+    on conflict (id) do nothing returning *
+    """)
+    else fail id_taken()
+
+  if party_ids(edit tx).size > max_parties {
+    fail error.conflict("There can be at most {max_parties} parties.", code: "over_quota")
+  }
+
+  Created(party)
+}
+
+fn list_parties(_: Reader, paging: Paging) -> Page<Party> {
+  db.page<Party>(access.parties(), "id", paging.page())
+}
+
+pub fn party_ids(edit tx: Tx) -> List<Text> {
+  tx.all<Text>("select id from {access.parties()} order by id")
+}
+
+// ## Districts
+
+type Seats = Int where 1 <= it <= 1000
+
+data NewDistrict is Json { id: Code, name: Name, seats: Seats }
+pub data District is Json, Row { id: Id<Districts>, name: Text, seats: Size }
+
+fn add_district(commissioner: Commissioner, edit tx: Tx, new: NewDistrict) -> Created<District> {
+  district = tx.execute_one<District>("""
+    insert into {commissioner.districts()} (id, name, seats)
+    values ({new.id}, {new.name}, {new.seats})
+    on conflict (id) do nothing returning *
+    """)
+    else fail id_taken()
+
+  check_district_quotas(edit tx)
+  Created(district)
+}
+
+fn check_district_quotas(edit tx: Tx) {
+  seats = tx.all<Int>("select seats from {access.districts()}")
+  if seats.size > max_districts or seats.sum() > max_district_seats {
+    fail error.conflict(
+      "There can be at most {max_districts} districts, with {max_district_seats} seats in all.",
+      code: "over_quota",
+    )
+  }
+}
+
+fn list_districts(_: Reader, paging: Paging) -> Page<District> {
+  db.page<District>(access.districts(), "id", paging.page())
+}
+
+pub fn district(edit tx: Tx, id: Str) -> District {
+  error.found(tx.find<District>(access.districts(), id))
+}
+
+// ## Stations
+
+data NewStation is Json { id: Code, name: Name }
+pub data Station is Json, Row { id: Id<Stations>, name: Text, district: Text }
+
+fn add_station(
+  commissioner: Commissioner,
+  edit tx: Tx,
+  id: Code,
+  new: NewStation,
+) -> Created<Station> {
+  _ = district(edit tx, id)
+  added = tx.execute_one<Station>("""
+    insert into {commissioner.stations()} (id, name, district) values ({new.id}, {new.name}, {id})
+    on conflict (id) do nothing returning *
+    """)
+
+  Created(added else fail id_taken())
+}

@@ -1,0 +1,40 @@
+import keys
+import server/scenarios { anonymous }
+import ./helpers { admin, open_center, test_keys, with_server }
+
+with scenarios
+with Keys, keys.KeyChecks = test_keys()
+
+test "commissioners keep the register, and anyone who's signed in reads it" {
+  with_server(() => {
+    center = open_center()
+    expect center.observer.get("/parties").int_at("items.size") == 3
+    expect center.observer.get("/districts").json_at("items.0")
+      == `{"id":"north","name":"north","seats":3}`
+    expect anonymous().get("/parties").status() == 401
+    for other in [center.observer, center.clerk, center.supervisor, admin()] {
+      expect other.post("/parties", `{"id":"gold","name":"Gold"}`).status() == 403
+    }
+  })
+}
+
+test "a station is in one district, which has to exist" {
+  with_server(() => {
+    center = open_center()
+    expect center.add_station("south", "n1").text_at("code") == "id_taken"
+    expect center.add_station("west", "w1").status() == 404
+  })
+}
+
+test "a district has a seat at least, and parliament has a limit" {
+  with_server(() => {
+    center = open_center()
+    expect center.add_district("empty", 0).status() == 400
+    for n in 0..4 {
+      expect center.add_district("large-{n}", 1000).status() == 201
+    }
+
+    expect center.add_district("last", 996).text_at("code") == "over_quota"
+    expect center.add_district("last", 995).status() == 201
+  })
+}
