@@ -43,6 +43,16 @@ pub type Reader = http.SignedIn<Text>
 
 pub type Admin = http.Staff<Text>
 
+pub check Clerk { pub readonly id: Text }
+
+pub Clerk is verbs.Caller<Text> {
+  checks = ["clerk"]
+
+  fn admit(take by: Reader, _given: (), edit _tx: NoDatabase) -> Clerk {
+    Clerk { id: id_in_role(by, :clerk) }
+  }
+}
+
 pub check Commissioner { pub readonly id: Text }
 
 pub Commissioner is verbs.Caller<Text> {
@@ -105,3 +115,23 @@ pub Stations is row_ids.Table {
 
 pub fn stations() -> sql.Rows<Stations> { Stations.rows().read_only() }
 pub fn Commissioner.stations(self) -> sql.Writable<Stations, sql.Everyone> { Stations.rows() }
+
+pub type Sheets {}
+Sheets is tables.Shared { name = "sheet" }
+
+pub Sheets is row_ids.Table {
+  Key = Int
+  fn column() -> row_ids.Column { Sheets.whole().ids_in("id") }
+}
+
+pub fn sheets() -> sql.Rows<Sheets> { Sheets.rows().read_only() }
+
+pub fn Clerk.sheets(self) -> sql.Writable<Sheets, sql.Everyone> {
+  Sheets.rows().restrict_to("status = 'pending'")
+}
+
+pub type SheetVotes {}
+SheetVotes is tables.Shared { name = "sheet_vote" }
+
+pub fn sheet_votes() -> sql.Rows<SheetVotes> { SheetVotes.rows().read_only() }
+pub fn Clerk.sheet_votes(self) -> sql.Writable<SheetVotes, sql.Everyone> { SheetVotes.rows() }

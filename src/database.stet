@@ -1,5 +1,6 @@
 // The tables, and the rules that the database keeps whichever route writes to them.
 import server/db
+import server/db_rules
 import server/idempotency_sql
 
 pub type Migrations {}
@@ -35,6 +36,33 @@ pub Migrations is db.Schema {
           district text not null references district);
         create index station_by_district on station (district, id)
         """,
+    ),
+    db.step(
+      "create_sheet",
+      """
+        create table sheet (
+          id bigserial primary key,
+          station text not null references station,
+          status text not null default 'pending',
+          ballots_cast bigint not null check (ballots_cast >= 0),
+          spoiled bigint not null check (spoiled >= 0),
+          valid_votes bigint not null,
+          entered_by text not null references account,
+          entered_at timestamptz not null default now());
+        create index sheet_by_station on sheet (station, id);
+        create index sheet_by_status on sheet (status, id);
+        create unique index one_pending_sheet on sheet (station) where status = 'pending';
+        create table sheet_vote (
+          sheet_id bigint not null references sheet,
+          party text not null references party,
+          votes integer not null check (votes >= 0),
+          primary key (sheet_id, party))
+        """,
+    ),
+    db_rules.always(
+      "valid_votes_are_the_sum",
+      "sheet",
+      "valid_votes = (select coalesce(sum(votes), 0) from sheet_vote where sheet_id = sheet.id)",
     ),
   ]
 }

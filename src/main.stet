@@ -12,10 +12,12 @@ import ./access { Role }
 import ./accounts
 import ./database
 import ./register
+import ./sheets
 
 fn add_routes(edit router: http.Router<Text>) {
   accounts.add_routes(edit router)
   register.add_routes(edit router)
+  sheets.add_routes(edit router)
   router.health("/healthz", () => true)
 }
 

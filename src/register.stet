@@ -107,3 +107,7 @@ fn add_station(
 
   Created(added else fail id_taken())
 }
+
+pub fn station(edit tx: Tx, id: Str) -> Station {
+  error.found(tx.find<Station>(access.stations(), id))
+}

@@ -1,0 +1,86 @@
+// Tally sheets. A sheet's numbers never change, so a correction is a new sheet.
+import error
+import json { Json }
+import sql { Row }
+import server/db { Page, Tx }
+import server/http { Created }
+import server/row_ids { Id }
+import server/verbs { Verbs }
+import ./access { Clerk, Reader, Sheets }
+import ./inputs { Code, Paging }
+import ./register
+
+pub fn add_routes(edit router: http.Router<Text>) {
+  router.change("POST /stations/:id/sheets", enter)
+  router.read("GET /sheets", list_sheets)
+  router.query("GET /sheets/:id", show_sheet)
+}
+
+pub type Status = pending
+pub Status is Json, Row
+
+pub data Sheet is Json, Row {
+  id: Id<Sheets>,
+  station: Text,
+  status: Status,
+  ballots_cast: Int,
+  spoiled: Int,
+  votes: json.AsText<Map<Text, Size>>,
+  discrepancy: Int,  // The votes and spoiled papers, less the ballots cast.
+  entered_by: Text,
+  entered_at: Moment,
+}
+
+fn all_sheets() -> sql.Rows<Sheet> {
+  """
+    select sheet.*, valid_votes + spoiled - ballots_cast as discrepancy,
+      (select coalesce(jsonb_object_agg(party, votes), '\{}') from {access.sheet_votes()}
+        where sheet_id = sheet.id) as votes
+    from {access.sheets()}
+    """
+}
+
+fn find_sheet(edit tx: Tx, id: Int) -> Sheet { error.found(tx.find<Sheet>(all_sheets(), id)) }
+
+fn show_sheet(_: Reader, edit tx: Tx, id: Int) -> Sheet { find_sheet(edit tx, id) }
+
+data Filter is http.Query { station: Code? = none, status: Status? = none }
+
+fn list_sheets(_: Reader, filter: Filter, paging: Paging) -> Page<Sheet> {
+  var rows = all_sheets()
+  if filter.station is some(station) { rows = rows.where("station = {station}") }
+  if filter.status is some(status) { rows = rows.where("status = {status}") }
+  db.page<Sheet>(rows, "id", paging.page())
+}
+
+// ## Entering
+
+type Papers = Int where 0 <= it <= 10_000_000
+
+// A party that's left out has no votes.
+data NewSheet is Json { ballots_cast: Papers, spoiled: Papers, votes: Map<Text, Papers> }
+data VoteRow is Row { sheet_id: Int, party: Text, votes: Int }
+
+// A sheet that doesn't add up is still saved, since a clerk types what the paper says.
+fn enter(clerk: Clerk, edit tx: Tx, id: Code, new: NewSheet) -> Created<Sheet> {
+  _ = register.station(edit tx, id)
+  parties = register.party_ids(edit tx)
+  if new.votes.any((party, _) => not parties.has(party)) {
+    fail error.bad_request("The votes name a party that isn't registered.", code: "unknown_party")
+  }
+
+  valid_votes = new.votes.values().sum(votes => Int(votes))
+  sheet_id = tx.execute_one<Int>("""
+    insert into {clerk.sheets()} (station, ballots_cast, spoiled, valid_votes, entered_by)
+    values ({id}, {new.ballots_cast}, {new.spoiled}, {valid_votes}, {clerk.id})
+    on conflict do nothing returning id
+    """)
+    else fail error.conflict(
+      "This station has a sheet waiting for review.",
+      code: "already_pending",
+    )
+
+  votes = new.votes.map((party, votes) => VoteRow { sheet_id, party, votes })
+  _ = tx.insert_all(clerk.sheet_votes(), votes)
+  Created(find_sheet(edit tx, sheet_id))
+}
