@@ -53,6 +53,16 @@ pub Clerk is verbs.Caller<Text> {
   }
 }
 
+pub check Supervisor { pub readonly id: Text }
+
+pub Supervisor is verbs.Caller<Text> {
+  checks = ["supervisor"]
+
+  fn admit(take by: Reader, _given: (), edit _tx: NoDatabase) -> Supervisor {
+    Supervisor { id: id_in_role(by, :supervisor) }
+  }
+}
+
 pub check Commissioner { pub readonly id: Text }
 
 pub Commissioner is verbs.Caller<Text> {
@@ -129,6 +139,8 @@ pub fn sheets() -> sql.Rows<Sheets> { Sheets.rows().read_only() }
 pub fn Clerk.sheets(self) -> sql.Writable<Sheets, sql.Everyone> {
   Sheets.rows().restrict_to("status = 'pending'")
 }
+
+pub fn Supervisor.sheets(self) -> sql.Writable<Sheets, sql.Everyone> { Sheets.rows() }
 
 pub type SheetVotes {}
 SheetVotes is tables.Shared { name = "sheet_vote" }

@@ -64,5 +64,34 @@ pub Migrations is db.Schema {
       "sheet",
       "valid_votes = (select coalesce(sum(votes), 0) from sheet_vote where sheet_id = sheet.id)",
     ),
+    db.step(
+      "review_sheets",
+      """
+        alter table sheet
+          add verified_by text references account,
+          add verified_at timestamptz,
+          add rejected_by text references account,
+          add rejected_at timestamptz,
+          add rejection_reason text,
+          add constraint verified_sheet_adds_up
+            check (status <> 'verified' or valid_votes + spoiled = ballots_cast),
+          add constraint verified_by_another
+            check (status <> 'verified' or (verified_by is not null and verified_by <> entered_by));
+        create unique index one_verified_sheet on sheet (station) where status = 'verified'
+        """,
+    ),
+    db_rules.on_update(
+      "sheet_only_moves_on",
+      "sheet",
+      """
+        (new.station, new.ballots_cast, new.spoiled, new.valid_votes, new.entered_by)
+          = (old.station, old.ballots_cast, old.spoiled, old.valid_votes, old.entered_by)
+        and (old.status = 'pending' and new.status in ('verified', 'rejected')
+          or old.status = 'verified' and new.status in ('superseded', 'rejected'))
+        """,
+    ),
+    db_rules.on_delete("sheet_is_kept", "sheet", "false"),
+    db_rules.on_update("votes_are_final", "sheet_vote", "false"),
+    db_rules.on_delete("votes_are_kept", "sheet_vote", "false"),
   ]
 }

@@ -71,3 +71,9 @@ pub fn Center.add_station(self, district: Str, id: Str) -> Reply {
   body = json.object().put("id", id).put("name", id).finish()
   @commissioner.post("/districts/{district}/stations", body)
 }
+
+pub fn Center.verify(self, sheet: Int) -> Reply { @supervisor.post("/sheets/{sheet}/verify", "") }
+
+pub fn Center.reject(self, sheet: Int) -> Reply {
+  @supervisor.post("/sheets/{sheet}/reject", `{"reason":"Misread"}`)
+}

@@ -6,17 +6,20 @@ import server/db { Page, Tx }
 import server/http { Created }
 import server/row_ids { Id }
 import server/verbs { Verbs }
-import ./access { Clerk, Reader, Sheets }
-import ./inputs { Code, Paging }
+import ./access { Clerk, Reader, Sheets, Supervisor }
+import ./inputs { Code, Paging, Remark }
 import ./register
 
 pub fn add_routes(edit router: http.Router<Text>) {
   router.change("POST /stations/:id/sheets", enter)
   router.read("GET /sheets", list_sheets)
   router.query("GET /sheets/:id", show_sheet)
+  router.change("POST /sheets/:id/verify", verify)
+  router.change("POST /sheets/:id/reject", reject)
 }
 
-pub type Status = pending
+// Only a verified sheet counts. It's superseded when a later one for its station is verified.
+pub type Status = pending | verified | superseded | rejected
 pub Status is Json, Row
 
 pub data Sheet is Json, Row {
@@ -29,6 +32,11 @@ pub data Sheet is Json, Row {
   discrepancy: Int,  // The votes and spoiled papers, less the ballots cast.
   entered_by: Text,
   entered_at: Moment,
+  verified_by: Text?,
+  verified_at: Moment?,
+  rejected_by: Text?,
+  rejected_at: Moment?,
+  rejection_reason: Text?,
 }
 
 fn all_sheets() -> sql.Rows<Sheet> {
@@ -83,4 +91,52 @@ fn enter(clerk: Clerk, edit tx: Tx, id: Code, new: NewSheet) -> Created<Sheet> {
   votes = new.votes.map((party, votes) => VoteRow { sheet_id, party, votes })
   _ = tx.insert_all(clerk.sheet_votes(), votes)
   Created(find_sheet(edit tx, sheet_id))
+}
+
+// ## Reviewing
+
+fn wrong_status(sheet: Sheet) -> error.Error {
+  error.conflict("This sheet is already {sheet.status}.", code: "wrong_status")
+}
+
+fn verify(supervisor: Supervisor, edit tx: Tx, id: Int) -> Sheet {
+  sheet = find_sheet(edit tx, id)
+  if sheet.status is not :pending { fail wrong_status(sheet) }
+  if sheet.discrepancy != 0 {
+    papers = sheet.ballots_cast + sheet.discrepancy
+    fail error.conflict(
+      "The votes and spoiled papers come to {papers}, but {sheet.ballots_cast} ballots were cast.",
+      code: "does_not_add_up",
+    )
+  }
+
+  tx.execute("""
+    update {supervisor.sheets()} set status = 'superseded'
+    where station = {sheet.station} and status = 'verified'
+    """)
+
+  tx.must_change("""
+    update {supervisor.sheets()}
+    set status = 'verified', verified_by = {supervisor.id}, verified_at = now()
+    where id = {id}
+    """)
+
+  find_sheet(edit tx, id)
+}
+
+data Rejection is Json { reason: Remark }
+
+// Rejecting a verified sheet leaves its station uncounted. One that it superseded doesn't return.
+fn reject(supervisor: Supervisor, edit tx: Tx, id: Int, rejection: Rejection) -> Sheet {
+  sheet = find_sheet(edit tx, id)
+  if sheet.status is :superseded | :rejected { fail wrong_status(sheet) }
+
+  tx.must_change("""
+    update {supervisor.sheets()}
+    set status = 'rejected', rejected_by = {supervisor.id}, rejected_at = now(),
+      rejection_reason = {rejection.reason}
+    where id = {id}
+    """)
+
+  find_sheet(edit tx, id)
 }
