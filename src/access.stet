@@ -136,6 +136,9 @@ pub Sheets is row_ids.Table {
 
 pub fn sheets() -> sql.Rows<Sheets> { Sheets.rows().read_only() }
 
+// The database allows a station one of these at most, and only one that adds up.
+pub fn counted_sheets() -> sql.Rows<Sheets> { sheets().where("status = 'verified'") }
+
 pub fn Clerk.sheets(self) -> sql.Writable<Sheets, sql.Everyone> {
   Sheets.rows().restrict_to("status = 'pending'")
 }

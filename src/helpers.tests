@@ -77,3 +77,20 @@ pub fn Center.verify(self, sheet: Int) -> Reply { @supervisor.post("/sheets/{she
 pub fn Center.reject(self, sheet: Int) -> Reply {
   @supervisor.post("/sheets/{sheet}/reject", `{"reason":"Misread"}`)
 }
+
+// Enters a sheet that adds up, with one spoiled paper, and returns its id.
+pub fn Center.enter(self, station: Str, red: Int = 0, blue: Int = 0, green: Int = 0) -> Int {
+  sheet = json.object()
+    .put("ballots_cast", red + blue + green + 1)
+    .put("spoiled", 1)
+    .object("votes", json.object().put("red", red).put("blue", blue).put("green", green))
+
+  @clerk.post("/stations/{station}/sheets", sheet.finish()).int_at("id")
+}
+
+// The same, and verifies it.
+pub fn Center.count(self, station: Str, red: Int = 0, blue: Int = 0, green: Int = 0) -> Int {
+  sheet = @enter(station, red, blue, green)
+  expect @verify(sheet).status() == 200
+  sheet
+}

@@ -13,11 +13,13 @@ import ./accounts
 import ./database
 import ./register
 import ./sheets
+import ./totals
 
 fn add_routes(edit router: http.Router<Text>) {
   accounts.add_routes(edit router)
   register.add_routes(edit router)
   sheets.add_routes(edit router)
+  totals.add_routes(edit router)
   router.health("/healthz", () => true)
 }
 

@@ -13,7 +13,6 @@ pub fn add_routes(edit router: http.Router<Text>) {
   router.change("POST /parties", add_party)
   router.read("GET /parties", list_parties)
   router.change("POST /districts", add_district)
-  router.read("GET /districts", list_districts)
   router.change("POST /districts/:id/stations", add_station)
 }
 
@@ -78,10 +77,6 @@ fn check_district_quotas(edit tx: Tx) {
       code: "over_quota",
     )
   }
-}
-
-fn list_districts(_: Reader, paging: Paging) -> Page<District> {
-  db.page<District>(access.districts(), "id", paging.page())
 }
 
 pub fn district(edit tx: Tx, id: Str) -> District {

@@ -9,8 +9,7 @@ test "commissioners keep the register, and anyone who's signed in reads it" {
   with_server(() => {
     center = open_center()
     expect center.observer.get("/parties").int_at("items.size") == 3
-    expect center.observer.get("/districts").json_at("items.0")
-      == `{"id":"north","name":"north","seats":3}`
+    expect center.observer.get("/districts").int_at("items.0.seats") == 3
     expect anonymous().get("/parties").status() == 401
     for other in [center.observer, center.clerk, center.supervisor, admin()] {
       expect other.post("/parties", `{"id":"gold","name":"Gold"}`).status() == 403

@@ -39,23 +39,31 @@ pub data Sheet is Json, Row {
   rejection_reason: Text?,
 }
 
-fn all_sheets() -> sql.Rows<Sheet> {
+fn with_votes(rows: sql.Rows<Sheets>) -> sql.Rows<Sheet> {
   """
     select sheet.*, valid_votes + spoiled - ballots_cast as discrepancy,
       (select coalesce(jsonb_object_agg(party, votes), '\{}') from {access.sheet_votes()}
         where sheet_id = sheet.id) as votes
-    from {access.sheets()}
+    from {rows}
     """
 }
 
-fn find_sheet(edit tx: Tx, id: Int) -> Sheet { error.found(tx.find<Sheet>(all_sheets(), id)) }
+fn find_sheet(edit tx: Tx, id: Int) -> Sheet {
+  error.found(tx.find<Sheet>(with_votes(access.sheets()), id))
+}
+
+pub fn counted_at(edit tx: Tx, stations: [Text]) -> List<Sheet> {
+  tx.all<Sheet>(
+    "select * from {with_votes(access.counted_sheets())} where station = any({stations})"
+  )
+}
 
 fn show_sheet(_: Reader, edit tx: Tx, id: Int) -> Sheet { find_sheet(edit tx, id) }
 
 data Filter is http.Query { station: Code? = none, status: Status? = none }
 
 fn list_sheets(_: Reader, filter: Filter, paging: Paging) -> Page<Sheet> {
-  var rows = all_sheets()
+  var rows = with_votes(access.sheets())
   if filter.station is some(station) { rows = rows.where("station = {station}") }
   if filter.status is some(status) { rows = rows.where("status = {status}") }
   db.page<Sheet>(rows, "id", paging.page())

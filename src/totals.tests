@@ -1,0 +1,72 @@
+import keys
+import tasks
+import server/scenarios { kill, start }
+import ./helpers { open_center, test_keys, with_server }
+
+with scenarios
+with Keys, keys.KeyChecks = test_keys()
+
+test "an observer drills from the nation's total to the sheets" {
+  with_server(() => {
+    center = open_center()
+    _ = center.count("n1", red: 60, blue: 30)
+    sheet = center.count("n2", red: 5, green: 20)
+    _ = center.count("s1", red: 100, blue: 7)
+
+    nation = center.observer.get("/totals")
+    expect nation.int_at("votes.red") == 165 and nation.int_at("valid_votes") == 222
+    expect nation.int_at("spoiled") == 3 and nation.int_at("ballots_cast") == 225
+
+    districts = center.observer.get("/districts")
+    expect districts.int_at("items.0.totals.votes.red") == 65
+    expect districts.int_at("items.1.totals.votes.red") == 100
+    expect districts.json_at("items.0") == center.observer.get("/districts/north").body
+
+    first = center.observer.get("/districts/north/stations?limit=1")
+    second = center.observer.get("/districts/north/stations?after={first.text_at("next")}")
+    expect first.int_at("items.0.counted_sheet.votes.red") == 60
+    expect second.int_at("items.size") == 1 and second.int_at("items.0.counted_sheet.id") == sheet
+    expect second.json_at("items.0") == center.observer.get("/stations/n2").body
+    expect center.observer.get("/districts/west/stations").status() == 404
+  })
+}
+
+test "a station counts by its verified sheet alone" {
+  with_server(() => {
+    center = open_center()
+    nothing_counted = center.observer.get("/totals").body
+    first = center.enter("n1", red: 60)
+    expect center.observer.get("/totals").body == nothing_counted
+    expect not center.observer.get("/stations/n1").contains("counted_sheet")
+
+    _ = center.verify(first)
+    correction = center.enter("n1", red: 66)
+    expect center.observer.get("/totals").int_at("votes.red") == 60
+
+    _ = center.verify(correction)
+    corrected = center.observer.get("/totals")
+    expect corrected.int_at("votes.red") == 66
+    expect corrected.int_at("stations") == 3 and corrected.int_at("stations_counted") == 1
+
+    _ = center.reject(correction)
+    expect center.observer.get("/totals").body == nothing_counted
+  })
+}
+
+test "an observer never sees both of a station's sheets, or neither" {
+  with_server(() => {
+    center = open_center()
+    _ = center.count("n1", red: 60)
+    correction = center.enter("n1", red: 66)
+    (_, seen) = simulate(only: [], () => {
+      tasks.all(() => center.verify(correction), () => center.observer.get("/totals"))
+    })
+
+    expect seen.int_at("votes.red") is 60 | 66
+    expect seen.int_at("votes.red") == seen.int_at("valid_votes")
+
+    kill()
+    start([])
+    expect center.observer.get("/totals").int_at("votes.red") == 66
+  })
+}
