@@ -150,3 +150,17 @@ SheetVotes is tables.Shared { name = "sheet_vote" }
 
 pub fn sheet_votes() -> sql.Rows<SheetVotes> { SheetVotes.rows().read_only() }
 pub fn Clerk.sheet_votes(self) -> sql.Writable<SheetVotes, sql.Everyone> { SheetVotes.rows() }
+
+pub type RuleVersions {}
+RuleVersions is tables.Shared { name = "rule_version" }
+
+pub RuleVersions is row_ids.Table {
+  Key = Int
+  fn column() -> row_ids.Column { RuleVersions.whole().ids_in("version") }
+}
+
+pub fn rule_versions() -> sql.Rows<RuleVersions> { RuleVersions.rows().read_only() }
+
+pub fn Commissioner.rule_versions(self) -> sql.Writable<RuleVersions, sql.Everyone> {
+  RuleVersions.rows()
+}

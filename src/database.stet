@@ -93,5 +93,17 @@ pub Migrations is db.Schema {
     db_rules.on_delete("sheet_is_kept", "sheet", "false"),
     db_rules.on_update("votes_are_final", "sheet_vote", "false"),
     db_rules.on_delete("votes_are_kept", "sheet_vote", "false"),
+    db.step(
+      "create_rule_version",
+      """
+        create table rule_version (
+          version bigint primary key,
+          rules jsonb not null,
+          set_by text not null references account,
+          set_at timestamptz not null default now())
+        """,
+    ),
+    db_rules.on_update("rule_version_is_final", "rule_version", "false"),
+    db_rules.on_delete("rule_version_is_kept", "rule_version", "false"),
   ]
 }

@@ -94,3 +94,22 @@ pub fn Center.count(self, station: Str, red: Int = 0, blue: Int = 0, green: Int 
   expect @verify(sheet).status() == 200
   sheet
 }
+
+pub fn rules_json(
+  threshold: Int = 0,
+  applies_to: Str = "balancing_seats",
+  first: List<Int> = [1],
+  step: Int = 1,
+  balancing_seats: Int = 2,
+) -> Text {
+  json.object()
+    .put("threshold_basis_points", threshold)
+    .put("threshold_applies_to", applies_to)
+    .object("divisors", json.object().put("first", first).put("step", step))
+    .put("balancing_seats", balancing_seats)
+    .finish()
+}
+
+pub fn Center.set_rules(self, rules: Str) {
+  expect @commissioner.put("/rules", rules).status() == 200
+}

@@ -12,6 +12,7 @@ import ./access { Role }
 import ./accounts
 import ./database
 import ./register
+import ./rules
 import ./sheets
 import ./totals
 
@@ -20,6 +21,7 @@ fn add_routes(edit router: http.Router<Text>) {
   register.add_routes(edit router)
   sheets.add_routes(edit router)
   totals.add_routes(edit router)
+  rules.add_routes(edit router)
   router.health("/healthz", () => true)
 }
 
