@@ -113,3 +113,13 @@ pub fn rules_json(
 pub fn Center.set_rules(self, rules: Str) {
   expect @commissioner.put("/rules", rules).status() == 200
 }
+
+// Each party's district and balancing seats, as in "red 4+1".
+pub fn Center.seats(self) -> List<Text> {
+  results = @observer.get("/results")
+  List.filled_by(results.int_at("parties.size"), at => {
+    district_seats = results.int_at("parties.{at}.district_seats")
+    balancing_seats = results.int_at("parties.{at}.balancing_seats")
+    "{results.text_at("parties.{at}.party")} {district_seats}+{balancing_seats}"
+  })
+}

@@ -12,6 +12,7 @@ import ./access { Role }
 import ./accounts
 import ./database
 import ./register
+import ./results
 import ./rules
 import ./sheets
 import ./totals
@@ -22,6 +23,7 @@ fn add_routes(edit router: http.Router<Text>) {
   sheets.add_routes(edit router)
   totals.add_routes(edit router)
   rules.add_routes(edit router)
+  results.add_routes(edit router)
   router.health("/healthz", () => true)
 }
 

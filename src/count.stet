@@ -1,0 +1,67 @@
+// The count as it stands in one transaction. Seats aren't stored, but worked out from the verified
+// sheets each time, so a correction or a change of rules can't leave one out of date.
+import error
+import server/db { Tx }
+import ./register
+import ./rules
+import ./seats/lots { Decision }
+import ./seats/parliament { District, Election, Parliament }
+import ./totals { CountedDistrict }
+
+// `parliament.districts` is in the same order as `districts`.
+pub data Count { in_force: rules.Version, districts: List<CountedDistrict>, parliament: Parliament }
+
+pub fn load(edit tx: Tx) -> Count {
+  in_force = rules.current(edit tx)
+    else fail error.conflict("The commissioners haven't set the rules yet.", code: "no_rules")
+
+  districts = totals.of_districts(edit tx)
+  election = Election {
+    rules: in_force.rules.value,
+    parties: register.party_ids(edit tx),
+    districts: districts.map(district => District {
+      seats: district.seats,
+      votes: district.totals.votes.value,
+    }),
+  }
+
+  Count { in_force, districts, parliament: election.parliament() }
+}
+
+pub fn Count.find_district(self, id: Str) -> Size {
+  error.found(@districts.find_where(district => district.id == id))
+}
+
+// Seats are unfilled if no party that may take them has a vote.
+pub type Status = waiting_for_lots | provisional | seats_unfilled | complete
+
+fn status_of(decisions: [Decision], has_every_sheet: Bool) -> Status {
+  if decisions.any(decision => decision.waits_for_lots()) { return :waiting_for_lots }
+  if not has_every_sheet { return :provisional }
+  if decisions.any(decision => decision.seats_left() > 0) { :seats_unfilled } else { :complete }
+}
+
+// A district with no stations is still being set up, and so is a nation with no districts.
+fn is_counted(district: CountedDistrict) -> Bool {
+  district.totals.stations > 0 and district.totals.stations_counted == district.totals.stations
+}
+
+fn Count.is_all_counted(self) -> Bool { not @districts.is_empty() and @districts.all(is_counted) }
+
+// Where the threshold guards district seats, a sheet from anywhere could still change them.
+pub fn Count.district_status(self, at: Size) -> Status {
+  status_of([@parliament.districts[at]], match @in_force.rules.value.threshold_applies_to {
+    :balancing_seats => is_counted(@districts[at])
+    :all_seats => @is_all_counted()
+  })
+}
+
+pub fn Count.balancing_status(self) -> Status {
+  balancing = @parliament.balancing else return :waiting_for_lots
+  status_of([balancing], @is_all_counted())
+}
+
+pub fn Count.status(self) -> Status {
+  balancing = @parliament.balancing else return :waiting_for_lots
+  status_of(@parliament.districts + [balancing], @is_all_counted())
+}

@@ -1,0 +1,78 @@
+// The parliament, and the comparison behind each of its seats.
+import json { Json }
+import server/db { Tx }
+import server/http
+import server/verbs { Verbs }
+import ./access { Reader }
+import ./count { Count, Status }
+import ./inputs { Code }
+import ./seats/explanation { Explanation }
+import ./seats/parliament { PartyResult }
+import ./totals { Totals }
+
+pub fn add_routes(edit router: http.Router<Text>) {
+  router.query("GET /results", show_parliament)
+  router.query("GET /results/districts/:id", show_district)
+  router.query("GET /results/balancing", show_balancing)
+}
+
+data NationalResult is Json {
+  status: Status,
+  rules_version: Int,
+  seats: Int,
+  seats_awarded: Int,
+  totals: Totals,
+  parties: List<PartyResult>,
+  districts: List<DistrictSummary>,
+  balancing_status: Status,
+}
+
+data DistrictSummary { id: Text, name: Text, status: Status, seats: Int, winners: List<Text> }
+
+fn show_parliament(_: Reader, edit tx: Tx) -> NationalResult {
+  now = count.load(edit tx)
+  NationalResult {
+    status: now.status(),
+    rules_version: now.in_force.version.value,
+    seats: now.districts.sum(district => district.seats) + now.in_force.rules.value.balancing_seats,
+    seats_awarded: now.parliament.parties.sum(party => party.seats),
+    totals: totals.of_nation(now.districts),
+    parties: now.parliament.parties.sorted_by(party => (-party.seats, -party.votes)),
+    districts: List.filled_by(now.districts.size, at => summarize_district(now, at)),
+    balancing_status: now.balancing_status(),
+  }
+}
+
+fn summarize_district(now: Count, at: Size) -> DistrictSummary {
+  district = now.districts[at]
+  decision = now.parliament.districts[at]
+  DistrictSummary {
+    id: district.id,
+    name: district.name,
+    status: now.district_status(at),
+    seats: district.seats,
+    winners: decision.outcome.winners.map(winner => copy decision.contest.contenders[winner].party),
+  }
+}
+
+// Balancing has no allocation while a district waits for lots.
+data ContestResult is Json { status: Status, rules_version: Int, allocation: Explanation? }
+
+fn show_district(_: Reader, edit tx: Tx, id: Code) -> ContestResult {
+  now = count.load(edit tx)
+  at = now.find_district(id)
+  ContestResult {
+    status: now.district_status(at),
+    rules_version: now.in_force.version.value,
+    allocation: explanation.explain(now.parliament.districts[at]),
+  }
+}
+
+fn show_balancing(_: Reader, edit tx: Tx) -> ContestResult {
+  now = count.load(edit tx)
+  ContestResult {
+    status: now.balancing_status(),
+    rules_version: now.in_force.version.value,
+    allocation: now.parliament.balancing.map(explanation.explain),
+  }
+}

@@ -1,0 +1,75 @@
+import keys
+import server/scenarios
+import ./helpers { Center, open_center, rules_json, test_keys, with_server }
+
+with scenarios
+with Keys, keys.KeyChecks = test_keys()
+
+// The status of the nation, north, south and balancing.
+fn statuses(center: Center) -> List<Text> {
+  ["", "/districts/north", "/districts/south", "/balancing"].map(
+    path => center.observer.get("/results{path}").text_at("status")
+  )
+}
+
+test "sheets become a parliament, with the comparison behind each seat" {
+  with_server(() => {
+    center = open_center()
+    _ = center.count("n1", red: 300, blue: 100, green: 100)
+    _ = center.count("n2", red: 200, blue: 210, green: 90)
+    _ = center.count("s1", red: 560, blue: 230, green: 210)
+    expect center.observer.get("/results").text_at("code") == "no_rules"
+
+    center.set_rules(rules_json(500))
+    expect center.seats() == ["red 4+0", "blue 1+1", "green 0+1"]
+    expect statuses(center).all(status => status == "complete")
+
+    nation = center.observer.get("/results")
+    expect nation.int_at("seats") == 7 and nation.int_at("seats_awarded") == 7
+    expect nation.json_at("districts.0.winners") == `["red","blue","red"]`
+
+    north = center.observer.get("/results/districts/north")
+    expect north.json_at("allocation.awarded.2.figure") == `{"votes":500,"divisor":2}`
+    expect north.text_at("allocation.awarded.2.runner_up.party") == "green"
+    expect north.text_at("allocation.awarded.2.runner_up.winner_product") == "500"
+    expect north.text_at("allocation.awarded.2.runner_up.rival_product") == "380"
+    expect north.int_at("allocation.last_seat.rivals.0.votes_to_overtake") == 61
+    expect center.observer.get("/results/districts/west").status() == 404
+
+    balancing = center.observer.get("/results/balancing")
+    expect balancing.json_at("allocation.awarded.1.figure") == `{"votes":540,"divisor":2}`
+
+    // Green has exactly 20% of the valid votes. Spoiled papers don't count against it.
+    center.set_rules(rules_json(2000))
+    expect center.seats() == ["red 4+0", "blue 1+1", "green 0+1"]
+    center.set_rules(rules_json(2001))
+    expect center.seats() == ["red 4+1", "blue 1+1", "green 0+0"]
+    expect center.observer.get("/results").int_at("rules_version") == 3
+  })
+}
+
+test "a result is provisional until every station that could change it is counted" {
+  with_server(() => {
+    center = open_center()
+    center.set_rules(rules_json())
+    expect center.seats() == ["blue 0+0", "green 0+0", "red 0+0"]
+
+    _ = center.count("n1", red: 31)
+    _ = center.count("s1", red: 10, blue: 7)
+    _ = center.enter("n2", green: 500)
+    expect statuses(center) == ["provisional", "provisional", "complete", "provisional"]
+    expect center.seats().has("green 0+0")
+
+    center.set_rules(rules_json(500, "all_seats"))
+    expect statuses(center).all(status => status == "provisional")
+  })
+}
+
+test "a district with no valid votes leaves its seats unfilled" {
+  with_server(() => {
+    center = open_center()
+    center.set_rules(rules_json())
+    for (station, red) in [("n1", 5), ("n2", 5), ("s1", 0)] { _ = center.count(station, red) }
+    expect statuses(center) == ["seats_unfilled", "complete", "seats_unfilled", "complete"]
+  })
+}
