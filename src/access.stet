@@ -164,3 +164,14 @@ pub fn rule_versions() -> sql.Rows<RuleVersions> { RuleVersions.rows().read_only
 pub fn Commissioner.rule_versions(self) -> sql.Writable<RuleVersions, sql.Everyone> {
   RuleVersions.rows()
 }
+
+pub type Drawings {}
+Drawings is tables.Shared { name = "drawing" }
+
+pub Drawings is row_ids.Table {
+  Key = Int
+  fn column() -> row_ids.Column { Drawings.whole().ids_in("id") }
+}
+
+pub fn drawings() -> sql.Rows<Drawings> { Drawings.rows().read_only() }
+pub fn Commissioner.drawings(self) -> sql.Writable<Drawings, sql.Everyone> { Drawings.rows() }

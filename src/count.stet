@@ -1,10 +1,14 @@
 // The count as it stands in one transaction. Seats aren't stored, but worked out from the verified
 // sheets each time, so a correction or a change of rules can't leave one out of date.
 import error
+import json
+import sql { Row }
 import server/db { Tx }
+import ./access
 import ./register
 import ./rules
-import ./seats/lots { Decision }
+import ./seats/contest { Contender }
+import ./seats/lots { Decision, Drawing }
 import ./seats/parliament { District, Election, Parliament }
 import ./totals { CountedDistrict }
 
@@ -16,16 +20,27 @@ pub fn load(edit tx: Tx) -> Count {
     else fail error.conflict("The commissioners haven't set the rules yet.", code: "no_rules")
 
   districts = totals.of_districts(edit tx)
+  stored = tx.all<StoredDrawing>("select * from {access.drawings()} order by id")
   election = Election {
     rules: in_force.rules.value,
     parties: register.party_ids(edit tx),
     districts: districts.map(district => District {
       seats: district.seats,
       votes: district.totals.votes.value,
+      drawings: drawings_for(stored, district.id),
     }),
+    balancing_drawings: drawings_for(stored, none),
   }
 
   Count { in_force, districts, parliament: election.parliament() }
+}
+
+data StoredDrawing is Row { id: Int, district: Text?, drawn: json.AsText<List<Contender>> }
+
+fn drawings_for(stored: [StoredDrawing], district: Str?) -> List<Drawing> {
+  stored
+    .filter(drawing => drawing.district == district)
+    .map(drawing => Drawing { id: drawing.id, order: drawing.drawn.value })
 }
 
 pub fn Count.find_district(self, id: Str) -> Size {

@@ -105,5 +105,19 @@ pub Migrations is db.Schema {
     ),
     db_rules.on_update("rule_version_is_final", "rule_version", "false"),
     db_rules.on_delete("rule_version_is_kept", "rule_version", "false"),
+    db.step(
+      "create_drawing",
+      """
+        create table drawing (
+          id bigserial primary key,
+          district text references district,
+          drawn jsonb not null,
+          minutes text not null,
+          recorded_by text not null references account,
+          recorded_at timestamptz not null default now())
+        """,
+    ),
+    db_rules.on_update("drawing_is_final", "drawing", "false"),
+    db_rules.on_delete("drawing_is_kept", "drawing", "false"),
   ]
 }

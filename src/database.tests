@@ -3,7 +3,7 @@ import keys
 import sql
 import server/scenarios
 import server/test_db
-import ./helpers { open_center, test_keys, with_server }
+import ./helpers { open_center, rules_json, test_keys, with_server }
 
 with scenarios
 with Keys, keys.KeyChecks = test_keys()
@@ -51,4 +51,19 @@ fn verify_by_hand(station: Str, account: Str) -> Sql {
     update sheet set status = 'verified', verified_by = {account}
     where station = {station} and status = 'pending'
     """
+}
+
+test "a version of the rules and a drawing are final" {
+  with_server(() => {
+    center = open_center()
+    center.set_rules(rules_json())
+    _ = center.count("s1", red: 2, blue: 1)
+    drawing = `{"order":["red","blue"],"minutes":"From an urn"}`
+    expect center.commissioner.post("/results/districts/south/drawings", drawing).status() == 201
+
+    expect breaks_rule("rule_version_is_final", "update rule_version set set_by = 'sam'")
+    expect breaks_rule("rule_version_is_kept", "delete from rule_version")
+    expect breaks_rule("drawing_is_final", "update drawing set drawn = '[]'")
+    expect breaks_rule("drawing_is_kept", "delete from drawing")
+  })
 }

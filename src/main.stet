@@ -11,6 +11,7 @@ import server/http
 import ./access { Role }
 import ./accounts
 import ./database
+import ./drawings
 import ./register
 import ./results
 import ./rules
@@ -24,6 +25,7 @@ fn add_routes(edit router: http.Router<Text>) {
   totals.add_routes(edit router)
   rules.add_routes(edit router)
   results.add_routes(edit router)
+  drawings.add_routes(edit router)
   router.health("/healthz", () => true)
 }
 

@@ -1,9 +1,10 @@
 // Shares out seats by the highest votes-per-divisor figure. A district is one contest, and the
 // balancing seats are another, in which each party starts with its district seats.
+import json { Json }
 import ./divisors { Divisors, SeatsHeld }
 import ./figures { Figure, Votes }
 
-pub data Contender { party: Text, votes: Votes, seats: SeatsHeld }
+pub data Contender is Json { party: Text, votes: Votes, seats: SeatsHeld }
 pub data Contest { contenders: List<Contender>, seats: Size, divisors: Divisors }
 
 // A contender is known by its position in the contest.

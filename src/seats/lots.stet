@@ -20,6 +20,18 @@ pub fn Decision.seats_won_by(self, party: Str) -> Int {
   @outcome.winners.count(at => @contest.contenders[at].party == party)
 }
 
+// A new drawing's order. It's none unless `parties` names each tied party once, and no other.
+pub fn Decision.tied_in_order(self, parties: [Text]) -> List<Contender>? {
+  var undrawn = @outcome.tied.map(at => copy @outcome.standings[at])
+  var order = List<Contender>()
+  for party in parties {
+    at = try undrawn.find_where(contender => contender.party == party)
+    order.push(undrawn.remove(at))
+  }
+
+  if undrawn.is_empty() { order } else { none }
+}
+
 // No figure that missed a seat is higher than one that took a seat.
 pub spec fn Decision.passes_nobody_over(self) -> Bool {
   @outcome.standings.size == @contest.contenders.size and every at, winner in @outcome.standings {

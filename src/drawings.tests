@@ -1,0 +1,121 @@
+import keys
+import tasks
+import server/scenarios { kill, start }
+import ./helpers { Center, admin, open_center, rules_json, test_keys, with_server }
+
+with scenarios
+with Keys, keys.KeyChecks = test_keys()
+
+const south: Str = "/results/districts/south"
+const balancing: Str = "/results/balancing"
+
+fn drawing_of(order: List<Text>) -> Text {
+  json.object().put("order", order).put("minutes", "From an urn, before both agents").finish()
+}
+
+fn draw(center: Center, contest: Str, order: List<Text>) -> scenarios.Reply {
+  center.commissioner.post("{contest}/drawings", drawing_of(order))
+}
+
+// Red has south's first seat, and ties with blue for the second.
+fn with_south_tied() -> Center {
+  center = open_center()
+  center.set_rules(rules_json(balancing_seats: 1))
+  _ = center.count("s1", red: 200, blue: 100, green: 10)
+  center
+}
+
+test "a deciding tie holds up its seat, and balancing, until lots are recorded" {
+  with_server(() => {
+    center = with_south_tied()
+    expect center.seats() == ["red 1+0", "blue 0+0", "green 0+0"]
+    expect center.observer.get(south).json_at("allocation.tie")
+      == `{"seats":1,"parties":["blue","red"]}`
+    for path in ["/results", south, balancing] {
+      expect center.observer.get(path).text_at("status") == "waiting_for_lots"
+    }
+
+    expect draw(center, south, ["red", "blue"]).status() == 201
+    kill()
+    start([])
+    expect center.seats() == ["red 2+0", "blue 0+1", "green 0+0"]
+
+    settled = center.observer.get(south)
+    expect settled.text_at("allocation.awarded.1.reason") == "drawing_of_lots"
+    recorded = center.observer.get("/drawings/{settled.int_at("allocation.tie.drawing_id")}")
+    expect recorded.text_at("drawn.0.party") == "red" and recorded.text_at("recorded_by") == "cora"
+  })
+}
+
+test "only a commissioner records lots, among just the tied parties, and only once" {
+  with_server(() => {
+    center = with_south_tied()
+    for other in [center.observer, center.clerk, center.supervisor, admin()] {
+      expect other.post("{south}/drawings", drawing_of(["red", "blue"])).status() == 403
+    }
+
+    wrong: List<List<Text>> = [
+      [],
+      ["red"],
+      ["red", "red"],
+      ["red", "green"],
+      ["red", "blue", "green"],
+    ]
+    for order in wrong {
+      expect draw(center, south, order).text_at("code") == "wrong_parties"
+    }
+
+    expect draw(center, "/results/districts/north", ["red", "blue"]).text_at("code") == "no_tie"
+    expect draw(center, balancing, ["red", "blue"]).text_at("code") == "district_tied"
+
+    expect draw(center, south, ["blue", "red"]).status() == 201
+    expect draw(center, south, ["red", "blue"]).text_at("code") == "no_tie"
+
+    // Writing the same divisors another way doesn't earn a second drawing.
+    center.set_rules(rules_json(first: [10], step: 10))
+    expect draw(center, south, ["red", "blue"]).text_at("code") == "no_tie"
+  })
+}
+
+test "a drawing holds only for its own district and votes" {
+  with_server(() => {
+    center = with_south_tied()
+    id = draw(center, south, ["blue", "red"]).int_at("id")
+
+    _ = (center.add_district("west", 2), center.add_station("west", "w1"))
+    _ = center.count("w1", red: 200, blue: 100)
+    expect center.observer.get("/results/districts/west").text_at("status") == "waiting_for_lots"
+
+    _ = center.count("s1", red: 201, blue: 100)
+    expect center.observer.get(south).text_at("allocation.last_seat.party") == "red"
+    _ = center.count("s1", red: 202, blue: 101)
+    expect center.observer.get(south).text_at("status") == "waiting_for_lots"
+    _ = center.count("s1", red: 200, blue: 100)
+    expect center.observer.get(south).int_at("allocation.tie.drawing_id") == id
+  })
+}
+
+test "a balancing seat can be tied too" {
+  with_server(() => {
+    center = open_center()
+    center.set_rules(rules_json(balancing_seats: 1))
+    _ = center.count("s1", red: 250, blue: 100, green: 100)
+    expect center.observer.get("/results").text_at("status") == "waiting_for_lots"
+    expect draw(center, balancing, ["green", "blue"]).status() == 201
+    expect center.seats() == ["red 2+0", "green 0+1", "blue 0+0"]
+  })
+}
+
+test "of two drawings that are recorded at once, one stands" {
+  with_server(() => {
+    center = with_south_tied()
+    orders: List<List<Text>> = [["red", "blue"], ["blue", "red"]]
+    statuses =
+      simulate(only: [], () => tasks.map_index(2, i => draw(center, south, orders[i]).status()))
+    expect statuses.sorted() == [201, 409]
+    expect center.observer.get("/drawings").int_at("items.size") == 1
+
+    winner = if statuses[0] == 201 { "red" } else { "blue" }
+    expect center.observer.get(south).text_at("allocation.last_seat.party") == winner
+  })
+}
