@@ -1,4 +1,5 @@
-// Commissioners register the parties, the districts and their polling stations.
+// Commissioners register the parties, the districts and their polling stations. They can remove one
+// that was a mistake, but the foreign keys refuse that with a 409 once anything refers to it.
 import error
 import json { Json }
 import sql { Row }
@@ -12,8 +13,12 @@ import ./inputs { Code, Name, Paging }
 pub fn add_routes(edit router: http.Router<Text>) {
   router.change("POST /parties", add_party)
   router.read("GET /parties", list_parties)
+  router.change("DELETE /parties/:id", remove_party)
   router.change("POST /districts", add_district)
+  router.change("PUT /districts/:id", correct_district)
+  router.change("DELETE /districts/:id", remove_district)
   router.change("POST /districts/:id/stations", add_station)
+  router.change("DELETE /stations/:id", remove_station)
 }
 
 // Every result is worked out when it's asked for, and these quotas bound that work.
@@ -42,6 +47,10 @@ fn add_party(commissioner: Commissioner, edit tx: Tx, new: NewParty) -> Created<
   Created(party)
 }
 
+fn remove_party(commissioner: Commissioner, edit tx: Tx, id: Code) {
+  tx.must_change("delete from {commissioner.parties()} where id = {id}")
+}
+
 fn list_parties(_: Reader, paging: Paging) -> Page<Party> {
   db.page<Party>(access.parties(), "id", paging.page())
 }
@@ -67,6 +76,37 @@ fn add_district(commissioner: Commissioner, edit tx: Tx, new: NewDistrict) -> Cr
 
   check_district_quotas(edit tx)
   Created(district)
+}
+
+data Correction is Json { name: Name, seats: Seats }
+
+// This leaves no history, so it mustn't be a way to change a result.
+fn correct_district(
+  commissioner: Commissioner,
+  edit tx: Tx,
+  id: Code,
+  correction: Correction,
+) -> District {
+  counted = tx.one<Int>("""
+    select sheet.id from {access.counted_sheets()}
+      join {access.stations()} on station.id = sheet.station
+    where station.district = {id} limit 1
+    """)
+  if counted is not none {
+    fail error.conflict("This district has verified sheets.", code: "count_begun")
+  }
+
+  tx.must_change("""
+    update {commissioner.districts()} set name = {correction.name}, seats = {correction.seats}
+    where id = {id}
+    """)
+
+  check_district_quotas(edit tx)
+  district(edit tx, id)
+}
+
+fn remove_district(commissioner: Commissioner, edit tx: Tx, id: Code) {
+  tx.must_change("delete from {commissioner.districts()} where id = {id}")
 }
 
 fn check_district_quotas(edit tx: Tx) {
@@ -101,6 +141,10 @@ fn add_station(
     """)
 
   Created(added else fail id_taken())
+}
+
+fn remove_station(commissioner: Commissioner, edit tx: Tx, id: Code) {
+  tx.must_change("delete from {commissioner.stations()} where id = {id}")
 }
 
 pub fn station(edit tx: Tx, id: Str) -> Station {

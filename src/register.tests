@@ -37,3 +37,29 @@ test "a district has a seat at least, and parliament has a limit" {
     expect center.add_district("last", 995).status() == 201
   })
 }
+
+test "a mistake can be removed until something refers to it" {
+  with_server(() => {
+    center = open_center()
+    _ = (center.enter("n1", red: 1), center.add_party("gold"))
+    for path in ["/parties/red", "/stations/n1", "/districts/south"] {
+      expect center.commissioner.delete(path).status() == 409
+    }
+
+    for path in ["/parties/gold", "/stations/s1", "/districts/south"] {
+      expect center.commissioner.delete(path).status() == 204
+      expect center.commissioner.delete(path).status() == 404
+    }
+  })
+}
+
+test "a district's seats can be corrected until a sheet counts there" {
+  with_server(() => {
+    center = open_center()
+    _ = center.count("n1", red: 1)
+    correction = `{"name":"Corrected","seats":4}`
+    expect center.commissioner.put("/districts/south", correction).int_at("seats") == 4
+    expect center.commissioner.put("/districts/north", correction).text_at("code") == "count_begun"
+    expect center.commissioner.put("/districts/west", correction).status() == 404
+  })
+}
