@@ -1,0 +1,165 @@
+#!/usr/bin/env python3
+"""Counts a whole election through the built server, with many officials at work at once, and
+compares every total and seat with a plain count in fractions. The register is as large as the
+quotas allow."""
+import http.client
+import json
+import os
+import random
+import subprocess
+import time
+from collections import Counter
+from concurrent.futures import ThreadPoolExecutor
+from contextlib import closing, contextmanager
+from fractions import Fraction
+
+ADMIN = "an-admin-token-for-this-script"
+PARTIES = [f"p{n:03}" for n in range(200)]
+SEATS = {f"d{n:03}": {0: 1000, 1: 8}.get(n, 4) for n in range(1000)}
+STATIONS = {f"{district}-{n}": district for district in SEATS for n in range(3)}
+RULES = {
+    "threshold_basis_points": 50,
+    "threshold_applies_to": "balancing_seats",
+    "divisors": {"first": [14, 30], "step": 20},
+    "balancing_seats": 1000,
+}
+
+
+def call(token, method, path, body=None):
+    with closing(http.client.HTTPConnection("127.0.0.1", os.environ["PORT"], timeout=60)) as server:
+        headers = {"Authorization": f"Bearer {token}", "Content-Type": "application/json"}
+        server.request(method, path, body and json.dumps(body), headers)
+        reply = server.getresponse()
+        text = reply.read()
+    assert reply.status in (200, 201), (method, path, reply.status, text)
+    return json.loads(text)
+
+
+def pages(token, path):
+    page = call(token, "GET", path)
+    yield from page["items"]
+    while page.get("next"):
+        page = call(token, "GET", f"{path}?after={page['next']}")
+        yield from page["items"]
+
+
+def hire(role):
+    call(ADMIN, "POST", "/accounts", {"id": role, "name": role, "role": role})
+    return call(ADMIN, "POST", f"/accounts/{role}/token")["token"]
+
+
+def together(work, items):
+    with ThreadPoolExecutor(16) as pool:
+        list(pool.map(work, items))
+
+
+@contextmanager
+def timed(what):
+    start = time.monotonic()
+    yield
+    print(f"{what}: {time.monotonic() - start:.2f} s", flush=True)
+
+
+def make_votes(station):
+    """Every party stands in the largest district. Elsewhere, the ten big ones and a few more do."""
+    rng = random.Random(station)
+    standing = PARTIES if STATIONS[station] == "d000" else PARTIES[:10] + rng.sample(PARTIES[10:], 5)
+    return {party: rng.randrange(1_000_000 // (1 + PARTIES.index(party))) for party in standing}
+
+
+def plain_winners(votes, seats, held):
+    """Writes out the quotients, and takes the highest."""
+    def divisor(earlier_seats):
+        return Fraction(14, 10) if earlier_seats == 0 else Fraction(2 * earlier_seats + 1)
+
+    table = [(votes[party] / divisor(held[party] + n), party) for party in votes for n in range(seats + 1)]
+    table.sort(reverse=True)
+    assert table[seats - 1][0] > table[seats][0], "these votes would need lots"
+    return Counter(party for _, party in table[:seats])
+
+
+def register(commissioner):
+    for party in PARTIES:
+        call(commissioner, "POST", "/parties", {"id": party, "name": party})
+    for district, seats in SEATS.items():
+        call(commissioner, "POST", "/districts", {"id": district, "name": district, "seats": seats})
+
+    def add_station(station):
+        path = f"/districts/{STATIONS[station]}/stations"
+        call(commissioner, "POST", path, {"id": station, "name": station})
+
+    together(add_station, STATIONS)
+    call(commissioner, "PUT", "/rules", RULES)
+
+
+def count(clerk, supervisor):
+    def count_station(station):
+        votes = make_votes(station)
+        sheet = {"ballots_cast": sum(votes.values()) + 3, "spoiled": 3, "votes": votes}
+        entered = call(clerk, "POST", f"/stations/{station}/sheets", sheet)
+        call(supervisor, "POST", f"/sheets/{entered['id']}/verify")
+
+    together(count_station, STATIONS)
+
+
+def check(observer):
+    polled = {district: Counter() for district in SEATS}
+    for station, district in STATIONS.items():
+        polled[district].update(make_votes(station))
+    national = sum(polled.values(), Counter())
+
+    with timed("the districts' totals"):
+        assert {each["id"]: each["totals"]["votes"] for each in pages(observer, "/districts")} == polled
+    for station in pages(observer, "/districts/d000/stations"):
+        assert station["counted_sheet"]["votes"] == make_votes(station["id"])
+
+    with timed("the parliament"):
+        results = call(observer, "GET", "/results")
+    assert results["status"] == "complete" and results["seats_awarded"] == 6000
+    assert results["totals"]["votes"] == national
+
+    won = {district: plain_winners(polled[district], SEATS[district], Counter()) for district in SEATS}
+    assert {each["id"]: Counter(each["winners"]) for each in results["districts"]} == won
+
+    held = sum(won.values(), Counter())
+    threshold = Fraction(1, 200) * sum(national.values())
+    balancing = plain_winners({party: n for party, n in national.items() if n >= threshold}, 1000, held)
+    assert +Counter({each["party"]: each["seats"] for each in results["parties"]}) == held + balancing
+
+    for path, expected in [("/results/districts/d000", won["d000"]), ("/results/balancing", balancing)]:
+        with timed(path):
+            seats = call(observer, "GET", path)["allocation"]["awarded"]
+        assert Counter(seat["party"] for seat in seats) == expected
+
+
+def wait_for(server):
+    for _ in range(600):
+        assert server.poll() is None, "the server stopped"
+        try:
+            return call(ADMIN, "GET", "/accounts")
+        except ConnectionError:
+            time.sleep(0.1)
+    raise TimeoutError("the server didn't start")
+
+
+def main():
+    with open("server.log", "w") as log:
+        settings = {**os.environ, "ADMIN_TOKEN": ADMIN}
+        server = subprocess.Popen([os.environ["PROGRAM"]], env=settings, stdout=log, stderr=log)
+    try:
+        wait_for(server)
+        with timed("the register"):
+            register(hire("commissioner"))
+        with timed(f"{len(STATIONS)} sheets"):
+            count(hire("clerk"), hire("supervisor"))
+        check(hire("observer"))
+    except Exception:
+        subprocess.run(["tail", "-20", "server.log"])
+        raise
+    finally:
+        server.terminate()
+        server.wait()
+
+
+if __name__ == "__main__":
+    main()
