@@ -6,14 +6,14 @@ import sql { Row }
 import server/db { Page, Tx }
 import server/http
 import server/verbs { Verbs }
-import ./access { Reader }
+import ./access { Districts, Reader }
 import ./inputs { Code, Paging }
-import ./register { Station }
+import ./register { District, Station }
 import ./sheets { Sheet }
 
 pub fn add_routes(edit router: http.Router<Text>) {
   router.query("GET /totals", show_nation)
-  router.read("GET /districts", list_districts)
+  router.query("GET /districts", list_districts)
   router.query("GET /districts/:id", show_district)
   router.query("GET /districts/:id/stations", list_stations)
   router.query("GET /stations/:id", show_station)
@@ -51,40 +51,57 @@ pub fn of_nation(districts: [CountedDistrict]) -> Totals {
 // ## Districts
 
 pub data CountedDistrict is Json, Row { id: Text, name: Text, seats: Size, totals: Totals }
+data DistrictVotes is Row { district: Text, votes: json.AsText<Map<Text, Size>> }
 
-fn counted_districts() -> sql.Rows<CountedDistrict> {
-  """
-    select district.id, district.name, district.seats, papers.*, polled.votes
-    from {access.districts()},
-      lateral (
-        select count(*) as stations, count(sheet.id) as stations_counted,
-          coalesce(sum(sheet.ballots_cast), 0)::bigint as ballots_cast,
-          coalesce(sum(sheet.spoiled), 0)::bigint as spoiled,
-          coalesce(sum(sheet.valid_votes), 0)::bigint as valid_votes
-        from {access.stations()} left join {access.counted_sheets()} on sheet.station = station.id
-        where station.district = district.id) papers,
-      lateral (
-        select coalesce(jsonb_object_agg(party, votes), '\{}') as votes
-        from (
-          select sheet_vote.party, sum(sheet_vote.votes) as votes
-          from {access.stations()}
-            join {access.counted_sheets()} on sheet.station = station.id
-            join {access.sheet_votes()} on sheet_vote.sheet_id = sheet.id
-          where station.district = district.id
-          group by sheet_vote.party) by_party) polled
-    """
+// The papers and the votes are summed in separate statements. With a subquery for each district,
+// Postgres read every sheet for each, while its statistics lagged behind the count.
+fn add_up(edit tx: Tx, districts: sql.Rows<Districts>) -> List<CountedDistrict> {
+  var counted = tx.all<CountedDistrict>("""
+    select district.id, district.name, district.seats,
+      count(station.id) as stations, count(sheet.id) as stations_counted,
+      coalesce(sum(sheet.ballots_cast), 0)::bigint as ballots_cast,
+      coalesce(sum(sheet.spoiled), 0)::bigint as spoiled,
+      coalesce(sum(sheet.valid_votes), 0)::bigint as valid_votes,
+      '\{}' as votes
+    from {districts}
+      left join {access.stations()} on station.district = district.id
+      left join {access.counted_sheets()} on sheet.station = station.id
+    group by district.id, district.name, district.seats
+    order by district.id
+    """)
+
+  polled = tx.all<DistrictVotes>("""
+    select district, coalesce(json_object_agg(party, votes), '\{}') as votes
+    from (
+      select station.district, sheet_vote.party, sum(sheet_vote.votes) as votes
+      from {districts}
+        join {access.stations()} on station.district = district.id
+        join {access.counted_sheets()} on sheet.station = station.id
+        join {access.sheet_votes()} on sheet_vote.sheet_id = sheet.id
+      group by station.district, sheet_vote.party) by_party
+    group by district
+    """)
+
+  for edit district in counted {
+    if polled.first_where(each => each.district == district.id) is some(found) {
+      district.totals.votes = found.votes
+    }
+  }
+
+  counted
 }
 
-pub fn of_districts(edit tx: Tx) -> List<CountedDistrict> {
-  tx.all<CountedDistrict>("select * from {counted_districts()} order by id")
-}
+pub fn of_districts(edit tx: Tx) -> List<CountedDistrict> { add_up(edit tx, access.districts()) }
 
-fn list_districts(_: Reader, paging: Paging) -> Page<CountedDistrict> {
-  db.page<CountedDistrict>(counted_districts(), "id", paging.page())
+fn list_districts(_: Reader, edit tx: Tx, paging: Paging) -> Page<CountedDistrict> {
+  page = tx.page<District>(access.districts(), "id", paging.page())
+  ids = page.items.map(district => copy district.id.value)
+  Page { items: add_up(edit tx, access.districts().where("id = any({ids})")), next: page.next }
 }
 
 fn show_district(_: Reader, edit tx: Tx, id: Code) -> CountedDistrict {
-  error.found(tx.find<CountedDistrict>(counted_districts(), id))
+  [district] = add_up(edit tx, access.districts().where("id = {id}")) else fail error.not_found()
+  district
 }
 
 // ## Stations
