@@ -15,6 +15,8 @@ import ./totals { CountedDistrict }
 // `parliament.districts` is in the same order as `districts`.
 pub data Count { in_force: rules.Version, districts: List<CountedDistrict>, parliament: Parliament }
 
+pub fn latest() -> Count { totals.in_turn(() => db.snapshot(tx => load(edit tx))) }
+
 pub fn load(edit tx: Tx) -> Count {
   in_force = rules.current(edit tx)
     else fail error.conflict("The commissioners haven't set the rules yet.", code: "no_rules")

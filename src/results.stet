@@ -1,6 +1,5 @@
 // The parliament, and the comparison behind each of its seats.
 import json { Json }
-import server/db { Tx }
 import server/http
 import server/verbs { Verbs }
 import ./access { Reader }
@@ -11,9 +10,9 @@ import ./seats/parliament { PartyResult }
 import ./totals { Totals }
 
 pub fn add_routes(edit router: http.Router<Text>) {
-  router.query("GET /results", show_parliament)
-  router.query("GET /results/districts/:id", show_district)
-  router.query("GET /results/balancing", show_balancing)
+  router.read("GET /results", show_parliament)
+  router.read("GET /results/districts/:id", show_district)
+  router.read("GET /results/balancing", show_balancing)
 }
 
 data NationalResult is Json {
@@ -29,8 +28,8 @@ data NationalResult is Json {
 
 data DistrictSummary { id: Text, name: Text, status: Status, seats: Int, winners: List<Text> }
 
-fn show_parliament(_: Reader, edit tx: Tx) -> NationalResult {
-  now = count.load(edit tx)
+fn show_parliament(_: Reader) -> NationalResult {
+  now = count.latest()
   NationalResult {
     status: now.status(),
     rules_version: now.in_force.version.value,
@@ -58,8 +57,8 @@ fn summarize_district(now: Count, at: Size) -> DistrictSummary {
 // Balancing has no allocation while a district waits for lots.
 data ContestResult is Json { status: Status, rules_version: Int, allocation: Explanation? }
 
-fn show_district(_: Reader, edit tx: Tx, id: Code) -> ContestResult {
-  now = count.load(edit tx)
+fn show_district(_: Reader, id: Code) -> ContestResult {
+  now = count.latest()
   at = now.find_district(id)
   ContestResult {
     status: now.district_status(at),
@@ -68,8 +67,8 @@ fn show_district(_: Reader, edit tx: Tx, id: Code) -> ContestResult {
   }
 }
 
-fn show_balancing(_: Reader, edit tx: Tx) -> ContestResult {
-  now = count.load(edit tx)
+fn show_balancing(_: Reader) -> ContestResult {
+  now = count.latest()
   ContestResult {
     status: now.balancing_status(),
     rules_version: now.in_force.version.value,

@@ -1,4 +1,5 @@
 import keys
+import tasks
 import server/scenarios
 import ./helpers { Center, open_center, rules_json, test_keys, with_server }
 
@@ -71,5 +72,15 @@ test "a district with no valid votes leaves its seats unfilled" {
     center.set_rules(rules_json())
     for (station, red) in [("n1", 5), ("n2", 5), ("s1", 0)] { _ = center.count(station, red) }
     expect statuses(center) == ["seats_unfilled", "complete", "seats_unfilled", "complete"]
+  })
+}
+
+test "each of a crowd of observers gets a turn" {
+  with_server(() => {
+    center = open_center()
+    center.set_rules(rules_json())
+    _ = center.count("s1", red: 10, blue: 7)
+    seen = tasks.map_index(20, _ => center.observer.get("/results").int_at("seats_awarded"))
+    expect seen.all(seats => seats == 4)
   })
 }

@@ -5,6 +5,7 @@ import json { Json }
 import sql { Row }
 import server/db { Page, Tx }
 import server/http
+import server/slots
 import server/verbs { Verbs }
 import ./access { Districts, Reader }
 import ./inputs { Code, Paging }
@@ -12,7 +13,7 @@ import ./register { District, Station }
 import ./sheets { Sheet }
 
 pub fn add_routes(edit router: http.Router<Text>) {
-  router.query("GET /totals", show_nation)
+  router.read("GET /totals", show_nation)
   router.query("GET /districts", list_districts)
   router.query("GET /districts/:id", show_district)
   router.query("GET /districts/:id/stations", list_stations)
@@ -30,7 +31,16 @@ pub data Totals is Json, Row {
 
 // ## The nation
 
-fn show_nation(_: Reader, edit tx: Tx) -> Totals { of_nation(of_districts(edit tx)) }
+// Reads of every sheet take turns, so that a crowd of observers leaves some of the database's
+// connections for the clerks.
+pub fn in_turn<R>(read_all: fn() -> R fails error.Error) -> R {
+  slots.run_when_free("whole count", () => 4, 20s, read_all)
+    else fail error.new(429, "Too many are asking for results. Try again shortly.", code: "busy")
+}
+
+fn show_nation(_: Reader) -> Totals {
+  of_nation(in_turn(() => db.snapshot(tx => of_districts(edit tx))))
+}
 
 pub fn of_nation(districts: [CountedDistrict]) -> Totals {
   var votes = Map<Text, Size>()
