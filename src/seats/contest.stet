@@ -16,6 +16,8 @@ pub data Outcome {
 
 // The figure with which it competes for its next seat.
 pub fn Contender.next_figure(self, divisors: Divisors) -> Figure {
+  claim result.votes == @votes and result.divisor == divisors.after(@seats)
+
   Figure { votes: @votes, divisor: divisors.after(@seats) }
 }
 

@@ -17,10 +17,16 @@ pub data Divisors is Json { first: Terms, step: Term }
 
 // The divisor for the next seat of a party that holds this many.
 pub fn Divisors.after(self, seats: SeatsHeld) -> Divisor {
+  claim if seats < @first.size { result == @first[seats] }
   claim never panics
 
   last = @first.size - 1
   if seats <= last { @first[seats] } else { @first[last] + (seats - last) * @step }
+}
+
+pub proof fn later_divisors_follow_the_step(divisors: Divisors, seats: SeatsHeld) {
+  require seats >= divisors.first.size
+  claim divisors.after(seats) == divisors.after(seats - 1) + divisors.step
 }
 
 // So a party's figure falls with every seat, and it never ties with itself.

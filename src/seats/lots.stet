@@ -52,6 +52,13 @@ pub fn decide(contest: Contest, drawings: [Drawing]) -> Decision {
     or result.waits_for_lots()
     or contest.contenders.is_empty()
 
+  // Seats only wait if the highest figure is shared by more parties than there are seats left.
+  claim if result.waits_for_lots() {
+    are_leaders(result.outcome.tied, result.outcome.standings, contest.divisors)
+      and 0 < contest.seats - result.outcome.winners.size < result.outcome.tied.size
+  }
+
+  // Nobody loses to an equal figure, except by a recorded drawing.
   claim if result.drawing is some(drawing) {
     drawings.has(drawing)
   } else {
