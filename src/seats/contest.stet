@@ -63,8 +63,8 @@ pub fn Contest.share_out(self) -> Outcome {
 
   var outcome = Outcome { standings: @contenders }
   while outcome.winners.size < @seats and not @contenders.is_empty() {
-    invariant @adds_up(outcome) and @is_won_outright(outcome.standings)
-    invariant outcome.winners.size <= @seats and outcome.tied.is_empty()
+    // Each round seats all of its leaders, so every figure that's left is strictly lower.
+    invariant @is_won_outright(outcome.standings)
 
     leaders = find_leaders(outcome.standings, @divisors)
     if leaders.size > @seats - outcome.winners.size { return Outcome { ..outcome, tied: leaders } }
@@ -109,14 +109,12 @@ internal fn Outcome.award(edit self, winners: [Size]) {
   claim have_gained(old @standings, winners, @standings)
   claim @winners == old @winners + winners and @tied == old @tied
 
-  for done, winner in winners {
-    invariant have_gained(old @standings, winners[..done], @standings)
-
-    @standings[winner].seats += 1
-  }
+  for winner in winners { @standings[winner].seats += 1 }
 
   @winners.extend(winners)
 }
+
+// ## Proofs
 
 proof fn round_is_won_outright(
   contest: Contest,

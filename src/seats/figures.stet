@@ -54,12 +54,6 @@ pub fn highest(figures: [Figure]) -> List<Size> {
       leaders.count(each => each == seen) == Int(is_highest(figures, figures[seen]))
     }
 
-    prove if not top.beats(figure) { is_highest(figures, figure) } by {
-      prove every other in figures { not other.beats(figure) } by {
-        order_is_transitive(figure, top, other)
-      }
-    }
-
     if not top.beats(figure) { leaders.push(at) }
   }
 

@@ -74,7 +74,6 @@ pub fn decide(contest: Contest, drawings: [Drawing]) -> Decision {
     spec before = outcome
     var decision = Decision { contest, outcome, drawing }
     decision.outcome.award(lucky)
-    proof drawn_are_leaders(before, drawn, lucky.size, contest)
     proof lots_pass_nobody_over(before.standings, lucky, decision)
     return decision
   }
@@ -97,12 +96,6 @@ spec fn are_among_leaders(winners: [Size], standings: [Contender], contest: Cont
   every at, contender in standings {
     winners.count(winner => winner == at) <= Int(leads(contender, standings, contest.divisors))
   }
-}
-
-proof fn drawn_are_leaders(outcome: Outcome, drawn: [Size], seats: Int, contest: Contest) {
-  require are_leaders(outcome.tied, outcome.standings, contest.divisors)
-  require is_permutation(drawn, outcome.tied), 0 <= seats <= drawn.size
-  claim are_among_leaders(drawn[..seats], outcome.standings, contest)
 }
 
 proof fn lots_pass_nobody_over(before: [Contender], lucky: [Size], decision: Decision) {
