@@ -25,13 +25,13 @@ RULES = {
 }
 
 
-def call(token, method, path, body=None):
+def call(token, method, path, body=None, statuses=(200, 201)):
     with closing(http.client.HTTPConnection("127.0.0.1", os.environ["PORT"], timeout=60)) as server:
         headers = {"Authorization": f"Bearer {token}", "Content-Type": "application/json"}
         server.request(method, path, body and json.dumps(body), headers)
         reply = server.getresponse()
         text = reply.read()
-    assert reply.status in (200, 201), (method, path, reply.status, text)
+    assert reply.status in statuses, (method, path, reply.status, text)
     return json.loads(text)
 
 
@@ -83,6 +83,10 @@ def register(commissioner):
         call(commissioner, "POST", "/parties", {"id": party, "name": party})
     for district, seats in SEATS.items():
         call(commissioner, "POST", "/districts", {"id": district, "name": district, "seats": seats})
+
+    extra = {"id": "extra", "name": "One too many"}
+    assert call(commissioner, "POST", "/parties", extra, [409])["code"] == "over_quota"
+    assert call(commissioner, "POST", "/districts", {**extra, "seats": 1}, [409])["code"] == "over_quota"
 
     def add_station(station):
         path = f"/districts/{STATIONS[station]}/stations"
