@@ -18,3 +18,20 @@
 7. Nobody does another role's job, and nobody rewrites a sheet, a version of the rules or a drawing.
 
 ## Other rules
+- An account has one role for good. The admin can change nothing but accounts, and still has to be trusted, since they can issue a token for any of the others.
+- An id is 1 to 40 lower-case letters, digits or hyphens. A station's is unique across the nation.
+- There can be 200 parties and 1,000 districts. A district has 1 to 1,000 seats, all of them together 5,000, and there can be 1,000 balancing seats. A number on a sheet is at most 10,000,000.
+- Every party stands in every district. One that's left off a sheet has no votes there, and one with no votes in a contest takes no seat in it.
+- A district can't be corrected while it has a verified sheet.
+- A sheet that doesn't add up is saved, and shows its discrepancy, but it can only be rejected.
+- A station has one pending sheet at a time. A correction is a new sheet, and the last one counts until that's verified.
+- A verified sheet can still be rejected. Its station is then uncounted, and no earlier sheet comes back.
+- There are no results until the rules are set. The same divisors serve the districts and balancing. They have to rise, and those in `first`, like the step, are at most 1,000,000.
+- Exactly the threshold is enough. Spoiled papers aren't part of the vote that it's a share of.
+- Every balancing seat is given out, even if the districts were already proportional.
+- Equal figures need no lots if there's a seat for each. They're then listed in the order of the parties' ids.
+- No balancing seat is awarded while any district waits for lots.
+- A tie is the same one if it's in the same contest, among the same parties, with the same votes and seats. Its drawing lapses if a correction or new rules change that, and applies again if the tie comes back.
+- `votes_to_overtake` supposes that nothing else changes, including who meets the threshold and, for balancing, who won the districts.
+- A result is provisional while a district that could change it has no stations.
+- Requests for the nation's totals or for results take turns, and one that has waited 20 seconds gets 429.
