@@ -37,9 +37,9 @@ Red takes both of North's seats, and blue the balancing seat. The last reply sho
 ```json
 "last_seat": {"party": "red", "figure": {"votes": 700, "divisor": 2}, "rivals": [
   {"party": "blue", "figure": {"votes": 300, "divisor": 1},
-   "winner_product": "700", "rival_product": "600", "votes_to_overtake": 51}]}
+   "winner_product": "700", "rival_product": "600", "votes_to_overtake": "51"}]}
 ```
-The products are in quotes so that no JSON reader rounds them.
+Those last three can be very large, and are in quotes so that no JSON reader rounds them.
 
 ## The API
 | Who | Route | What it takes or does |

@@ -34,7 +34,7 @@ test "sheets become a parliament, with the comparison behind each seat" {
     expect north.text_at("allocation.awarded.2.runner_up.party") == "green"
     expect north.text_at("allocation.awarded.2.runner_up.winner_product") == "500"
     expect north.text_at("allocation.awarded.2.runner_up.rival_product") == "380"
-    expect north.int_at("allocation.last_seat.rivals.0.votes_to_overtake") == 61
+    expect north.text_at("allocation.last_seat.rivals.0.votes_to_overtake") == "61"
     expect center.observer.get("/results/districts/west").status() == 404
 
     balancing = center.observer.get("/results/balancing")

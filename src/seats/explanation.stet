@@ -20,7 +20,7 @@ pub data Rival {
   figure: Figure,
   winner_product: i128,  // The winner's votes times the rival's divisor.
   rival_product: i128,   // The rival's votes times the winner's divisor.
-  votes_to_overtake: Int,
+  votes_to_overtake: i128,
 }
 
 // The rivals are sorted by the votes that they lacked. So the closest needn't be the runner-up,
@@ -52,11 +52,7 @@ pub fn explain(decision: Decision) -> Explanation {
     })
 
     if seats_left == 1 {
-      last_seat = LastSeat {
-        party,
-        figure,
-        rivals: rivals.sorted_by(rival => rival.votes_to_overtake),
-      }
+      last_seat = LastSeat { party, figure, rivals: closest_first(rivals) }
     }
 
     standings[winner].seats += 1
@@ -83,6 +79,11 @@ fn compare(winning: Figure, rival: Contender, divisors: Divisors) -> Rival {
 
 fn strongest(rivals: [Rival]) -> Rival? {
   rivals[try figures.highest(rivals.map(rival => rival.figure)).first()]
+}
+
+fn closest_first(take rivals: List<Rival>) -> List<Rival> {
+  rivals.sort_with((a, b) => a.votes_to_overtake < b.votes_to_overtake)
+  rivals
 }
 
 fn reason_for(rivals: [Rival], seats_left: Int) -> Reason {

@@ -68,9 +68,10 @@ test "the votes that a rival lacked would gain it a seat, and one fewer wouldn't
 
   expect last_seat.rivals.size == 3
   for rival in last_seat.rivals {
+    lacked = Int(rival.votes_to_overtake)
     held = decision.seats_won_by(rival.party)
-    expect seats_with_more_votes(contest, rival.party, rival.votes_to_overtake) == held + 1
-    expect seats_with_more_votes(contest, rival.party, rival.votes_to_overtake - 1) == held
+    expect seats_with_more_votes(contest, rival.party, lacked) == held + 1
+    expect seats_with_more_votes(contest, rival.party, lacked - 1) == held
   }
 }
 

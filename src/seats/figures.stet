@@ -61,11 +61,11 @@ pub fn highest(figures: [Figure]) -> List<Size> {
 }
 
 // The fewest extra votes with which this figure would beat the other.
-pub fn Figure.votes_to_beat(self, other: Figure) -> Int {
+pub fn Figure.votes_to_beat(self, other: Figure) -> i128 {
   require not @beats(other)
   claim result >= 1
   claim (@votes + result) * other.divisor > other.votes * @divisor
   claim (@votes + result - 1) * other.divisor <= other.votes * @divisor
 
-  Int((other.cross_product(self) - @cross_product(other)) / other.divisor + 1)
+  (other.cross_product(self) - @cross_product(other)) / other.divisor + 1
 }

@@ -15,3 +15,8 @@ test "equal figures are all highest" {
   expect highest([figure(100, 1), figure(99, 1), figure(300, 3)]) == [0, 2]
   expect highest([]).is_empty()
 }
+
+test "the steepest divisors can put a margin past 64 bits" {
+  expect "{figure(1, 5_000_000_000).votes_to_beat(figure(2_000_000_000, 1))}"
+    == "10000000000000000000"
+}
