@@ -106,6 +106,30 @@ test "a balancing seat can be tied too" {
   })
 }
 
+// With a step of 1, red takes both of south's seats, and blue and green tie for the balancing seat.
+// With a step of 2, they tie for south's second seat, with the very same votes and seats.
+test "a district's drawing doesn't settle the same tie in balancing, nor the other way round" {
+  ((drawn, drawn_step), (other, other_step)) =
+    each(((south, 2), (balancing, 1)), ((balancing, 1), (south, 2)))
+
+  with_server(() => {
+    center = open_center()
+    _ = center.count("s1", red: 250, blue: 100, green: 100)
+    center.set_rules(rules_json(step: drawn_step, balancing_seats: 1))
+    first = draw(center, drawn, ["green", "blue"])
+    expect center.observer.get(drawn).text_at("allocation.last_seat.party") == "green"
+
+    center.set_rules(rules_json(step: other_step, balancing_seats: 1))
+    expect center.observer.get(other).json_at("allocation.tie")
+      == `{"seats":1,"parties":["blue","green"]}`
+
+    second = draw(center, other, ["blue", "green"])
+    expect second.json_at("drawn.0") == first.json_at("drawn.1")
+    expect second.json_at("drawn.1") == first.json_at("drawn.0")
+    expect center.observer.get(other).text_at("allocation.last_seat.party") == "blue"
+  })
+}
+
 test "of two drawings that are recorded at once, one stands" {
   with_server(() => {
     center = with_south_tied()

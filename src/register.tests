@@ -38,6 +38,19 @@ test "a district has a seat at least, and parliament has a limit" {
   })
 }
 
+test "a correction can't take parliament past its limit" {
+  with_server(() => {
+    center = open_center()
+    for n in 0..4 { _ = center.add_district("large-{n}", 1000) }
+
+    too_many = center.commissioner.put("/districts/south", `{"name":"South","seats":998}`)
+    expect too_many.text_at("code") == "over_quota"
+    expect center.observer.get("/districts/south").int_at("seats") == 2
+    expect center.commissioner.put("/districts/south", `{"name":"South","seats":997}`).status()
+      == 200
+  })
+}
+
 test "a mistake can be removed until something refers to it" {
   with_server(() => {
     center = open_center()

@@ -1,7 +1,7 @@
 import keys
 import tasks
 import server/scenarios
-import ./helpers { Center, open_center, rules_json, test_keys, with_server }
+import ./helpers { Center, hire, open_center, rules_json, test_keys, with_server }
 
 with scenarios
 with Keys, keys.KeyChecks = test_keys()
@@ -63,6 +63,32 @@ test "a result is provisional until every station that could change it is counte
 
     center.set_rules(rules_json(500, "all_seats"))
     expect statuses(center).all(status => status == "provisional")
+  })
+}
+
+test "a result is provisional while a district that could change it has no stations" {
+  with_server(() => {
+    center = open_center()
+    center.set_rules(rules_json())
+    for station in ["n1", "n2", "s1"] { _ = center.count(station, red: 5) }
+    expect center.add_district("west", 1).status() == 201
+    expect statuses(center) == ["provisional", "complete", "complete", "provisional"]
+    expect center.observer.get("/results/districts/west").text_at("status") == "provisional"
+
+    center.set_rules(rules_json(500, "all_seats"))
+    expect statuses(center).all(status => status == "provisional")
+    expect center.commissioner.delete("/districts/west").status() == 204
+    expect statuses(center).all(status => status == "complete")
+  })
+}
+
+test "a nation with no districts is provisional" {
+  with_server(() => {
+    commissioner = hire("cora", :commissioner)
+    expect commissioner.put("/rules", rules_json(balancing_seats: 0)).status() == 200
+    for path in ["/results", "/results/balancing"] {
+      expect commissioner.get(path).text_at("status") == "provisional"
+    }
   })
 }
 
