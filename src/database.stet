@@ -119,5 +119,16 @@ pub Migrations is db.Schema {
     ),
     db_rules.on_update("drawing_is_final", "drawing", "false"),
     db_rules.on_delete("drawing_is_kept", "drawing", "false"),
+    // Two lists that contain each other have the same contenders, in whatever order.
+    db_rules.on_insert(
+      "tie_is_drawn_once",
+      "drawing",
+      """
+        not exists (
+          select 1 from drawing other
+          where other.id <> new.id and other.district is not distinct from new.district
+            and other.drawn @> new.drawn and new.drawn @> other.drawn)
+        """,
+    ),
   ]
 }

@@ -1,22 +1,30 @@
 // The database keeps its rules even against statements that no route sends.
+import json
 import keys
 import sql
+import tasks
 import server/scenarios
 import server/test_db
 import ./helpers { open_center, rules_json, test_keys, with_server }
+import ./seats/contest { Contender }
 
 with scenarios
 with Keys, keys.KeyChecks = test_keys()
 
-fn breaks_rule(rule: Str, statement: Sql) -> Bool {
+// Why the database refused the statement, or none if it was committed.
+fn refusal_of(statement: Sql) -> Text? {
   with db.Pool = db.new_pool(), db.Db = test_db.of_scene() {
     db.transaction(tx => tx.execute(db.unchecked(statement))) catch e {
-      if e.cause is :duplicate(name) | :constraint(name) { return name == rule }
-      return "{e.reason}".ends_with(rule)
+      if e.cause is :duplicate(name) | :constraint(name) { return "{name}" }
+      return "{e.reason}"
     }
   }
 
-  false
+  none
+}
+
+fn breaks_rule(rule: Str, statement: Sql) -> Bool {
+  refusal_of(statement) is some(why) and why.words().last() == rule
 }
 
 test "a sheet can't be counted wrongly, or rewritten" {
@@ -65,5 +73,51 @@ test "a version of the rules and a drawing are final" {
     expect breaks_rule("rule_version_is_kept", "delete from rule_version")
     expect breaks_rule("drawing_is_final", "update drawing set drawn = '[]'")
     expect breaks_rule("drawing_is_kept", "delete from drawing")
+
+    redrawn = [Contender { ..blue, votes: 1 }, Contender { ..red, votes: 2, seats: 1 }]
+    expect breaks_rule("tie_is_drawn_once", draw_by_hand("south", redrawn))
+  })
+}
+
+const red = Contender { party: "red", votes: 5, seats: 0 }
+const blue = Contender { ..red, party: "blue" }
+const green = Contender { ..red, party: "green" }
+
+fn draw_by_hand(district: Str?, order: [Contender]) -> Sql {
+  """
+    insert into drawing (district, drawn, minutes, recorded_by)
+    values ({district}, {json.encode(order)}::text::jsonb, 'From an urn', 'cora')
+    """
+}
+
+test "a tie can't be drawn twice, in any order, but another tie can be drawn" {
+  ties: List<List<Contender>> = [
+    [red, blue],
+    [red, blue, green],
+    [red, green],
+    [red, Contender { ..blue, votes: 10 }],
+    [red, Contender { ..blue, seats: 1 }],
+  ]
+  contests: List<Text?> = ["north", none, "south"]
+
+  with_server(() => {
+    _ = open_center()
+    for contest in contests {
+      for tie in ties {
+        expect refusal_of(draw_by_hand(contest, tie)) is none
+        expect breaks_rule("tie_is_drawn_once", draw_by_hand(contest, tie))
+        expect breaks_rule("tie_is_drawn_once", draw_by_hand(contest, tie.reversed()))
+      }
+    }
+  })
+}
+
+test "of two drawings for one tie that are written at once, one is refused" {
+  with_server(() => {
+    _ = open_center()
+    orders = [[red, blue], [blue, red]]
+    refused =
+      tasks.map_index(2, i => breaks_rule("tie_is_drawn_once", draw_by_hand(none, orders[i])))
+    expect refused.sorted() == [false, true]
   })
 }
