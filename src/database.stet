@@ -3,6 +3,15 @@ import server/db
 import server/db_rules
 import server/idempotency_sql
 
+// These two are part of steps that have run, so they can't be edited either.
+const district_is_uncounted: Literal = """
+  not exists (
+    select 1 from station join sheet on sheet.station = station.id
+    where station.district = old.id and sheet.status = 'verified')
+  """
+
+const station_has_no_sheet: Literal = "not exists (select 1 from sheet where station = old.id)"
+
 pub type Migrations {}
 
 // At startup the server runs any of these that it hasn't run before. To change a table, add a step
@@ -130,5 +139,10 @@ pub Migrations is db.Schema {
             and other.drawn @> new.drawn and new.drawn @> other.drawn)
         """,
     ),
+    db_rules.on_update("counted_district_is_final", "district", district_is_uncounted),
+    db_rules.on_update("reported_station_is_final", "station", station_has_no_sheet),
+    // A foreign key doesn't stop one statement from deleting a row and adding it back changed.
+    db_rules.on_delete("counted_district_is_kept", "district", district_is_uncounted),
+    db_rules.on_delete("reported_station_is_kept", "station", station_has_no_sheet),
   ]
 }

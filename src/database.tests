@@ -121,3 +121,44 @@ test "of two drawings for one tie that are written at once, one is refused" {
     expect refused.sorted() == [false, true]
   })
 }
+
+fn replace_district(id: Str) -> Sql {
+  """
+    with gone as (delete from district where id = {id} returning *)
+    insert into district select id, name, seats + 1 from gone
+    """
+}
+
+test "a district's seats can't change while a sheet counts there" {
+  with_server(() => {
+    center = open_center()
+    (counted, _) = (center.count("n2", red: 1), center.enter("s1", red: 1))
+    add_seat: Sql = "update district set seats = seats + 1 where id = 'north'"
+    expect breaks_rule("counted_district_is_final", add_seat)
+    expect breaks_rule("counted_district_is_kept", replace_district("north"))
+    expect refusal_of(replace_district("south")) is none
+
+    _ = center.reject(counted)
+    expect refusal_of(add_seat) is none
+  })
+}
+
+test "a station that has a sheet stays in its district" {
+  with_server(() => {
+    center = open_center()
+    _ = center.count("n1", red: 1)
+    expect breaks_rule(
+      "reported_station_is_final",
+      "update station set district = 'south' where id = 'n1'",
+    )
+    expect breaks_rule(
+      "reported_station_is_kept",
+      """
+        with gone as (delete from station where id = 'n1' returning *)
+        insert into station select id, name, 'south' from gone
+        """,
+    )
+
+    expect refusal_of("update station set district = 'south' where id = 'n2'") is none
+  })
+}

@@ -1,4 +1,5 @@
 import keys
+import tasks
 import server/scenarios { anonymous }
 import ./helpers { admin, open_center, test_keys, with_server }
 
@@ -74,5 +75,23 @@ test "a district's seats can be corrected until a sheet counts there" {
     expect center.commissioner.put("/districts/south", correction).int_at("seats") == 4
     expect center.commissioner.put("/districts/north", correction).text_at("code") == "count_begun"
     expect center.commissioner.put("/districts/west", correction).status() == 404
+  })
+}
+
+test "a correction that races a district's first verification is either made or refused" {
+  with_server(() => {
+    center = open_center()
+    sheet = center.enter("s1", red: 1)
+    (verified, corrected) = simulate(
+      only: [],
+      () => tasks.all(
+        () => center.verify(sheet),
+        () => center.commissioner.put("/districts/south", `{"name":"South","seats":4}`),
+      ),
+    )
+
+    expect verified.status() == 200
+    seats = center.observer.get("/districts/south").int_at("seats")
+    expect (corrected.status(), seats) is (200, 4) | (409, 2)
   })
 }
