@@ -144,5 +144,21 @@ pub Migrations is db.Schema {
     // A foreign key doesn't stop one statement from deleting a row and adding it back changed.
     db_rules.on_delete("counted_district_is_kept", "district", district_is_uncounted),
     db_rules.on_delete("reported_station_is_kept", "station", station_has_no_sheet),
+    db_rules.on_insert(
+      "sheet_starts_pending",
+      "sheet",
+      "new.status = 'pending' and new.verified_by is null and new.verified_at is null",
+    ),
+    // A sheet only becomes verified once, by `sheet_only_moves_on`.
+    db_rules.on_update(
+      "sheet_keeps_its_history",
+      "sheet",
+      """
+        (new.id, new.entered_at) = (old.id, old.entered_at)
+        and case when new.status = 'verified' then new.verified_at is not null
+          else (new.verified_by, new.verified_at)
+            is not distinct from (old.verified_by, old.verified_at) end
+        """,
+    ),
   ]
 }

@@ -5,7 +5,7 @@ import sql
 import tasks
 import server/scenarios
 import server/test_db
-import ./helpers { open_center, rules_json, test_keys, with_server }
+import ./helpers { hire, open_center, rules_json, test_keys, with_server }
 import ./seats/contest { Contender }
 
 with scenarios
@@ -50,15 +50,81 @@ test "a sheet can't be counted wrongly, or rewritten" {
       "sheet_only_moves_on",
       "update sheet set spoiled = 3, status = 'rejected' where station = 's1'",
     )
+    expect breaks_rule(
+      "votes_are_kept",
+      """
+        with gone as (delete from sheet_vote where sheet_id = 1 returning *)
+        insert into sheet_vote select sheet_id, party, 3 - votes from gone
+        """,
+    )
     expect breaks_rule("sheet_is_kept", "delete from sheet where station = 's1'")
   })
 }
 
 fn verify_by_hand(station: Str, account: Str) -> Sql {
   """
-    update sheet set status = 'verified', verified_by = {account}
+    update sheet set status = 'verified', verified_by = {account}, verified_at = now()
     where station = {station} and status = 'pending'
     """
+}
+
+test "a sheet isn't added as already verified" {
+  with_server(() => {
+    _ = open_center()
+    for status in ["verified", "pending"] {
+      expect breaks_rule(
+        "sheet_starts_pending",
+        """
+          insert into sheet (station, status, ballots_cast, spoiled, valid_votes, entered_by, verified_by)
+          values ('n1', {status}, 0, 0, 0, 'kim', 'sam')
+          """,
+      )
+    }
+  })
+}
+
+// Ends the verified sheet's time in the count, and makes one more change to it.
+fn retire_by_hand(status: Str, change: Sql) -> Sql {
+  "update sheet set status = {status}, rejected_by = 'sam', {change} where status = 'verified'"
+}
+
+test "a sheet that's superseded or rejected keeps its numbers, and who verified it and when" {
+  with_server(() => {
+    center = open_center()
+    _ = (center.count("n1", red: 1), hire("sue", :supervisor))
+    rewrites: List<(Str, Sql)> = [
+      ("sheet_keeps_its_history", "verified_by = 'sue'"),
+      ("sheet_keeps_its_history", "verified_by = null"),
+      ("sheet_keeps_its_history", "verified_at = verified_at - interval '1 hour'"),
+      ("sheet_keeps_its_history", "verified_at = null"),
+      ("sheet_keeps_its_history", "entered_at = entered_at - interval '1 hour'"),
+      ("sheet_only_moves_on", "entered_by = 'sue'"),
+      ("sheet_only_moves_on", "station = 's1'"),
+      ("sheet_only_moves_on", "ballots_cast = 9"),
+    ]
+    for status in ["superseded", "rejected"] {
+      for (rule, change) in rewrites { expect breaks_rule(rule, retire_by_hand(status, change)) }
+    }
+
+    expect refusal_of(retire_by_hand("rejected", "rejection_reason = 'Misread'")) is none
+    expect breaks_rule("sheet_only_moves_on", "update sheet set rejection_reason = 'Lost'")
+    expect breaks_rule("sheet_only_moves_on", "update sheet set status = 'verified'")
+  })
+}
+
+test "a sheet gets a verifier and a time just when it's verified" {
+  with_server(() => {
+    _ = open_center().enter("n1", red: 1)
+    expect breaks_rule(
+      "sheet_keeps_its_history",
+      "update sheet set status = 'verified', verified_by = 'sam'",
+    )
+    expect breaks_rule(
+      "sheet_keeps_its_history",
+      "update sheet set status = 'rejected', rejected_by = 'sam', verified_by = 'sam'",
+    )
+    expect refusal_of(verify_by_hand("n1", "sam")) is none
+  })
 }
 
 test "a version of the rules and a drawing are final" {
