@@ -201,7 +201,7 @@ test "a district's seats can't change while a sheet counts there" {
     (counted, _) = (center.count("n2", red: 1), center.enter("s1", red: 1))
     add_seat: Sql = "update district set seats = seats + 1 where id = 'north'"
     expect breaks_rule("counted_district_is_final", add_seat)
-    expect breaks_rule("counted_district_is_kept", replace_district("north"))
+    expect breaks_rule("counted_district_is_final", replace_district("north"))
     expect refusal_of(replace_district("south")) is none
 
     _ = center.reject(counted)
@@ -218,7 +218,7 @@ test "a station that has a sheet stays in its district" {
       "update station set district = 'south' where id = 'n1'",
     )
     expect breaks_rule(
-      "reported_station_is_kept",
+      "reported_station_is_final",
       """
         with gone as (delete from station where id = 'n1' returning *)
         insert into station select id, name, 'south' from gone
