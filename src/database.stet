@@ -177,5 +177,34 @@ pub Migrations is db.Schema {
             is not distinct from (old.verified_by, old.verified_at) end
         """,
     ),
+    db_rules.on_update("account_keeps_its_role", "account", "new.role = old.role"),
+    db_rules.on_delete("account_is_kept", "account", "false"),
+    // The two constant columns let a foreign key name the role along with the account.
+    db.step(
+      "sheets_name_the_right_roles",
+      """
+        alter table account add unique (id, role);
+        alter table sheet
+          add entered_as text not null default 'clerk' check (entered_as = 'clerk'),
+          add reviewed_as text not null default 'supervisor' check (reviewed_as = 'supervisor'),
+          add constraint entered_by_a_clerk
+            foreign key (entered_by, entered_as) references account (id, role),
+          add constraint verified_by_a_supervisor
+            foreign key (verified_by, reviewed_as) references account (id, role),
+          add constraint rejected_by_a_supervisor
+            foreign key (rejected_by, reviewed_as) references account (id, role),
+          add constraint rejected_by_someone check (status <> 'rejected' or rejected_by is not null)
+        """,
+    ),
+    db_rules.on_insert(
+      "set_by_a_commissioner",
+      "rule_version",
+      "(select role from account where id = new.set_by) = 'commissioner'",
+    ),
+    db_rules.on_insert(
+      "recorded_by_a_commissioner",
+      "drawing",
+      "(select role from account where id = new.recorded_by) = 'commissioner'",
+    ),
   ]
 }

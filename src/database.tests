@@ -15,7 +15,7 @@ with Keys, keys.KeyChecks = test_keys()
 fn refusal_of(statement: Sql) -> Text? {
   with db.Pool = db.new_pool(), db.Db = test_db.of_scene() {
     db.transaction(tx => tx.execute(db.unchecked(statement))) catch e {
-      if e.cause is :duplicate(name) | :constraint(name) { return "{name}" }
+      if e.cause is :duplicate(name) | :foreign_key(name) | :constraint(name) { return "{name}" }
       return "{e.reason}"
     }
   }
@@ -48,7 +48,7 @@ test "a sheet can't be counted wrongly, or rewritten" {
     expect breaks_rule("votes_are_final", "update sheet_vote set votes = 3 - votes")
     expect breaks_rule(
       "sheet_only_moves_on",
-      "update sheet set spoiled = 3, status = 'rejected' where station = 's1'",
+      "update sheet set spoiled = 3, status = 'rejected', rejected_by = 'sam' where station = 's1'",
     )
     expect breaks_rule(
       "votes_are_kept",
@@ -91,14 +91,14 @@ fn retire_by_hand(status: Str, change: Sql) -> Sql {
 test "a sheet that's superseded or rejected keeps its numbers, and who verified it and when" {
   with_server(() => {
     center = open_center()
-    _ = (center.count("n1", red: 1), hire("sue", :supervisor))
+    _ = (center.count("n1", red: 1), hire("sue", :supervisor), hire("lee", :clerk))
     rewrites: List<(Str, Sql)> = [
       ("sheet_keeps_its_history", "verified_by = 'sue'"),
       ("sheet_keeps_its_history", "verified_by = null"),
       ("sheet_keeps_its_history", "verified_at = verified_at - interval '1 hour'"),
       ("sheet_keeps_its_history", "verified_at = null"),
       ("sheet_keeps_its_history", "entered_at = entered_at - interval '1 hour'"),
-      ("sheet_only_moves_on", "entered_by = 'sue'"),
+      ("sheet_only_moves_on", "entered_by = 'lee'"),
       ("sheet_only_moves_on", "station = 's1'"),
       ("sheet_only_moves_on", "ballots_cast = 9"),
     ]
@@ -226,5 +226,47 @@ test "a station that has a sheet stays in its district" {
     )
 
     expect refusal_of("update station set district = 'south' where id = 'n2'") is none
+  })
+}
+
+type Job = enter | verify | reject | set_rules | draw
+
+fn Job.done_by(self, account: Str) -> Sql {
+  match self {
+    :enter => """
+      insert into sheet (station, ballots_cast, spoiled, valid_votes, entered_by)
+      values ('s1', 0, 0, 0, {account})
+      """
+    :verify => verify_by_hand("n1", account)
+    :reject => "update sheet set status = 'rejected', rejected_by = {account} where station = 'n2'"
+    :set_rules => "insert into rule_version (version, rules, set_by) values (1, 'null', {account})"
+    :draw => "insert into drawing (drawn, minutes, recorded_by) values ('[]', '', {account})"
+  }
+}
+
+test "no job is recorded in the name of another role" {
+  with_server(() => {
+    center = open_center()
+    _ = (center.enter("n1", red: 1), center.count("n2", red: 1), hire("lee", :clerk))
+    expect breaks_rule("rejected_by_someone", "update sheet set status = 'rejected'")
+    for (rule, official, job) in [
+      ("entered_by_a_clerk", "lee", Job.enter),
+      ("verified_by_a_supervisor", "sam", :verify),
+      ("rejected_by_a_supervisor", "sam", :reject),
+      ("set_by_a_commissioner", "cora", :set_rules),
+      ("recorded_by_a_commissioner", "cora", :draw),
+    ] {
+      for other in ["admin", "otto", "cora", "sam", "lee"] {
+        if other != official { expect breaks_rule(rule, job.done_by(other)) }
+      }
+
+      expect refusal_of(job.done_by(official)) is none
+    }
+
+    expect breaks_rule(
+      "account_keeps_its_role",
+      "update account set role = 'clerk' where id = 'otto'",
+    )
+    expect breaks_rule("account_is_kept", "delete from account where id = 'otto'")
   })
 }
