@@ -38,6 +38,17 @@ pub spec fn Contest.adds_up(self, outcome: Outcome) -> Bool {
     }
 }
 
+// The contenders as they stand once these winners are seated. The seats of a real outcome always
+// fit.
+pub spec fn Contest.standings_after(self, winners: [Size]) -> [Contender] {
+  claim result.size == @contenders.size
+
+  range_list(0, @contenders.size).map(at => Contender {
+    ..@contenders[at],
+    seats: SeatsHeld.of(@contenders[at].seats + winners.count(winner => winner == at)) else 0,
+  })
+}
+
 // Every figure that took a seat is higher than every figure that didn't.
 pub spec fn Contest.is_won_outright(self, standings: [Contender]) -> Bool {
   standings.size == @contenders.size and every at, winner in standings {
@@ -115,6 +126,11 @@ internal fn Outcome.award(edit self, winners: [Size]) {
 }
 
 // ## Proofs
+
+internal proof fn standings_are_known(contest: Contest, winners: [Size], standings: [Contender]) {
+  require have_gained(contest.contenders, winners, standings)
+  claim contest.standings_after(winners) == standings
+}
 
 proof fn round_is_won_outright(
   contest: Contest,

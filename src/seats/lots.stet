@@ -1,17 +1,26 @@
 // A deciding tie waits for people to draw lots. The service never draws them itself.
-import ./contest { Contender, Contest, Outcome, are_leaders, have_gained, leads }
-import ./divisors
+import ./contest {
+  Contender, Contest, Outcome, are_leaders, have_gained, leads, standings_are_known,
+}
+import ./divisors { Divisors }
 import ./figures
 
 // Everyone in a tie, in the order that they were drawn. It has the votes and seats that each had
 // then, so it can't settle a different tie that a corrected sheet brings about.
 pub data Drawing { id: Int, order: List<Contender> }
 
-pub data Decision { contest: Contest, outcome: Outcome, drawing: Drawing? = none }
+pub data Decision {
+  contest: Contest,
+  outcome: Outcome,
+  drawing: Drawing? = none,
+  seats_drawn: Size = 0,  // How many of the last winners owe their seats to the drawing.
+}
 
 pub fn Decision.waits_for_lots(self) -> Bool { not @outcome.tied.is_empty() and @drawing is none }
 
 pub fn Decision.seats_left(self) -> Int { @contest.seats - @outcome.winners.size }
+
+pub fn Decision.seats_won_outright(self) -> Int { @outcome.winners.size - @seats_drawn }
 
 pub fn Decision.seats_won_by(self, party: Str) -> Int {
   claim result == @outcome.winners.count(at => @contest.contenders.get(at)?.party == party)
@@ -43,6 +52,46 @@ pub spec fn Decision.passes_nobody_over(self) -> Bool {
   }
 }
 
+// The contenders as they stood when this many seats had been taken.
+pub spec fn Decision.standings_at(self, taken: Int) -> [Contender] {
+  @contest.standings_after(@outcome.winners[..taken.clamp(0, @outcome.winners.size)])
+}
+
+pub spec fn Decision.standings_before_lots(self) -> [Contender] {
+  @standings_at(@seats_won_outright())
+}
+
+// It names, once each, just those who share the highest figure, with these very votes and seats.
+pub spec fn Drawing.is_for(self, standings: [Contender], series: Divisors) -> Bool {
+  (every drawn in @order { standings.has(drawn) }) and every contender in standings {
+    @order.count(drawn => drawn == contender) == Int(leads(contender, standings, series))
+  }
+}
+
+// Seats are won outright until more parties share the highest figure than there are seats left.
+pub spec fn Decision.stops_at_a_deciding_tie(self) -> Bool {
+  @seats_won_outright() >= 0
+    and @contest.is_won_outright(@standings_before_lots())
+    and if not @outcome.tied.is_empty() {
+      are_leaders(@outcome.tied, @standings_before_lots(), @contest.divisors)
+        and 0 < @contest.seats - @seats_won_outright() < @outcome.tied.size
+    }
+}
+
+// Every other seat goes by a drawing that was recorded for that tie, to the first who were drawn.
+pub spec fn Decision.follows_the_order_drawn(self, drawings: [Drawing]) -> Bool {
+  drawing = @drawing else return @seats_drawn == 0
+  standings = @standings_before_lots()
+
+  drawings.has(drawing)
+    and drawing.is_for(standings, @contest.divisors)
+    and 0 < @seats_drawn < drawing.order.size == @outcome.tied.size
+    and @seats_drawn <= @outcome.winners.size
+    and every place in 0..@seats_drawn {
+      standings.get(@outcome.winners[@seats_won_outright() + place]) == drawing.order[place]
+    }
+}
+
 // `drawings` are those recorded for this contest, oldest first.
 pub fn decide(contest: Contest, drawings: [Drawing]) -> Decision {
   claim result.contest == contest and contest.adds_up(result.outcome)
@@ -65,15 +114,22 @@ pub fn decide(contest: Contest, drawings: [Drawing]) -> Decision {
     contest.is_won_outright(result.outcome.standings)
   }
 
+  claim result.stops_at_a_deciding_tie()
+  claim result.follows_the_order_drawn(drawings)
+
   outcome = contest.share_out()
+  proof standings_are_known(contest, outcome.winners, outcome.standings)
   if outcome.tied.is_empty() { return Decision { contest, outcome } }
 
   for drawing in drawings {
     drawn = drawing.arrange_tie(outcome) else continue
     lucky = drawn[..contest.seats - outcome.winners.size]
     spec before = outcome
-    var decision = Decision { contest, outcome, drawing }
+    proof arranged_drawing_is_for_the_tie(drawing, drawn, outcome, contest.divisors)
+    var decision = Decision { contest, outcome, drawing, seats_drawn: lucky.size }
     decision.outcome.award(lucky)
+    prove decision.outcome.winners[..decision.seats_won_outright()] == before.winners
+    prove decision.standings_before_lots() == before.standings
     proof lots_pass_nobody_over(before.standings, lucky, decision)
     return decision
   }
@@ -83,14 +139,64 @@ pub fn decide(contest: Contest, drawings: [Drawing]) -> Decision {
 
 // Those who are tied, in the order that they were drawn, or none if it was drawn for another tie.
 fn Drawing.arrange_tie(self, outcome: Outcome) -> List<Size>? {
-  claim if result is some(drawn) { is_permutation(drawn, outcome.tied) }
+  claim if result is some(drawn) {
+    is_permutation(drawn, outcome.tied) and are_positions_of(drawn, @order, outcome.standings)
+  }
 
   var drawn = List<Size>()
-  for contender in @order { drawn.push(try outcome.standings.find(contender)) }
+  for place, contender in @order {
+    invariant are_positions_of(drawn, @order[..place], outcome.standings)
+
+    drawn.push(try outcome.standings.find(contender))
+  }
+
   if drawn.sorted() == outcome.tied.sorted() { drawn } else { none }
 }
 
 // ## Proofs
+
+spec fn are_positions_of(positions: [Size], order: [Contender], standings: [Contender]) -> Bool {
+  positions.size == order.size
+    and every place, contender in order { standings.find(contender) == positions[place] }
+}
+
+proof fn positions_count_alike(
+  positions: [Size],
+  order: [Contender],
+  standings: [Contender],
+  contender: Contender,
+  first: Int,
+) {
+  require are_positions_of(positions, order, standings)
+  require standings.find(contender) is some(at) and at == first
+  claim order.count(drawn => drawn == contender) == positions.count(at => at == first)
+
+  if not order.is_empty() {
+    last = order.size - 1
+    positions_count_alike(positions[..last], order[..last], standings, contender, first)
+  }
+}
+
+proof fn arranged_drawing_is_for_the_tie(
+  drawing: Drawing,
+  drawn: [Size],
+  outcome: Outcome,
+  series: Divisors,
+) {
+  require are_leaders(outcome.tied, outcome.standings, series)
+  require is_permutation(drawn, outcome.tied)
+  require are_positions_of(drawn, drawing.order, outcome.standings)
+  claim drawing.is_for(outcome.standings, series)
+
+  prove every contender in outcome.standings {
+    drawing.order.count(each => each == contender)
+      == Int(leads(contender, outcome.standings, series))
+  } by {
+    if outcome.standings.find(contender) is some(first) {
+      positions_count_alike(drawn, drawing.order, outcome.standings, contender, first)
+    }
+  }
+}
 
 spec fn are_among_leaders(winners: [Size], standings: [Contender], contest: Contest) -> Bool {
   every at, contender in standings {
