@@ -26,6 +26,12 @@ pub spec fn Contender.last_figure(self, divisors: Divisors) -> Figure {
   Figure { votes: @votes, divisor: divisors.after(max(@seats - 1, 0)) }
 }
 
+pub spec fn are_different_parties(contenders: [Contender]) -> Bool {
+  every at, contender in contenders {
+    every earlier in 0..at { contenders[earlier].party != contender.party }
+  }
+}
+
 // Each contender holds the seats that it came with, and those that it won.
 pub spec fn Contest.adds_up(self, outcome: Outcome) -> Bool {
   outcome.standings.size == @contenders.size

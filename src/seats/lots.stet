@@ -1,6 +1,7 @@
 // A deciding tie waits for people to draw lots. The service never draws them itself.
 import ./contest {
-  Contender, Contest, Outcome, are_leaders, have_gained, leads, standings_are_known,
+  Contender, Contest, Outcome, are_different_parties, are_leaders, have_gained, leads,
+  standings_are_known,
 }
 import ./divisors { Divisors }
 import ./figures
@@ -29,11 +30,31 @@ pub fn Decision.seats_won_by(self, party: Str) -> Int {
   @outcome.winners.count(at => @contest.contenders[at].party == party)
 }
 
+pub spec fn Decision.tied_contenders(self) -> [Contender] {
+  @outcome.tied.filter_map(at => @outcome.standings.get(at))
+}
+
 // A new drawing's order. It's none unless `parties` names each tied party once, and no other.
 pub fn Decision.tied_in_order(self, parties: [Text]) -> List<Contender>? {
+  claim if result is some(order) {
+    is_permutation(order, @tied_contenders()) and order.map(drawn => drawn.party) == parties
+  }
+
+  claim if is_permutation(parties, @tied_contenders().map(tied => tied.party)) {
+    result is not none
+  }
+
   var undrawn = @outcome.tied.map(at => copy @outcome.standings[at])
+  spec tied = undrawn
+  prove tied == @tied_contenders()
   var order = List<Contender>()
-  for party in parties {
+  for place, party in parties {
+    invariant is_permutation(order + undrawn, tied)
+    invariant order.map(drawn => drawn.party) == parties[..place]
+    invariant if is_permutation(parties, tied.map(each => each.party)) {
+      is_permutation(parties[place..], undrawn.map(each => each.party))
+    }
+
     at = try undrawn.find_where(contender => contender.party == party)
     order.push(undrawn.remove(at))
   }
@@ -92,6 +113,15 @@ pub spec fn Decision.follows_the_order_drawn(self, drawings: [Drawing]) -> Bool 
     }
 }
 
+// So a tie that has been drawn never waits, and drawing it again would change nothing.
+pub spec fn Decision.takes_the_first_drawing(self, drawings: [Drawing]) -> Bool {
+  if not @outcome.tied.is_empty() {
+    @drawing == drawings.first_where(
+      drawing => drawing.is_for(@standings_before_lots(), @contest.divisors)
+    )
+  }
+}
+
 // `drawings` are those recorded for this contest, oldest first.
 pub fn decide(contest: Contest, drawings: [Drawing]) -> Decision {
   claim result.contest == contest and contest.adds_up(result.outcome)
@@ -116,12 +146,21 @@ pub fn decide(contest: Contest, drawings: [Drawing]) -> Decision {
 
   claim result.stops_at_a_deciding_tie()
   claim result.follows_the_order_drawn(drawings)
+  claim if are_different_parties(contest.contenders) { result.takes_the_first_drawing(drawings) }
+
+  // No drawing changes a seat that's won outright, or who is tied.
+  claim result.standings_before_lots() == contest.share_out().standings
+    and result.outcome.tied == contest.share_out().tied
 
   outcome = contest.share_out()
   proof standings_are_known(contest, outcome.winners, outcome.standings)
   if outcome.tied.is_empty() { return Decision { contest, outcome } }
 
-  for drawing in drawings {
+  for at, drawing in drawings {
+    invariant if are_different_parties(outcome.standings) {
+      every earlier in drawings[..at] { not earlier.is_for(outcome.standings, contest.divisors) }
+    }
+
     drawn = drawing.arrange_tie(outcome) else continue
     lucky = drawn[..contest.seats - outcome.winners.size]
     spec before = outcome
@@ -137,10 +176,44 @@ pub fn decide(contest: Contest, drawings: [Drawing]) -> Decision {
   Decision { contest, outcome }
 }
 
+// An order that `tied_in_order` accepts ends the wait, once it's recorded.
+pub proof fn a_new_drawing_settles_its_tie(contest: Contest, drawings: [Drawing], parties: [Text]) {
+  require are_different_parties(contest.contenders), not drawings.is_empty()
+
+  spec earlier = drawings[..drawings.size - 1]
+  spec new = drawings[drawings.size - 1]
+  claim if decide(contest, earlier) returns waiting
+      and waiting.waits_for_lots()
+      and waiting.tied_in_order(parties) returns some(order)
+      and order == new.order
+      and decide(contest, drawings) returns settled {
+    settled.drawing == new
+  }
+
+  if decide(contest, earlier) returns waiting
+      and waiting.waits_for_lots()
+      and waiting.tied_in_order(parties) returns some(order)
+      and order == new.order {
+    any_order_is_for_the_tie(new, waiting.tied_contenders(), waiting.outcome, contest.divisors)
+    prove waiting.standings_before_lots() == waiting.outcome.standings
+    prove every other in earlier {
+      not other.is_for(waiting.outcome.standings, contest.divisors)
+    }
+  }
+}
+
 // Those who are tied, in the order that they were drawn, or none if it was drawn for another tie.
 fn Drawing.arrange_tie(self, outcome: Outcome) -> List<Size>? {
   claim if result is some(drawn) {
     is_permutation(drawn, outcome.tied) and are_positions_of(drawn, @order, outcome.standings)
+  }
+
+  claim every series: Divisors {
+    if are_different_parties(outcome.standings)
+        and are_leaders(outcome.tied, outcome.standings, series)
+        and @is_for(outcome.standings, series) {
+      result is not none
+    }
   }
 
   var drawn = List<Size>()
@@ -148,6 +221,16 @@ fn Drawing.arrange_tie(self, outcome: Outcome) -> List<Size>? {
     invariant are_positions_of(drawn, @order[..place], outcome.standings)
 
     drawn.push(try outcome.standings.find(contender))
+  }
+
+  prove every series: Divisors {
+    if are_different_parties(outcome.standings)
+        and are_leaders(outcome.tied, outcome.standings, series)
+        and @is_for(outcome.standings, series) {
+      is_permutation(drawn, outcome.tied)
+    }
+  } by {
+    drawing_for_the_tie_is_arranged(self, drawn, outcome, series)
   }
 
   if drawn.sorted() == outcome.tied.sorted() { drawn } else { none }
@@ -195,6 +278,45 @@ proof fn arranged_drawing_is_for_the_tie(
     if outcome.standings.find(contender) is some(first) {
       positions_count_alike(drawn, drawing.order, outcome.standings, contender, first)
     }
+  }
+}
+
+proof fn drawing_for_the_tie_is_arranged(
+  drawing: Drawing,
+  drawn: [Size],
+  outcome: Outcome,
+  series: Divisors,
+) {
+  require are_different_parties(outcome.standings)
+  require are_leaders(outcome.tied, outcome.standings, series)
+  require are_positions_of(drawn, drawing.order, outcome.standings)
+  require drawing.is_for(outcome.standings, series)
+  claim is_permutation(drawn, outcome.tied)
+
+  prove every at, contender in outcome.standings {
+    drawn.count_of(at) == outcome.tied.count_of(at)
+  } by {
+    positions_count_alike(drawn, drawing.order, outcome.standings, contender, at)
+  }
+}
+
+proof fn any_order_is_for_the_tie(
+  drawing: Drawing,
+  tied: [Contender],
+  outcome: Outcome,
+  series: Divisors,
+) {
+  require are_different_parties(outcome.standings)
+  require are_leaders(outcome.tied, outcome.standings, series)
+  require tied.size == outcome.tied.size
+    and every place, at in outcome.tied { tied[place] == outcome.standings[at] }
+  require is_permutation(drawing.order, tied)
+  claim drawing.is_for(outcome.standings, series)
+
+  prove every at, contender in outcome.standings {
+    drawing.order.count(each => each == contender) == outcome.tied.count(each => each == at)
+  } by {
+    positions_count_alike(outcome.tied, tied, outcome.standings, contender, at)
   }
 }
 
