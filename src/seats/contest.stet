@@ -66,10 +66,21 @@ pub spec fn Contest.is_won_outright(self, standings: [Contender]) -> Bool {
   }
 }
 
+// Each seat went to a figure that nobody beat at the time.
+pub spec fn Contest.is_won_in_turn(self, winners: [Size]) -> Bool {
+  every taken, winner in winners { @may_take_next_seat(winners[..taken], winner) }
+}
+
+pub spec fn Contest.may_take_next_seat(self, seated: [Size], at: Size) -> Bool {
+  standings = @standings_after(seated)
+  at < standings.size and leads(standings[at], standings, @divisors)
+}
+
 // Awards seats until they're all taken, or a tie would decide who gets the rest.
 pub fn Contest.share_out(self) -> Outcome {
   claim @adds_up(result)
   claim @is_won_outright(result.standings)
+  claim @is_won_in_turn(result.winners)
   claim result.winners.size <= @seats
   claim if result.tied.is_empty() {
     result.winners.size == @seats or @contenders.is_empty()
@@ -82,13 +93,16 @@ pub fn Contest.share_out(self) -> Outcome {
   while outcome.winners.size < @seats and not @contenders.is_empty() {
     // Each round seats all of its leaders, so every figure that's left is strictly lower.
     invariant @is_won_outright(outcome.standings)
+    invariant @is_won_in_turn(outcome.winners)
+    invariant @adds_up(outcome)
 
     leaders = find_leaders(outcome.standings, @divisors)
     if leaders.size > @seats - outcome.winners.size { return Outcome { ..outcome, tied: leaders } }
 
-    spec before = outcome.standings
+    spec before = outcome
     outcome.award(leaders)
-    proof round_is_won_outright(self, before, leaders, outcome.standings)
+    proof round_is_won_outright(self, before.standings, leaders, outcome.standings)
+    proof round_is_won_in_turn(self, before, leaders, outcome.standings)
   }
 
   outcome
@@ -191,5 +205,60 @@ proof fn pair_stays_in_order(
         figures.order_is_transitive(won, other.next_figure(contest.divisors), was)
       }
     }
+  }
+}
+
+internal spec fn are_among_leaders(
+  winners: [Size],
+  standings: [Contender],
+  contest: Contest,
+) -> Bool {
+  every at, contender in standings {
+    winners.count(winner => winner == at) <= Int(leads(contender, standings, contest.divisors))
+  }
+}
+
+// Seating some of a round's leaders only lowers their own figures, so the others still lead.
+internal proof fn round_is_won_in_turn(
+  contest: Contest,
+  before: Outcome,
+  round: [Size],
+  after: [Contender],
+) {
+  require contest.adds_up(before), contest.is_won_in_turn(before.winners)
+  require are_among_leaders(round, before.standings, contest)
+  require every winner in round { winner < after.size }
+  require have_gained(before.standings, round, after)
+  claim contest.is_won_in_turn(before.winners + round)
+
+  prove every place, winner in round {
+    contest.may_take_next_seat(before.winners + round[..place], winner)
+  } by {
+    during = contest.standings_after(before.winners + round[..place])
+    prove every at in 0..after.size {
+      round[..place].count(each => each == at) <= round.count(each => each == at)
+    }
+
+    prove have_gained(before.standings, round[..place], during)
+    prove round[..place].count(each => each == winner) < round.count(each => each == winner)
+    prove during[winner] == before.standings[winner]
+    prove leads(during[winner], before.standings, contest.divisors)
+    prove every at, rival in during {
+      not rival.next_figure(contest.divisors).beats(during[winner].next_figure(contest.divisors))
+    } by {
+      if rival.seats > before.standings[at].seats {
+        divisors.divisors_rise(contest.divisors, rival.seats)
+      }
+
+      figures.order_is_transitive(
+        during[winner].next_figure(contest.divisors),
+        before.standings[at].next_figure(contest.divisors),
+        rival.next_figure(contest.divisors),
+      )
+    }
+  }
+
+  prove every place in 0..round.size {
+    (before.winners + round)[..before.winners.size + place] == before.winners + round[..place]
   }
 }

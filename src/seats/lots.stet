@@ -1,7 +1,7 @@
 // A deciding tie waits for people to draw lots. The service never draws them itself.
 import ./contest {
-  Contender, Contest, Outcome, are_different_parties, are_leaders, have_gained, leads,
-  standings_are_known,
+  Contender, Contest, Outcome, are_among_leaders, round_is_won_in_turn, are_different_parties,
+  are_leaders, have_gained, leads, standings_are_known,
 }
 import ./divisors { Divisors }
 import ./figures
@@ -126,6 +126,7 @@ pub spec fn Decision.takes_the_first_drawing(self, drawings: [Drawing]) -> Bool 
 pub fn decide(contest: Contest, drawings: [Drawing]) -> Decision {
   claim result.contest == contest and contest.adds_up(result.outcome)
   claim result.passes_nobody_over()
+  claim contest.is_won_in_turn(result.outcome.winners)
   claim result.outcome.winners.size <= contest.seats
   claim result.outcome.winners.size == contest.seats
     or result.waits_for_lots()
@@ -170,6 +171,7 @@ pub fn decide(contest: Contest, drawings: [Drawing]) -> Decision {
     prove decision.outcome.winners[..decision.seats_won_outright()] == before.winners
     prove decision.standings_before_lots() == before.standings
     proof lots_pass_nobody_over(before.standings, lucky, decision)
+    proof round_is_won_in_turn(contest, before, lucky, decision.outcome.standings)
     return decision
   }
 
@@ -317,12 +319,6 @@ proof fn any_order_is_for_the_tie(
     drawing.order.count(each => each == contender) == outcome.tied.count(each => each == at)
   } by {
     positions_count_alike(outcome.tied, tied, outcome.standings, contender, at)
-  }
-}
-
-spec fn are_among_leaders(winners: [Size], standings: [Contender], contest: Contest) -> Bool {
-  every at, contender in standings {
-    winners.count(winner => winner == at) <= Int(leads(contender, standings, contest.divisors))
   }
 }
 
