@@ -23,8 +23,12 @@ pub fn Decision.seats_left(self) -> Int { @contest.seats - @outcome.winners.size
 
 pub fn Decision.seats_won_outright(self) -> Int { @outcome.winners.size - @seats_drawn }
 
+pub spec fn Decision.seats_of(self, party: Str) -> Int {
+  @outcome.winners.count(at => @contest.contenders.get(at)?.party == party)
+}
+
 pub fn Decision.seats_won_by(self, party: Str) -> Int {
-  claim result == @outcome.winners.count(at => @contest.contenders.get(at)?.party == party)
+  claim result == @seats_of(party)
   claim if every contender in @contest.contenders { contender.party != party } { result == 0 }
 
   @outcome.winners.count(at => @contest.contenders[at].party == party)
@@ -122,32 +126,39 @@ pub spec fn Decision.takes_the_first_drawing(self, drawings: [Drawing]) -> Bool 
   }
 }
 
+pub spec fn Decision.goes_by_the_figures(self) -> Bool {
+  @contest.adds_up(@outcome) and @passes_nobody_over() and @contest.is_won_in_turn(@outcome.winners)
+}
+
+// Seats only wait if the highest figure is shared by more parties than there are seats left.
+pub spec fn Decision.fills_its_seats(self) -> Bool {
+  @outcome.winners.size <= @contest.seats
+    and if @waits_for_lots() {
+      are_leaders(@outcome.tied, @outcome.standings, @contest.divisors)
+        and 0 < @contest.seats - @outcome.winners.size < @outcome.tied.size
+    } else {
+      @outcome.winners.size == @contest.seats or @contest.contenders.is_empty()
+    }
+}
+
+// Nobody loses to an equal figure, except by a recorded drawing.
+pub spec fn Decision.leaves_ties_to_lots(self, drawings: [Drawing]) -> Bool {
+  (@drawing is not none or @contest.is_won_outright(@outcome.standings))
+    and @stops_at_a_deciding_tie()
+    and @follows_the_order_drawn(drawings)
+    and if are_different_parties(@contest.contenders) { @takes_the_first_drawing(drawings) }
+}
+
+// Rules 3 and 4 of NOTES.md.
+pub spec fn Decision.keeps_the_rules(self, drawings: [Drawing]) -> Bool {
+  opaque
+
+  @goes_by_the_figures() and @fills_its_seats() and @leaves_ties_to_lots(drawings)
+}
+
 // `drawings` are those recorded for this contest, oldest first.
 pub fn decide(contest: Contest, drawings: [Drawing]) -> Decision {
-  claim result.contest == contest and contest.adds_up(result.outcome)
-  claim result.passes_nobody_over()
-  claim contest.is_won_in_turn(result.outcome.winners)
-  claim result.outcome.winners.size <= contest.seats
-  claim result.outcome.winners.size == contest.seats
-    or result.waits_for_lots()
-    or contest.contenders.is_empty()
-
-  // Seats only wait if the highest figure is shared by more parties than there are seats left.
-  claim if result.waits_for_lots() {
-    are_leaders(result.outcome.tied, result.outcome.standings, contest.divisors)
-      and 0 < contest.seats - result.outcome.winners.size < result.outcome.tied.size
-  }
-
-  // Nobody loses to an equal figure, except by a recorded drawing.
-  claim if result.drawing is some(drawing) {
-    drawings.has(drawing)
-  } else {
-    contest.is_won_outright(result.outcome.standings)
-  }
-
-  claim result.stops_at_a_deciding_tie()
-  claim result.follows_the_order_drawn(drawings)
-  claim if are_different_parties(contest.contenders) { result.takes_the_first_drawing(drawings) }
+  claim result.contest == contest and result.keeps_the_rules(drawings)
 
   // No drawing changes a seat that's won outright, or who is tied.
   claim result.standings_before_lots() == contest.share_out().standings

@@ -42,17 +42,67 @@ pub data Parliament {
   balancing: Decision?,       // It depends on every district, so it's none while one is tied.
 }
 
+// The claims count the votes for themselves, so that they don't share a slip with the code.
+pub spec fn District.polled_by(self, party: Str) -> Int { @votes.get(party) else 0 }
+
+pub spec fn Election.polled_by(self, party: Str) -> Int {
+  @districts.sum(district => district.polled_by(party))
+}
+
+pub spec fn Election.meets_threshold(self, party: Str) -> Bool {
+  @polled_by(party) * 10_000
+    >= @parties.sum(each => @polled_by(each)) * @rules.threshold_basis_points
+}
+
+// It's for the district's seats, among just those who may stand there, with the votes that they
+// had.
+pub spec fn Election.is_district_contest(self, district: District, contest: Contest) -> Bool {
+  contest.seats == district.seats
+    and contest.divisors == @rules.divisors
+    and contest.contenders.map(contender => contender.party) == @parties.filter(party => {
+      district.polled_by(party) > 0
+        and (@rules.threshold_applies_to is :balancing_seats or @meets_threshold(party))
+    })
+    and every contender in contest.contenders {
+      contender.votes == district.polled_by(contender.party) and contender.seats == 0
+    }
+}
+
+// Each party comes to it with its national vote, and the seats that it won in these districts.
+pub spec fn Election.is_balancing_contest(self, districts: [Decision], contest: Contest) -> Bool {
+  contest.seats == @rules.balancing_seats
+    and contest.divisors == @rules.divisors
+    and contest.contenders.map(contender => contender.party)
+      == @parties.filter(party => @polled_by(party) > 0 and @meets_threshold(party))
+    and every contender in contest.contenders {
+      contender.votes == @polled_by(contender.party)
+        and contender.seats == districts.sum(district => district.seats_of(contender.party))
+    }
+}
+
 pub fn Election.parliament(self) -> Parliament {
+  claim result.districts.size == @districts.size and every at, district in @districts {
+    @is_district_contest(district, result.districts[at].contest)
+      and result.districts[at].keeps_the_rules(district.drawings)
+  }
+
+  claim if result.balancing is some(balancing) {
+    @is_balancing_contest(result.districts, balancing.contest)
+      and balancing.keeps_the_rules(@balancing_drawings)
+  }
+
   // Balancing never removes a district seat.
   claim every party in result.parties {
-    party.district_seats == seats_won(result.districts, party.party)
+    party.district_seats == result.districts.sum(district => district.seats_of(party.party))
+      and party.balancing_seats
+        == (if result.balancing is some(balancing) { balancing.seats_of(party.party) } else { 0 })
       and party.balancing_seats >= 0
       and party.seats == party.district_seats + party.balancing_seats
   }
 
   claim every party in result.parties {
-    party.meets_threshold
-      == (party.votes * 10_000 >= @valid_votes() * @rules.threshold_basis_points)
+    party.votes == @polled_by(party.party)
+      and party.meets_threshold == @meets_threshold(party.party)
   }
 
   claim every party in result.parties {
@@ -67,10 +117,10 @@ pub fn Election.parliament(self) -> Parliament {
 
   polled = @polled()
   districts =
-    @districts.map(district => lots.decide(district.contest(@rules, polled), district.drawings))
+    @districts.map(district => lots.decide(@district_contest(district, polled), district.drawings))
   prove every party in polled {
     if not party.meets_threshold and @rules.threshold_applies_to is :all_seats {
-      seats_won(districts, party.party) == 0
+      districts.sum(district => district.seats_of(party.party)) == 0
     }
   } by {
     prove every other in polled {
@@ -86,7 +136,7 @@ pub fn Election.parliament(self) -> Parliament {
   balancing = if districts.any(district => district.waits_for_lots()) {
     none
   } else {
-    some(lots.decide(balancing_contest(@rules, seated), @balancing_drawings))
+    some(lots.decide(@balancing_contest(seated), @balancing_drawings))
   }
 
   parties = seated.map(party => party.after_balancing(balancing))
@@ -96,13 +146,21 @@ pub fn Election.parliament(self) -> Parliament {
 fn District.votes_for(self, party: Str) -> Size { @votes.get(party) else 0 }
 
 fn Election.votes_for(self, party: Str) -> Int {
+  claim result == @polled_by(party)
+
   @districts.sum(district => district.votes_for(party))
 }
 
-pub fn Election.valid_votes(self) -> Int { @parties.sum(party => @votes_for(party)) }
+pub fn Election.valid_votes(self) -> Int {
+  claim result == @parties.sum(party => @polled_by(party))
+
+  @parties.sum(party => @votes_for(party))
+}
 
 // Each party's national result, before any seat is awarded.
 fn Election.polled(self) -> List<PartyResult> {
+  claim @are_polls(result)
+
   valid_votes = @valid_votes()
   @parties.map(party => {
     votes = @votes_for(party)
@@ -114,39 +172,45 @@ fn Rules.is_threshold_met(self, votes: Int, valid_votes: Int) -> Bool {
   i128(votes) * 10_000 >= i128(valid_votes) * @threshold_basis_points
 }
 
-fn District.contest(self, rules: Rules, parties: [PartyResult]) -> Contest {
-  claim if rules.threshold_applies_to is :all_seats { all_meet_threshold(result, parties) }
+fn Election.district_contest(self, district: District, parties: [PartyResult]) -> Contest {
+  proved require @are_polls(parties)
+  claim @is_district_contest(district, result)
+  claim if @rules.threshold_applies_to is :all_seats { all_meet_threshold(result, parties) }
 
-  // Nobody else is left out.
-  claim every party in parties {
-    if @votes.get(party.party) is some(votes)
-        and votes > 0
-        and (party.meets_threshold or rules.threshold_applies_to is :balancing_seats) {
-      result.contenders.has(Contender { party: party.party, votes, seats: 0 })
-    }
-  }
-
-  is_open_to_all = rules.threshold_applies_to is :balancing_seats
+  is_open_to_all = @rules.threshold_applies_to is :balancing_seats
   contenders = parties
-    .filter(party => (party.meets_threshold or is_open_to_all) and @votes_for(party.party) > 0)
-    .map(party => Contender { party: party.party, votes: @votes_for(party.party), seats: 0 })
+    .filter(
+      party => (party.meets_threshold or is_open_to_all) and district.votes_for(party.party) > 0
+    )
+    .map(party => Contender {
+      party: party.party,
+      votes: district.votes_for(party.party),
+      seats: 0,
+    })
 
-  Contest { contenders, seats: @seats, divisors: rules.divisors }
+  Contest { contenders, seats: district.seats, divisors: @rules.divisors }
 }
 
 // A party's divisors go on from the district seats that it holds. So the highest figure is that of
 // the party which has the fewest seats for its national vote.
-fn balancing_contest(rules: Rules, parties: [PartyResult]) -> Contest {
+fn Election.balancing_contest(self, parties: [PartyResult]) -> Contest {
+  proved require @are_polls(parties)
+  claim every districts: List<Decision> {
+    if are_seated(parties, districts) { @is_balancing_contest(districts, result) }
+  }
+
   claim all_meet_threshold(result, parties)
 
   contenders = parties
     .filter(party => party.meets_threshold and party.votes > 0)
     .map(party => Contender { party: party.party, votes: party.votes, seats: party.district_seats })
 
-  Contest { contenders, seats: rules.balancing_seats, divisors: rules.divisors }
+  Contest { contenders, seats: @rules.balancing_seats, divisors: @rules.divisors }
 }
 
 pub fn seats_won(decisions: [Decision], party: Str) -> Int {
+  claim result == decisions.sum(decision => decision.seats_of(party))
+
   decisions.sum(decision => decision.seats_won_by(party))
 }
 
@@ -156,6 +220,18 @@ fn PartyResult.after_balancing(self, balancing: Decision?) -> PartyResult {
 }
 
 // ## Proofs
+
+spec fn Election.are_polls(self, results: [PartyResult]) -> Bool {
+  results.map(each => each.party) == @parties and every each in results {
+    each.votes == @polled_by(each.party) and each.meets_threshold == @meets_threshold(each.party)
+  }
+}
+
+spec fn are_seated(results: [PartyResult], districts: [Decision]) -> Bool {
+  every each in results {
+    each.district_seats == districts.sum(district => district.seats_of(each.party))
+  }
+}
 
 spec fn all_meet_threshold(contest: Contest, parties: [PartyResult]) -> Bool {
   every contender in contest.contenders {
@@ -167,6 +243,6 @@ proof fn absent_party_wins_nothing(decisions: [Decision], party: Str) {
   claim if every decision in decisions {
     every contender in decision.contest.contenders { contender.party != party }
   } {
-    seats_won(decisions, party) == 0
+    decisions.sum(decision => decision.seats_of(party)) == 0
   }
 }
