@@ -1,6 +1,6 @@
 // From the districts' votes to a parliament: the threshold, the district seats, and then balancing.
 import json { Json }
-import ./contest { Contender, Contest }
+import ./contest { Contender, Contest, are_different_parties }
 import ./divisors { Divisors }
 import ./lots { Decision, Drawing }
 
@@ -54,11 +54,18 @@ pub spec fn Election.meets_threshold(self, party: Str) -> Bool {
     >= @parties.sum(each => @polled_by(each)) * @rules.threshold_basis_points
 }
 
+pub spec fn has_no_repeats(parties: [Text]) -> Bool {
+  every at, party in parties {
+    every earlier in 0..at { parties[earlier] != party }
+  }
+}
+
 // It's for the district's seats, among just those who may stand there, with the votes that they
 // had.
 pub spec fn Election.is_district_contest(self, district: District, contest: Contest) -> Bool {
   contest.seats == district.seats
     and contest.divisors == @rules.divisors
+    and (if has_no_repeats(@parties) { are_different_parties(contest.contenders) })
     and contest.contenders.map(contender => contender.party) == @parties.filter(party => {
       district.polled_by(party) > 0
         and (@rules.threshold_applies_to is :balancing_seats or @meets_threshold(party))
@@ -72,6 +79,7 @@ pub spec fn Election.is_district_contest(self, district: District, contest: Cont
 pub spec fn Election.is_balancing_contest(self, districts: [Decision], contest: Contest) -> Bool {
   contest.seats == @rules.balancing_seats
     and contest.divisors == @rules.divisors
+    and (if has_no_repeats(@parties) { are_different_parties(contest.contenders) })
     and contest.contenders.map(contender => contender.party)
       == @parties.filter(party => @polled_by(party) > 0 and @meets_threshold(party))
     and every contender in contest.contenders {
@@ -112,6 +120,12 @@ pub fn Election.parliament(self) -> Parliament {
     }
   }
 
+  // The house is never larger than it's meant to be.
+  claim if has_no_repeats(@parties) {
+    result.parties.sum(party => party.seats)
+      <= @districts.sum(district => district.seats) + @rules.balancing_seats
+  }
+
   claim result.parties.map(party => party.party) == @parties
   claim (result.balancing is none) == result.districts.any(district => district.waits_for_lots())
 
@@ -140,6 +154,26 @@ pub fn Election.parliament(self) -> Parliament {
   }
 
   parties = seated.map(party => party.after_balancing(balancing))
+  prove if has_no_repeats(@parties) {
+    parties.sum(party => party.district_seats) <= @districts.sum(district => district.seats)
+  } by {
+    district_seats_are_held_once(districts, @parties)
+    prove parties.sum(party => party.district_seats)
+      == @parties.sum(party => districts.sum(district => district.seats_of(party)))
+    prove districts.sum(district => district.outcome.winners.size)
+      <= @districts.sum(district => district.seats)
+  }
+
+  prove if has_no_repeats(@parties) {
+    parties.sum(party => party.balancing_seats) <= @rules.balancing_seats
+  } by {
+    if balancing is some(decision) {
+      seats_are_held_once(decision, decision.outcome.winners, @parties)
+      prove parties.sum(party => party.balancing_seats)
+        == @parties.sum(party => decision.seats_of(party))
+    }
+  }
+
   Parliament { parties, districts, balancing }
 }
 
@@ -244,5 +278,29 @@ proof fn absent_party_wins_nothing(decisions: [Decision], party: Str) {
     every contender in decision.contest.contenders { contender.party != party }
   } {
     decisions.sum(decision => decision.seats_of(party)) == 0
+  }
+}
+
+proof fn seats_are_held_once(decision: Decision, winners: [Size], parties: [Text]) {
+  require has_no_repeats(parties)
+
+  spec contenders = decision.contest.contenders
+  claim parties.sum(party => winners.count(at => contenders.get(at)?.party == party))
+    <= winners.size
+
+  if winners.last() is some(last) {
+    seats_are_held_once(decision, winners[..winners.size - 1], parties)
+    prove parties.sum(party => Int(contenders.get(last)?.party == party)) <= 1
+  }
+}
+
+proof fn district_seats_are_held_once(districts: [Decision], parties: [Text]) {
+  require has_no_repeats(parties)
+  claim parties.sum(party => districts.sum(district => district.seats_of(party)))
+    <= districts.sum(district => district.outcome.winners.size)
+
+  if districts.last() is some(last) {
+    district_seats_are_held_once(districts[..districts.size - 1], parties)
+    seats_are_held_once(last, last.outcome.winners, parties)
   }
 }
