@@ -1,6 +1,6 @@
 // Replays a decision seat by seat, to show the comparison behind each. It decides nothing itself.
 import json { Json }
-import ./contest { Contender }
+import ./contest { Contender, have_gained, standings_are_known }
 import ./divisors { Divisors }
 import ./figures { Figure }
 import ./lots { Decision }
@@ -30,43 +30,151 @@ pub data LastSeat { party: Text, figure: Figure, rivals: List<Rival> }
 // A deciding tie, which waits for as long as it has no drawing.
 pub data Tie { seats: Int, parties: List<Text>, drawing_id: Int? }
 
+pub spec fn rivals_of(party: Str, standings: [Contender]) -> [Contender] {
+  standings.filter(contender => contender.party != party)
+}
+
+// It has both sides of this contender's comparison, and the fewest votes that would reverse it.
+pub spec fn Rival.shows(self, rival: Contender, winning: Figure, divisors: Divisors) -> Bool {
+  enough = @figure.votes + @votes_to_overtake
+
+  @party == rival.party
+    and @figure == rival.next_figure(divisors)
+    and @winner_product == winning.votes * @figure.divisor
+    and @rival_product == @figure.votes * winning.divisor
+    and @rival_product <= @winner_product
+    and (enough - 1) * winning.divisor <= @winner_product < enough * winning.divisor
+}
+
+// `standings` are from just before the seat was taken.
+pub spec fn Seat.has_the_strongest_rival(self, standings: [Contender], divisors: Divisors) -> Bool {
+  rivals = rivals_of(@party, standings)
+  runner_up = @runner_up else return rivals.is_empty()
+
+  (any rival in rivals { runner_up.shows(rival, @figure, divisors) })
+    and every rival in rivals { not rival.next_figure(divisors).beats(runner_up.figure) }
+}
+
+pub spec fn Seat.has_the_true_reason(self, is_drawn: Bool) -> Bool {
+  match @reason {
+    :drawing_of_lots => is_drawn
+    :unopposed => not is_drawn and @runner_up is none
+    :highest_figure => not is_drawn and @runner_up is some(rival) and @figure.beats(rival.figure)
+    :tied_with_a_seat_for_each =>
+      not is_drawn and @runner_up is some(rival) and rival.rival_product == rival.winner_product
+  }
+}
+
+// It's the seat that was awarded once this many were taken.
+pub spec fn Seat.shows(self, decision: Decision, taken: Int) -> Bool {
+  opaque
+
+  standings = decision.standings_at(taken)
+  at = decision.outcome.winners.get(taken) else return false
+  winner = standings.get(at) else return false
+
+  @number == taken + 1
+    and @party == winner.party
+    and @figure == winner.next_figure(decision.contest.divisors)
+    and @has_the_strongest_rival(standings, decision.contest.divisors)
+    and @has_the_true_reason(taken >= decision.seats_won_outright())
+}
+
 pub fn explain(decision: Decision) -> Explanation {
-  divisors = decision.contest.divisors
+  claim result.seats == decision.contest.seats
+  claim result.awarded.size == decision.outcome.winners.size
+  claim every taken, seat in result.awarded { seat.shows(decision, taken) }
+
+  claim (result.tie is none) == decision.outcome.tied.is_empty()
+  claim if result.tie is some(tie) {
+    tie.seats == decision.contest.seats - decision.seats_won_outright()
+      and tie.drawing_id == decision.drawing?.id
+      and tie.parties.size == decision.outcome.tied.size
+      and every place, at in decision.outcome.tied {
+        decision.contest.contenders.get(at)?.party == tie.parties[place]
+      }
+  }
+
   var standings = copy decision.contest.contenders
   var awarded = List<Seat>(), last_seat: LastSeat? = none
 
   for taken, winner in decision.outcome.winners {
-    seats_left = decision.contest.seats - taken
-    party = standings[winner].party
-    figure = standings[winner].next_figure(divisors)
-    rivals = standings
-      .filter(contender => contender.party != party)
-      .map(contender => compare(figure, contender, divisors))
+    invariant have_gained(decision.contest.contenders, decision.outcome.winners[..taken], standings)
+    invariant awarded.size == taken and every at, seat in awarded { seat.shows(decision, at) }
 
-    awarded.push(Seat {
-      number: taken + 1,
-      party,
-      figure,
-      reason: reason_for(rivals, seats_left),
-      runner_up: strongest(rivals),
-    })
-
-    if seats_left == 1 {
-      last_seat = LastSeat { party, figure, rivals: closest_first(rivals) }
+    proof standings_are_known(decision.contest, decision.outcome.winners[..taken], standings)
+    prove decision.standings_at(taken) == standings
+    seat = explain_seat(decision, taken, standings)
+    if seat.number == decision.contest.seats {
+      last_seat = explain_last_seat(seat, standings, decision.contest.divisors)
     }
 
+    awarded.push(seat)
     standings[winner].seats += 1
   }
 
-  Explanation {
-    seats: decision.contest.seats,
-    tie: deciding_tie(decision, awarded),
-    awarded,
-    last_seat,
+  Explanation { seats: decision.contest.seats, tie: deciding_tie(decision), awarded, last_seat }
+}
+
+fn explain_seat(decision: Decision, taken: Size, standings: [Contender]) -> Seat {
+  proved require standings == decision.standings_at(taken)
+  claim result.shows(decision, taken)
+
+  divisors = decision.contest.divisors
+  winner = standings[decision.outcome.winners[taken]]
+  figure = winner.next_figure(divisors)
+  rivals = compare_all(winner.party, figure, standings, divisors)
+  is_drawn = taken >= decision.seats_won_outright()
+  seat = Seat {
+    number: taken + 1,
+    party: winner.party,
+    figure,
+    reason: reason_for(rivals, is_drawn),
+    runner_up: strongest(rivals),
   }
+
+  prove seat.has_the_strongest_rival(standings, divisors)
+  prove seat.has_the_true_reason(is_drawn) by {
+    if seat.runner_up is some(best) {
+      prove every at, rival in rivals {
+        rival.shows(rivals_of(winner.party, standings)[at], figure, divisors)
+      }
+
+      prove every rival in rivals {
+        if figure.beats(best.figure) { figure.beats(rival.figure) }
+      } by {
+        figures.order_is_transitive(figure, best.figure, rival.figure)
+      }
+    }
+  }
+
+  seat
+}
+
+fn explain_last_seat(seat: Seat, standings: [Contender], divisors: Divisors) -> LastSeat {
+  rivals = compare_all(seat.party, seat.figure, standings, divisors)
+  LastSeat { party: seat.party, figure: seat.figure, rivals: closest_first(rivals) }
+}
+
+fn compare_all(
+  party: Str,
+  winning: Figure,
+  standings: [Contender],
+  divisors: Divisors,
+) -> List<Rival> {
+  claim result.size == rivals_of(party, standings).size
+    and every at, rival in rivals_of(party, standings) {
+      result[at].shows(rival, winning, divisors)
+    }
+
+  standings
+    .filter(contender => contender.party != party)
+    .map(contender => compare(winning, contender, divisors))
 }
 
 fn compare(winning: Figure, rival: Contender, divisors: Divisors) -> Rival {
+  claim result.shows(rival, winning, divisors)
+
   figure = rival.next_figure(divisors)
   Rival {
     party: rival.party,
@@ -78,6 +186,12 @@ fn compare(winning: Figure, rival: Contender, divisors: Divisors) -> Rival {
 }
 
 fn strongest(rivals: [Rival]) -> Rival? {
+  claim if result is some(best) {
+    rivals.has(best) and every rival in rivals { not rival.figure.beats(best.figure) }
+  } else {
+    rivals.is_empty()
+  }
+
   rivals[try figures.highest(rivals.map(rival => rival.figure)).first()]
 }
 
@@ -86,19 +200,19 @@ fn closest_first(take rivals: List<Rival>) -> List<Rival> {
   rivals
 }
 
-fn reason_for(rivals: [Rival], seats_left: Int) -> Reason {
+fn reason_for(rivals: [Rival], is_drawn: Bool) -> Reason {
+  if is_drawn { return :drawing_of_lots }
   if rivals.is_empty() { return :unopposed }
 
-  equals = rivals.count(rival => rival.rival_product == rival.winner_product)
-  if equals == 0 { return :highest_figure }
-  if equals < seats_left { :tied_with_a_seat_for_each } else { :drawing_of_lots }
+  is_tied = rivals.any(rival => rival.rival_product == rival.winner_product)
+  if is_tied { :tied_with_a_seat_for_each } else { :highest_figure }
 }
 
-fn deciding_tie(decision: Decision, awarded: [Seat]) -> Tie? {
+fn deciding_tie(decision: Decision) -> Tie? {
   if decision.outcome.tied.is_empty() { return none }
 
   Tie {
-    seats: decision.seats_left() + awarded.count(seat => seat.reason is :drawing_of_lots),
+    seats: decision.seats_left() + decision.seats_drawn,
     parties: decision.outcome.tied.map(at => copy decision.contest.contenders[at].party),
     drawing_id: decision.drawing?.id,
   }

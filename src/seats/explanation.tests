@@ -82,3 +82,25 @@ fn seats_with_more_votes(take contest: Contest, party: Str, votes: Int) -> Int {
 
   lots.decide(contest, []).seats_won_by(party)
 }
+
+// With so few votes, most contests have equal figures. Any lots favor the last party.
+test "in every small contest, a seat is put down to lots just if an equal figure missed out" {
+  seats = each(1..=7)
+  decision = decide_with_lots(d_hondt([each(1..=4), each(1..=4), each(1..=6)], seats))
+  missed =
+    decision.outcome.standings.map(party => Figure { votes: party.votes, divisor: party.seats + 1 })
+  explanation = explain(decision)
+  expect explanation.awarded.size == seats
+  for seat in explanation.awarded {
+    expect (seat.reason is :drawing_of_lots) == missed.any(figure => not seat.figure.beats(figure))
+  }
+
+  expect explanation.reasons().count(reason => reason is :drawing_of_lots)
+    == (explanation.tie?.seats else 0)
+}
+
+fn decide_with_lots(contest: Contest) -> Decision {
+  outcome = contest.share_out()
+  order = outcome.tied.reversed().map(at => copy outcome.standings[at])
+  lots.decide(contest, [Drawing { id: 1, order }])
+}
