@@ -80,10 +80,33 @@ pub spec fn Seat.shows(self, decision: Decision, taken: Int) -> Bool {
     and @has_the_true_reason(taken >= decision.seats_won_outright())
 }
 
+// It has every rival for that seat, once each, from the closest to the farthest.
+pub spec fn LastSeat.shows(self, seat: Seat, standings: [Contender], divisors: Divisors) -> Bool {
+  opaque
+
+  rivals = rivals_of(seat.party, standings)
+
+  @party == seat.party
+    and @figure == seat.figure
+    and is_permutation(@rivals.map(shown => shown.party), rivals.map(rival => rival.party))
+    and (every shown in @rivals {
+      any rival in rivals { shown.shows(rival, @figure, divisors) }
+    })
+    and every at in 1..@rivals.size {
+      @rivals[at - 1].votes_to_overtake <= @rivals[at].votes_to_overtake
+    }
+}
+
 pub fn explain(decision: Decision) -> Explanation {
   claim result.seats == decision.contest.seats
   claim result.awarded.size == decision.outcome.winners.size
   claim every taken, seat in result.awarded { seat.shows(decision, taken) }
+
+  spec seats = decision.contest.seats
+  claim (result.last_seat is not none) == (1 <= seats <= result.awarded.size)
+  claim if result.last_seat is some(last) and result.awarded.get(seats - 1) is some(seat) {
+    last.shows(seat, decision.standings_at(seats - 1), decision.contest.divisors)
+  }
 
   claim (result.tie is none) == decision.outcome.tied.is_empty()
   claim if result.tie is some(tie) {
@@ -101,6 +124,10 @@ pub fn explain(decision: Decision) -> Explanation {
   for taken, winner in decision.outcome.winners {
     invariant have_gained(decision.contest.contenders, decision.outcome.winners[..taken], standings)
     invariant awarded.size == taken and every at, seat in awarded { seat.shows(decision, at) }
+    invariant (last_seat is not none) == (1 <= seats <= taken)
+    invariant if last_seat is some(last) and awarded.get(seats - 1) is some(seat) {
+      last.shows(seat, decision.standings_at(seats - 1), decision.contest.divisors)
+    }
 
     proof standings_are_known(decision.contest, decision.outcome.winners[..taken], standings)
     prove decision.standings_at(taken) == standings
@@ -152,7 +179,11 @@ fn explain_seat(decision: Decision, taken: Size, standings: [Contender]) -> Seat
 }
 
 fn explain_last_seat(seat: Seat, standings: [Contender], divisors: Divisors) -> LastSeat {
+  claim result.shows(seat, standings, divisors)
+
   rivals = compare_all(seat.party, seat.figure, standings, divisors)
+  prove rivals.map(shown => shown.party)
+    == rivals_of(seat.party, standings).map(rival => rival.party)
   LastSeat { party: seat.party, figure: seat.figure, rivals: closest_first(rivals) }
 }
 

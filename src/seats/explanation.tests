@@ -75,6 +75,37 @@ test "the votes that a rival lacked would gain it a seat, and one fewer wouldn't
   }
 }
 
+type SmallTerm = Int where 1 <= it <= 30
+
+test "a margin is just as true with other divisors, and with district seats already held" (
+  parties: [(SomeVotes, FewSeats); 3],
+  seats: FewSeats,
+  first: SmallTerm,
+  step: SmallTerm,
+) {
+  contenders = List.filled_by(3, at => Contender {
+    party: "p{at}",
+    votes: parties[at].0,
+    seats: parties[at].1 - 1,
+  })
+
+  contest = Contest { contenders, seats, divisors: Divisors { first: [first], step } }
+  decision = lots.decide(contest, [])
+  last_seat = explain(decision).last_seat else {
+    expect decision.waits_for_lots()
+    return
+  }
+
+  for rival in last_seat.rivals {
+    lacked = Int(rival.votes_to_overtake)
+    won = decision.seats_won_by(rival.party)
+
+    // Where the divisors are close together, one vote can be worth several seats.
+    expect seats_with_more_votes(contest, rival.party, lacked) > won
+    expect seats_with_more_votes(contest, rival.party, lacked - 1) == won
+  }
+}
+
 fn seats_with_more_votes(take contest: Contest, party: Str, votes: Int) -> Int {
   for edit contender in contest.contenders {
     if contender.party == party { contender.votes += votes }
