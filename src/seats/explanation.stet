@@ -143,6 +143,14 @@ pub fn explain(decision: Decision) -> Explanation {
   Explanation { seats: decision.contest.seats, tie: deciding_tie(decision), awarded, last_seat }
 }
 
+// Nothing calls this. It's here to prove that whatever `decide` returns can be explained.
+pub fn explain_fair_decision(decision: Decision) -> Explanation {
+  proved require decision.goes_by_the_figures() and decision.stops_at_a_deciding_tie()
+  claim never panics
+
+  explain(decision)
+}
+
 fn explain_seat(decision: Decision, taken: Size, standings: [Contender]) -> Seat {
   proved require standings == decision.standings_at(taken)
   claim result.shows(decision, taken)
