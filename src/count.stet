@@ -9,7 +9,7 @@ import ./register
 import ./rules
 import ./seats/contest { Contender }
 import ./seats/lots { Decision, Drawing }
-import ./seats/parliament { District, Election, Parliament }
+import ./seats/parliament { District, Election, Parliament, Rules }
 import ./totals { CountedDistrict }
 
 // `parliament.districts` is in the same order as `districts`.
@@ -23,9 +23,29 @@ pub fn load(edit tx: Tx) -> Count {
 
   districts = totals.of_districts(edit tx)
   stored = tx.all<StoredDrawing>("select * from {access.drawings()} order by id")
-  election = Election {
-    rules: in_force.rules.value,
-    parties: register.party_ids(edit tx),
+  election = election_of(in_force.rules.value, register.party_ids(edit tx), districts, stored)
+  Count { in_force, districts, parliament: election.parliament() }
+}
+
+data StoredDrawing is Row { id: Int, district: Text?, drawn: json.AsText<List<Contender>> }
+
+fn election_of(
+  in_force: Rules,
+  parties: [Text],
+  districts: [CountedDistrict],
+  stored: [StoredDrawing],
+) -> Election {
+  claim result.rules == in_force and result.parties == parties
+  claim are_drawings_of(none, stored, result.balancing_drawings)
+  claim result.districts.size == districts.size and every at, district in districts {
+    result.districts[at].seats == district.seats
+      and result.districts[at].votes == district.totals.votes.value
+      and are_drawings_of(district.id, stored, result.districts[at].drawings)
+  }
+
+  Election {
+    rules: in_force,
+    parties,
     districts: districts.map(district => District {
       seats: district.seats,
       votes: district.totals.votes.value,
@@ -33,11 +53,15 @@ pub fn load(edit tx: Tx) -> Count {
     }),
     balancing_drawings: drawings_for(stored, none),
   }
-
-  Count { in_force, districts, parliament: election.parliament() }
 }
 
-data StoredDrawing is Row { id: Int, district: Text?, drawn: json.AsText<List<Contender>> }
+// A contest gets every drawing of its own, and no other's. The district is none for balancing.
+spec fn are_drawings_of(district: Str?, stored: [StoredDrawing], drawings: [Drawing]) -> Bool {
+  own = stored.filter(row => row.district == district)
+  drawings.size == own.size and every at, row in own {
+    drawings[at].id == row.id and drawings[at].order == row.drawn.value
+  }
+}
 
 fn drawings_for(stored: [StoredDrawing], district: Str?) -> List<Drawing> {
   stored
@@ -51,6 +75,25 @@ pub fn Count.find_district(self, id: Str) -> Size {
 
 // Seats are unfilled if no party that may take them has a vote.
 pub type Status = waiting_for_lots | provisional | seats_unfilled | complete
+
+pub spec fn Status.is_true(self, waits: Bool, has_every_sheet: Bool, has_every_seat: Bool) -> Bool {
+  match self {
+    :waiting_for_lots => waits
+    :provisional => not waits and not has_every_sheet
+    :seats_unfilled => not waits and has_every_sheet and not has_every_seat
+    :complete => not waits and has_every_sheet and has_every_seat
+  }
+}
+
+pub spec fn have_reported(districts: [CountedDistrict]) -> Bool {
+  districts.size >= 1 and every district in districts {
+    district.totals.stations_counted == district.totals.stations >= 1
+  }
+}
+
+pub spec fn is_full(decision: Decision) -> Bool {
+  decision.outcome.winners.size >= decision.contest.seats
+}
 
 fn status_of(decisions: [Decision], has_every_sheet: Bool) -> Status {
   if decisions.any(decision => decision.waits_for_lots()) { return :waiting_for_lots }
@@ -67,6 +110,15 @@ fn Count.is_all_counted(self) -> Bool { not @districts.is_empty() and @districts
 
 // Where the threshold guards district seats, a sheet from anywhere could still change them.
 pub fn Count.district_status(self, at: Size) -> Status {
+  require at < @districts.size, at < @parliament.districts.size
+  claim result.is_true(
+    waits: @parliament.districts[at].waits_for_lots(),
+    has_every_sheet: have_reported([@districts[at]])
+      and (@in_force.rules.value.threshold_applies_to is :balancing_seats
+        or have_reported(@districts)),
+    has_every_seat: is_full(@parliament.districts[at]),
+  )
+
   status_of([@parliament.districts[at]], match @in_force.rules.value.threshold_applies_to {
     :balancing_seats => is_counted(@districts[at])
     :all_seats => @is_all_counted()
@@ -74,11 +126,29 @@ pub fn Count.district_status(self, at: Size) -> Status {
 }
 
 pub fn Count.balancing_status(self) -> Status {
+  claim if @parliament.balancing is some(decision) {
+    result.is_true(decision.waits_for_lots(), have_reported(@districts), is_full(decision))
+  } else {
+    result is :waiting_for_lots
+  }
+
   balancing = @parliament.balancing else return :waiting_for_lots
   status_of([balancing], @is_all_counted())
 }
 
 pub fn Count.status(self) -> Status {
+  claim if @parliament.balancing is some(decision) {
+    result.is_true(
+      waits: decision.waits_for_lots()
+        or any district in @parliament.districts { district.waits_for_lots() },
+      has_every_sheet: have_reported(@districts),
+      has_every_seat: is_full(decision)
+        and every district in @parliament.districts { is_full(district) },
+    )
+  } else {
+    result is :waiting_for_lots
+  }
+
   balancing = @parliament.balancing else return :waiting_for_lots
   status_of(@parliament.districts + [balancing], @is_all_counted())
 }

@@ -29,6 +29,8 @@ pub data Totals is Json, Row {
   votes: json.AsText<Map<Text, Size>>,
 }
 
+pub spec fn Totals.votes_of(self, party: Str) -> Int { @votes.value.get(party) else 0 }
+
 // ## The nation
 
 // Reads of every sheet take turns, so that a crowd of observers leaves some of the database's
@@ -43,6 +45,10 @@ fn show_nation(_: Reader) -> Totals {
 }
 
 pub fn of_nation(districts: [CountedDistrict]) -> Totals {
+  claim every party: Text {
+    result.votes_of(party) == districts.sum(district => district.totals.votes_of(party))
+  }
+
   var votes = Map<Text, Size>()
   for district in districts {
     for party, polled in district.totals.votes.value { votes.get_or_insert(party, 0) += polled }
