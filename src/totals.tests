@@ -1,7 +1,7 @@
 import keys
 import tasks
 import server/scenarios { kill, start }
-import ./helpers { open_center, test_keys, with_server }
+import ./helpers { Center, open_center, test_keys, with_server }
 
 with scenarios
 with Keys, keys.KeyChecks = test_keys()
@@ -68,5 +68,112 @@ test "an observer never sees both of a station's sheets, or neither" {
     kill()
     start([])
     expect center.observer.get("/totals").int_at("votes.red") == 66
+  })
+}
+
+// ## The server against a plain list of sheets
+
+table Place | district: Str {
+  n1        | "north"
+  n2        | "north"
+  s1        | "south"
+}
+
+type Few = Int where 0 <= it <= 9
+data Paper { place: Place, red: Few, blue: Few, spoiled: Few }
+
+// A review picks its sheet by counting back from the latest.
+type Action = count(Paper) | enter(Paper) | enter_one_short(Paper) | verify(Few) | reject(Few)
+data PlainSheet { id: Int, paper: Paper, adds_up: Bool, status: sheets.Status = :pending }
+data Model { sheets: List<PlainSheet> = [] }
+
+fn Model.enter(edit self, center: Center, paper: Paper, adds_up: Bool) {
+  body = json.object()
+    .put("ballots_cast", paper.red + paper.blue + paper.spoiled + Int(not adds_up))
+    .put("spoiled", paper.spoiled)
+    .object("votes", json.object().put("red", paper.red).put("blue", paper.blue))
+
+  reply = center.clerk.post("/stations/{paper.place}/sheets", body.finish())
+  is_waiting = @sheets.any(sheet => sheet.paper.place == paper.place and sheet.status is :pending)
+  expect reply.status() == if is_waiting { 409 } else { 201 }
+  if not is_waiting {
+    @sheets.push(PlainSheet { id: reply.int_at("id"), paper, adds_up })
+  }
+}
+
+fn Model.pick(self, back: Few) -> Size? {
+  if @sheets.is_empty() { none } else { @sheets.size - 1 - back % @sheets.size }
+}
+
+fn Model.verify(edit self, center: Center, back: Few) {
+  at = @pick(back) else return
+  is_allowed = @sheets[at].status is :pending and @sheets[at].adds_up
+  expect center.verify(@sheets[at].id).status() == if is_allowed { 200 } else { 409 }
+  if not is_allowed { return }
+
+  place = @sheets[at].paper.place
+  for edit sheet in @sheets {
+    if sheet.paper.place == place and sheet.status is :verified { sheet.status = :superseded }
+  }
+
+  @sheets[at].status = :verified
+}
+
+fn Model.reject(edit self, center: Center, back: Few) {
+  at = @pick(back) else return
+  is_allowed = @sheets[at].status is :pending | :verified
+  expect center.reject(@sheets[at].id).status() == if is_allowed { 200 } else { 409 }
+  if is_allowed { @sheets[at].status = :rejected }
+}
+
+fn Model.expect_totals(self, shown: Totals, places: [Place]) {
+  counted = @sheets
+    .filter(sheet => sheet.status is :verified and places.has(sheet.paper.place))
+    .map(sheet => sheet.paper)
+  (red, blue) = (counted.sum(paper => Int(paper.red)), counted.sum(paper => Int(paper.blue)))
+  spoiled = counted.sum(paper => Int(paper.spoiled))
+
+  expect shown.stations == places.size and shown.stations_counted == counted.size
+  expect shown.valid_votes == red + blue and shown.spoiled == spoiled
+  expect shown.ballots_cast == red + blue + spoiled
+  expect (shown.votes.value.get("red") else 0) == red
+  expect (shown.votes.value.get("blue") else 0) == blue
+}
+
+fn Model.expect_every_level(self, center: Center) {
+  @expect_totals(json.decode<Totals>(center.observer.get("/totals").body), Place.all)
+  for id in ["north", "south"] {
+    district = json.decode<CountedDistrict>(center.observer.get("/districts/{id}").body)
+    @expect_totals(district.totals, Place.all.filter(place => place.district == id))
+  }
+
+  for place in Place.all {
+    station = json.parse(center.observer.get("/stations/{place}").body)
+    counted = @sheets.first_where(sheet => sheet.paper.place == place and sheet.status is :verified)
+    expect station.at("counted_sheet").at("id").as_int() == counted?.id
+  }
+}
+
+test "after every step, each total is the sum of the verified sheets under it" (
+  actions: [Action; 12],
+) {
+  set_time_limit(120s)
+  with_server(() => {
+    center = open_center()
+    var model = Model {}
+    for action in actions {
+      match action {
+        :count(paper) => {
+          model.enter(center, paper, adds_up: true)
+          model.verify(center, back: 0)
+        }
+        :enter(paper) => model.enter(center, paper, adds_up: true)
+        :enter_one_short(paper) => model.enter(center, paper, adds_up: false)
+        :verify(back) => model.verify(center, back)
+        :reject(back) => model.reject(center, back)
+      }
+
+      model.expect_every_level(center)
+    }
   })
 }
