@@ -1,6 +1,8 @@
 import keys
-import server/scenarios { anonymous }
-import ./helpers { admin, hire, test_keys, with_server }
+import server/scenarios { anonymous, as_user, checkpoint }
+import server/test_db
+import server/two_worlds
+import ./helpers { admin, hire, open_center, rules_json, test_keys, with_server }
 
 with scenarios
 with Keys, keys.KeyChecks = test_keys()
@@ -32,5 +34,36 @@ test "a token ends when it's replaced or revoked" {
     expect admin().post("/accounts/ann/token", "").status() == 201
     expect admin().delete("/accounts/bo/token").status() == 204
     expect ann.get("/accounts").status() == 401 and bo.get("/accounts").status() == 401
+  })
+}
+
+test "a token is neither saved nor logged" {
+  with_server(() => {
+    _ = hire("ann", :clerk)
+    since = checkpoint()
+    token = admin().post("/accounts/ann/token", "").text_at("token")
+    ann = as_user("ann").with_header("authorization", "Bearer {token}")
+    expect ann.get("/parties").status() == 200 and ann.get("/accounts").status() == 403
+
+    expect not since.was_logged(token)
+    saved = test_db.rows(
+      "select account::text || encode(token_hash, 'escape') from account where id = 'ann'"
+    )
+    expect saved[0][0] is some(row) and not row.contains(token)
+  })
+}
+
+// The admin can read all that any other role can, and the accounts too.
+test "once a token is handed out, nothing that the admin is sent depends on it" {
+  set_time_limit(120s)
+  two_worlds.run(with_server, worlds => {
+    center = open_center()
+    center.set_rules(rules_json())
+    _ = center.count("n1", red: 1)
+    _ = worlds.secretly(
+      owner: center.supervisor,
+      outsiders: [admin()],
+      () => admin().post("/accounts/sam/token", ""),
+    )
   })
 }
