@@ -95,6 +95,26 @@ test "a drawing holds only for its own district and votes" {
   })
 }
 
+test "a drawing lapses while new rules change who is tied, and then applies again" {
+  with_server(() => {
+    center = open_center()
+    center.set_rules(rules_json())
+    _ = (center.count("s1", red: 200, blue: 100, green: 100), center.count("n1", blue: 100))
+    among_three = draw(center, south, ["blue", "green", "red"]).int_at("id")
+
+    // Green has a fifth of the nation's vote.
+    center.set_rules(rules_json(2001, "all_seats"))
+    expect center.observer.get(south).json_at("allocation.tie")
+      == `{"seats":1,"parties":["blue","red"]}`
+    expect draw(center, south, ["red", "blue"]).status() == 201
+    expect center.observer.get(south).text_at("allocation.last_seat.party") == "red"
+
+    center.set_rules(rules_json())
+    expect center.observer.get(south).int_at("allocation.tie.drawing_id") == among_three
+    expect center.observer.get(south).text_at("allocation.last_seat.party") == "blue"
+  })
+}
+
 test "a balancing seat can be tied too" {
   with_server(() => {
     center = open_center()

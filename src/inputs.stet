@@ -18,6 +18,6 @@ fn is_code(text: Str) -> Bool {
 
 fn is_prose(text: Str, most: Int) -> Bool { not text.is_blank() and text.char_count() <= most }
 
-expect is_code("north-12")
+expect is_code("north-12") and is_code("a".repeat(40)) and not is_code("a".repeat(41))
 expect not is_code(each("", "North", "a/b", "a b", "é"))
 expect is_prose("Ålder & Co", 10) and not is_prose("Ålder & Co", 9) and not is_prose(" ", 10)

@@ -30,6 +30,7 @@ test "a district has a seat at least, and parliament has a limit" {
   with_server(() => {
     center = open_center()
     expect center.add_district("empty", 0).status() == 400
+    expect center.add_district("huge", 1001).status() == 400
     for n in 0..4 {
       expect center.add_district("large-{n}", 1000).status() == 201
     }

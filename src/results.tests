@@ -101,6 +101,16 @@ test "a district with no valid votes leaves its seats unfilled" {
   })
 }
 
+test "equal figures that each get a seat are listed in the order of the parties' ids" {
+  with_server(() => {
+    center = open_center()
+    center.set_rules(rules_json())
+    _ = center.count("n1", red: 7, blue: 7, green: 7)
+    expect center.observer.get("/results").json_at("districts.0.winners")
+      == `["blue","green","red"]`
+  })
+}
+
 test "each of a crowd of observers gets a turn" {
   with_server(() => {
     center = open_center()

@@ -32,6 +32,23 @@ test "rules that can't work are refused" {
   })
 }
 
+test "the rules can go right up to their limits, and no further" {
+  with_server(() => {
+    center = open_center()
+    center.set_rules(rules_json(10_000, first: [1_000_000], step: 1_000_000, balancing_seats: 1000))
+    _ = center.count("n1", red: 9_999_999)
+    expect center.seats() == ["red 3+1000", "blue 0+0", "green 0+0"]
+
+    for rules in [
+      rules_json(first: [1_000_001]),
+      rules_json(step: 1_000_001),
+      rules_json(balancing_seats: 1001),
+    ] {
+      expect center.commissioner.put("/rules", rules).status() == 400
+    }
+  })
+}
+
 test "rules that are set at the same time each get a version" {
   with_server(() => {
     commissioner = open_center().commissioner

@@ -71,6 +71,16 @@ test "an observer never sees both of a station's sheets, or neither" {
   })
 }
 
+test "four reads of the whole count run at once, and a fifth gives up after 20 seconds" {
+  (each_takes, fifth) = each((19s, 200), (21s, 429))
+  statuses = tasks.map_index(5, _ => {
+    in_turn(() => { _ = tasks.sleep(each_takes) }) catch e { return Int(e.status) }
+    200
+  })
+
+  expect statuses.sorted() == [200, 200, 200, 200, fifth]
+}
+
 // ## The server against a plain list of sheets
 
 table Place | district: Str {
