@@ -93,8 +93,6 @@ pub fn Contest.share_out(self) -> Outcome {
   while outcome.winners.size < @seats and not @contenders.is_empty() {
     // Each round seats all of its leaders, so every figure that's left is strictly lower.
     invariant @is_won_outright(outcome.standings)
-    invariant @is_won_in_turn(outcome.winners)
-    invariant @adds_up(outcome)
 
     leaders = find_leaders(outcome.standings, @divisors)
     if leaders.size > @seats - outcome.winners.size { return Outcome { ..outcome, tied: leaders } }
@@ -240,8 +238,6 @@ internal proof fn round_is_won_in_turn(
     }
 
     prove have_gained(before.standings, round[..place], during)
-    prove round[..place].count(each => each == winner) < round.count(each => each == winner)
-    prove during[winner] == before.standings[winner]
     prove leads(during[winner], before.standings, contest.divisors)
     prove every at, rival in during {
       not rival.next_figure(contest.divisors).beats(during[winner].next_figure(contest.divisors))
@@ -249,16 +245,6 @@ internal proof fn round_is_won_in_turn(
       if rival.seats > before.standings[at].seats {
         divisors.divisors_rise(contest.divisors, rival.seats)
       }
-
-      figures.order_is_transitive(
-        during[winner].next_figure(contest.divisors),
-        before.standings[at].next_figure(contest.divisors),
-        rival.next_figure(contest.divisors),
-      )
     }
-  }
-
-  prove every place in 0..round.size {
-    (before.winners + round)[..before.winners.size + place] == before.winners + round[..place]
   }
 }

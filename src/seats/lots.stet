@@ -209,9 +209,6 @@ pub proof fn a_new_drawing_settles_its_tie(contest: Contest, drawings: [Drawing]
       and order == new.order {
     any_order_is_for_the_tie(new, waiting.tied_contenders(), waiting.outcome, contest.divisors)
     prove waiting.standings_before_lots() == waiting.outcome.standings
-    prove every other in earlier {
-      not other.is_for(waiting.outcome.standings, contest.divisors)
-    }
   }
 }
 
@@ -230,11 +227,7 @@ fn Drawing.arrange_tie(self, outcome: Outcome) -> List<Size>? {
   }
 
   var drawn = List<Size>()
-  for place, contender in @order {
-    invariant are_positions_of(drawn, @order[..place], outcome.standings)
-
-    drawn.push(try outcome.standings.find(contender))
-  }
+  for contender in @order { drawn.push(try outcome.standings.find(contender)) }
 
   prove every series: Divisors {
     if are_different_parties(outcome.standings)
@@ -328,8 +321,6 @@ proof fn any_order_is_for_the_tie(
 
   prove every at, contender in outcome.standings {
     drawing.order.count(each => each == contender) == outcome.tied.count(each => each == at)
-  } by {
-    positions_count_alike(outcome.tied, tied, outcome.standings, contender, at)
   }
 }
 

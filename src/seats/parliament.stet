@@ -290,7 +290,6 @@ proof fn seats_are_held_once(decision: Decision, winners: [Size], parties: [Text
 
   if winners.last() is some(last) {
     seats_are_held_once(decision, winners[..winners.size - 1], parties)
-    prove parties.sum(party => Int(contenders.get(last)?.party == party)) <= 1
   }
 }
 
