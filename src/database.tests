@@ -6,6 +6,7 @@ import tasks
 import server/scenarios
 import server/test_db
 import ./helpers { hire, open_center, rules_json, test_keys, with_server }
+import ./main
 import ./seats/contest { Contender }
 
 with scenarios
@@ -268,5 +269,23 @@ test "no job is recorded in the name of another role" {
       "update account set role = 'clerk' where id = 'otto'",
     )
     expect breaks_rule("account_is_kept", "delete from account where id = 'otto'")
+  })
+}
+
+test "a count that began under the first release goes on under these rules" {
+  begun: Sql = """
+    insert into account (id, name, role) values ('ann', 'Ann', 'clerk'), ('bo', 'Bo', 'supervisor');
+    insert into district values ('west', 'West', 1);
+    insert into station values ('w1', 'School', 'west');
+    insert into sheet
+      (station, status, ballots_cast, spoiled, valid_votes, entered_by, verified_by, rejected_by)
+    values ('w1', 'rejected', 9, 1, 0, 'ann', null, 'bo'), ('w1', 'verified', 9, 9, 0, 'ann', 'bo', null)
+    """
+
+  test_db.run(main.main, Migrations.steps[..17], inserts: [begun], () => {
+    center = open_center()
+    expect center.observer.get("/totals").int_at("ballots_cast") == 9
+    _ = center.count("w1", red: 4)
+    expect center.observer.get("/totals").int_at("ballots_cast") == 5
   })
 }
