@@ -73,14 +73,44 @@ The rules are:
 A result's `status` is `waiting_for_lots`, `provisional` while a station that could change it has no verified sheet, `seats_unfilled` if no party that may take some seat has a vote, or `complete`.
 
 ## What's proved, and what isn't
-**Proved,** for any votes and rules that the seat arithmetic is given:
-- Figures are compared exactly, and no figure that missed a seat is higher than one that took a seat in the same contest.
-- Unless a drawing of lots was applied, none is equal to one that took a seat either. Seats wait for lots only if more parties share the highest figure than there are seats left.
-- A contest never awards more seats than it has. It awards them all, unless it waits for lots or has no contenders.
-- A party's seats are its district seats plus its balancing seats, which are never negative.
-- A party under the threshold gets none of the seats that the threshold guards. Adding up the votes that it's judged by is only tested.
-- The votes that one figure needs to beat another are the fewest that would do.
+### Proved
+These hold for any votes, rules and drawings, in every district and in balancing.
 
-**Checked by the database on every write:** a verified sheet adds up, and wasn't verified by whoever entered it. A station has at most one. No sheet's numbers, version of the rules or drawing is changed or deleted.
+**The seats**
+- A district's contest is for that district's seats, by the commissioners' divisors, among just the parties that have votes there and that the threshold doesn't bar. Balancing is for the balancing seats, and each party that has votes and meets the threshold comes to it with its national vote and its district seats. It's put off just while a district waits for lots.
+- Figures are compared exactly. Each seat in turn goes to a figure that no other beats, and no figure that missed a seat is higher than one that took a seat in the same contest.
+- A contest never awards more seats than it has. It awards them all, unless it waits for lots or has no contenders. The parties together never hold more seats than the house has.
+- A party's seats are those that it won in the districts plus those that it won in balancing, so balancing takes none away.
+- A party's national vote is the sum of its votes in the districts. If that's under the threshold, it gets none of the seats that the threshold guards.
 
-**Only tested:** the totals, and that the right parties and votes reach each contest; that balancing gives each party its national share as far as it can; that a drawing is applied to its own tie, in the order drawn, and can't be repeated; the explanations and statuses in replies; and who may do what. test/election_night.py counts 3,000 sheets for 200 parties and 6,000 seats through the built server, and compares the result with a plain count.
+**Lots**
+- Nobody loses a seat to an equal figure except by a drawing. Seats wait for one only if more parties share the highest figure than there are seats left.
+- A drawing settles only a tie in its own contest, among just its parties, with the same votes and seats. The tied seats go to the first who were drawn, and the seats won outright stay as they were.
+- An order is accepted just if it names each tied party once, and a drawing with that order ends the wait. If a tie had two drawings, the first would stand.
+
+**What observers are shown**
+- Each seat has its real winner and figure, the strongest rival at that moment, both sides of their comparison, and the true reason. A deciding tie has its parties, its seats and its drawing.
+- Once a contest is full, its last seat lists every rival, closest first, with the fewest votes that would lift its figure over the winner's.
+- Explaining a decided contest can't panic.
+- A status is as described above, given how many stations each district has and has counted.
+
+**Where the proofs stop.** They start from the rows that SQL returned, and end at the values that a handler puts in its reply. They don't see a statement, a handler or the JSON. Some suppose that no two parties share an id, which is the table's primary key. They cover the counts that finish: a number that's too large for its type is caught at run time, and fails the request.
+
+### Checked by the database on every write
+- A sheet starts as pending. A verified one adds up, and a station has at most one.
+- A sheet is entered in a clerk's name, and verified or rejected in a supervisor's. Rules and drawings are in a commissioner's. No account is deleted, or changes its role.
+- No sheet's numbers, version of the rules or drawing is changed or deleted. A sheet keeps who entered and verified it, and when, and one that's superseded or rejected never changes again.
+- A tie is drawn only once.
+- A district that has a verified sheet isn't changed, and nor is a station that has any sheet. Against a write at the same moment, that relies on serializable transactions, which the server uses.
+
+The database can't tell who really sent a request, or whether a drawing's tie existed. Its owner can still drop a rule or a table.
+
+### Only tested
+- The SQL that adds sheets up. Generated runs of entering, verifying and rejecting are compared with a plain list of sheets, at every level and after every step.
+- That the latest rules and the right rows are read, that a drawing is saved as it was accepted, and that each reply has the right contest.
+- That balancing gives each party its national share, as far as the district seats allow.
+- That a rival with `votes_to_overtake` more votes would gain a seat in a recount, and with one fewer wouldn't.
+- Who may call what, and that a token isn't saved, logged or given away by a later reply.
+- The quotas and other limits, and requests that race.
+
+test/election_night.py counts 3,000 sheets for 200 parties and 6,000 seats through the built server, and compares the result with a plain count.
