@@ -1,4 +1,5 @@
 import keys
+import tasks
 import server/scenarios { anonymous, as_user, checkpoint }
 import server/test_db
 import server/two_worlds
@@ -34,6 +35,22 @@ test "a token ends when it's replaced or revoked" {
     expect admin().post("/accounts/ann/token", "").status() == 201
     expect admin().delete("/accounts/bo/token").status() == 204
     expect ann.get("/accounts").status() == 401 and bo.get("/accounts").status() == 401
+  })
+}
+
+test "a commissioner whose token is revoked can't finish setting the rules" {
+  with_server(() => {
+    cora = hire("cora", :commissioner)
+    (reply, _) = tasks.all(
+      () => cora.with_slow_body(1s).put("/rules", rules_json()),
+      () => {
+        _ = tasks.sleep(300ms)
+        expect admin().delete("/accounts/cora/token").status() == 204
+      },
+    )
+
+    expect reply.status() == 401
+    expect admin().get("/rules").status() == 404
   })
 }
 
