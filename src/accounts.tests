@@ -1,9 +1,9 @@
 import keys
 import tasks
-import server/scenarios { anonymous, as_user, checkpoint }
+import server/scenarios { StoredRow, anonymous, as_user, checkpoint }
 import server/test_db
 import server/two_worlds
-import ./helpers { admin, hire, open_center, rules_json, test_keys, with_server }
+import ./helpers { admin, hold_up, hire, open_center, rules_json, test_keys, with_server }
 
 with scenarios
 with Keys, keys.KeyChecks = test_keys()
@@ -53,6 +53,76 @@ test "a commissioner whose token is revoked can't finish setting the rules" {
     expect admin().get("/rules").status() == 404
   })
 }
+
+const named: Str = `{"id":"new","name":"New"}`
+const drawing: Str = `{"order":["green","blue"],"minutes":"From an urn"}`
+
+// Each route by which an official saves something: who sends it, the method, the path and the body.
+fn every_write() -> List<(Role, Text, Text, Text)> {
+  [
+    (:clerk, "POST", "/stations/n2/sheets", `{"ballots_cast":0,"spoiled":0,"votes":{}}`),
+    (:supervisor, "POST", "/sheets/1/verify", "\{}"),
+    (:supervisor, "POST", "/sheets/1/reject", `{"reason":"Misread"}`),
+    (:commissioner, "POST", "/parties", named),
+    (:commissioner, "DELETE", "/parties/gold", "\{}"),
+    (:commissioner, "POST", "/districts", `{"id":"new","name":"New","seats":1}`),
+    (:commissioner, "PUT", "/districts/west", `{"name":"West","seats":2}`),
+    (:commissioner, "DELETE", "/districts/west", "\{}"),
+    (:commissioner, "POST", "/districts/west/stations", named),
+    (:commissioner, "DELETE", "/stations/n2", "\{}"),
+    (:commissioner, "PUT", "/rules", rules_json()),
+    (:commissioner, "POST", "/results/districts/south/drawings", drawing),
+    (:commissioner, "POST", "/results/balancing/drawings", drawing),
+  ]
+}
+
+// Blue and green tie for south's second seat under Sainte-Laguë, and for balancing under D'Hondt.
+fn prepare_for(path: Str) {
+  center = open_center()
+  _ = (center.enter("n1", red: 1), center.count("s1", red: 250, blue: 100, green: 100))
+  _ = (center.add_party("gold"), center.add_district("west", 1))
+  center.set_rules(rules_json(step: if path.contains("south") { 2 } else { 1 }, balancing_seats: 1))
+}
+
+const all_but_accounts: Sql = "party, district, station, sheet, rule_version, drawing"
+
+// A write that's under way may be saved first, or else refused. If the admin ends someone else's
+// token, it's saved.
+test "no write is saved once the admin has been told that its token has ended" {
+  set_time_limit(120s)
+  (role, method, path, body) = each(every_write())
+  (ending, whose) = each(("DELETE", "ann"), ("POST", "ann"), ("DELETE", "otto"))
+  is_body_slow = each(true, false)
+
+  with_server(() => {
+    prepare_for(path)
+    ann = hire("ann", role).with_slow_body(if is_body_slow { 1s } else { 0s })
+    at_first = election_rows()
+    (_, reply, when_ended) = tasks.all(
+      () => if not is_body_slow {
+        hold_up("lock table {all_but_accounts} in exclusive mode", 1s)
+      },
+      () => {
+        _ = tasks.sleep(100ms)
+        ann.call(method, path, body)
+      },
+      () => {
+        _ = tasks.sleep(400ms)
+        expect admin().call(ending, "/accounts/{whose}/token", "").status() is 201 | 204
+        election_rows()
+      },
+    )
+
+    if whose == "otto" {
+      expect reply.status() is 200 | 201 | 204 and election_rows() != at_first
+    } else {
+      expect election_rows() == when_ended
+      expect (reply.status(), when_ended == at_first) is (401, true) | (200 | 201 | 204, false)
+    }
+  })
+}
+
+fn election_rows() -> List<StoredRow> { test_db.read_rows().filter(row => row.table != "account") }
 
 test "a token is neither saved nor logged" {
   with_server(() => {
