@@ -16,9 +16,11 @@
 5. Balancing never removes a district seat.
 6. A party under the threshold gets none of the seats that the threshold guards.
 7. Nobody does another role's job, and nobody rewrites a sheet, a version of the rules or a drawing.
+8. Nothing is saved by a token once the admin has been told that it's revoked or replaced.
 
 ## Other rules
 - An account has one role for good. The admin can change nothing but accounts, and still has to be trusted, since they can issue a token for any of the others.
+- An account's writes take turns. Revoking or replacing its token waits for those that are under way, and the rest get 401.
 - An id is 1 to 40 lower-case letters, digits or hyphens. A station's is unique across the nation.
 - There can be 200 parties and 1,000 districts. A district has 1 to 1,000 seats, all of them together 5,000, and there can be 1,000 balancing seats. A number on a sheet is at most 10,000,000.
 - Every party stands in every district. One that's left off a sheet has no votes there, and one with no votes in a contest takes no seat in it.

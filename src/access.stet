@@ -6,10 +6,11 @@ import json { Json }
 import keys
 import sql { Row }
 import server/auth
+import server/db { Tx }
 import server/http
 import server/row_ids
 import server/tables
-import server/verbs { NoDatabase }
+import server/verbs
 
 // ## Callers
 
@@ -20,62 +21,78 @@ pub Role is Json, Row
 // The first migration adds this account.
 const admin_id: Str = "admin"
 
+// Who sent a request, and by which token. The admin's isn't stored, so it has no hash.
+pub type Bearer { account: Text, token_hash: [u8; 32]? }
+
 data TokenOwner is Row { id: Text, role: Role }
 
 // The admin's token is a setting. Every other is stored, as its hash.
-pub fn sign_in(request: http.SignInRequest, admin_token: keys.Key) -> auth.SignIn<Text> {
+pub fn sign_in(request: http.SignInRequest, admin_token: keys.Key) -> auth.SignIn<Bearer> {
   proof = auth.verify_key("ADMIN_TOKEN", request.bearer(), admin_token) catch e {
     return auth.key_unavailable(e)
   }
 
   if proof is not none {
-    return auth.by_proof_lookup(proof, _ => :found(copy admin_id, Int(Role.admin)))
+    admin = Bearer { account: admin_id, token_hash: none }
+    return auth.by_proof_lookup_with_id(proof, _ => :found(admin, Int(Role.admin)), account_of)
   }
 
-  auth.by_hash(request.bearer(), hash => {
-    owner = Accounts.whole().find_by_token<TokenOwner>("token_hash", hash) else return :unknown
-    :found(owner.id, Int(owner.role))
-  })
+  auth.by_hash_with_id(request.bearer(), find_bearer, account_of)
 }
 
-// Every role may read the whole count.
-pub type Reader = http.SignedIn<Text>
+fn find_bearer(take token_hash: [u8; 32]) -> auth.LookupResult<Bearer> {
+  owner = Accounts.whole().find_by_token<TokenOwner>("token_hash", token_hash) else return :unknown
+  :found(Bearer { account: owner.id, token_hash }, Int(owner.role))
+}
 
-pub type Admin = http.Staff<Text>
+fn account_of(bearer: Bearer) -> Text { bearer.account }
+
+// Every role may read the whole count.
+pub type Reader = http.SignedIn<Bearer>
+
+pub type Admin = http.Staff<Bearer>
 
 pub check Clerk { pub readonly id: Text }
 
-pub Clerk is verbs.Caller<Text> {
+pub Clerk is verbs.Caller<Bearer> {
   checks = ["clerk"]
 
-  fn admit(take by: Reader, _given: (), edit _tx: NoDatabase) -> Clerk {
-    Clerk { id: id_in_role(by, :clerk) }
+  fn admit(take by: Reader, _given: (), edit tx: Tx) -> Clerk {
+    Clerk { id: admit_official(edit tx, by, :clerk) }
   }
 }
 
 pub check Supervisor { pub readonly id: Text }
 
-pub Supervisor is verbs.Caller<Text> {
+pub Supervisor is verbs.Caller<Bearer> {
   checks = ["supervisor"]
 
-  fn admit(take by: Reader, _given: (), edit _tx: NoDatabase) -> Supervisor {
-    Supervisor { id: id_in_role(by, :supervisor) }
+  fn admit(take by: Reader, _given: (), edit tx: Tx) -> Supervisor {
+    Supervisor { id: admit_official(edit tx, by, :supervisor) }
   }
 }
 
 pub check Commissioner { pub readonly id: Text }
 
-pub Commissioner is verbs.Caller<Text> {
+pub Commissioner is verbs.Caller<Bearer> {
   checks = ["commissioner"]
 
-  fn admit(take by: Reader, _given: (), edit _tx: NoDatabase) -> Commissioner {
-    Commissioner { id: id_in_role(by, :commissioner) }
+  fn admit(take by: Reader, _given: (), edit tx: Tx) -> Commissioner {
+    Commissioner { id: admit_official(edit tx, by, :commissioner) }
   }
 }
 
-fn id_in_role(caller: Reader, role: Role) -> Text {
+// A token can end between signing in and saving. So a write locks its account until it commits, and
+// the admin's change to the token either comes first, or waits for it. The lock isn't shared, since
+// Postgres lets new sharers go ahead of a waiting update, and a busy token could never be revoked.
+fn admit_official(edit tx: Tx, caller: Reader, role: Role) -> Text {
   if caller.role != Int(role) { fail error.forbidden("Only a {role} may do this.") }
-  caller.id
+
+  tx.one<Text>("""
+    select id from {Accounts.writable(caller.owner())}
+    where token_hash = {caller.id.token_hash} for no key update
+    """)
+    else fail error.new(401, "This token has been revoked or replaced.", code: "token_ended")
 }
 
 // ## Tables

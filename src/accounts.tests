@@ -3,7 +3,7 @@ import tasks
 import server/scenarios { StoredRow, anonymous, as_user, checkpoint }
 import server/test_db
 import server/two_worlds
-import ./helpers { admin, hold_up, hire, open_center, rules_json, test_keys, with_server }
+import ./helpers { admin, after, hire, hold_up, open_center, rules_json, test_keys, with_server }
 
 with scenarios
 with Keys, keys.KeyChecks = test_keys()
@@ -41,15 +41,12 @@ test "a token ends when it's replaced or revoked" {
 test "a commissioner whose token is revoked can't finish setting the rules" {
   with_server(() => {
     cora = hire("cora", :commissioner)
-    (reply, _) = tasks.all(
+    (reply, revoked) = tasks.all(
       () => cora.with_slow_body(1s).put("/rules", rules_json()),
-      () => {
-        _ = tasks.sleep(300ms)
-        expect admin().delete("/accounts/cora/token").status() == 204
-      },
+      () => after(300ms, () => admin().delete("/accounts/cora/token")),
     )
 
-    expect reply.status() == 401
+    expect revoked.status() == 204 and reply.status() == 401
     expect admin().get("/rules").status() == 404
   })
 }
@@ -102,15 +99,11 @@ test "no write is saved once the admin has been told that its token has ended" {
       () => if not is_body_slow {
         hold_up("lock table {all_but_accounts} in exclusive mode", 1s)
       },
-      () => {
-        _ = tasks.sleep(100ms)
-        ann.call(method, path, body)
-      },
-      () => {
-        _ = tasks.sleep(400ms)
+      () => after(100ms, () => ann.call(method, path, body)),
+      () => after(400ms, () => {
         expect admin().call(ending, "/accounts/{whose}/token", "").status() is 201 | 204
         election_rows()
-      },
+      }),
     )
 
     if whose == "otto" {
@@ -123,6 +116,20 @@ test "no write is saved once the admin has been told that its token has ended" {
 }
 
 fn election_rows() -> List<StoredRow> { test_db.read_rows().filter(row => row.table != "account") }
+
+test "a token's later writes can't get ahead of its revocation" {
+  with_server(() => {
+    center = open_center()
+    (_, first, revoked, second) = tasks.all(
+      () => hold_up("lock table party in exclusive mode", 1s),
+      () => after(100ms, () => center.add_party("gold")),
+      () => after(200ms, () => admin().delete("/accounts/cora/token")),
+      () => after(300ms, () => center.add_station("south", "s2")),
+    )
+
+    expect (first.status(), revoked.status(), second.status()) == (201, 204, 401)
+  })
+}
 
 test "a token is neither saved nor logged" {
   with_server(() => {

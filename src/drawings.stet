@@ -7,13 +7,13 @@ import server/http { Created }
 import server/row
 import server/row_ids { Id }
 import server/verbs { Verbs }
-import ./access { Commissioner, Drawings, Reader }
+import ./access { Bearer, Commissioner, Drawings, Reader }
 import ./count
 import ./inputs { Code, Paging, Remark }
 import ./seats/contest { Contender }
 import ./seats/lots { Decision }
 
-pub fn add_routes(edit router: http.Router<Text>) {
+pub fn add_routes(edit router: http.Router<Bearer>) {
   router.change("POST /results/districts/:id/drawings", record_for_district)
   router.change("POST /results/balancing/drawings", record_for_balancing)
   router.read("GET /drawings", list_drawings)

@@ -1,7 +1,7 @@
 import keys
 import tasks
 import server/scenarios { kill, start }
-import ./helpers { Center, admin, open_center, rules_json, test_keys, with_server }
+import ./helpers { Center, admin, hire, open_center, rules_json, test_keys, with_server }
 
 with scenarios
 with Keys, keys.KeyChecks = test_keys()
@@ -154,8 +154,11 @@ test "of two drawings that are recorded at once, one stands" {
   with_server(() => {
     center = with_south_tied()
     orders: List<List<Text>> = [["red", "blue"], ["blue", "red"]]
-    statuses =
-      simulate(only: [], () => tasks.map_index(2, i => draw(center, south, orders[i]).status()))
+    commissioners = [center.commissioner, hire("carl", :commissioner)]
+    statuses = simulate(only: [], () => tasks.map_index(2, i => {
+      commissioners[i].post("{south}/drawings", drawing_of(orders[i])).status()
+    }))
+
     expect statuses.sorted() == [201, 409]
     expect center.observer.get("/drawings").int_at("items.size") == 1
 

@@ -31,6 +31,11 @@ pub fn hold_up(lock: Sql, span: Duration) {
   }
 }
 
+pub fn after<R>(delay: Duration, step: fn() -> R) -> R {
+  _ = tasks.sleep(delay)
+  step()
+}
+
 fn with_token(name: Str, token: Str) -> TestClient {
   as_user(name).with_header("authorization", "Bearer {token}")
 }

@@ -8,7 +8,7 @@ import system
 import server/config
 import server/db { Db }
 import server/http
-import ./access { Role }
+import ./access { Bearer, Role }
 import ./accounts
 import ./database
 import ./drawings
@@ -18,7 +18,7 @@ import ./rules
 import ./sheets
 import ./totals
 
-fn add_routes(edit router: http.Router<Text>) {
+fn add_routes(edit router: http.Router<Bearer>) {
   accounts.add_routes(edit router)
   register.add_routes(edit router)
   sheets.add_routes(edit router)

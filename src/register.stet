@@ -7,10 +7,10 @@ import server/db { Page, Tx }
 import server/http { Created }
 import server/row_ids { Id }
 import server/verbs { Verbs }
-import ./access { Commissioner, Districts, Parties, Reader, Stations }
+import ./access { Bearer, Commissioner, Districts, Parties, Reader, Stations }
 import ./inputs { Code, Name, Paging }
 
-pub fn add_routes(edit router: http.Router<Text>) {
+pub fn add_routes(edit router: http.Router<Bearer>) {
   router.change("POST /parties", add_party)
   router.read("GET /parties", list_parties)
   router.change("DELETE /parties/:id", remove_party)

@@ -2,14 +2,14 @@
 import json { Json }
 import server/http
 import server/verbs { Verbs }
-import ./access { Reader }
+import ./access { Bearer, Reader }
 import ./count { Count, Status }
 import ./inputs { Code }
 import ./seats/explanation { Explanation }
 import ./seats/parliament { PartyResult }
 import ./totals { Totals }
 
-pub fn add_routes(edit router: http.Router<Text>) {
+pub fn add_routes(edit router: http.Router<Bearer>) {
   router.read("GET /results", show_parliament)
   router.read("GET /results/districts/:id", show_district)
   router.read("GET /results/balancing", show_balancing)

@@ -8,11 +8,11 @@ import server/http
 import server/row
 import server/row_ids { Id }
 import server/verbs { Verbs }
-import ./access { Commissioner, Reader, RuleVersions }
+import ./access { Bearer, Commissioner, Reader, RuleVersions }
 import ./inputs { Paging }
 import ./seats/parliament { Rules }
 
-pub fn add_routes(edit router: http.Router<Text>) {
+pub fn add_routes(edit router: http.Router<Bearer>) {
   router.change("PUT /rules", set_rules)
   router.query("GET /rules", show_rules)
   router.read("GET /rules/versions", list_versions)

@@ -1,7 +1,7 @@
 import keys
 import tasks
 import server/scenarios
-import ./helpers { admin, open_center, rules_json, test_keys, with_server }
+import ./helpers { admin, hire, open_center, rules_json, test_keys, with_server }
 
 with scenarios
 with Keys, keys.KeyChecks = test_keys()
@@ -51,9 +51,11 @@ test "the rules can go right up to their limits, and no further" {
 
 test "rules that are set at the same time each get a version" {
   with_server(() => {
-    commissioner = open_center().commissioner
-    replies =
-      simulate(only: [], () => tasks.map_index(2, i => commissioner.put("/rules", rules_json(i))))
+    commissioners = [open_center().commissioner, hire("carl", :commissioner)]
+    replies = simulate(only: [], () => {
+      tasks.map_index(2, i => commissioners[i].put("/rules", rules_json(i)))
+    })
+
     expect replies.map(reply => reply.int_at("version")).sorted() == [1, 2]
   })
 }

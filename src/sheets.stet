@@ -6,11 +6,11 @@ import server/db { Page, Tx }
 import server/http { Created }
 import server/row_ids { Id }
 import server/verbs { Verbs }
-import ./access { Clerk, Reader, Sheets, Supervisor }
+import ./access { Bearer, Clerk, Reader, Sheets, Supervisor }
 import ./inputs { Code, Paging, Remark }
 import ./register
 
-pub fn add_routes(edit router: http.Router<Text>) {
+pub fn add_routes(edit router: http.Router<Bearer>) {
   router.change("POST /stations/:id/sheets", enter)
   router.read("GET /sheets", list_sheets)
   router.query("GET /sheets/:id", show_sheet)

@@ -114,9 +114,14 @@ test "a rejection holds, even if the sheet is being verified at the same time" {
   with_server(() => {
     center = open_center()
     id = enter_at_n1(center, balanced)
-    replies = simulate(only: [], () => {
-      tasks.map_index(3, i => (if i == 2 { center.reject(id) } else { center.verify(id) }).status())
-    })
+    verifiers = [hire("sue", :supervisor), hire("sid", :supervisor)]
+    replies = simulate(only: [], () => tasks.map_index(3, i => {
+      (if i == 2 {
+        center.reject(id)
+      } else {
+        verifiers[i].post("/sheets/{id}/verify", "")
+      }).status()
+    }))
 
     expect replies[..2].has(409) and replies[2] == 200 and statuses(center) == ["rejected"]
   })

@@ -7,12 +7,12 @@ import server/db { Page, Tx }
 import server/http
 import server/slots
 import server/verbs { Verbs }
-import ./access { Districts, Reader }
+import ./access { Bearer, Districts, Reader }
 import ./inputs { Code, Paging }
 import ./register { District, Station }
 import ./sheets { Sheet }
 
-pub fn add_routes(edit router: http.Router<Text>) {
+pub fn add_routes(edit router: http.Router<Bearer>) {
   router.read("GET /totals", show_nation)
   router.query("GET /districts", list_districts)
   router.query("GET /districts/:id", show_district)

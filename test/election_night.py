@@ -12,6 +12,7 @@ from collections import Counter
 from concurrent.futures import ThreadPoolExecutor
 from contextlib import closing, contextmanager
 from fractions import Fraction
+from itertools import cycle
 
 ADMIN = "an-admin-token-for-this-script"
 PARTIES = [f"p{n:03}" for n in range(200)]
@@ -43,9 +44,10 @@ def pages(token, path):
         yield from page["items"]
 
 
-def hire(role):
-    call(ADMIN, "POST", "/accounts", {"id": role, "name": role, "role": role})
-    return call(ADMIN, "POST", f"/accounts/{role}/token")["token"]
+def hire(role, number=0):
+    account = f"{role}-{number}"
+    call(ADMIN, "POST", "/accounts", {"id": account, "name": account, "role": role})
+    return call(ADMIN, "POST", f"/accounts/{account}/token")["token"]
 
 
 def together(work, items):
@@ -96,14 +98,15 @@ def register(commissioner):
     call(commissioner, "PUT", "/rules", RULES)
 
 
-def count(clerk, supervisor):
-    def count_station(station):
+def count(teams):
+    def count_station(assignment):
+        station, (clerk, supervisor) = assignment
         votes = make_votes(station)
         sheet = {"ballots_cast": sum(votes.values()) + 3, "spoiled": 3, "votes": votes}
         entered = call(clerk, "POST", f"/stations/{station}/sheets", sheet)
         call(supervisor, "POST", f"/sheets/{entered['id']}/verify")
 
-    together(count_station, STATIONS)
+    together(count_station, zip(STATIONS, cycle(teams)))
 
 
 def check(observer):
@@ -155,7 +158,7 @@ def main():
         with timed("the register"):
             register(hire("commissioner"))
         with timed(f"{len(STATIONS)} sheets"):
-            count(hire("clerk"), hire("supervisor"))
+            count([(hire("clerk", n), hire("supervisor", n)) for n in range(16)])
         check(hire("observer"))
     except Exception:
         subprocess.run(["tail", "-20", "server.log"])
