@@ -1,7 +1,7 @@
 import keys
 import tasks
 import server/scenarios { kill, start }
-import ./helpers { Center, open_center, test_keys, with_server }
+import ./helpers { Center, after, hold_up, open_center, rules_json, test_keys, with_server }
 
 with scenarios
 with Keys, keys.KeyChecks = test_keys()
@@ -79,6 +79,29 @@ test "four reads of the whole count run at once, and a fifth gives up after 20 s
   })
 
   expect statuses.sorted() == [200, 200, 200, 200, fifth]
+}
+
+// The lock stands in for a count so large that summing it takes five seconds.
+fn expect_no_crowding_by(path: Str) {
+  with_server(() => {
+    center = open_center()
+    center.set_rules(rules_json())
+    _ = center.count("s1", red: 10, blue: 7)
+    (_, crowd, added) = tasks.all(
+      () => hold_up("lock table sheet_vote", 5s),
+      () => after(100ms, () => tasks.map_index(40, _ => center.observer.get(path).status())),
+      () => after(1s, () => {
+        center.commissioner.with_timeout(1s).post("/parties", `{"id":"gold","name":"Gold"}`)
+      }),
+    )
+
+    expect added.end is :status(201)
+    expect crowd.all(status => status == 200)
+  })
+}
+
+test "a crowd that lists the districts doesn't hold up an official" {
+  expect_no_crowding_by("/districts")
 }
 
 // ## The server against a plain list of sheets
