@@ -18,6 +18,14 @@ import ./rules
 import ./sheets
 import ./totals
 
+// Summing sheets is slow, so whichever route does it has to wait its turn, or a crowd of observers
+// would take every connection. Only a commissioner who's recording a drawing goes straight ahead.
+claim before totals.add_up(_, _) inside totals.in_turn,
+    drawings.record_for_district,
+    drawings.record_for_balancing {
+  true
+}
+
 fn add_routes(edit router: http.Router<Bearer>) {
   accounts.add_routes(edit router)
   register.add_routes(edit router)
