@@ -36,4 +36,4 @@
 - A tie is the same one if it's in the same contest, among the same parties, with the same votes and seats. Its drawing lapses if a correction or new rules change that, and applies again if the tie comes back.
 - `votes_to_overtake` supposes that nothing else changes, including who meets the threshold and, for balancing, who won the districts.
 - A result is provisional while a district that could change it has no stations.
-- Requests for the nation's totals or for results take turns, and one that has waited 20 seconds gets 429.
+- Requests for the nation's or districts' totals, or for results, take turns, and one that has waited 20 seconds gets 429.

@@ -14,8 +14,8 @@ import ./sheets { Sheet }
 
 pub fn add_routes(edit router: http.Router<Bearer>) {
   router.read("GET /totals", show_nation)
-  router.query("GET /districts", list_districts)
-  router.query("GET /districts/:id", show_district)
+  router.read("GET /districts", list_districts)
+  router.read("GET /districts/:id", show_district)
   router.query("GET /districts/:id/stations", list_stations)
   router.query("GET /stations/:id", show_station)
 }
@@ -31,14 +31,14 @@ pub data Totals is Json, Row {
 
 pub spec fn Totals.votes_of(self, party: Str) -> Int { @votes.value.get(party) else 0 }
 
-// ## The nation
-
-// Reads of every sheet take turns, so that a crowd of observers leaves some of the database's
-// connections for the clerks.
+// Sums of sheets take turns, so that a crowd of observers leaves some of the database's connections
+// for the clerks. Even one district may have most of the nation's stations.
 pub fn in_turn<R>(read_all: fn() -> R fails error.Error) -> R {
   slots.run_when_free("whole count", () => 4, 20s, read_all)
     else fail error.new(429, "Too many are asking for results. Try again shortly.", code: "busy")
 }
+
+// ## The nation
 
 fn show_nation(_: Reader) -> Totals {
   of_nation(in_turn(() => db.snapshot(tx => of_districts(edit tx))))
@@ -109,14 +109,17 @@ fn add_up(edit tx: Tx, districts: sql.Rows<Districts>) -> List<CountedDistrict> 
 
 pub fn of_districts(edit tx: Tx) -> List<CountedDistrict> { add_up(edit tx, access.districts()) }
 
-fn list_districts(_: Reader, edit tx: Tx, paging: Paging) -> Page<CountedDistrict> {
-  page = tx.page<District>(access.districts(), "id", paging.page())
-  ids = page.items.map(district => copy district.id.value)
-  Page { items: add_up(edit tx, access.districts().where("id = any({ids})")), next: page.next }
+fn list_districts(_: Reader, paging: Paging) -> Page<CountedDistrict> {
+  in_turn(() => db.snapshot(tx => {
+    page = tx.page<District>(access.districts(), "id", paging.page())
+    ids = page.items.map(district => copy district.id.value)
+    Page { items: add_up(edit tx, access.districts().where("id = any({ids})")), next: page.next }
+  }))
 }
 
-fn show_district(_: Reader, edit tx: Tx, id: Code) -> CountedDistrict {
-  [district] = add_up(edit tx, access.districts().where("id = {id}")) else fail error.not_found()
+fn show_district(_: Reader, id: Code) -> CountedDistrict {
+  found = in_turn(() => db.snapshot(tx => add_up(edit tx, access.districts().where("id = {id}"))))
+  [district] = found else fail error.not_found()
   district
 }
 

@@ -82,7 +82,8 @@ test "four reads of the whole count run at once, and a fifth gives up after 20 s
 }
 
 // The lock stands in for a count so large that summing it takes five seconds.
-fn expect_no_crowding_by(path: Str) {
+test "a crowd that asks for totals or results doesn't hold up an official" {
+  path = each("/totals", "/districts", "/districts/south", "/results", "/results/balancing")
   with_server(() => {
     center = open_center()
     center.set_rules(rules_json())
@@ -98,10 +99,6 @@ fn expect_no_crowding_by(path: Str) {
     expect added.end is :status(201)
     expect crowd.all(status => status == 200)
   })
-}
-
-test "a crowd that lists the districts doesn't hold up an official" {
-  expect_no_crowding_by("/districts")
 }
 
 // ## The server against a plain list of sheets
