@@ -1,0 +1,32 @@
+import keys { FakeKeys }
+import server/scenarios { run_command, set_peer }
+import server/test_db
+import ./helpers { open_center, test_keys, with_server }
+
+with scenarios
+
+fn keys_with(admin_token: Str?) -> FakeKeys {
+  token = admin_token else return FakeKeys.with_keys([("DATABASE_URL", "".bytes)])
+  FakeKeys.with_keys([("DATABASE_URL", "".bytes), ("ADMIN_TOKEN", token.bytes)])
+}
+
+test "the server won't start with an admin's token that's missing or short"
+    with Keys, keys.KeyChecks = keys_with(each(none, some(""), some("fifteen letters"))) {
+  test_db.run(main, database.Migrations.steps, autostart: false, () => {
+    ended = run_command("")
+    expect ended.exit_code == 2 and ended.stderr.contains("ADMIN_TOKEN")
+  })
+}
+
+test "while the database is down, nobody is shown a result or told that their token is wrong"
+    with Keys, keys.KeyChecks = test_keys() {
+  with_server(() => {
+    center = open_center()
+    _ = center.count("s1", red: 10)
+    set_peer("sql", :down)
+    expect center.observer.get("/totals").status() == 503
+
+    set_peer("sql", :ok)
+    expect center.observer.get("/totals").int_at("votes.red") == 10
+  })
+}
