@@ -5,6 +5,11 @@
 - **How many balancing seats are there?** Commissioners set a fixed number. Parliament doesn't grow to make up for a party that won more than its share in the districts.
 - **When is a result final?** The spec has no declaration, so nothing freezes one. Sheets can be corrected and the rules changed at any time, and observers can see each such change.
 - **May lots be drawn before every station has reported?** They may, since a station might never report. The drawing only holds for that exact tie.
+- **Is a party with no votes in a district a rival for its last seat?** Here it isn't, so the closest margin can look wider than it is. With 500, 400 and 0 votes for two Sainte-Laguë seats, the closest is shown as 701 votes short, though the third party needed 401.
+- **Should a tie be drawn again if it's now for more seats, or fewer?** Here the first order stands, so commissioners who change the number of balancing seats already know who gains. They can also get a second drawing, by a threshold that bars one of the tied parties.
+- **May the register change once sheets are coming in?** Here it may, and keeps no history. A commissioner can change a district's seats after reading its pending sheets, or delete a station that hasn't reported, which can make a result `complete`. The alternative is to freeze the register, or to keep its versions as for the rules.
+- **How is a station that was registered by mistake closed, once it has a sheet?** It can't be deleted, even if that sheet was rejected. The result stays provisional until a sheet of zeros is verified for it.
+- **Is a result complete while a correction waits for review?** Here it is, since every station has a verified sheet.
 - **Are observers the public?** Here they're accredited, and need a token like everyone else.
 - **Is there more than one election?** One database holds one election.
 
@@ -33,7 +38,7 @@
 - Every balancing seat is given out, even if the districts were already proportional.
 - Equal figures need no lots if there's a seat for each. They're then listed in the order of the parties' ids.
 - No balancing seat is awarded while any district waits for lots.
-- A tie is the same one if it's in the same contest, among the same parties, with the same votes and seats. Its drawing lapses if a correction or new rules change that, and applies again if the tie comes back.
+- A tie is the same one if it's in the same contest, among the same parties, each with the same votes and the same seats so far. Its drawing lapses if a correction or new rules change that, and applies again if the tie comes back.
 - `votes_to_overtake` supposes that nothing else changes, including who meets the threshold and, for balancing, who won the districts.
 - A result is provisional while a district that could change it has no stations.
 - Requests for the nation's or districts' totals, or for results, take turns, and one that has waited 20 seconds gets 429.

@@ -115,6 +115,18 @@ test "a drawing lapses while new rules change who is tied, and then applies agai
   })
 }
 
+test "a drawing still holds when new rules change only how many seats its tie is for" {
+  with_server(() => {
+    center = open_center()
+    center.set_rules(rules_json(balancing_seats: 1))
+    _ = center.count("s1", red: 300, blue: 100, green: 100)
+    expect draw(center, balancing, ["green", "blue", "red"]).status() == 201
+
+    center.set_rules(rules_json(balancing_seats: 2))
+    expect center.seats() == ["red 2+0", "blue 0+1", "green 0+1"]
+  })
+}
+
 test "a balancing seat can be tied too" {
   with_server(() => {
     center = open_center()

@@ -111,6 +111,17 @@ test "equal figures that each get a seat are listed in the order of the parties'
   })
 }
 
+test "a party with no votes in a district isn't among the rivals for its last seat" {
+  with_server(() => {
+    center = open_center()
+    center.set_rules(rules_json(step: 2))
+    _ = center.count("s1", red: 500, blue: 400, green: 0)
+    south = center.observer.get("/results/districts/south")
+    expect south.int_at("allocation.last_seat.rivals.size") == 1
+    expect south.text_at("allocation.last_seat.rivals.0.votes_to_overtake") == "701"
+  })
+}
+
 test "each of a crowd of observers gets a turn" {
   with_server(() => {
     center = open_center()
