@@ -62,7 +62,7 @@ Those last three can be very large, and are in quotes so that no JSON reader rou
 | | `GET /parties`, `/rules`, `/rules/versions`, `/drawings`, `/drawings/:id` | |
 | Anyone | `GET /healthz` | |
 
-A list is `{items, next}`, and takes `limit` and `after`. A refusal is `{error}`, often with a `code`. A write that's repeated with the same `Idempotency-Key` header isn't done twice, except that each request for a token makes a new one.
+A list is `{items, next}`, and takes `limit` and `after`. A refusal is `{error}`, often with a `code`. A write that's repeated within a day, with the same `Idempotency-Key` header, isn't done twice, except that each request for a token makes a new one. A busy server may answer 429 or 503, so send a key and try again.
 
 The rules are:
 - `threshold_basis_points`: the share of the nation's valid votes that a party needs, where 500 is 5%.
@@ -85,16 +85,19 @@ These hold for any votes, rules and drawings, in every district and in balancing
 
 **Lots**
 - Nobody loses a seat to an equal figure except by a drawing. Seats wait for one only if more parties share the highest figure than there are seats left.
-- A drawing settles only a tie in its own contest, among just its parties, with the same votes and seats. The tied seats go to the first who were drawn, and the seats won outright stay as they were.
+- A drawing settles only a tie in its own contest, among just its parties, while each has the same votes and the same seats so far. It still holds if the number of seats at stake changes. The tied seats go to the first who were drawn, and the seats won outright stay as they were.
 - An order is accepted just if it names each tied party once, and a drawing with that order ends the wait. If a tie had two drawings, the first would stand.
 
 **What observers are shown**
 - Each seat has its real winner and figure, the strongest rival at that moment, both sides of their comparison, and the true reason. A deciding tie has its parties, its seats and its drawing.
-- Once a contest is full, its last seat lists every rival, closest first, with the fewest votes that would lift its figure over the winner's.
+- Once a contest is full, its last seat lists every rival, closest first, with the fewest votes that would lift its figure over the winner's. A party that has no votes there, or that the threshold bars, isn't listed, though it may have been closer.
 - Explaining a decided contest can't panic.
 - A status is as described above, given how many stations each district has and has counted.
 
-**Where the proofs stop.** They start from the rows that SQL returned, and end at the values that a handler puts in its reply. They don't see a statement, a handler or the JSON. Some suppose that no two parties share an id, which is the table's primary key. They cover the counts that finish: a number that's too large for its type is caught at run time, and fails the request.
+**Crowds**
+- Every request that sums sheets goes through one queue, except for recording a drawing. That this leaves room for the officials is only tested.
+
+**Where the proofs stop.** They start from each district's totals, the rules and the stored drawings. They end at each party's seats, each contest's explanation and the statuses. They don't see the SQL, the JSON, or how a handler puts a reply together, such as the seat totals and the lists of winners in `GET /results`. Some suppose that no two parties share an id, which is the table's primary key. They cover the counts that finish: a number that's too large for its type is caught at run time, and fails the request.
 
 ### Checked by the database on every write
 - A sheet starts as pending. A verified one adds up, and a station has at most one.
@@ -106,11 +109,12 @@ These hold for any votes, rules and drawings, in every district and in balancing
 The database can't tell who really sent a request, or whether a drawing's tie existed. Its owner can still drop a rule or a table.
 
 ### Only tested
-- The SQL that adds sheets up. Generated runs of entering, verifying and rejecting are compared with a plain list of sheets, at every level and after every step.
+- Adding sheets up into each district's totals. Generated runs of entering, verifying and rejecting are compared with a plain list of sheets, at every level and after every step.
 - That the latest rules and the right rows are read, that a drawing is saved as it was accepted, and that each reply has the right contest.
 - That balancing gives each party its national share, as far as the district seats allow.
-- That a rival with `votes_to_overtake` more votes would gain a seat in a recount, and with one fewer wouldn't.
-- Who may call what, and that a token isn't saved, logged or given away by a later reply.
+- That a rival with `votes_to_overtake` more votes would gain a seat in a recount, and with one fewer wouldn't. That supposes that the same parties meet the threshold and, for balancing, that the districts have the same winners.
+- Who may call what, and that nothing is saved by a token once it's been revoked or replaced.
+- That a token isn't stored, logged or given away by a later reply.
 - The quotas and other limits, and requests that race.
 
 test/election_night.py counts 3,000 sheets for 200 parties and 6,000 seats through the built server, and compares the result with a plain count.
