@@ -142,3 +142,36 @@ pub fn Center.seats(self) -> List<Text> {
     "{results.text_at("parties.{at}.party")} {district_seats}+{balancing_seats}"
   })
 }
+
+// A center with just north, which has two Sainte-Laguë seats. There are no balancing seats.
+pub fn open_north() -> Center {
+  center = open_center()
+  for path in ["/stations/s1", "/districts/south"] {
+    expect center.commissioner.delete(path).status() == 204
+  }
+
+  expect center.correct_north(seats: 2).status() == 200
+  center.set_rules(rules_json(step: 2, balancing_seats: 0))
+  center
+}
+
+pub fn Center.correct_north(self, seats: Int) -> Reply {
+  body = json.object().put("name", "North").put("seats", seats).finish()
+  @commissioner.put("/districts/north", body)
+}
+
+// Enters red 500 and blue 400 at n1, with no spoiled paper, and returns the sheet's id.
+pub fn Center.enter_close_race(self) -> Int {
+  sheet = `{"ballots_cast":900,"spoiled":0,"votes":{"red":500,"blue":400}}`
+  @clerk.post("/stations/n1/sheets", sheet).int_at("id")
+}
+
+// The register's record, as in "cora: add party gold".
+pub fn Center.changes(self) -> List<Text> {
+  changes = @observer.get("/register/changes")
+  expect changes.status() == 200
+  List.filled_by(changes.int_at("items.size"), at => {
+    what = ["action", "kind", "subject"].map(field => changes.text_at("items.{at}.{field}"))
+    "{changes.text_at("items.{at}.by")}: {what.join(" ")}"
+  })
+}

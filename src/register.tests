@@ -1,7 +1,7 @@
 import keys
 import tasks
 import server/scenarios { anonymous }
-import ./helpers { admin, open_center, test_keys, with_server }
+import ./helpers { admin, open_center, open_north, test_keys, with_server }
 
 with scenarios
 with Keys, keys.KeyChecks = test_keys()
@@ -94,5 +94,33 @@ test "a correction that races a district's first verification is either made or 
     expect verified.status() == 200
     seats = center.observer.get("/districts/south").int_at("seats")
     expect (corrected.status(), seats) is (200, 4) | (409, 2)
+  })
+}
+
+// ## The record
+
+test "from the first sheet on, observers see who changed the register, and how" {
+  with_server(() => {
+    center = open_north()
+    expect center.add_station("north", "n3").status() == 201
+    expect center.commissioner.delete("/stations/n3").status() == 204
+    sheet = center.enter_close_race()
+    expect center.changes().is_empty()
+
+    expect center.correct_north(seats: 1).status() == 200
+    expect center.add_party("gold").status() == 201
+    expect center.commissioner.delete("/parties/gold").status() == 204
+    expect center.changes()
+      == ["cora: correct district north", "cora: add party gold", "cora: delete party gold"]
+
+    record = center.observer.get("/register/changes")
+    expect record.json_at("items.0.before") == `{"id":"north","name":"North","seats":2}`
+    expect record.json_at("items.0.after") == `{"id":"north","name":"North","seats":1}`
+    expect record.json_at("items.1.after") == `{"id":"gold","name":"gold"}`
+    expect record.json_at("items.2.before") == `{"id":"gold","name":"gold"}`
+
+    expect center.verify(sheet).status() == 200
+    expect center.correct_north(seats: 2).text_at("code") == "count_begun"
+    expect center.observer.get("/register/changes").body == record.body
   })
 }
