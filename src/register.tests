@@ -1,7 +1,10 @@
 import keys
 import tasks
-import server/scenarios { anonymous }
-import ./helpers { admin, open_center, open_north, test_keys, with_server }
+import server/scenarios { TestClient, anonymous }
+import server/test_db
+import ./helpers {
+  Center, admin, after, hire, hold_up, open_center, open_north, test_keys, with_server,
+}
 
 with scenarios
 with Keys, keys.KeyChecks = test_keys()
@@ -122,5 +125,98 @@ test "from the first sheet on, observers see who changed the register, and how" 
     expect center.verify(sheet).status() == 200
     expect center.correct_north(seats: 2).text_at("code") == "count_begun"
     expect center.observer.get("/register/changes").body == record.body
+  })
+}
+
+// The fields of each party, district and station, as JSON, by its kind and its id.
+type Entries = Map<(Text, Text), Text>
+
+fn stored_entries() -> Entries {
+  rows = test_db.rows("""
+    select 'party', id, row_to_json(party)::text from party
+    union all select 'district', id, row_to_json(district)::text from district
+    union all select 'station', id, row_to_json(station)::text from station
+    """)
+
+  Map.of(rows, row => {
+    [some(kind), some(id), some(fields)] = row else panic("none of these is ever null")
+    ((kind, id), fields)
+  })
+}
+
+// What the register has become, according to the record.
+fn replay_record(center: Center, take entries: Entries) -> Entries {
+  record = json.parse(center.observer.get("/register/changes").body)
+  for change in record.at("items").items() {
+    key = (change.at("kind").text(), change.at("subject").text())
+    (before, now) = (change.get("before")?.json(), change.get("after")?.json())
+    expect (change.at("action").text(), before, now) is ("add", none, some(_))
+      | ("correct", some(_), some(_))
+      | ("delete", some(_), none)
+    expect entries.swap_remove(key) == before
+    if now is some(fields) { entries[key] = fields }
+  }
+
+  entries
+}
+
+table Write      | method: Str | path: Str                  | body: Str {
+  add_party      | "POST"      | "/parties"                 | `{"id":"gold","name":"The \"Gold\" Party"}`
+  add_green      | "POST"      | "/parties"                 | `{"id":"green","name":"Grön"}`
+  delete_green   | "DELETE"    | "/parties/green"           | ""
+  delete_red     | "DELETE"    | "/parties/red"             | ""
+  add_district   | "POST"      | "/districts"               | `{"id":"east","name":"East","seats":1}`
+  correct_north  | "PUT"       | "/districts/north"         | `{"name":"North","seats":1}`
+  correct_west   | "PUT"       | "/districts/west"          | `{"name":"Far West","seats":4}`
+  delete_west    | "DELETE"    | "/districts/west"          | ""
+  add_station    | "POST"      | "/districts/west/stations" | `{"id":"w1","name":"School"}`
+  delete_station | "DELETE"    | "/stations/n2"             | ""
+}
+
+fn Write.send(self, commissioner: TestClient) -> Int {
+  commissioner.call(@method, @path, @body).status()
+}
+
+test "after every step, the record leads from the register at the first sheet to today's" (
+  writes: [Write; 8],
+) {
+  set_time_limit(120s)
+  with_server(() => {
+    center = open_north()
+    _ = center.add_district("west", 1)
+    commissioners = [("cora", center.commissioner), ("carl", hire("carl", :commissioner))]
+    at_first = stored_entries()
+    _ = center.reject(center.enter_close_race())
+
+    var authors = List<Text>()
+    for turn, write in writes {
+      (name, commissioner) = commissioners[turn % 2]
+      status = write.send(commissioner)
+      expect status is 200 | 201 | 204 | 404 | 409
+      if status < 300 { authors.push(name) }
+
+      expect replay_record(center, at_first) == stored_entries()
+      expect center.changes().map(change => copy change.cut(':').0) == authors
+    }
+  })
+}
+
+// The lock holds up the commissioner's write once it has begun, and lets the clerk's go past it.
+test "a change that's saved after the first sheet is recorded, even if it was sent before" {
+  write = each(Write.all)
+  with_server(() => {
+    center = open_north()
+    _ = center.add_district("west", 1)
+    (_, status, at_first_sheet) = tasks.all(
+      () => hold_up("lock table party, district, station in share mode", 1s),
+      () => after(100ms, () => write.send(center.commissioner)),
+      () => after(400ms, () => {
+        _ = center.enter_close_race()
+        stored_entries()
+      }),
+    )
+
+    expect (status, center.changes().size) is (200 | 201 | 204, 1) | (409, 0)
+    expect replay_record(center, at_first_sheet) == stored_entries()
   })
 }
