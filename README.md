@@ -59,10 +59,13 @@ Those last three can be very large, and are in quotes so that no JSON reader rou
 | | `GET /sheets?station=&status=`, `/sheets/:id` | Every sheet: `pending`, `verified`, `superseded` or `rejected` |
 | | `GET /results` | Each party's seats, and each district's winners |
 | | `GET /results/districts/:id`, `/results/balancing` | Each seat against its runner-up, any deciding tie, and how close each rival came to the last seat |
+| | `GET /register/changes` | Every change to a party, district or station since the count began, oldest first |
 | | `GET /parties`, `/rules`, `/rules/versions`, `/drawings`, `/drawings/:id` | |
 | Anyone | `GET /healthz` | |
 
 A list is `{items, next}`, and takes `limit` and `after`. A refusal is `{error}`, often with a `code`. A write that's repeated within a day, with the same `Idempotency-Key` header, isn't done twice, except that each request for a token makes a new one. A busy server may answer 429 or 503, so send a key and try again.
+
+The count begins, for good, when the first sheet is entered. From then on each change to the register is recorded, as `{id, by, at, kind, subject, action}`. The `kind` is `party`, `district` or `station`, and the `subject` is its id. An `add` has the subject's fields in `after`, a `delete` in `before`, and a `correct` in both.
 
 The rules are:
 - `threshold_basis_points`: the share of the nation's valid votes that a party needs, where 500 is 5%.

@@ -78,7 +78,11 @@ pub Commissioner is verbs.Caller<Bearer> {
   checks = ["commissioner"]
 
   fn admit(take by: Reader, _given: (), edit tx: Tx) -> Commissioner {
-    Commissioner { id: admit_official(edit tx, by, :commissioner) }
+    id = admit_official(edit tx, by, :commissioner)
+
+    // The database records this transaction's changes to the register in this name.
+    _ = tx.one<Text>("select set_config('tally.commissioner', {id}, true)")
+    Commissioner { id }
   }
 }
 
@@ -142,6 +146,11 @@ pub Stations is row_ids.Table {
 
 pub fn stations() -> sql.Rows<Stations> { Stations.rows().read_only() }
 pub fn Commissioner.stations(self) -> sql.Writable<Stations, sql.Everyone> { Stations.rows() }
+
+pub type RegisterChanges {}
+RegisterChanges is tables.Shared { name = "register_change" }
+
+pub fn register_changes() -> sql.Rows<RegisterChanges> { RegisterChanges.rows().read_only() }
 
 pub type Sheets {}
 Sheets is tables.Shared { name = "sheet" }

@@ -206,5 +206,65 @@ pub Migrations is db.Schema {
       "drawing",
       "(select role from account where id = new.recorded_by) = 'commissioner'",
     ),
+    // The first sheet updates this table's one row, and a change to the register locks it. So that
+    // change is either saved first, or sees that the count has begun. If it only looked for a
+    // sheet, even a serializable one could be saved unrecorded after the clerk had been answered.
+    db.step(
+      "first_sheet_begins_the_count",
+      """
+        create table election (count_has_begun boolean not null);
+        create unique index one_election on election ((true));
+        create function begin_count() returns trigger language plpgsql as $$
+        begin
+          update election set count_has_begun = true where not count_has_begun;
+          return null;
+        end $$;
+        create trigger first_sheet_begins_the_count after insert on sheet
+          for each row execute function begin_count();
+        insert into election select exists (select 1 from sheet)
+        """,
+    ),
+    db_rules.on_update("count_begins_for_good", "election", "new.count_has_begun"),
+    db_rules.on_delete("election_is_kept", "election", "false"),
+    // The lock on the election also has records commit in the order of their ids and times, so an
+    // observer who pages through them misses none.
+    db.step(
+      "create_register_change",
+      """
+        create table register_change (
+          id bigserial primary key,
+          by text not null references account,
+          at timestamptz not null default clock_timestamp(),
+          kind text not null,
+          subject text not null,
+          action text not null,
+          before jsonb,
+          after jsonb);
+        create function record_change() returns trigger language plpgsql as $$
+        begin
+          if (select count_has_begun from election for update) then
+            insert into register_change (by, kind, subject, action, before, after)
+            values (
+              current_setting('tally.commissioner'), tg_table_name, coalesce(new.id, old.id),
+              case tg_op when 'INSERT' then 'add' when 'UPDATE' then 'correct' else 'delete' end,
+              to_jsonb(old), to_jsonb(new));
+          end if;
+          return null;
+        end $$;
+        create trigger party_is_on_record after insert or update or delete on party
+          for each row execute function record_change();
+        create trigger district_is_on_record after insert or update or delete on district
+          for each row execute function record_change();
+        create trigger station_is_on_record after insert or update or delete on station
+          for each row execute function record_change()
+        """,
+    ),
+    db_rules.on_update("register_change_is_final", "register_change", "false"),
+    db_rules.on_delete("register_change_is_kept", "register_change", "false"),
+    db_rules.on_insert(
+      "changed_by_a_commissioner",
+      "register_change",
+      "(select role from account where id = new.by) = 'commissioner'",
+    ),
   ]
 }

@@ -12,10 +12,17 @@ import ./seats/contest { Contender }
 with scenarios
 with Keys, keys.KeyChecks = test_keys()
 
-// Why the database refused the statement, or none if it was committed.
-fn refusal_of(statement: Sql) -> Text? {
+// Why the database refused the statement, or none if it was committed. Any change that it makes to
+// the register is in the name of `by`.
+fn refusal_of(statement: Sql, by: Str? = "cora") -> Text? {
   with db.Pool = db.new_pool(), db.Db = test_db.of_scene() {
-    db.transaction(tx => tx.execute(db.unchecked(statement))) catch e {
+    db.transaction(tx => {
+      if by is some(account) {
+        tx.execute("select set_config('tally.commissioner', {account}, true)")
+      }
+
+      tx.execute(db.unchecked(statement))
+    }) catch e {
       if e.cause is :duplicate(name) | :foreign_key(name) | :constraint(name) { return "{name}" }
       return "{e.reason}"
     }
@@ -24,8 +31,8 @@ fn refusal_of(statement: Sql) -> Text? {
   none
 }
 
-fn breaks_rule(rule: Str, statement: Sql) -> Bool {
-  refusal_of(statement) is some(why) and why.words().last() == rule
+fn breaks_rule(rule: Str, statement: Sql, by: Str = "cora") -> Bool {
+  refusal_of(statement, by) is some(why) and why.words().last() == rule
 }
 
 test "a sheet can't be counted wrongly, or rewritten" {
@@ -230,6 +237,29 @@ test "a station that has a sheet stays in its district" {
   })
 }
 
+test "during the count, the register only changes on the record, which is final" {
+  with_server(() => {
+    center = open_center()
+    rename: Sql = "update station set name = 'School' where district = 'north'"
+    expect refusal_of(rename, by: none) is none
+
+    _ = center.enter("s1", red: 1)
+    expect refusal_of(rename, by: none) is not none
+    for other in ["admin", "otto", "sam", "kim"] {
+      expect breaks_rule("changed_by_a_commissioner", rename, by: other)
+    }
+
+    expect refusal_of(rename) is none
+    expect breaks_rule("register_change_is_final", "update register_change set before = after")
+    expect breaks_rule("register_change_is_kept", "delete from register_change")
+    expect refusal_of("truncate register_change") is not none
+    expect breaks_rule("count_begins_for_good", "update election set count_has_begun = false")
+    expect breaks_rule("election_is_kept", "delete from election")
+    expect breaks_rule("one_election", "insert into election values (false)")
+    expect center.changes().sorted() == ["cora: correct station n1", "cora: correct station n2"]
+  })
+}
+
 type Job = enter | verify | reject | set_rules | draw
 
 fn Job.done_by(self, account: Str) -> Sql {
@@ -285,6 +315,7 @@ test "a count that began under the first release goes on under these rules" {
   test_db.run(main.main, Migrations.steps[..17], inserts: [begun], () => {
     center = open_center()
     expect center.observer.get("/totals").int_at("ballots_cast") == 9
+    expect center.changes().first() == "cora: add party red"
     _ = center.count("w1", red: 4)
     expect center.observer.get("/totals").int_at("ballots_cast") == 5
   })

@@ -80,7 +80,7 @@ fn add_district(commissioner: Commissioner, edit tx: Tx, new: NewDistrict) -> Cr
 
 data Correction is Json { name: Name, seats: Seats }
 
-// This leaves no history, so it mustn't be a way to change a result.
+// This mustn't be a way to change seats that have been awarded.
 fn correct_district(
   commissioner: Commissioner,
   edit tx: Tx,

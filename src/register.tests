@@ -220,3 +220,24 @@ test "a change that's saved after the first sheet is recorded, even if it was se
     expect replay_record(center, at_first_sheet) == stored_entries()
   })
 }
+
+test "every role can page through the record, which has a retried change once" {
+  with_server(() => {
+    center = open_north()
+    _ = center.enter_close_race()
+    retrying = center.commissioner.with_header("idempotency-key", "k")
+    for _ in 0..2 { expect Write.add_party.send(retrying) == 201 }
+    scenarios.wait(1h)
+    expect center.add_station("north", "n3").status() == 201
+
+    expect anonymous().get("/register/changes").status() == 401
+    for reader in [center.observer, center.clerk, center.supervisor, center.commissioner, admin()] {
+      first = reader.get("/register/changes?limit=1")
+      rest = reader.get("/register/changes?after={first.text_at("next")}")
+      expect first.int_at("items.size") == 1 and first.text_at("items.0.subject") == "gold"
+      expect rest.int_at("items.size") == 1 and rest.text_at("items.0.subject") == "n3"
+      expect first.text_at("items.0.at").starts_with("2027-03-01T09:00")
+      expect rest.text_at("items.0.at").starts_with("2027-03-01T10:00")
+    }
+  })
+}
