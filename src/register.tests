@@ -71,6 +71,21 @@ test "a mistake can be removed until something refers to it" {
   })
 }
 
+test "once the count has begun, no station can be deleted" {
+  with_server(() => {
+    center = open_north()
+    _ = center.verify(center.enter_close_race())
+    for station in ["n2", "n1"] {
+      refused = center.commissioner.delete("/stations/{station}")
+      expect refused.status() == 409 and refused.text_at("code") == "count_begun"
+    }
+
+    expect center.commissioner.delete("/stations/nowhere").status() == 404
+    expect center.observer.get("/totals").int_at("stations") == 2
+    expect center.observer.get("/results").text_at("status") == "provisional"
+  })
+}
+
 test "a district's seats can be corrected until a sheet counts there" {
   with_server(() => {
     center = open_center()
