@@ -175,17 +175,25 @@ fn replay_record(center: Center, take entries: Entries) -> Entries {
   entries
 }
 
-table Write      | method: Str | path: Str                  | body: Str {
-  add_party      | "POST"      | "/parties"                 | `{"id":"gold","name":"The \"Gold\" Party"}`
-  add_green      | "POST"      | "/parties"                 | `{"id":"green","name":"Grön"}`
-  delete_green   | "DELETE"    | "/parties/green"           | ""
-  delete_red     | "DELETE"    | "/parties/red"             | ""
-  add_district   | "POST"      | "/districts"               | `{"id":"east","name":"East","seats":1}`
-  correct_north  | "PUT"       | "/districts/north"         | `{"name":"North","seats":1}`
-  correct_west   | "PUT"       | "/districts/west"          | `{"name":"Far West","seats":4}`
-  delete_west    | "DELETE"    | "/districts/west"          | ""
-  add_station    | "POST"      | "/districts/west/stations" | `{"id":"w1","name":"School"}`
-  delete_station | "DELETE"    | "/stations/n2"             | ""
+fn expect_stations_kept(center: Center, earlier: Entries) {
+  for (kind, id), _ in earlier {
+    if kind == "station" { expect center.observer.get("/stations/{id}").status() == 200 }
+  }
+}
+
+table Write          | method: Str | path: Str                  | body: Str {
+  add_party          | "POST"      | "/parties"                 | `{"id":"gold","name":"The \"Gold\" Party"}`
+  add_green          | "POST"      | "/parties"                 | `{"id":"green","name":"Grön"}`
+  delete_green       | "DELETE"    | "/parties/green"           | ""
+  delete_red         | "DELETE"    | "/parties/red"             | ""
+  add_district       | "POST"      | "/districts"               | `{"id":"east","name":"East","seats":1}`
+  correct_north      | "PUT"       | "/districts/north"         | `{"name":"North","seats":1}`
+  correct_west       | "PUT"       | "/districts/west"          | `{"name":"Far West","seats":4}`
+  delete_west        | "DELETE"    | "/districts/west"          | ""
+  add_station        | "POST"      | "/districts/west/stations" | `{"id":"w1","name":"School"}`
+  delete_station     | "DELETE"    | "/stations/n2"             | ""
+  delete_new_station | "DELETE"    | "/stations/w1"             | ""
+  delete_north       | "DELETE"    | "/districts/north"         | ""
 }
 
 fn Write.send(self, commissioner: TestClient) -> Int {
@@ -206,11 +214,13 @@ test "after every step, the record leads from the register at the first sheet to
     var authors = List<Text>()
     for turn, write in writes {
       (name, commissioner) = commissioners[turn % 2]
+      earlier = stored_entries()
       status = write.send(commissioner)
       expect status is 200 | 201 | 204 | 404 | 409
       if status < 300 { authors.push(name) }
 
       expect replay_record(center, at_first) == stored_entries()
+      expect_stations_kept(center, earlier)
       expect center.changes().map(change => copy change.cut(':').0) == authors
     }
   })
@@ -233,6 +243,7 @@ test "a change that's saved after the first sheet is recorded, even if it was se
 
     expect (status, center.changes().size) is (200 | 201 | 204, 1) | (409, 0)
     expect replay_record(center, at_first_sheet) == stored_entries()
+    expect_stations_kept(center, at_first_sheet)
   })
 }
 
