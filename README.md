@@ -49,7 +49,7 @@ Those last three can be very large, and are in quotes so that no JSON reader rou
 | Commissioner | `POST /parties` | `{id, name}` |
 | | `POST /districts`, `PUT /districts/:id` | `{id, name, seats}`, or `{name, seats}` to correct one |
 | | `POST /districts/:id/stations` | `{id, name}` |
-| | `DELETE /parties/:id`, `/districts/:id` or `/stations/:id` | Removes one that nothing refers to |
+| | `DELETE /parties/:id`, `/districts/:id` or `/stations/:id` | Removes one that nothing refers to. Once the count has begun, a station gets 409 `count_begun` |
 | | `PUT /rules` | Adds a version of the rules |
 | | `POST /results/districts/:id/drawings`, `POST /results/balancing/drawings` | `{order, minutes}`: all the tied parties' ids as they were drawn, and an account of the drawing |
 | Clerk | `POST /stations/:id/sheets` | `{ballots_cast, spoiled, votes}` |

@@ -147,6 +147,12 @@ pub Stations is row_ids.Table {
 pub fn stations() -> sql.Rows<Stations> { Stations.rows().read_only() }
 pub fn Commissioner.stations(self) -> sql.Writable<Stations, sql.Everyone> { Stations.rows() }
 
+// It has one row.
+pub type Elections {}
+Elections is tables.Shared { name = "election" }
+
+pub fn election() -> sql.Rows<Elections> { Elections.rows().read_only() }
+
 pub type RegisterChanges {}
 RegisterChanges is tables.Shared { name = "register_change" }
 

@@ -76,6 +76,8 @@ fn every_write() -> List<(Role, Text, Text, Text)> {
 // Blue and green tie for south's second seat under Sainte-Laguë, and for balancing under D'Hondt.
 fn prepare_for(path: Str) {
   center = open_center()
+  if path == "/stations/n2" { return }  // A station can only be deleted before the count.
+
   _ = (center.enter("n1", red: 1), center.count("s1", red: 250, blue: 100, green: 100))
   _ = (center.add_party("gold"), center.add_district("west", 1))
   center.set_rules(rules_json(step: if path.contains("south") { 2 } else { 1 }, balancing_seats: 1))

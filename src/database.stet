@@ -266,5 +266,11 @@ pub Migrations is db.Schema {
       "register_change",
       "(select role from account where id = new.by) = 'commissioner'",
     ),
+    // During the count, what can't be recorded can't be done.
+    db_rules.on_insert(
+      "station_is_kept",
+      "register_change",
+      "not (new.kind = 'station' and new.action = 'delete')",
+    ),
   ]
 }

@@ -250,6 +250,7 @@ test "during the count, the register only changes on the record, which is final"
     }
 
     expect refusal_of(rename) is none
+    expect breaks_rule("station_is_kept", "delete from station where id = 'n2'")
     expect breaks_rule("register_change_is_final", "update register_change set before = after")
     expect breaks_rule("register_change_is_kept", "delete from register_change")
     expect refusal_of("truncate register_change") is not none

@@ -5,6 +5,7 @@ import json { Json }
 import sql { Row }
 import server/db { Page, Tx }
 import server/http { Created }
+import server/row
 import server/row_ids { Id }
 import server/verbs { Verbs }
 import ./access { Bearer, Commissioner, Districts, Parties, Reader, Stations }
@@ -27,6 +28,11 @@ const max_districts = 1000
 const max_district_seats = 5000  // In all the districts together.
 
 fn id_taken() -> error.Error { error.conflict("That id is taken.", code: "id_taken") }
+
+// It begins, for good, when the first sheet is entered anywhere.
+pub fn has_count_begun(edit tx: Tx) -> Bool {
+  row.required(tx.one<Bool>("select count_has_begun from {access.election()}"))
+}
 
 // ## Parties
 
@@ -144,6 +150,11 @@ fn add_station(
 }
 
 fn remove_station(commissioner: Commissioner, edit tx: Tx, id: Code) {
+  _ = station(edit tx, id)
+  if has_count_begun(edit tx) {
+    fail error.conflict("The count has begun, so annul this station instead.", code: "count_begun")
+  }
+
   tx.must_change("delete from {commissioner.stations()} where id = {id}")
 }
 

@@ -56,18 +56,23 @@ test "a correction can't take parliament past its limit" {
   })
 }
 
+fn expect_to_remove(center: Center, path: Str) {
+  expect center.commissioner.delete(path).status() == 204
+  expect center.commissioner.delete(path).status() == 404
+}
+
 test "a mistake can be removed until something refers to it" {
   with_server(() => {
     center = open_center()
-    _ = (center.enter("n1", red: 1), center.add_party("gold"))
-    for path in ["/parties/red", "/stations/n1", "/districts/south"] {
+    expect center.commissioner.delete("/districts/south").status() == 409
+    for path in ["/stations/s1", "/districts/south"] { expect_to_remove(center, path) }
+
+    _ = (center.enter("n1", red: 1), center.add_party("gold"), center.add_district("west", 1))
+    for path in ["/parties/red", "/stations/n1", "/districts/north"] {
       expect center.commissioner.delete(path).status() == 409
     }
 
-    for path in ["/parties/gold", "/stations/s1", "/districts/south"] {
-      expect center.commissioner.delete(path).status() == 204
-      expect center.commissioner.delete(path).status() == 404
-    }
+    for path in ["/parties/gold", "/districts/west"] { expect_to_remove(center, path) }
   })
 }
 
@@ -241,7 +246,14 @@ test "a change that's saved after the first sheet is recorded, even if it was se
       }),
     )
 
-    expect (status, center.changes().size) is (200 | 201 | 204, 1) | (409, 0)
+    expect (status, center.changes().size) == match write {
+      :correct_north | :correct_west => (200, 1)
+      :add_party | :add_district | :add_station => (201, 1)
+      :delete_green | :delete_west => (204, 1)
+      :delete_new_station => (404, 0)
+      :add_green | :delete_red | :delete_station | :delete_north => (409, 0)
+    }
+
     expect replay_record(center, at_first_sheet) == stored_entries()
     expect_stations_kept(center, at_first_sheet)
   })
