@@ -50,6 +50,7 @@ Those last three can be very large, and are in quotes so that no JSON reader rou
 | | `POST /districts`, `PUT /districts/:id` | `{id, name, seats}`, or `{name, seats}` to correct one |
 | | `POST /districts/:id/stations` | `{id, name}` |
 | | `DELETE /parties/:id`, `/districts/:id` or `/stations/:id` | Removes one that nothing refers to. Once the count has begun, a station gets 409 `count_begun` |
+| | `POST /stations/:id/annul`, `/stations/:id/restore` | `{reason}`. Closes a station during the count, or undoes that |
 | | `PUT /rules` | Adds a version of the rules |
 | | `POST /results/districts/:id/drawings`, `POST /results/balancing/drawings` | `{order, minutes}`: all the tied parties' ids as they were drawn, and an account of the drawing |
 | Clerk | `POST /stations/:id/sheets` | `{ballots_cast, spoiled, votes}` |
@@ -65,7 +66,13 @@ Those last three can be very large, and are in quotes so that no JSON reader rou
 
 A list is `{items, next}`, and takes `limit` and `after`. A refusal is `{error}`, often with a `code`. A write that's repeated within a day, with the same `Idempotency-Key` header, isn't done twice, except that each request for a token makes a new one. A busy server may answer 429 or 503, so send a key and try again.
 
-The count begins, for good, when the first sheet is entered. From then on each change to the register is recorded, as `{id, by, at, kind, subject, action}`. The `kind` is `party`, `district` or `station`, and the `subject` is its id. An `add` has the subject's fields in `after`, a `delete` in `before`, and a `correct` in both.
+The count begins, for good, when the first sheet is entered. From then on each change to the register is recorded, as `{id, by, at, kind, subject, action}`. The `kind` is `party`, `district` or `station`, and the `subject` is its id. An `add` has the subject's fields in `after`, a `delete` in `before`, and a `correct` in both. An `annul` or a `restore` has its `reason`.
+
+An annulled station stays listed under its district, with `annulled: {reason, by, at}`. Annulling and restoring answer with the station. These are refused with 409:
+- `count_not_begun`: annulling before the count.
+- `has_sheet`: annulling a station with a pending or verified sheet. A supervisor has to reject that first.
+- `station_annulled`: annulling it again, or entering a sheet for it.
+- `not_annulled`: restoring one that isn't annulled.
 
 The rules are:
 - `threshold_basis_points`: the share of the nation's valid votes that a party needs, where 500 is 5%.

@@ -158,6 +158,21 @@ RegisterChanges is tables.Shared { name = "register_change" }
 
 pub fn register_changes() -> sql.Rows<RegisterChanges> { RegisterChanges.rows().read_only() }
 
+// The database writes the other records itself.
+pub fn Commissioner.rulings(self) -> sql.Writable<RegisterChanges, sql.Everyone> {
+  RegisterChanges.rows().restrict_to("action in ('annul', 'restore')")
+}
+
+// Those that haven't been undone. Each one's subject is a station.
+pub fn annulments() -> sql.Rows<RegisterChanges> {
+  register_changes().where("""
+    action = 'annul' and not exists (
+      select 1 from {register_changes()} later
+      where later.subject = register_change.subject and later.id > register_change.id
+        and later.action = 'restore')
+    """)
+}
+
 pub type Sheets {}
 Sheets is tables.Shared { name = "sheet" }
 

@@ -31,13 +31,16 @@ fn set_up_team(name: Str) -> Customer {
 
   // Red is drawn first in each team's district. Blue catches up, and ties for the last balancing
   // seat.
-  red_seats = center.observer.get("/totals").int_at("stations")
+  red_seats = center.observer.get("/totals").int_at("stations_counted") + 1
   center.set_rules(rules_json(balancing_seats: red_seats + 1))
   _ = center.count(name, red: 5, blue: 5)
   drawing = `{"order":["red","blue"],"minutes":"From an urn"}`
   _ = center.commissioner.post("/results/districts/{name}/drawings", drawing)
   _ = center.commissioner.post("/results/balancing/drawings", drawing)
   _ = center.enter(name, red: 6)
+
+  _ = center.add_station(name, "{name}-annex")
+  _ = (center.annul("{name}-annex"), center.restore("{name}-annex"))
 
   Center { commissioner, supervisor, clerk, observer } = center
   Customer {

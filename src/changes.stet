@@ -1,5 +1,5 @@
-// The record of changes to the register during the count. The database writes it, by the triggers
-// in src/database.stet, so no route can leave a change out.
+// The record of changes to the register during the count. Triggers in src/database.stet record each
+// addition, correction and deletion, so no route can leave one out.
 import json { Json }
 import sql { Row }
 import server/db { Page }
@@ -15,8 +15,8 @@ pub fn add_routes(edit router: http.Router<Bearer>) {
 type Kind = party | district | station
 Kind is Json, Row
 
-type Action = add | correct | delete
-Action is Json, Row
+pub type Action = add | correct | delete | annul | restore
+pub Action is Json, Row
 
 type Fields = json.AsText<Map<Text, json.Tree>>
 
@@ -29,6 +29,7 @@ data Change is Json, Row {
   action: Action,
   before: Fields?,
   after: Fields?,
+  reason: Text?,
 }
 
 fn list_changes(_: Reader, paging: Paging) -> Page<Change> {

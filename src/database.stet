@@ -272,5 +272,55 @@ pub Migrations is db.Schema {
       "register_change",
       "not (new.kind = 'station' and new.action = 'delete')",
     ),
+    // The trigger takes the election's lock before an annulment or a restoration gets its id.
+    db.step(
+      "create_annulment",
+      """
+        alter table register_change
+          add reason text,
+          add constraint ruling_has_a_reason
+            check ((reason is not null) = (action in ('annul', 'restore')));
+        create index register_change_by_subject on register_change (subject, id);
+        create function require_count() returns trigger language plpgsql as $$
+        begin
+          if not (select count_has_begun from election for update)
+          then raise check_violation using constraint = tg_name; end if;
+          return null;
+        end $$;
+        create trigger recorded_during_the_count before insert on register_change
+          for each statement execute function require_count()
+        """,
+    ),
+    db.step(
+      "annulled_station_has_no_sheet",
+      """
+        create function require_no_sheet() returns trigger language plpgsql as $$
+        begin
+          if (
+            select bool_or(status in ('pending', 'verified')) from sheet
+            where station = new.subject)
+          then raise check_violation using constraint = tg_name; end if;
+          return null;
+        end $$;
+        create trigger annulled_station_has_no_sheet after insert on register_change
+          for each row when (new.action = 'annul') execute function require_no_sheet()
+        """,
+    ),
+    // Only a new sheet needs checking, since a rejected or superseded one never comes back.
+    db.step(
+      "annulled_station_gets_no_sheet",
+      """
+        create function require_no_annulment() returns trigger language plpgsql as $$
+        begin
+          if 'annul' = (
+            select action from register_change
+            where subject = new.station and action in ('annul', 'restore') order by id desc limit 1)
+          then raise check_violation using constraint = tg_name; end if;
+          return null;
+        end $$;
+        create trigger annulled_station_gets_no_sheet after insert on sheet
+          for each row execute function require_no_annulment()
+        """,
+    ),
   ]
 }

@@ -261,6 +261,32 @@ test "during the count, the register only changes on the record, which is final"
   })
 }
 
+fn annul_by_hand(station: Str, reason: Str? = "Flooded") -> Sql {
+  """
+    insert into register_change (by, kind, subject, action, reason)
+    values ('cora', 'station', {station}, 'annul', {reason})
+    """
+}
+
+test "a station is annulled during the count, for a reason, and with no sheet that could count" {
+  with_server(() => {
+    center = open_center()
+    expect breaks_rule("recorded_during_the_count", annul_by_hand("s1"))
+
+    _ = (center.enter("n1", red: 1), center.count("n2", red: 1), center.reject(center.enter("s1")))
+    expect breaks_rule("annulled_station_has_no_sheet", annul_by_hand("n1"))
+    expect breaks_rule("annulled_station_has_no_sheet", annul_by_hand("n2"))
+    expect breaks_rule("ruling_has_a_reason", annul_by_hand("s1", none))
+
+    expect refusal_of(annul_by_hand("s1")) is none
+    expect breaks_rule("annulled_station_gets_no_sheet", Job.enter.done_by("kim"))
+    expect breaks_rule(
+      "sheet_only_moves_on",
+      "update sheet set status = 'pending' where station = 's1'",
+    )
+  })
+}
+
 type Job = enter | verify | reject | set_rules | draw
 
 fn Job.done_by(self, account: Str) -> Sql {

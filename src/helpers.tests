@@ -91,6 +91,14 @@ pub fn Center.add_station(self, district: Str, id: Str) -> Reply {
   @commissioner.post("/districts/{district}/stations", body)
 }
 
+pub fn Center.annul(self, station: Str, reason: Str = "Flooded") -> Reply {
+  @commissioner.post("/stations/{station}/annul", json.object().put("reason", reason).finish())
+}
+
+pub fn Center.restore(self, station: Str, reason: Str = "Box found") -> Reply {
+  @commissioner.post("/stations/{station}/restore", json.object().put("reason", reason).finish())
+}
+
 pub fn Center.verify(self, sheet: Int) -> Reply { @supervisor.post("/sheets/{sheet}/verify", "") }
 
 pub fn Center.reject(self, sheet: Int) -> Reply {

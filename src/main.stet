@@ -10,6 +10,7 @@ import server/db { Db }
 import server/http
 import ./access { Bearer, Role }
 import ./accounts
+import ./annulments
 import ./changes
 import ./database
 import ./drawings
@@ -30,6 +31,7 @@ claim before totals.add_up(_, _) inside totals.in_turn,
 fn add_routes(edit router: http.Router<Bearer>) {
   accounts.add_routes(edit router)
   register.add_routes(edit router)
+  annulments.add_routes(edit router)
   changes.add_routes(edit router)
   sheets.add_routes(edit router)
   totals.add_routes(edit router)

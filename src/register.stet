@@ -161,3 +161,17 @@ fn remove_station(commissioner: Commissioner, edit tx: Tx, id: Code) {
 pub fn station(edit tx: Tx, id: Str) -> Station {
   error.found(tx.find<Station>(access.stations(), id))
 }
+
+// These two fail with 404 if there's no such station.
+pub fn is_annulled(edit tx: Tx, id: Str) -> Bool {
+  error.found(tx.one<Bool>("""
+    select exists (select 1 from {access.annulments()} where subject = {id})
+    from {access.stations()} where id = {id}
+    """))
+}
+
+pub fn check_not_annulled(edit tx: Tx, id: Str) {
+  if is_annulled(edit tx, id) {
+    fail error.conflict("This station has been annulled.", code: "station_annulled")
+  }
+}

@@ -58,6 +58,11 @@ pub fn counted_at(edit tx: Tx, stations: [Text]) -> List<Sheet> {
   )
 }
 
+pub fn has_pending_or_verified(edit tx: Tx, station: Str) -> Bool {
+  tx.all<Status>("select status from {access.sheets()} where station = {station}")
+    .any(status => status is :pending | :verified)
+}
+
 fn show_sheet(_: Reader, edit tx: Tx, id: Int) -> Sheet { find_sheet(edit tx, id) }
 
 data Filter is http.Query { station: Code? = none, status: Status? = none }
@@ -79,7 +84,7 @@ data VoteRow is Row { sheet_id: Int, party: Text, votes: Int }
 
 // A sheet that doesn't add up is still saved, since a clerk types what the paper says.
 fn enter(clerk: Clerk, edit tx: Tx, id: Code, new: NewSheet) -> Created<Sheet> {
-  _ = register.station(edit tx, id)
+  register.check_not_annulled(edit tx, id)
   parties = register.party_ids(edit tx)
   if new.votes.any((party, _) => not parties.has(party)) {
     fail error.bad_request("The votes name a party that isn't registered.", code: "unknown_party")

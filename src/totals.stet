@@ -5,9 +5,10 @@ import json { Json }
 import sql { Row }
 import server/db { Page, Tx }
 import server/http
+import server/row_ids { Id }
 import server/slots
 import server/verbs { Verbs }
-import ./access { Bearer, Districts, Reader }
+import ./access { Bearer, Districts, Reader, Stations }
 import ./inputs { Code, Paging }
 import ./register { District, Station }
 import ./sheets { Sheet }
@@ -125,25 +126,45 @@ fn show_district(_: Reader, id: Code) -> CountedDistrict {
 
 // ## Stations
 
-data CountedStation is Json { id: Text, name: Text, district: Text, counted_sheet: Sheet? }
+pub data CountedStation is Json {
+  id: Id<Stations>,
+  name: Text,
+  district: Text,
+  counted_sheet: Sheet?,
+  annulled: Annulment?,
+}
 
-fn with_sheets(edit tx: Tx, stations: [Station]) -> List<CountedStation> {
-  counted = sheets.counted_at(edit tx, stations.map(station => copy station.id.value))
+// An annulment's record is never deleted.
+pub CountedStation is row_ids.Searchable { skip annulled }
+
+// Other changes have no reason, but the database requires one of an annulment.
+pub data Annulment is Row { reason: Text?, by: Text, at: Moment }
+data AnnulledStation is Row { subject: Text, annulment: Annulment }
+
+fn of_stations(edit tx: Tx, stations: [Station]) -> List<CountedStation> {
+  ids = stations.map(station => copy station.id.value)
+  counted = sheets.counted_at(edit tx, ids)
+  annulled =
+    tx.all<AnnulledStation>("select * from {access.annulments()} where subject = any({ids})")
+
   stations.map(station => CountedStation {
-    id: station.id.value,
+    id: station.id,
     name: station.name,
     district: station.district,
     counted_sheet: counted.first_where(sheet => sheet.station == station.id.value),
+    annulled: annulled.first_where(row => row.subject == station.id.value)?.annulment,
   })
+}
+
+pub fn of_station(edit tx: Tx, id: Str) -> CountedStation {
+  station = register.station(edit tx, id)
+  of_stations(edit tx, [station])[0]
 }
 
 fn list_stations(_: Reader, edit tx: Tx, id: Code, paging: Paging) -> Page<CountedStation> {
   _ = register.district(edit tx, id)
   page = tx.page<Station>(access.stations().where("district = {id}"), "id", paging.page())
-  Page { items: with_sheets(edit tx, page.items), next: page.next }
+  Page { items: of_stations(edit tx, page.items), next: page.next }
 }
 
-fn show_station(_: Reader, edit tx: Tx, id: Code) -> CountedStation {
-  station = register.station(edit tx, id)
-  with_sheets(edit tx, [station])[0]
-}
+fn show_station(_: Reader, edit tx: Tx, id: Code) -> CountedStation { of_station(edit tx, id) }

@@ -1,0 +1,139 @@
+import keys
+import sql
+import tasks
+import server/scenarios { Reply }
+import ./helpers { admin, after, hire, hold_up, open_north, test_keys, with_server }
+
+with scenarios
+with Keys, keys.KeyChecks = test_keys()
+
+const blank_sheet: Str = `{"ballots_cast":0,"spoiled":0,"votes":{}}`
+const flooded: Str = `{"reason":"Flooded"}`
+
+// The status, and a conflict's code, as in "409 has_sheet".
+fn outcome(reply: Reply) -> Text {
+  if reply.status() == 409 { "409 {reply.text_at("code")}" } else { "{reply.status()}" }
+}
+
+test "a commissioner annuls a station during the count, if no sheet is pending or verified there" {
+  with_server(() => {
+    center = open_north()
+    expect outcome(center.annul("n2")) == "409 count_not_begun"
+
+    _ = center.verify(center.enter_close_race())
+    mistaken = center.enter("n2", green: 1)
+    for station in ["n1", "n2"] { expect outcome(center.annul(station)) == "409 has_sheet" }
+
+    _ = center.reject(mistaken)
+    for other in [center.observer, center.clerk, center.supervisor, admin()] {
+      expect other.post("/stations/n2/annul", flooded).status() == 403
+      expect other.post("/stations/n2/restore", flooded).status() == 403
+    }
+
+    annulled = center.annul("n2", "Registered twice")
+    expect annulled.status() == 200 and annulled.text_at("annulled.by") == "cora"
+    expect annulled.text_at("annulled.reason") == "Registered twice"
+    expect center.observer.get("/stations/n2").body == annulled.body
+    expect center.observer.get("/districts/north/stations").json_at("items.1") == annulled.body
+    expect not center.observer.get("/stations/n1").contains("annulled")
+
+    expect outcome(center.clerk.post("/stations/n2/sheets", blank_sheet)) == "409 station_annulled"
+    expect outcome(center.annul("n2")) == "409 station_annulled"
+    expect outcome(center.commissioner.delete("/stations/n2")) == "409 count_begun"
+    expect center.changes() == ["cora: annul station n2"]
+  })
+}
+
+test "a station can be restored and annulled again, and the record has each reason" {
+  with_server(() => {
+    center = open_north()
+    expect outcome(center.restore("n2")) == "409 not_annulled"
+
+    _ = center.enter_close_race()
+    annulled = center.annul("n2", "Registered twice")
+    restored = center.restore("n2", "Box found")
+    expect restored.status() == 200
+      and restored.body == `{"id":"n2","name":"n2","district":"north"}`
+    expect center.observer.get("/stations/n2").body == restored.body
+    expect outcome(center.restore("n2")) == "409 not_annulled"
+
+    expect center.changes() == ["cora: annul station n2", "cora: restore station n2"]
+    changes = center.observer.get("/register/changes")
+    expect changes.text_at("items.0.at") == annulled.text_at("annulled.at")
+    expect changes.text_at("items.0.reason") == "Registered twice"
+    expect changes.text_at("items.1.reason") == "Box found"
+
+    _ = center.reject(center.count("n2", green: 450))
+    again = hire("carl", :commissioner).post("/stations/n2/annul", flooded)
+    expect again.text_at("annulled.by") == "carl" and again.text_at("annulled.reason") == "Flooded"
+  })
+}
+
+test "annulling or restoring needs a station, and a reason like a rejection's" {
+  with_server(() => {
+    center = open_north()
+    expect center.annul("nowhere").status() == 404 and center.restore("nowhere").status() == 404
+
+    _ = center.enter_close_race()
+    expect center.annul("nowhere").status() == 404 and center.restore("nowhere").status() == 404
+    longest = "é".repeat(2000)
+    for reason in ["", " ", "{longest}!"] {
+      expect center.annul("n2", reason).status() == 400
+      expect center.restore("n2", reason).status() == 400
+    }
+
+    expect center.annul("n2", longest).status() == 200
+    expect center.restore("n2", longest).status() == 200
+  })
+}
+
+test "a late retry of an annulment doesn't undo a restoration" {
+  with_server(() => {
+    center = open_north()
+    _ = center.enter_close_race()
+    retrying = center.commissioner.with_header("idempotency-key", "k")
+    first = retrying.post("/stations/n2/annul", flooded)
+    _ = center.restore("n2")
+    expect retrying.post("/stations/n2/annul", flooded).body == first.body
+    expect center.changes() == ["cora: annul station n2", "cora: restore station n2"]
+  })
+}
+
+// Each lock lets both requests make their checks, and then holds up one's write or both.
+test "of a sheet and an annulment that race, one is saved and the other is refused" {
+  held: List<Sql> = ["sheet", "register_change", "sheet, register_change"]
+  tables = held[each(0..held.size)]
+  (clerk_waits, commissioner_waits) = each((100ms, 100ms), (100ms, 300ms), (300ms, 100ms))
+
+  with_server(() => {
+    center = open_north()
+    _ = center.enter_close_race()
+    (_, entered, annulled) = tasks.all(
+      () => hold_up("lock table {tables} in share mode", 1s),
+      () => after(clerk_waits, () => center.clerk.post("/stations/n2/sheets", blank_sheet)),
+      () => after(commissioner_waits, () => center.annul("n2")),
+    )
+
+    saved = center.observer.get("/sheets?station=n2").int_at("items.size")
+    is_annulled = center.observer.get("/stations/n2").contains("annulled")
+    expect (outcome(entered), outcome(annulled), saved)
+      == if is_annulled { ("409 station_annulled", "200", 0) } else { ("201", "409 has_sheet", 1) }
+  })
+}
+
+test "of two commissioners who annul or restore a station at once, one is refused" {
+  with_server(() => {
+    center = open_north()
+    _ = center.enter_close_race()
+    commissioners = [center.commissioner, hire("carl", :commissioner)]
+    for (action, refusal) in [("annul", "409 station_annulled"), ("restore", "409 not_annulled")] {
+      outcomes = simulate(only: [], () => tasks.map_index(2, i => {
+        outcome(commissioners[i].post("/stations/n2/{action}", flooded))
+      }))
+
+      expect outcomes.sorted() == ["200", refusal]
+    }
+
+    expect center.changes().size == 2
+  })
+}
