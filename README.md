@@ -68,7 +68,7 @@ A list is `{items, next}`, and takes `limit` and `after`. A refusal is `{error}`
 
 The count begins, for good, when the first sheet is entered. From then on each change to the register is recorded, as `{id, by, at, kind, subject, action}`. The `kind` is `party`, `district` or `station`, and the `subject` is its id. An `add` has the subject's fields in `after`, a `delete` in `before`, and a `correct` in both. An `annul` or a `restore` has its `reason`.
 
-An annulled station stays listed under its district, with `annulled: {reason, by, at}`. Annulling and restoring answer with the station. These are refused with 409:
+An annulled station stays listed under its district, with `annulled: {reason, by, at}`. Totals have it in both `stations` and `stations_annulled`, and no result waits for it. So a district whose stations are all annulled has reported, with no votes. Annulling and restoring answer with the station. These are refused with 409:
 - `count_not_begun`: annulling before the count.
 - `has_sheet`: annulling a station with a pending or verified sheet. A supervisor has to reject that first.
 - `station_annulled`: annulling it again, or entering a sheet for it.
@@ -80,7 +80,7 @@ The rules are:
 - `divisors`: those in `first`, and then each `step` more than the last. D'Hondt is `[1]` with a step of 1, and Sainte-Laguë is `[1]` with 2. Scale fractions up, so that 1.4, 3, 5, … is `[14, 30]` with 20.
 - `balancing_seats`: how many there are. They go to the highest national votes-per-divisor figures, with each party's divisors going on from the district seats that it won.
 
-A result's `status` is `waiting_for_lots`, `provisional` while a station that could change it has no verified sheet, `seats_unfilled` if no party that may take some seat has a vote, or `complete`.
+A result's `status` is `waiting_for_lots`, `provisional` while a station that could change it is neither counted nor annulled, `seats_unfilled` if no party that may take some seat has a vote, or `complete`.
 
 ## What's proved, and what isn't
 ### Proved

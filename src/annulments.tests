@@ -69,6 +69,48 @@ test "a station can be restored and annulled again, and the record has each reas
   })
 }
 
+test "no result waits for a station while it's annulled" {
+  with_server(() => {
+    center = open_north()
+    _ = (center.verify(center.enter_close_race()), center.reject(center.enter("n2", green: 1)))
+    _ = center.annul("n2")
+    without = center.observer.get("/results")
+    expect without.text_at("status") == "complete"
+    expect without.json_at("districts.0.winners") == `["red","blue"]`
+
+    _ = center.restore("n2")
+    waiting = center.observer.get("/results")
+    expect waiting.text_at("status") == "provisional"
+    expect waiting.int_at("totals.stations_annulled") == 0
+
+    found = `{"ballots_cast":450,"spoiled":0,"votes":{"green":450}}`
+    _ = center.verify(center.clerk.post("/stations/n2/sheets", found).int_at("id"))
+    whole = center.observer.get("/results")
+    expect whole.text_at("status") == "complete"
+    expect whole.json_at("districts.0.winners") == `["red","green"]`
+  })
+}
+
+test "a district whose stations are all annulled has reported, with no votes" {
+  with_server(() => {
+    center = open_north()
+    _ = center.reject(center.enter_close_race())
+    expect outcome(center.commissioner.delete("/stations/n2")) == "409 count_begun"
+    for station in ["n1", "n2"] { expect center.annul(station).status() == 200 }
+
+    for path in ["/results", "/results/districts/north"] {
+      expect center.observer.get(path).text_at("status") == "seats_unfilled"
+    }
+
+    expect center.observer.get("/results").int_at("seats_awarded") == 0
+    for path in ["/results", "/districts/north"] {
+      shown = center.observer.get(path)
+      expect shown.int_at("totals.stations") == 2 and shown.int_at("totals.stations_counted") == 0
+      expect shown.int_at("totals.stations_annulled") == 2
+    }
+  })
+}
+
 test "annulling or restoring needs a station, and a reason like a rejection's" {
   with_server(() => {
     center = open_north()

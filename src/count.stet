@@ -10,7 +10,7 @@ import ./rules
 import ./seats/contest { Contender }
 import ./seats/lots { Decision, Drawing }
 import ./seats/parliament { District, Election, Parliament, Rules }
-import ./totals { CountedDistrict }
+import ./totals { CountedDistrict, Totals }
 
 // `parliament.districts` is in the same order as `districts`.
 pub data Count { in_force: rules.Version, districts: List<CountedDistrict>, parliament: Parliament }
@@ -87,7 +87,9 @@ pub spec fn Status.is_true(self, waits: Bool, has_every_sheet: Bool, has_every_s
 
 pub spec fn have_reported(districts: [CountedDistrict]) -> Bool {
   districts.size >= 1 and every district in districts {
-    district.totals.stations_counted == district.totals.stations >= 1
+    district.totals.stations >= 1
+      and district.totals.stations
+        == district.totals.stations_counted + district.totals.stations_annulled
   }
 }
 
@@ -101,9 +103,11 @@ fn status_of(decisions: [Decision], has_every_sheet: Bool) -> Status {
   if decisions.any(decision => decision.seats_left() > 0) { :seats_unfilled } else { :complete }
 }
 
-// A district with no stations is still being set up, and so is a nation with no districts.
+// A district with no stations is still being set up, and so is a nation with no districts. No
+// station is both counted and annulled, which the database sees to.
 fn is_counted(district: CountedDistrict) -> Bool {
-  district.totals.stations > 0 and district.totals.stations_counted == district.totals.stations
+  Totals { stations, stations_counted, stations_annulled, .. } = district.totals
+  stations > 0 and stations_counted + stations_annulled == stations
 }
 
 fn Count.is_all_counted(self) -> Bool { not @districts.is_empty() and @districts.all(is_counted) }

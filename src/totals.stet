@@ -24,6 +24,7 @@ pub fn add_routes(edit router: http.Router<Bearer>) {
 pub data Totals is Json, Row {
   stations: Int,
   stations_counted: Int,
+  stations_annulled: Int,
   ballots_cast: Int,
   spoiled: Int,
   valid_votes: Int,
@@ -58,6 +59,7 @@ pub fn of_nation(districts: [CountedDistrict]) -> Totals {
   Totals {
     stations: districts.sum(district => district.totals.stations),
     stations_counted: districts.sum(district => district.totals.stations_counted),
+    stations_annulled: districts.sum(district => district.totals.stations_annulled),
     ballots_cast: districts.sum(district => district.totals.ballots_cast),
     spoiled: districts.sum(district => district.totals.spoiled),
     valid_votes: districts.sum(district => district.totals.valid_votes),
@@ -76,6 +78,8 @@ fn add_up(edit tx: Tx, districts: sql.Rows<Districts>) -> List<CountedDistrict> 
   var counted = tx.all<CountedDistrict>("""
     select district.id, district.name, district.seats,
       count(station.id) as stations, count(sheet.id) as stations_counted,
+      count(*) filter (where station.id in (select subject from {access.annulments()}))
+        as stations_annulled,
       coalesce(sum(sheet.ballots_cast), 0)::bigint as ballots_cast,
       coalesce(sum(sheet.spoiled), 0)::bigint as spoiled,
       coalesce(sum(sheet.valid_votes), 0)::bigint as valid_votes,

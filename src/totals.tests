@@ -113,9 +113,21 @@ type Few = Int where 0 <= it <= 9
 data Paper { place: Place, red: Few, blue: Few, spoiled: Few }
 
 // A review picks its sheet by counting back from the latest.
-type Action = count(Paper) | enter(Paper) | enter_one_short(Paper) | verify(Few) | reject(Few)
+type Action =
+  | count(Paper)
+  | enter(Paper)
+  | enter_one_short(Paper)
+  | verify(Few)
+  | reject(Few)
+  | annul(Place)
+  | restore(Place)
+
 data PlainSheet { id: Int, paper: Paper, adds_up: Bool, status: sheets.Status = :pending }
-data Model { sheets: List<PlainSheet> = [] }
+data Model { sheets: List<PlainSheet> = [], annulled: List<Place> = [] }
+
+fn Model.has_sheet(self, place: Place, status: sheets.Status) -> Bool {
+  @sheets.any(sheet => sheet.paper.place == place and sheet.status == status)
+}
 
 fn Model.enter(edit self, center: Center, paper: Paper, adds_up: Bool) {
   body = json.object()
@@ -124,9 +136,9 @@ fn Model.enter(edit self, center: Center, paper: Paper, adds_up: Bool) {
     .object("votes", json.object().put("red", paper.red).put("blue", paper.blue))
 
   reply = center.clerk.post("/stations/{paper.place}/sheets", body.finish())
-  is_waiting = @sheets.any(sheet => sheet.paper.place == paper.place and sheet.status is :pending)
-  expect reply.status() == if is_waiting { 409 } else { 201 }
-  if not is_waiting {
+  is_allowed = not @has_sheet(paper.place, :pending) and not @annulled.has(paper.place)
+  expect reply.status() == if is_allowed { 201 } else { 409 }
+  if is_allowed {
     @sheets.push(PlainSheet { id: reply.int_at("id"), paper, adds_up })
   }
 }
@@ -156,6 +168,18 @@ fn Model.reject(edit self, center: Center, back: Few) {
   if is_allowed { @sheets[at].status = :rejected }
 }
 
+fn Model.annul(edit self, center: Center, place: Place) {
+  is_in_use = @has_sheet(place, :pending) or @has_sheet(place, :verified)
+  is_allowed = not @sheets.is_empty() and not is_in_use and not @annulled.has(place)
+  expect center.annul(place.name).status() == if is_allowed { 200 } else { 409 }
+  if is_allowed { @annulled.push(place) }
+}
+
+fn Model.restore(edit self, center: Center, place: Place) {
+  expect center.restore(place.name).status() == if @annulled.has(place) { 200 } else { 409 }
+  @annulled.retain(other => other != place)
+}
+
 fn Model.expect_totals(self, shown: Totals, places: [Place]) {
   counted = @sheets
     .filter(sheet => sheet.status is :verified and places.has(sheet.paper.place))
@@ -164,6 +188,7 @@ fn Model.expect_totals(self, shown: Totals, places: [Place]) {
   spoiled = counted.sum(paper => Int(paper.spoiled))
 
   expect shown.stations == places.size and shown.stations_counted == counted.size
+  expect shown.stations_annulled == places.count(place => @annulled.has(place))
   expect shown.valid_votes == red + blue and shown.spoiled == spoiled
   expect shown.ballots_cast == red + blue + spoiled
   expect (shown.votes.value.get("red") else 0) == red
@@ -181,11 +206,12 @@ fn Model.expect_every_level(self, center: Center) {
     station = json.parse(center.observer.get("/stations/{place}").body)
     counted = @sheets.first_where(sheet => sheet.paper.place == place and sheet.status is :verified)
     expect station.at("counted_sheet").at("id").as_int() == counted?.id
+    expect station.at("annulled").has_value() == @annulled.has(place)
   }
 }
 
 test "after every step, each total is the sum of the verified sheets under it" (
-  actions: [Action; 12],
+  actions: [Action; 18],
 ) {
   set_time_limit(120s)
   with_server(() => {
@@ -201,6 +227,8 @@ test "after every step, each total is the sum of the verified sheets under it" (
         :enter_one_short(paper) => model.enter(center, paper, adds_up: false)
         :verify(back) => model.verify(center, back)
         :reject(back) => model.reject(center, back)
+        :annul(place) => model.annul(center, place)
+        :restore(place) => model.restore(center, place)
       }
 
       model.expect_every_level(center)
