@@ -1,7 +1,7 @@
 import keys
 import tasks
 import server/scenarios
-import ./helpers { Center, hire, open_center, rules_json, test_keys, with_server }
+import ./helpers { Center, hire, open_center, open_north, rules_json, test_keys, with_server }
 
 with scenarios
 with Keys, keys.KeyChecks = test_keys()
@@ -63,6 +63,32 @@ test "a result is provisional until every station that could change it is counte
 
     center.set_rules(rules_json(500, "all_seats"))
     expect statuses(center).all(status => status == "provisional")
+  })
+}
+
+test "a result is provisional while a correction that could change it is pending" {
+  with_server(() => {
+    center = open_north()
+    expect center.commissioner.delete("/stations/n2").status() == 204
+    _ = (center.add_district("south", 1), center.add_station("south", "s1"))
+    _ = center.verify(center.enter_close_race())
+    all_green = `{"ballots_cast":100,"spoiled":0,"votes":{"green":100}}`
+    _ = center.verify(center.clerk.post("/stations/s1/sheets", all_green).int_at("id"))
+    expect statuses(center).all(status => status == "complete")
+
+    landslide = `{"ballots_cast":1000,"spoiled":0,"votes":{"red":900,"blue":100}}`
+    correction = center.clerk.post("/stations/n1/sheets", landslide).int_at("id")
+    expect statuses(center) == ["provisional", "provisional", "complete", "provisional"]
+    nation = center.observer.get("/totals")
+    expect nation.int_at("sheets_pending") == 1 and nation.int_at("stations_counted") == 2
+    expect nation.int_at("votes.red") == 500
+
+    center.set_rules(rules_json(0, "all_seats", step: 2, balancing_seats: 0))
+    expect statuses(center).all(status => status == "provisional")
+
+    _ = center.verify(correction)
+    expect statuses(center).all(status => status == "complete")
+    expect center.observer.get("/results").json_at("districts.0.winners") == `["red","red"]`
   })
 }
 
