@@ -186,6 +186,9 @@ pub fn sheets() -> sql.Rows<Sheets> { Sheets.rows().read_only() }
 // The database allows a station one of these at most, and only one that adds up.
 pub fn counted_sheets() -> sql.Rows<Sheets> { sheets().where("status = 'verified'") }
 
+// A station has one of these at most too.
+pub fn pending_sheets() -> sql.Rows<Sheets> { sheets().where("status = 'pending'") }
+
 pub fn Clerk.sheets(self) -> sql.Writable<Sheets, sql.Everyone> {
   Sheets.rows().restrict_to("status = 'pending'")
 }

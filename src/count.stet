@@ -90,6 +90,7 @@ pub spec fn have_reported(districts: [CountedDistrict]) -> Bool {
     district.totals.stations >= 1
       and district.totals.stations
         == district.totals.stations_counted + district.totals.stations_annulled
+      and district.totals.sheets_pending == 0
   }
 }
 

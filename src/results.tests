@@ -92,6 +92,53 @@ test "a result is provisional while a correction that could change it is pending
   })
 }
 
+type Step = enter | enter_one_short | verify | reject | annul | restore
+
+// It takes a station through every state that it can be in. After each step, the Bool says whether
+// anything more is expected of it.
+const journey: List<(Step, Bool)> = [
+  (:annul, false),
+  (:restore, true),
+  (:enter_one_short, true),
+  (:reject, true),
+  (:annul, false),
+  (:restore, true),
+  (:enter, true),
+  (:verify, false),
+  (:enter_one_short, true),
+  (:reject, false),
+  (:enter, true),
+  (:verify, false),
+  (:reject, true),
+  (:annul, false),
+]
+
+test "a result is complete just while nothing more is expected of a station that could change it" {
+  applies_to = each("balancing_seats", "all_seats")
+  one_short = `{"ballots_cast":1,"spoiled":0,"votes":{}}`
+  with_server(() => {
+    center = open_center()
+    center.set_rules(rules_json(500, applies_to))
+    _ = (center.count("n1", red: 5), center.count("s1", red: 5))
+
+    var sheet = 0
+    for (step, is_awaited) in journey {
+      match step {
+        :enter => sheet = center.enter("n2", red: 5)
+        :enter_one_short => sheet = center.clerk.post("/stations/n2/sheets", one_short).int_at("id")
+        :verify => expect center.verify(sheet).status() == 200
+        :reject => expect center.reject(sheet).status() == 200
+        :annul => expect center.annul("n2").status() == 200
+        :restore => expect center.restore("n2").status() == 200
+      }
+
+      north = if is_awaited { "provisional" } else { "complete" }
+      south = if applies_to == "all_seats" { north } else { "complete" }
+      expect statuses(center) == [north, north, south, north]
+    }
+  })
+}
+
 test "a result is provisional while a district that could change it has no stations" {
   with_server(() => {
     center = open_center()

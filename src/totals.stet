@@ -25,6 +25,7 @@ pub data Totals is Json, Row {
   stations: Int,
   stations_counted: Int,
   stations_annulled: Int,
+  sheets_pending: Int,
   ballots_cast: Int,
   spoiled: Int,
   valid_votes: Int,
@@ -60,6 +61,7 @@ pub fn of_nation(districts: [CountedDistrict]) -> Totals {
     stations: districts.sum(district => district.totals.stations),
     stations_counted: districts.sum(district => district.totals.stations_counted),
     stations_annulled: districts.sum(district => district.totals.stations_annulled),
+    sheets_pending: districts.sum(district => district.totals.sheets_pending),
     ballots_cast: districts.sum(district => district.totals.ballots_cast),
     spoiled: districts.sum(district => district.totals.spoiled),
     valid_votes: districts.sum(district => district.totals.valid_votes),
@@ -80,6 +82,8 @@ fn add_up(edit tx: Tx, districts: sql.Rows<Districts>) -> List<CountedDistrict> 
       count(station.id) as stations, count(sheet.id) as stations_counted,
       count(*) filter (where station.id in (select subject from {access.annulments()}))
         as stations_annulled,
+      count(*) filter (where station.id in (select sheet.station from {access.pending_sheets()}))
+        as sheets_pending,
       coalesce(sum(sheet.ballots_cast), 0)::bigint as ballots_cast,
       coalesce(sum(sheet.spoiled), 0)::bigint as spoiled,
       coalesce(sum(sheet.valid_votes), 0)::bigint as valid_votes,

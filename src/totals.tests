@@ -36,7 +36,8 @@ test "a station counts by its verified sheet alone" {
     center = open_center()
     nothing_counted = center.observer.get("/totals").body
     first = center.enter("n1", red: 60)
-    expect center.observer.get("/totals").body == nothing_counted
+    expect center.observer.get("/totals").body
+      == nothing_counted.replace(`"sheets_pending":0`, `"sheets_pending":1`)
     expect not center.observer.get("/stations/n1").contains("counted_sheet")
 
     _ = center.verify(first)
@@ -189,6 +190,7 @@ fn Model.expect_totals(self, shown: Totals, places: [Place]) {
 
   expect shown.stations == places.size and shown.stations_counted == counted.size
   expect shown.stations_annulled == places.count(place => @annulled.has(place))
+  expect shown.sheets_pending == places.count(place => @has_sheet(place, :pending))
   expect shown.valid_votes == red + blue and shown.spoiled == spoiled
   expect shown.ballots_cast == red + blue + spoiled
   expect (shown.votes.value.get("red") else 0) == red
