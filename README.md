@@ -80,7 +80,7 @@ The rules are:
 - `divisors`: those in `first`, and then each `step` more than the last. D'Hondt is `[1]` with a step of 1, and Sainte-Laguë is `[1]` with 2. Scale fractions up, so that 1.4, 3, 5, … is `[14, 30]` with 20.
 - `balancing_seats`: how many there are. They go to the highest national votes-per-divisor figures, with each party's divisors going on from the district seats that it won.
 
-A result's `status` is `waiting_for_lots`, `provisional` while a station that could change it is neither counted nor annulled, `seats_unfilled` if no party that may take some seat has a vote, or `complete`.
+A result's `status` is `waiting_for_lots`, `provisional` while a station that could change it has a pending sheet or is neither counted nor annulled, `seats_unfilled` if no party that may take some seat has a vote, or `complete`. The first of those that fits applies. Totals have `sheets_pending`, which includes sheets that don't add up.
 
 ## What's proved, and what isn't
 ### Proved

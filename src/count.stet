@@ -107,8 +107,8 @@ fn status_of(decisions: [Decision], has_every_sheet: Bool) -> Status {
 // A district with no stations is still being set up, and so is a nation with no districts. No
 // station is both counted and annulled, which the database sees to.
 fn is_counted(district: CountedDistrict) -> Bool {
-  Totals { stations, stations_counted, stations_annulled, .. } = district.totals
-  stations > 0 and stations_counted + stations_annulled == stations
+  Totals { stations, stations_counted, stations_annulled, sheets_pending, .. } = district.totals
+  stations > 0 and stations_counted + stations_annulled == stations and sheets_pending == 0
 }
 
 fn Count.is_all_counted(self) -> Bool { not @districts.is_empty() and @districts.all(is_counted) }
