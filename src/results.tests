@@ -184,14 +184,57 @@ test "equal figures that each get a seat are listed in the order of the parties'
   })
 }
 
-test "a party with no votes in a district isn't among the rivals for its last seat" {
+// The rivals for a contest's last seat, each with the votes that it lacked, as in "red 701".
+fn margins(contest: scenarios.Reply) -> List<Text> {
+  List.filled_by(contest.int_at("allocation.last_seat.rivals.size"), at => {
+    rival = "allocation.last_seat.rivals.{at}"
+    "{contest.text_at("{rival}.party")} {contest.text_at("{rival}.votes_to_overtake")}"
+  })
+}
+
+test "a party with no votes is a rival for the last seat, unless the threshold bars it" {
   with_server(() => {
-    center = open_center()
-    center.set_rules(rules_json(step: 2))
-    _ = center.count("s1", red: 500, blue: 400, green: 0)
-    south = center.observer.get("/results/districts/south")
-    expect south.int_at("allocation.last_seat.rivals.size") == 1
-    expect south.text_at("allocation.last_seat.rivals.0.votes_to_overtake") == "701"
+    center = open_north()
+    _ = center.verify(center.enter_close_race())
+    north = center.observer.get("/results/districts/north")
+    expect north.json_at("allocation.last_seat")
+      == `{"party":"blue","figure":{"votes":400,"divisor":1},"rivals":[`
+        + `{"party":"green","figure":{"votes":0,"divisor":1},`
+        + `"winner_product":"400","rival_product":"0","votes_to_overtake":"401"},`
+        + `{"party":"red","figure":{"votes":500,"divisor":3},`
+        + `"winner_product":"1200","rival_product":"500","votes_to_overtake":"701"}]}`
+    expect north.text_at("allocation.awarded.1.runner_up.party") == "red"
+
+    center.set_rules(rules_json(500, "all_seats", step: 2, balancing_seats: 0))
+    expect margins(center.observer.get("/results/districts/north")) == ["red 701"]
+
+    center.set_rules(rules_json(500, "balancing_seats", step: 2, balancing_seats: 1))
+    expect margins(center.observer.get("/results/districts/north")) == ["green 401", "red 701"]
+    expect margins(center.observer.get("/results/balancing")) == ["blue 101"]
+  })
+}
+
+test "an unopposed seat has rivals but no runner-up, and equal margins go by id" {
+  with_server(() => {
+    center = open_north()
+    all_red = `{"ballots_cast":90,"spoiled":0,"votes":{"red":90}}`
+    _ = center.verify(center.clerk.post("/stations/n1/sheets", all_red).int_at("id"))
+    center.set_rules(rules_json(step: 2, balancing_seats: 1))
+
+    north = center.observer.get("/results/districts/north")
+    for seat in 0..2 {
+      expect north.text_at("allocation.awarded.{seat}.party") == "red"
+      expect north.text_at("allocation.awarded.{seat}.reason") == "unopposed"
+    }
+
+    expect not north.contains("runner_up")
+    expect north.json_at("allocation.last_seat.figure") == `{"votes":90,"divisor":3}`
+    expect margins(north) == ["blue 31", "green 31"]
+
+    balancing = center.observer.get("/results/balancing")
+    expect balancing.text_at("allocation.last_seat.party") == "red"
+    expect balancing.json_at("allocation.last_seat.figure") == `{"votes":90,"divisor":5}`
+    expect margins(balancing) == ["blue 19", "green 19"]
   })
 }
 
