@@ -1,3 +1,5 @@
+import ./explanation
+
 fn rules_with(
   balancing_seats: BalancingSeats,
   threshold: BasisPoints = 0,
@@ -95,4 +97,32 @@ test "balancing gives each party its national share, as far as the district seat
       and seats_by_statute(votes, held, balancing_seats) is some(due) {
     expect parliament.parties.map(party => party.seats) == due
   }
+}
+
+// This tries each party in a recount, so it doesn't depend on which of them are listed.
+test "in every small district, each party's margin is the fewest votes that would gain it a seat" {
+  polled = district(each(1..=3), each(0..=4), each(0..=4), each(0..=4))
+  decision = elect(rules_with(0), [polled]).districts[0]
+  last_seat = explanation.explain(decision).last_seat else {
+    expect decision.seats_left() > 0
+    return
+  }
+
+  recounted = ["red", "blue", "green"]
+    .filter(party => party != last_seat.party)
+    .map(party => (votes_to_gain_a_seat(polled, party), "{party}"))
+
+  expect last_seat.rivals.map(rival => (Int(rival.votes_to_overtake), copy rival.party))
+    == recounted.sorted()
+}
+
+fn votes_to_gain_a_seat(take polled: District, party: Str) -> Int {
+  held = seats_won(elect(rules_with(0), [polled]).districts, party)
+  var added = 0
+  while seats_won(elect(rules_with(0), [polled]).districts, party) == held {
+    polled.votes.get_or_insert(party, 0) += 1
+    added += 1
+  }
+
+  added
 }
