@@ -23,7 +23,7 @@
 - An account's writes take turns. Revoking or replacing its token waits for those that are under way, and the rest get 401.
 - An id is 1 to 40 lower-case letters, digits or hyphens. A station's is unique across the nation.
 - There can be 200 parties and 1,000 districts. A district has 1 to 1,000 seats, all of them together 5,000, and there can be 1,000 balancing seats. A number on a sheet is at most 10,000,000.
-- Every party stands in every district. One that's left off a sheet has no votes there, and one with no votes in a contest takes no seat in it.
+- Every party stands in every district. One that's left off a sheet has no votes there, and one with no votes in a contest takes no seat in it, and joins no tie.
 - A district can't be corrected while it has a verified sheet. A correction that's accepted during the count is recorded, even if it leaves the district as it was.
 - A change to the register that races the first sheet is either saved before that sheet, or recorded.
 - If the count began under a release that kept no record, the record starts at the upgrade.

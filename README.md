@@ -41,6 +41,8 @@ Red takes both of North's seats, and blue the balancing seat. The last reply sho
 ```
 Those last three can be very large, and are in quotes so that no JSON reader rounds them.
 
+The `rivals` are all the other parties that the threshold doesn't bar from the contest, even those with no votes there. The closest comes first, and equal margins go by id. A seat's `runner_up` and `reason` only go by the parties that have votes.
+
 ## The API
 | Who | Route | What it takes or does |
 |-|-|-|
@@ -100,7 +102,7 @@ These hold for any votes, rules and drawings, in every district and in balancing
 
 **What observers are shown**
 - Each seat has its real winner and figure, the strongest rival at that moment, both sides of their comparison, and the true reason. A deciding tie has its parties, its seats and its drawing.
-- Once a contest is full, its last seat lists every rival, closest first, with the fewest votes that would lift its figure over the winner's. A party that has no votes there, or that the threshold bars, isn't listed, though it may have been closer.
+- Once a contest is full, its last seat lists every other party that the threshold doesn't bar, with the fewest votes that would lift its figure over the winner's. One with no votes there is shown at the first divisor. The closest comes first, and equal margins go by id.
 - Explaining a decided contest can't panic.
 - A status is as described above, given how many stations each district has and has counted.
 

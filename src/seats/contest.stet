@@ -5,7 +5,13 @@ import ./divisors { Divisors, SeatsHeld }
 import ./figures { Figure, Votes }
 
 pub data Contender is Json { party: Text, votes: Votes, seats: SeatsHeld }
-pub data Contest { contenders: List<Contender>, seats: Size, divisors: Divisors }
+
+pub data Contest {
+  contenders: List<Contender>,
+  seats: Size,
+  divisors: Divisors,
+  without_votes: List<Text> = [],  // The parties that would be contenders if they had a vote here.
+}
 
 // A contender is known by its position in the contest.
 pub data Outcome {

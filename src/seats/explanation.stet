@@ -1,6 +1,6 @@
 // Replays a decision seat by seat, to show the comparison behind each. It decides nothing itself.
 import json { Json }
-import ./contest { Contender, have_gained, standings_are_known }
+import ./contest { Contender, Contest, have_gained, standings_are_known }
 import ./divisors { Divisors }
 import ./figures { Figure }
 import ./lots { Decision }
@@ -23,8 +23,8 @@ pub data Rival {
   votes_to_overtake: i128,
 }
 
-// The rivals are sorted by the votes that they lacked. So the closest needn't be the runner-up,
-// since a party with a smaller divisor gains more from each vote.
+// The rivals are sorted by the votes that they lacked. So the closest needn't be the runner-up, or
+// have any votes, since a party with a smaller divisor gains more from each.
 pub data LastSeat { party: Text, figure: Figure, rivals: List<Rival> }
 
 // A deciding tie, which waits for as long as it has no drawing.
@@ -34,13 +34,22 @@ pub spec fn rivals_of(party: Str, standings: [Contender]) -> [Contender] {
   standings.filter(contender => contender.party != party)
 }
 
-// It has both sides of this contender's comparison, and the fewest votes that would reverse it.
 pub spec fn Rival.shows(self, rival: Contender, winning: Figure, divisors: Divisors) -> Bool {
+  @party == rival.party and @figure == rival.next_figure(divisors) and @is_compared_with(winning)
+}
+
+pub spec fn Rival.shows_one_without_votes(self, winning: Figure, contest: Contest) -> Bool {
+  contest.without_votes.has(@party)
+    and @figure.votes == 0
+    and @figure.divisor == contest.divisors.first[0]
+    and @is_compared_with(winning)
+}
+
+// It has both sides of the comparison, and the fewest votes that would reverse it.
+pub spec fn Rival.is_compared_with(self, winning: Figure) -> Bool {
   enough = @figure.votes + @votes_to_overtake
 
-  @party == rival.party
-    and @figure == rival.next_figure(divisors)
-    and @winner_product == winning.votes * @figure.divisor
+  @winner_product == winning.votes * @figure.divisor
     and @rival_product == @figure.votes * winning.divisor
     and @rival_product <= @winner_product
     and (enough - 1) * winning.divisor <= @winner_product < enough * winning.divisor
@@ -81,20 +90,25 @@ pub spec fn Seat.shows(self, decision: Decision, taken: Int) -> Bool {
 }
 
 // It has every rival for that seat, once each, from the closest to the farthest.
-pub spec fn LastSeat.shows(self, seat: Seat, standings: [Contender], divisors: Divisors) -> Bool {
+pub spec fn LastSeat.shows(self, seat: Seat, standings: [Contender], contest: Contest) -> Bool {
   opaque
 
   rivals = rivals_of(seat.party, standings)
+  parties = rivals.map(rival => rival.party) + contest.without_votes
 
   @party == seat.party
     and @figure == seat.figure
-    and is_permutation(@rivals.map(shown => shown.party), rivals.map(rival => rival.party))
+    and is_permutation(@rivals.map(shown => shown.party), parties)
     and (every shown in @rivals {
-      any rival in rivals { shown.shows(rival, @figure, divisors) }
+      shown.shows_one_without_votes(@figure, contest)
+        or any rival in rivals { shown.shows(rival, @figure, contest.divisors) }
     })
-    and every at in 1..@rivals.size {
-      @rivals[at - 1].votes_to_overtake <= @rivals[at].votes_to_overtake
-    }
+    and every at in 1..@rivals.size { @rivals[at - 1].may_come_before(@rivals[at]) }
+}
+
+pub spec fn Rival.may_come_before(self, next: Rival) -> Bool {
+  @votes_to_overtake <= next.votes_to_overtake
+    and if @votes_to_overtake == next.votes_to_overtake { @party <= next.party }
 }
 
 pub fn explain(decision: Decision) -> Explanation {
@@ -105,7 +119,7 @@ pub fn explain(decision: Decision) -> Explanation {
   spec seats = decision.contest.seats
   claim (result.last_seat is not none) == (1 <= seats <= result.awarded.size)
   claim if result.last_seat is some(last) and result.awarded.get(seats - 1) is some(seat) {
-    last.shows(seat, decision.standings_at(seats - 1), decision.contest.divisors)
+    last.shows(seat, decision.standings_at(seats - 1), decision.contest)
   }
 
   claim (result.tie is none) == decision.outcome.tied.is_empty()
@@ -126,14 +140,14 @@ pub fn explain(decision: Decision) -> Explanation {
     invariant awarded.size == taken and every at, seat in awarded { seat.shows(decision, at) }
     invariant (last_seat is not none) == (1 <= seats <= taken)
     invariant if last_seat is some(last) and awarded.get(seats - 1) is some(seat) {
-      last.shows(seat, decision.standings_at(seats - 1), decision.contest.divisors)
+      last.shows(seat, decision.standings_at(seats - 1), decision.contest)
     }
 
     proof standings_are_known(decision.contest, decision.outcome.winners[..taken], standings)
     prove decision.standings_at(taken) == standings
     seat = explain_seat(decision, taken, standings)
     if seat.number == decision.contest.seats {
-      last_seat = explain_last_seat(seat, standings, decision.contest.divisors)
+      last_seat = explain_last_seat(seat, standings, decision.contest)
     }
 
     awarded.push(seat)
@@ -186,12 +200,14 @@ fn explain_seat(decision: Decision, taken: Size, standings: [Contender]) -> Seat
   seat
 }
 
-fn explain_last_seat(seat: Seat, standings: [Contender], divisors: Divisors) -> LastSeat {
-  claim result.shows(seat, standings, divisors)
+fn explain_last_seat(seat: Seat, standings: [Contender], contest: Contest) -> LastSeat {
+  claim result.shows(seat, standings, contest)
 
-  rivals = compare_all(seat.party, seat.figure, standings, divisors)
+  no_votes = Figure { votes: 0, divisor: contest.divisors.after(0) }
+  rivals = compare_all(seat.party, seat.figure, standings, contest.divisors)
+    + contest.without_votes.map(party => compare(seat.figure, party, no_votes))
   prove rivals.map(shown => shown.party)
-    == rivals_of(seat.party, standings).map(rival => rival.party)
+    == rivals_of(seat.party, standings).map(rival => rival.party) + contest.without_votes
   LastSeat { party: seat.party, figure: seat.figure, rivals: closest_first(rivals) }
 }
 
@@ -208,15 +224,14 @@ fn compare_all(
 
   standings
     .filter(contender => contender.party != party)
-    .map(contender => compare(winning, contender, divisors))
+    .map(contender => compare(winning, contender.party, contender.next_figure(divisors)))
 }
 
-fn compare(winning: Figure, rival: Contender, divisors: Divisors) -> Rival {
-  claim result.shows(rival, winning, divisors)
+fn compare(winning: Figure, party: Str, figure: Figure) -> Rival {
+  claim result.party == party and result.figure == figure and result.is_compared_with(winning)
 
-  figure = rival.next_figure(divisors)
   Rival {
-    party: rival.party,
+    party,
     figure,
     winner_product: winning.cross_product(figure),
     rival_product: figure.cross_product(winning),
@@ -235,7 +250,7 @@ fn strongest(rivals: [Rival]) -> Rival? {
 }
 
 fn closest_first(take rivals: List<Rival>) -> List<Rival> {
-  rivals.sort_with((a, b) => a.votes_to_overtake < b.votes_to_overtake)
+  rivals.sort_by(rival => (rival.votes_to_overtake, rival.party[..]))
   rivals
 }
 

@@ -3,10 +3,13 @@
 import json { Json }
 
 // Both limits are far past any election's, and keep every product inside an i128.
-pub type Votes = Int where 1 <= it <= 1 << 56
+pub type VotesOrZero = Int where 0 <= it <= 1 << 56
 pub type Divisor = Int where 1 <= it <= 1 << 56
 
-pub data Figure is Json { votes: Votes, divisor: Divisor }
+// A party needs a vote to take a seat or to join a tie.
+pub type Votes = VotesOrZero where it >= 1
+
+pub data Figure is Json { votes: VotesOrZero, divisor: Divisor }
 
 // This figure's side of a comparison with the other.
 pub fn Figure.cross_product(self, other: Figure) -> i128 {

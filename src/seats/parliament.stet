@@ -54,6 +54,10 @@ pub spec fn Election.meets_threshold(self, party: Str) -> Bool {
     >= @parties.sum(each => @polled_by(each)) * @rules.threshold_basis_points
 }
 
+pub spec fn Election.may_stand_in_districts(self, party: Str) -> Bool {
+  @rules.threshold_applies_to is :balancing_seats or @meets_threshold(party)
+}
+
 pub spec fn has_no_repeats(parties: [Text]) -> Bool {
   every at, party in parties {
     every earlier in 0..at { parties[earlier] != party }
@@ -66,10 +70,10 @@ pub spec fn Election.is_district_contest(self, district: District, contest: Cont
   contest.seats == district.seats
     and contest.divisors == @rules.divisors
     and (if has_no_repeats(@parties) { are_different_parties(contest.contenders) })
-    and contest.contenders.map(contender => contender.party) == @parties.filter(party => {
-      district.polled_by(party) > 0
-        and (@rules.threshold_applies_to is :balancing_seats or @meets_threshold(party))
-    })
+    and contest.contenders.map(contender => contender.party)
+      == @parties.filter(party => district.polled_by(party) > 0 and @may_stand_in_districts(party))
+    and contest.without_votes
+      == @parties.filter(party => district.polled_by(party) == 0 and @may_stand_in_districts(party))
     and every contender in contest.contenders {
       contender.votes == district.polled_by(contender.party) and contender.seats == 0
     }
@@ -82,6 +86,8 @@ pub spec fn Election.is_balancing_contest(self, districts: [Decision], contest: 
     and (if has_no_repeats(@parties) { are_different_parties(contest.contenders) })
     and contest.contenders.map(contender => contender.party)
       == @parties.filter(party => @polled_by(party) > 0 and @meets_threshold(party))
+    and contest.without_votes
+      == @parties.filter(party => @polled_by(party) == 0 and @meets_threshold(party))
     and every contender in contest.contenders {
       contender.votes == @polled_by(contender.party)
         and contender.seats == districts.sum(district => district.seats_of(contender.party))
@@ -222,7 +228,13 @@ fn Election.district_contest(self, district: District, parties: [PartyResult]) -
       seats: 0,
     })
 
-  Contest { contenders, seats: district.seats, divisors: @rules.divisors }
+  without_votes = parties
+    .filter(
+      party => (party.meets_threshold or is_open_to_all) and district.votes_for(party.party) == 0
+    )
+    .map(party => copy party.party)
+
+  Contest { contenders, seats: district.seats, divisors: @rules.divisors, without_votes }
 }
 
 // A party's divisors go on from the district seats that it holds. So the highest figure is that of
@@ -239,7 +251,11 @@ fn Election.balancing_contest(self, parties: [PartyResult]) -> Contest {
     .filter(party => party.meets_threshold and party.votes > 0)
     .map(party => Contender { party: party.party, votes: party.votes, seats: party.district_seats })
 
-  Contest { contenders, seats: @rules.balancing_seats, divisors: @rules.divisors }
+  without_votes = parties
+    .filter(party => party.meets_threshold and party.votes == 0)
+    .map(party => copy party.party)
+
+  Contest { contenders, seats: @rules.balancing_seats, divisors: @rules.divisors, without_votes }
 }
 
 pub fn seats_won(decisions: [Decision], party: Str) -> Int {
