@@ -163,16 +163,6 @@ pub fn Commissioner.rulings(self) -> sql.Writable<RegisterChanges, sql.Everyone>
   RegisterChanges.rows().restrict_to("action in ('annul', 'restore')")
 }
 
-// Those that haven't been undone. Each one's subject is a station.
-pub fn annulments() -> sql.Rows<RegisterChanges> {
-  register_changes().where("""
-    action = 'annul' and not exists (
-      select 1 from {register_changes()} later
-      where later.subject = register_change.subject and later.id > register_change.id
-        and later.action = 'restore')
-    """)
-}
-
 pub type Sheets {}
 Sheets is tables.Shared { name = "sheet" }
 

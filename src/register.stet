@@ -162,10 +162,26 @@ pub fn station(edit tx: Tx, id: Str) -> Station {
   error.found(tx.find<Station>(access.stations(), id))
 }
 
+// Other changes have no reason, but the database requires one of an annulment.
+pub data Annulment is Row { reason: Text?, by: Text, at: Moment }
+pub data AnnulledStation is Row { station: Text, annulment: Annulment }
+
+// A station is annulled if that's the latest ruling on it. With a join to the later restorations,
+// Postgres compared every pair of rulings, while its statistics lagged behind the count.
+pub fn annulled_stations() -> sql.Rows<AnnulledStation> {
+  """
+    select subject as station, latest.*
+    from (
+      select distinct on (subject) * from {access.register_changes()}
+      where action in ('annul', 'restore') order by subject desc, id desc) latest
+    where action = 'annul'
+    """
+}
+
 // These two fail with 404 if there's no such station.
 pub fn is_annulled(edit tx: Tx, id: Str) -> Bool {
   error.found(tx.one<Bool>("""
-    select exists (select 1 from {access.annulments()} where subject = {id})
+    select exists (select 1 from {annulled_stations()} annulled where annulled.station = {id})
     from {access.stations()} where id = {id}
     """))
 }

@@ -10,7 +10,7 @@ import server/slots
 import server/verbs { Verbs }
 import ./access { Bearer, Districts, Reader, Stations }
 import ./inputs { Code, Paging }
-import ./register { District, Station }
+import ./register { AnnulledStation, Annulment, District, Station }
 import ./sheets { Sheet }
 
 pub fn add_routes(edit router: http.Router<Bearer>) {
@@ -80,7 +80,7 @@ fn add_up(edit tx: Tx, districts: sql.Rows<Districts>) -> List<CountedDistrict> 
   var counted = tx.all<CountedDistrict>("""
     select district.id, district.name, district.seats,
       count(station.id) as stations, count(sheet.id) as stations_counted,
-      count(*) filter (where station.id in (select subject from {access.annulments()}))
+      count(*) filter (where station.id in (select station from {register.annulled_stations()}))
         as stations_annulled,
       count(*) filter (where station.id in (select sheet.station from {access.pending_sheets()}))
         as sheets_pending,
@@ -145,22 +145,19 @@ pub data CountedStation is Json {
 // An annulment's record is never deleted.
 pub CountedStation is row_ids.Searchable { skip annulled }
 
-// Other changes have no reason, but the database requires one of an annulment.
-pub data Annulment is Row { reason: Text?, by: Text, at: Moment }
-data AnnulledStation is Row { subject: Text, annulment: Annulment }
-
 fn of_stations(edit tx: Tx, stations: [Station]) -> List<CountedStation> {
   ids = stations.map(station => copy station.id.value)
   counted = sheets.counted_at(edit tx, ids)
-  annulled =
-    tx.all<AnnulledStation>("select * from {access.annulments()} where subject = any({ids})")
+  annulled = tx.all<AnnulledStation>(
+    "select * from {register.annulled_stations()} where station = any({ids})"
+  )
 
   stations.map(station => CountedStation {
     id: station.id,
     name: station.name,
     district: station.district,
     counted_sheet: counted.first_where(sheet => sheet.station == station.id.value),
-    annulled: annulled.first_where(row => row.subject == station.id.value)?.annulment,
+    annulled: annulled.first_where(row => row.station == station.id.value)?.annulment,
   })
 }
 
