@@ -10,7 +10,9 @@ pub data Contest {
   contenders: List<Contender>,
   seats: Size,
   divisors: Divisors,
-  without_votes: List<Text> = [],  // The parties that would be contenders if they had a vote here.
+
+  // The parties that the threshold doesn't bar. The contenders are those that have votes here.
+  open_to: Frozen<List<Text>> = Frozen.of([]),
 }
 
 // A contender is known by its position in the contest.

@@ -34,12 +34,16 @@ pub spec fn rivals_of(party: Str, standings: [Contender]) -> [Contender] {
   standings.filter(contender => contender.party != party)
 }
 
+pub spec fn parties_without_votes(contest: Contest) -> [Text] {
+  contest.open_to.value.filter(party => not contest.contenders.any(each => each.party == party))
+}
+
 pub spec fn Rival.shows(self, rival: Contender, winning: Figure, divisors: Divisors) -> Bool {
   @party == rival.party and @figure == rival.next_figure(divisors) and @is_compared_with(winning)
 }
 
 pub spec fn Rival.shows_one_without_votes(self, winning: Figure, contest: Contest) -> Bool {
-  contest.without_votes.has(@party)
+  parties_without_votes(contest).has(@party)
     and @figure.votes == 0
     and @figure.divisor == contest.divisors.first[0]
     and @is_compared_with(winning)
@@ -94,7 +98,7 @@ pub spec fn LastSeat.shows(self, seat: Seat, standings: [Contender], contest: Co
   opaque
 
   rivals = rivals_of(seat.party, standings)
-  parties = rivals.map(rival => rival.party) + contest.without_votes
+  parties = rivals.map(rival => rival.party) + parties_without_votes(contest)
 
   @party == seat.party
     and @figure == seat.figure
@@ -203,11 +207,13 @@ fn explain_seat(decision: Decision, taken: Size, standings: [Contender]) -> Seat
 fn explain_last_seat(seat: Seat, standings: [Contender], contest: Contest) -> LastSeat {
   claim result.shows(seat, standings, contest)
 
+  without_votes =
+    contest.open_to.value.filter(party => contest.contenders.all(each => each.party != party))
   no_votes = Figure { votes: 0, divisor: contest.divisors.after(0) }
   rivals = compare_all(seat.party, seat.figure, standings, contest.divisors)
-    + contest.without_votes.map(party => compare(seat.figure, party, no_votes))
+    + without_votes.map(party => compare(seat.figure, party, no_votes))
   prove rivals.map(shown => shown.party)
-    == rivals_of(seat.party, standings).map(rival => rival.party) + contest.without_votes
+    == rivals_of(seat.party, standings).map(rival => rival.party) + parties_without_votes(contest)
   LastSeat { party: seat.party, figure: seat.figure, rivals: closest_first(rivals) }
 }
 

@@ -54,8 +54,11 @@ pub spec fn Election.meets_threshold(self, party: Str) -> Bool {
     >= @parties.sum(each => @polled_by(each)) * @rules.threshold_basis_points
 }
 
-pub spec fn Election.may_stand_in_districts(self, party: Str) -> Bool {
-  @rules.threshold_applies_to is :balancing_seats or @meets_threshold(party)
+// They're just the parties that may stand in a contest, given whether the threshold guards it.
+pub spec fn Election.are_unbarred(self, parties: [Text], is_guarded: Bool) -> Bool {
+  opaque
+
+  parties == @parties.filter(party => not is_guarded or @meets_threshold(party))
 }
 
 pub spec fn has_no_repeats(parties: [Text]) -> Bool {
@@ -70,10 +73,11 @@ pub spec fn Election.is_district_contest(self, district: District, contest: Cont
   contest.seats == district.seats
     and contest.divisors == @rules.divisors
     and (if has_no_repeats(@parties) { are_different_parties(contest.contenders) })
-    and contest.contenders.map(contender => contender.party)
-      == @parties.filter(party => district.polled_by(party) > 0 and @may_stand_in_districts(party))
-    and contest.without_votes
-      == @parties.filter(party => district.polled_by(party) == 0 and @may_stand_in_districts(party))
+    and contest.contenders.map(contender => contender.party) == @parties.filter(party => {
+      district.polled_by(party) > 0
+        and (@rules.threshold_applies_to is :balancing_seats or @meets_threshold(party))
+    })
+    and @are_unbarred(contest.open_to.value, is_guarded: @rules.threshold_applies_to is :all_seats)
     and every contender in contest.contenders {
       contender.votes == district.polled_by(contender.party) and contender.seats == 0
     }
@@ -86,8 +90,7 @@ pub spec fn Election.is_balancing_contest(self, districts: [Decision], contest: 
     and (if has_no_repeats(@parties) { are_different_parties(contest.contenders) })
     and contest.contenders.map(contender => contender.party)
       == @parties.filter(party => @polled_by(party) > 0 and @meets_threshold(party))
-    and contest.without_votes
-      == @parties.filter(party => @polled_by(party) == 0 and @meets_threshold(party))
+    and @are_unbarred(contest.open_to.value, is_guarded: true)
     and every contender in contest.contenders {
       contender.votes == @polled_by(contender.party)
         and contender.seats == districts.sum(district => district.seats_of(contender.party))
@@ -136,8 +139,10 @@ pub fn Election.parliament(self) -> Parliament {
   claim (result.balancing is none) == result.districts.any(district => district.waits_for_lots())
 
   polled = @polled()
-  districts =
-    @districts.map(district => lots.decide(@district_contest(district, polled), district.drawings))
+  open_to = @unbarred(polled, is_guarded: @rules.threshold_applies_to is :all_seats)
+  districts = @districts.map(
+    district => lots.decide(@district_contest(district, polled, open_to), district.drawings)
+  )
   prove every party in polled {
     if not party.meets_threshold and @rules.threshold_applies_to is :all_seats {
       districts.sum(district => district.seats_of(party.party)) == 0
@@ -212,8 +217,23 @@ fn Rules.is_threshold_met(self, votes: Int, valid_votes: Int) -> Bool {
   i128(votes) * 10_000 >= i128(valid_votes) * @threshold_basis_points
 }
 
-fn Election.district_contest(self, district: District, parties: [PartyResult]) -> Contest {
+// It's frozen so that a thousand districts can share it.
+fn Election.unbarred(self, parties: [PartyResult], is_guarded: Bool) -> Frozen<List<Text>> {
   proved require @are_polls(parties)
+  claim @are_unbarred(result.value, is_guarded)
+
+  if not is_guarded { return Frozen.of(@parties) }
+  Frozen.of(parties.filter(party => party.meets_threshold).map(party => copy party.party))
+}
+
+fn Election.district_contest(
+  self,
+  district: District,
+  parties: [PartyResult],
+  open_to: Frozen<List<Text>>,
+) -> Contest {
+  proved require @are_polls(parties)
+  proved require @are_unbarred(open_to.value, is_guarded: @rules.threshold_applies_to is :all_seats)
   claim @is_district_contest(district, result)
   claim if @rules.threshold_applies_to is :all_seats { all_meet_threshold(result, parties) }
 
@@ -228,13 +248,7 @@ fn Election.district_contest(self, district: District, parties: [PartyResult]) -
       seats: 0,
     })
 
-  without_votes = parties
-    .filter(
-      party => (party.meets_threshold or is_open_to_all) and district.votes_for(party.party) == 0
-    )
-    .map(party => copy party.party)
-
-  Contest { contenders, seats: district.seats, divisors: @rules.divisors, without_votes }
+  Contest { contenders, seats: district.seats, divisors: @rules.divisors, open_to }
 }
 
 // A party's divisors go on from the district seats that it holds. So the highest figure is that of
@@ -251,11 +265,8 @@ fn Election.balancing_contest(self, parties: [PartyResult]) -> Contest {
     .filter(party => party.meets_threshold and party.votes > 0)
     .map(party => Contender { party: party.party, votes: party.votes, seats: party.district_seats })
 
-  without_votes = parties
-    .filter(party => party.meets_threshold and party.votes == 0)
-    .map(party => copy party.party)
-
-  Contest { contenders, seats: @rules.balancing_seats, divisors: @rules.divisors, without_votes }
+  open_to = @unbarred(parties, is_guarded: true)
+  Contest { contenders, seats: @rules.balancing_seats, divisors: @rules.divisors, open_to }
 }
 
 pub fn seats_won(decisions: [Decision], party: Str) -> Int {
