@@ -64,7 +64,7 @@ The `rivals` are all the other parties that the threshold doesn't bar from the c
 | | `GET /results/districts/:id`, `/results/balancing` | Each seat against its runner-up, any deciding tie, and how close each rival came to the last seat |
 | | `GET /register/changes` | Every change to a party, district or station since the count began, oldest first |
 | | `GET /parties`, `/rules`, `/rules/versions`, `/drawings`, `/drawings/:id` | |
-| Anyone | `GET /healthz` | |
+| Anyone | `GET /healthz` | Says that the server is up. It doesn't look at the database |
 
 A list is `{items, next}`, and takes `limit` and `after`. A refusal is `{error}`, often with a `code`. A write that's repeated within a day, with the same `Idempotency-Key` header, isn't done twice, except that each request for a token makes a new one. A busy server may answer 429 or 503, so send a key and try again.
 
@@ -104,7 +104,7 @@ These hold for any votes, rules and drawings, in every district and in balancing
 - Each seat has its real winner and figure, the strongest rival at that moment, both sides of their comparison, and the true reason. A deciding tie has its parties, its seats and its drawing.
 - Once a contest is full, its last seat lists every other party that the threshold doesn't bar, with the fewest votes that would lift its figure over the winner's. One with no votes there is shown at the first divisor. The closest comes first, and equal margins go by id.
 - Explaining a decided contest can't panic.
-- A status is as described above, given how many stations each district has and has counted.
+- A status is as described above, given how many stations each district has, how many are counted or annulled, and how many sheets are pending.
 
 **Crowds**
 - Every request that sums sheets goes through one queue, except for recording a drawing. That this leaves room for the officials is only tested.
@@ -116,17 +116,20 @@ These hold for any votes, rules and drawings, in every district and in balancing
 - A sheet is entered in a clerk's name, and verified or rejected in a supervisor's. Rules and drawings are in a commissioner's. No account is deleted, or changes its role.
 - No sheet's numbers, version of the rules or drawing is changed or deleted. A sheet keeps who entered and verified it, and when, and one that's superseded or rejected never changes again.
 - A tie is drawn only once.
-- A district that has a verified sheet isn't changed, and nor is a station that has any sheet. Against a write at the same moment, that relies on serializable transactions, which the server uses.
+- Once the count has begun, each change to a party, district or station is recorded in a commissioner's name, and no station is deleted. No record is changed or deleted, and the count can't be undone. A station is annulled or restored only by such a record.
+- An annulled station has no pending or verified sheet.
+- A district that has a verified sheet isn't changed, and a station that has any sheet keeps its id, name and district.
 
-The database can't tell who really sent a request, or whether a drawing's tie existed. Its owner can still drop a rule or a table.
+Against a write at the same moment, those last two rely on serializable transactions, which the server uses. The database can't tell who really sent a request, or whether a drawing's tie existed. Its owner can still drop a rule or a table.
 
 ### Only tested
-- Adding sheets up into each district's totals. Generated runs of entering, verifying and rejecting are compared with a plain list of sheets, at every level and after every step.
+- Adding sheets up into each district's totals, and counting its annulled stations and pending sheets. Generated runs of entering, verifying, rejecting, annulling and restoring are compared with a plain list of sheets, at every level and after every step.
 - That the latest rules and the right rows are read, that a drawing is saved as it was accepted, and that each reply has the right contest.
+- That the record names the commissioner who made each change, and leads from the register at the first sheet to today's.
 - That balancing gives each party its national share, as far as the district seats allow.
 - That a rival with `votes_to_overtake` more votes would gain a seat in a recount, and with one fewer wouldn't. That supposes that the same parties meet the threshold and, for balancing, that the districts have the same winners.
 - Who may call what, and that nothing is saved by a token once it's been revoked or replaced.
 - That a token isn't stored, logged or given away by a later reply.
 - The quotas and other limits, and requests that race.
 
-test/election_night.py counts 3,000 sheets for 200 parties and 6,000 seats through the built server, and compares the result with a plain count.
+test/election_night.py counts 3,000 sheets for 200 parties and 6,000 seats through the built server, and compares the result with a plain count. It then races a sheet against an annulment at 1,000 more stations.

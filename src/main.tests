@@ -1,5 +1,5 @@
 import keys { FakeKeys }
-import server/scenarios { run_command, set_peer }
+import server/scenarios { anonymous, run_command, set_peer }
 import server/test_db
 import ./helpers { open_center, test_keys, with_server }
 
@@ -25,6 +25,7 @@ test "while the database is down, nobody is shown a result or told that their to
     _ = center.count("s1", red: 10)
     set_peer("sql", :down)
     expect center.observer.get("/totals").status() == 503
+    expect anonymous().get("/healthz").status() == 200
 
     set_peer("sql", :ok)
     expect center.observer.get("/totals").int_at("votes.red") == 10

@@ -1,5 +1,6 @@
 // Commissioners register the parties, the districts and their polling stations. They can remove one
 // that was a mistake, but the foreign keys refuse that with a 409 once anything refers to it.
+// During the count the database records each change, and a station can only be annulled.
 import error
 import json { Json }
 import sql { Row }

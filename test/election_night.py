@@ -138,6 +138,46 @@ def check(observer):
             seats = call(observer, "GET", path)["allocation"]["awarded"]
         assert Counter(seat["party"] for seat in seats) == expected
 
+    # Most parties have no votes in this district.
+    last_seat = call(observer, "GET", "/results/districts/d001")["allocation"]["last_seat"]
+    margins = [(int(rival["votes_to_overtake"]), rival["party"]) for rival in last_seat["rivals"]]
+    assert margins == sorted(margins)
+    assert sorted([party for _, party in margins] + [last_seat["party"]]) == PARTIES
+
+
+def race_to_close(observer, teams, commissioners):
+    """Adds a station to each district, and then sends each a sheet and an annulment at once."""
+    def add_station(district):
+        station = {"id": f"{district}-late", "name": "Late"}
+        call(commissioners[0], "POST", f"/districts/{district}/stations", station)
+
+    together(add_station, SEATS)
+    late = [f"{district}-late" for district in SEATS]
+    refusals = {}
+
+    def send(request):
+        token, station, action, body = request
+        reply = call(token, "POST", f"/stations/{station}/{action}", body, [200, 201, 409])
+        refusals[station, action] = reply.get("code")
+
+    requests = []
+    for station, (clerk, _), commissioner in zip(late, cycle(teams), cycle(commissioners)):
+        requests.append((commissioner, station, "annul", {"reason": "Registered twice"}))
+        requests.append((clerk, station, "sheets", {"ballots_cast": 0, "spoiled": 0, "votes": {}}))
+    together(send, requests)
+
+    for station in late:
+        outcome = (refusals[station, "annul"], refusals[station, "sheets"])
+        assert outcome in [(None, "station_annulled"), ("has_sheet", None)], (station, outcome)
+
+    annulled = [station for station in late if refusals[station, "annul"] is None]
+    totals = call(observer, "GET", "/totals")
+    assert totals["stations_annulled"] == len(annulled)
+    assert totals["sheets_pending"] == len(late) - len(annulled)
+
+    record = sorted((change["action"], change["subject"]) for change in pages(observer, "/register/changes"))
+    assert record == [("add", station) for station in late] + [("annul", station) for station in annulled]
+
 
 def wait_for(server):
     for _ in range(600):
@@ -157,9 +197,13 @@ def main():
         wait_for(server)
         with timed("the register"):
             register(hire("commissioner"))
+        teams = [(hire("clerk", n), hire("supervisor", n)) for n in range(16)]
         with timed(f"{len(STATIONS)} sheets"):
-            count([(hire("clerk", n), hire("supervisor", n)) for n in range(16)])
-        check(hire("observer"))
+            count(teams)
+        observer = hire("observer")
+        check(observer)
+        with timed("racing to close stations"):
+            race_to_close(observer, teams, [hire("commissioner", n) for n in range(1, 9)])
     except Exception:
         subprocess.run(["tail", "-20", "server.log"])
         raise
