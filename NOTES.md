@@ -1,7 +1,7 @@
 # Notes
 
 ## Open questions about the spec
-- **When is a result final?** The spec has no declaration, so nothing freezes one. Sheets can be corrected, and the rules and the register changed, at any time, and observers can see each such change.
+None.
 
 ## Rules that must always hold
 1. A sheet counts only when a supervisor has verified it, and its votes and spoiled papers equal the ballots cast.
@@ -14,7 +14,10 @@
 8. Nothing is saved by a token once the admin has been told that it's revoked or replaced.
 9. Once the count has begun, the register never changes without a record, and nobody rewrites or removes one.
 10. An annulled station never has a pending or verified sheet, even when requests race.
-11. A result is `complete` only if every station that could change it is counted or annulled, and has no pending sheet.
+11. A result is `complete` only if every station that could change it is counted or annulled, has no pending sheet, and awaits no recount.
+12. While a declaration stands, the live result, its totals and its counted sheets are exactly those declared, even when requests race.
+13. Only a recorded recount sets a declaration aside, and nobody rewrites or removes either.
+14. The nation's declaration stands only while every district's does.
 
 ## Other rules
 - One database holds one election.
@@ -45,3 +48,8 @@
 - `votes_to_overtake` supposes that nothing else changes, including who meets the threshold and, for balancing, who won the districts.
 - A result is provisional while a district that could change it has no stations.
 - Requests for the nation's or districts' totals, or for results, take turns, and one that has waited 20 seconds gets 429.
+- Declaring a district that doesn't exist gets 404, but `no_rules` comes first, as it does for its result.
+- A recount can be ordered at any time, even before the rules are set or the count begins. Its district can't be deleted afterwards.
+- A recount has to have `stations`, even if that's empty.
+- A station that has stopped awaiting a recount doesn't await it again if it's restored, or if the new sheet is rejected. It's then just uncounted.
+- A sheet that races a recount was entered after it only if its `entered_at` isn't before the recount's `at`.
