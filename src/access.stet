@@ -215,3 +215,22 @@ pub Drawings is row_ids.Table {
 
 pub fn drawings() -> sql.Rows<Drawings> { Drawings.rows().read_only() }
 pub fn Commissioner.drawings(self) -> sql.Writable<Drawings, sql.Everyone> { Drawings.rows() }
+
+pub type Declarations {}
+Declarations is tables.Shared { name = "declaration" }
+
+pub Declarations is row_ids.Table {
+  Key = Int
+  fn column() -> row_ids.Column { Declarations.whole().ids_in("id") }
+}
+
+pub fn declarations() -> sql.Rows<Declarations> { Declarations.rows().read_only() }
+
+// The database allows each district one of these at most, and the nation one.
+pub fn standing_declarations() -> sql.Rows<Declarations> {
+  declarations().where("set_aside_by is null")
+}
+
+pub fn Commissioner.declarations(self) -> sql.Writable<Declarations, sql.Everyone> {
+  Declarations.rows()
+}

@@ -72,6 +72,7 @@ fn every_write() -> List<(Role, Text, Text, Text)> {
     (:commissioner, "PUT", "/rules", rules_json()),
     (:commissioner, "POST", "/results/districts/south/drawings", drawing),
     (:commissioner, "POST", "/results/balancing/drawings", drawing),
+    (:commissioner, "POST", "/results/districts/south/declarations", `{"minutes":"Read out"}`),
   ]
 }
 
@@ -83,11 +84,12 @@ fn prepare_for(path: Str) {
   _ = (center.enter("n1", red: 1), center.count("s1", red: 250, blue: 100, green: 100))
   _ = (center.add_party("gold"), center.add_district("west", 1))
   _ = (center.add_station("north", "n3"), center.annul("n3"))
-  center.set_rules(rules_json(step: if path.contains("south") { 2 } else { 1 }, balancing_seats: 1))
+  step = if path.ends_with("south/drawings") { 2 } else { 1 }
+  center.set_rules(rules_json(step: step, balancing_seats: 1))
 }
 
 const all_but_accounts: Sql =
-  "party, district, station, register_change, sheet, rule_version, drawing"
+  "party, district, station, register_change, sheet, rule_version, drawing, declaration"
 
 // A write that's under way may be saved first, or else refused. If the admin ends someone else's
 // token, it's saved.

@@ -1,19 +1,14 @@
 import keys
 import sql
 import tasks
-import server/scenarios { Reply }
-import ./helpers { admin, after, hire, hold_up, open_north, test_keys, with_server }
+import server/scenarios
+import ./helpers { admin, after, hire, hold_up, open_north, outcome, test_keys, with_server }
 
 with scenarios
 with Keys, keys.KeyChecks = test_keys()
 
 const blank_sheet: Str = `{"ballots_cast":0,"spoiled":0,"votes":{}}`
 const flooded: Str = `{"reason":"Flooded"}`
-
-// The status, and a conflict's code, as in "409 has_sheet".
-fn outcome(reply: Reply) -> Text {
-  if reply.status() == 409 { "409 {reply.text_at("code")}" } else { "{reply.status()}" }
-}
 
 test "a commissioner annuls a station during the count, if no sheet is pending or verified there" {
   with_server(() => {

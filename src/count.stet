@@ -13,7 +13,13 @@ import ./seats/parliament { District, Election, Parliament, Rules }
 import ./totals { CountedDistrict, Totals }
 
 // `parliament.districts` is in the same order as `districts`.
-pub data Count { in_force: rules.Version, districts: List<CountedDistrict>, parliament: Parliament }
+pub data Count {
+  in_force: rules.Version,
+  districts: List<CountedDistrict>,
+  parliament: Parliament,
+  // Each standing declaration's id, by district, or none for the nation.
+  declared: Map<Text?, Int>,
+}
 
 pub fn latest() -> Count { totals.in_turn(() => db.snapshot(tx => load(edit tx))) }
 
@@ -24,9 +30,12 @@ pub fn load(edit tx: Tx) -> Count {
   districts = totals.of_districts(edit tx)
   stored = tx.all<StoredDrawing>("select * from {access.drawings()} order by id")
   election = election_of(in_force.rules.value, register.party_ids(edit tx), districts, stored)
-  Count { in_force, districts, parliament: election.parliament() }
+  standing = tx.all<Standing>("select id, district from {access.standing_declarations()}")
+  declared = Map.of(standing, each => (copy each.district, each.id))
+  Count { in_force, districts, parliament: election.parliament(), declared }
 }
 
+data Standing is Row { id: Int, district: Text? }
 data StoredDrawing is Row { id: Int, district: Text?, drawn: json.AsText<List<Contender>> }
 
 fn election_of(
@@ -72,6 +81,8 @@ fn drawings_for(stored: [StoredDrawing], district: Str?) -> List<Drawing> {
 pub fn Count.find_district(self, id: Str) -> Size {
   error.found(@districts.find_where(district => district.id == id))
 }
+
+pub fn Count.declaration_of(self, district: Text?) -> Int? { @declared.get(district) }
 
 // Seats are unfilled if no party that may take them has a vote.
 pub type Status = waiting_for_lots | provisional | seats_unfilled | complete

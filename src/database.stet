@@ -322,5 +322,29 @@ pub Migrations is db.Schema {
           for each row execute function require_no_annulment()
         """,
     ),
+    // The type `json` keeps a reply as it was written, where `jsonb` would reorder it.
+    db.step(
+      "create_declaration",
+      """
+        create table declaration (
+          id bigint primary key,
+          district text references district,
+          minutes text not null,
+          by text not null references account,
+          at timestamptz not null default clock_timestamp(),
+          set_aside_by bigint,
+          result json not null,
+          totals json,
+          sheets bigint[]);
+        create unique index one_standing_declaration on declaration (district)
+          where set_aside_by is null
+        """,
+    ),
+    db_rules.on_insert(
+      "declared_by_a_commissioner",
+      "declaration",
+      "(select role from account where id = new.by) = 'commissioner'",
+    ),
+    db_rules.on_delete("declaration_is_kept", "declaration", "false"),
   ]
 }

@@ -36,6 +36,11 @@ pub fn after<R>(delay: Duration, step: fn() -> R) -> R {
   step()
 }
 
+// The status, and a conflict's code, as in "409 has_sheet".
+pub fn outcome(reply: Reply) -> Text {
+  if reply.status() == 409 { "409 {reply.text_at("code")}" } else { "{reply.status()}" }
+}
+
 fn with_token(name: Str, token: Str) -> TestClient {
   as_user(name).with_header("authorization", "Bearer {token}")
 }
@@ -182,4 +187,44 @@ pub fn Center.changes(self) -> List<Text> {
     what = ["action", "kind", "subject"].map(field => changes.text_at("items.{at}.{field}"))
     "{changes.text_at("items.{at}.by")}: {what.join(" ")}"
   })
+}
+
+// ## Declarations
+
+pub const north: Str = "/results/districts/north"
+pub const south: Str = "/results/districts/south"
+
+// North has two Sainte-Laguë seats, south has one, and there's one balancing seat.
+pub fn open_nation(threshold: Int = 0, applies_to: Str = "balancing_seats") -> Center {
+  center = open_center()
+  expect center.correct_north(seats: 2).status() == 200
+  expect center.commissioner.put("/districts/south", `{"name":"South","seats":1}`).status() == 200
+  center.set_rules(rules_json(threshold, applies_to, step: 2, balancing_seats: 1))
+  center
+}
+
+// A sheet that adds up, has no spoiled papers, and names only the parties that have votes.
+pub data Paper { station: Text, red: Int = 0, blue: Int = 0, green: Int = 0 }
+
+pub const sheet_a = Paper { station: "n1", red: 500, blue: 400 }
+pub const sheet_b = Paper { station: "n2", red: 100, blue: 100 }
+pub const sheet_c = Paper { station: "s1", red: 100, green: 300 }
+
+pub fn Center.send_paper(self, paper: Paper) -> Reply {
+  var votes = Map.of_pairs([("red", paper.red), ("blue", paper.blue), ("green", paper.green)])
+  votes.retain((_, polled) => polled > 0)
+  sheet =
+    json.object().put("ballots_cast", votes.values().sum()).put("spoiled", 0).put("votes", votes)
+  @clerk.post("/stations/{paper.station}/sheets", sheet.finish())
+}
+
+// Enters and verifies it, and returns the sheet's id.
+pub fn Center.count_paper(self, paper: Paper) -> Int {
+  sheet = @send_paper(paper).int_at("id")
+  expect @verify(sheet).status() == 200
+  sheet
+}
+
+pub fn Center.declare(self, path: Str, minutes: Str = "Read out") -> Reply {
+  @commissioner.post("{path}/declarations", json.object().put("minutes", minutes).finish())
 }

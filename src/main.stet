@@ -13,6 +13,7 @@ import ./accounts
 import ./annulments
 import ./changes
 import ./database
+import ./declarations
 import ./drawings
 import ./register
 import ./results
@@ -21,8 +22,9 @@ import ./sheets
 import ./totals
 
 // Summing sheets is slow, so whichever route does it has to wait its turn, or a crowd of observers
-// would take every connection. Only a commissioner who's recording a drawing goes straight ahead.
+// would take every connection. Only a commissioner's drawing or declaration goes straight ahead.
 claim before totals.add_up(_, _) inside totals.in_turn,
+    declarations.declare_district,
     drawings.record_for_district,
     drawings.record_for_balancing {
   true
@@ -38,6 +40,7 @@ fn add_routes(edit router: http.Router<Bearer>) {
   rules.add_routes(edit router)
   results.add_routes(edit router)
   drawings.add_routes(edit router)
+  declarations.add_routes(edit router)
   router.health("/healthz", () => true)
 }
 

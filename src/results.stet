@@ -26,7 +26,14 @@ data NationalResult is Json {
   balancing_status: Status,
 }
 
-data DistrictSummary { id: Text, name: Text, status: Status, seats: Int, winners: List<Text> }
+data DistrictSummary {
+  id: Text,
+  name: Text,
+  status: Status,
+  declaration_id: Int?,
+  seats: Int,
+  winners: List<Text>,
+}
 
 fn show_parliament(_: Reader) -> NationalResult {
   now = count.latest()
@@ -49,19 +56,29 @@ fn summarize_district(now: Count, at: Size) -> DistrictSummary {
     id: district.id,
     name: district.name,
     status: now.district_status(at),
+    declaration_id: now.declaration_of(district.id),
     seats: district.seats,
     winners: decision.outcome.winners.map(winner => copy decision.contest.contenders[winner].party),
   }
 }
 
 // Balancing has no allocation while a district waits for lots.
-data ContestResult is Json { status: Status, rules_version: Int, allocation: Explanation? }
+pub data ContestResult is Json {
+  status: Status,
+  declaration_id: Int?,
+  rules_version: Int,
+  allocation: Explanation?,
+}
 
 fn show_district(_: Reader, id: Code) -> ContestResult {
   now = count.latest()
-  at = now.find_district(id)
+  of_district(now, now.find_district(id))
+}
+
+pub fn of_district(now: Count, at: Size) -> ContestResult {
   ContestResult {
     status: now.district_status(at),
+    declaration_id: now.declaration_of(now.districts[at].id),
     rules_version: now.in_force.version.value,
     allocation: explanation.explain(now.parliament.districts[at]),
   }
@@ -71,6 +88,7 @@ fn show_balancing(_: Reader) -> ContestResult {
   now = count.latest()
   ContestResult {
     status: now.balancing_status(),
+    declaration_id: now.declaration_of(none),
     rules_version: now.in_force.version.value,
     allocation: now.parliament.balancing.map(explanation.explain),
   }

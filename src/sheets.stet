@@ -58,6 +58,14 @@ pub fn counted_at(edit tx: Tx, stations: [Text]) -> List<Sheet> {
   )
 }
 
+pub fn ids_counted_in(edit tx: Tx, district: Str) -> List<Int> {
+  tx.all<Int>("""
+    select sheet.id from {access.counted_sheets()}
+      join {access.stations()} on station.id = sheet.station
+    where station.district = {district} order by sheet.id
+    """)
+}
+
 pub fn has_pending_or_verified(edit tx: Tx, station: Str) -> Bool {
   tx.all<Status>("select status from {access.sheets()} where station = {station}")
     .any(status => status is :pending | :verified)

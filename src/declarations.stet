@@ -1,0 +1,95 @@
+// A commissioner declares a result, and the declaration keeps it just as observers were shown it.
+import error
+import format
+import json { Json }
+import sql { Row }
+import server/db { Page, Tx }
+import server/http { Created }
+import server/row
+import server/row_ids { Id }
+import server/verbs { Verbs }
+import ./access { Bearer, Commissioner, Declarations, Reader }
+import ./count { Count, Status }
+import ./inputs { Code, Paging, Remark }
+import ./results
+import ./sheets
+
+pub fn add_routes(edit router: http.Router<Bearer>) {
+  router.change("POST /results/districts/:id/declarations", declare_district)
+  router.read("GET /declarations", list_declarations)
+  router.query("GET /declarations/:id", show_declaration)
+}
+
+// A reply is kept as it was written, so a later release's types can't change what was declared.
+type Kept = json.AsText<Map<Text, json.RawJson>>
+
+data Summary is Json, Row {
+  id: Id<Declarations>,
+  district: Text?,  // It's none for the nation.
+  minutes: Text,
+  by: Text,
+  at: Moment,
+}
+
+data Declaration is Json, Row {
+  summary: format.Flat<Summary>,
+  result: Kept,
+  totals: Kept?,
+  sheets: List<Int>?,
+}
+
+// These are part of the declaration's own row.
+Declaration is row_ids.Searchable {
+  skip result
+  skip totals
+}
+
+fn list_declarations(_: Reader, paging: Paging) -> Page<Summary> {
+  db.page<Summary>(access.declarations(), "id", paging.page())
+}
+
+fn show_declaration(_: Reader, edit tx: Tx, id: Int) -> Declaration {
+  error.found(tx.find<Declaration>(access.declarations(), id))
+}
+
+// ## Declaring
+
+data NewDeclaration is Json { minutes: Remark }
+
+fn declare_district(
+  commissioner: Commissioner,
+  edit tx: Tx,
+  id: Code,
+  new: NewDeclaration,
+) -> Created<Declaration> {
+  var now = count.load(edit tx)
+  at = now.find_district(id)
+  check_ready(now.declaration_of(id), now.district_status(at))
+
+  declaration_id = next_id(edit tx)
+  now.declared[id] = declaration_id
+  counted = sheets.ids_counted_in(edit tx, id)
+  Created(row.required(tx.execute_one<Declaration>("""
+    insert into {commissioner.declarations()} (id, district, minutes, by, result, totals, sheets)
+    values (
+      {declaration_id}, {id}, {new.minutes}, {commissioner.id},
+      {json.AsText(results.of_district(now, at))}, {json.AsText(now.districts[at].totals)}, {counted}::bigint[])
+    returning *
+    """)))
+}
+
+fn check_ready(standing: Int?, status: Status) {
+  if standing is not none {
+    fail error.conflict("This result has been declared already.", code: "already_declared")
+  }
+
+  if status is not :complete | :seats_unfilled {
+    fail error.conflict("This result is still {status}.", code: "not_ready")
+  }
+}
+
+// The result that's kept has to show this id. Unlike a sequence's, these are committed in order, so
+// an observer who pages through them misses none.
+fn next_id(edit tx: Tx) -> Int {
+  row.required(tx.one<Int>("select coalesce(max(id), 0) + 1 from {access.declarations()}"))
+}
