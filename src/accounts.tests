@@ -3,7 +3,10 @@ import tasks
 import server/scenarios { StoredRow, anonymous, as_user, checkpoint }
 import server/test_db
 import server/two_worlds
-import ./helpers { admin, after, hire, hold_up, open_center, rules_json, test_keys, with_server }
+import ./helpers {
+  admin, after, hire, hold_up, north, open_center, open_nation, rules_json, south, test_keys,
+  with_server,
+}
 
 with scenarios
 with Keys, keys.KeyChecks = test_keys()
@@ -73,11 +76,14 @@ fn every_write() -> List<(Role, Text, Text, Text)> {
     (:commissioner, "POST", "/results/districts/south/drawings", drawing),
     (:commissioner, "POST", "/results/balancing/drawings", drawing),
     (:commissioner, "POST", "/results/districts/south/declarations", `{"minutes":"Read out"}`),
+    (:commissioner, "POST", "/results/declarations", `{"minutes":"Read out"}`),
   ]
 }
 
 // Blue and green tie for south's second seat under Sainte-Laguë, and for balancing under D'Hondt.
 fn prepare_for(path: Str) {
+  if path == "/results/declarations" { return open_nation().count_and_declare([north, south]) }
+
   center = open_center()
   if path == "/stations/n2" { return }  // A station can only be deleted before the count.
 

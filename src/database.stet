@@ -346,5 +346,22 @@ pub Migrations is db.Schema {
       "(select role from account where id = new.by) = 'commissioner'",
     ),
     db_rules.on_delete("declaration_is_kept", "declaration", "false"),
+    db.step(
+      "declare_the_nation",
+      """
+        alter table declaration add balancing json;
+        create unique index one_national_declaration on declaration ((true))
+          where district is null and set_aside_by is null
+        """,
+    ),
+    db_rules.on_insert(
+      "nation_follows_its_districts",
+      "declaration",
+      """
+        new.district is not null
+        or (select count(*) from district)
+          = (select count(district) from declaration where set_aside_by is null)
+        """,
+    ),
   ]
 }

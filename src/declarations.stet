@@ -16,6 +16,7 @@ import ./sheets
 
 pub fn add_routes(edit router: http.Router<Bearer>) {
   router.change("POST /results/districts/:id/declarations", declare_district)
+  router.change("POST /results/declarations", declare_nation)
   router.read("GET /declarations", list_declarations)
   router.query("GET /declarations/:id", show_declaration)
 }
@@ -31,17 +32,20 @@ data Summary is Json, Row {
   at: Moment,
 }
 
+// A district's has `totals` and `sheets`, and the nation's has `balancing`.
 data Declaration is Json, Row {
   summary: format.Flat<Summary>,
   result: Kept,
   totals: Kept?,
   sheets: List<Int>?,
+  balancing: Kept?,
 }
 
 // These are part of the declaration's own row.
 Declaration is row_ids.Searchable {
   skip result
   skip totals
+  skip balancing
 }
 
 fn list_declarations(_: Reader, paging: Paging) -> Page<Summary> {
@@ -74,6 +78,28 @@ fn declare_district(
     values (
       {declaration_id}, {id}, {new.minutes}, {commissioner.id},
       {json.AsText(results.of_district(now, at))}, {json.AsText(now.districts[at].totals)}, {counted}::bigint[])
+    returning *
+    """)))
+}
+
+fn declare_nation(
+  commissioner: Commissioner,
+  edit tx: Tx,
+  new: NewDeclaration,
+) -> Created<Declaration> {
+  var now = count.load(edit tx)
+  check_ready(now.declaration_of(none), now.status())
+  if now.districts.any(district => now.declaration_of(district.id) is none) {
+    fail error.conflict("Every district has to be declared first.", code: "districts_undeclared")
+  }
+
+  declaration_id = next_id(edit tx)
+  now.declared[none] = declaration_id
+  Created(row.required(tx.execute_one<Declaration>("""
+    insert into {commissioner.declarations()} (id, minutes, by, result, balancing)
+    values (
+      {declaration_id}, {new.minutes}, {commissioner.id},
+      {json.AsText(results.of_nation(now))}, {json.AsText(results.of_balancing(now))})
     returning *
     """)))
 }

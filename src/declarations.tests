@@ -2,8 +2,8 @@ import keys
 import tasks
 import server/scenarios { anonymous }
 import ./helpers {
-  admin, after, hire, hold_up, north, open_center, open_nation, outcome, rules_json, sheet_a,
-  sheet_b, sheet_c, south, test_keys, with_server,
+  admin, after, hire, hold_up, nation, north, open_center, open_nation, outcome, rules_json,
+  sheet_a, sheet_b, sheet_c, south, test_keys, with_server,
 }
 
 with scenarios
@@ -16,7 +16,7 @@ test "a commissioner declares a district once it's counted, and only once" {
     center = open_nation()
     _ = center.count_paper(sheet_a)
     (b, a) = (center.count_paper(sheet_b), center.count_paper(sheet_a))
-    expect outcome(center.declare(south)) == "409 not_ready"
+    for path in [south, nation] { expect outcome(center.declare(path)) == "409 not_ready" }
     for other in [center.observer, center.clerk, center.supervisor, admin()] {
       expect other.post("{north}/declarations", read_out).status() == 403
     }
@@ -45,10 +45,56 @@ test "a commissioner declares a district once it's counted, and only once" {
   })
 }
 
+test "the nation is declared after every district" {
+  with_server(() => {
+    center = open_nation()
+    center.count_and_declare([north])
+    expect outcome(center.declare(nation)) == "409 districts_undeclared"
+
+    expect center.declare(south).status() == 201
+    declared = center.declare(nation)
+    expect declared.status() == 201
+    expect json.decode<Map<Text, json.RawJson>>(declared.body).keys()
+      == ["id", "minutes", "by", "at", "result", "balancing"]
+    expect declared.json_at("result") == center.observer.get(nation).body
+    expect center.seats() == ["red 1+1", "blue 1+0", "green 1+0"]
+    expect declared.json_at("balancing") == center.observer.get("/results/balancing").body
+    expect declared.text_at("balancing.allocation.awarded.0.party") == "red"
+    expect declared.json_at("balancing.allocation.awarded.0.figure") == `{"votes":700,"divisor":3}`
+    for part in ["result", "balancing"] {
+      expect declared.int_at("{part}.declaration_id") == declared.int_at("id")
+    }
+
+    expect outcome(center.declare(nation)) == "409 already_declared"
+    listed = center.observer.get("/declarations")
+    expect listed.int_at("items.size") == 3
+    expect not listed.body.contains("result") and not listed.body.contains("balancing")
+  })
+}
+
+test "a result can't be declared while it waits for lots, which are drawn as before" {
+  with_server(() => {
+    center = open_nation(0, "all_seats")
+    _ = (center.count("n1", red: 50, blue: 50), center.count("n2", red: 50, blue: 150))
+    _ = center.count("s1", red: 100, green: 100)
+    expect center.declare(north).status() == 201
+
+    for (path, contest, order) in [
+      (south, south, "green"),
+      (nation, "/results/balancing", "blue"),
+    ] {
+      expect outcome(center.declare(path)) == "409 not_ready"
+      drawing = json.object().put("order", [order, "red"]).put("minutes", "From an urn").finish()
+      expect center.commissioner.post("{contest}/drawings", drawing).status() == 201
+      expect center.declare(path).status() == 201
+    }
+  })
+}
+
 test "a declaration needs rules, a district, and minutes like a drawing's" {
   with_server(() => {
     center = open_center()
-    expect outcome(center.declare(south)) == "409 no_rules"
+    for path in [south, nation] { expect outcome(center.declare(path)) == "409 no_rules" }
 
     center.set_rules(rules_json())
     _ = center.count_paper(sheet_c)
@@ -62,7 +108,7 @@ test "a declaration needs rules, a district, and minutes like a drawing's" {
 test "every role can read the declarations, and a retried one is made once" {
   with_server(() => {
     center = open_nation()
-    for paper in [sheet_a, sheet_b, sheet_c] { _ = center.count_paper(paper) }
+    center.count_and_declare([])
     retrying = center.commissioner.with_header("idempotency-key", "k")
     declared = retrying.post("{south}/declarations", read_out)
     expect retrying.post("{south}/declarations", read_out).body == declared.body
@@ -85,7 +131,7 @@ test "of two commissioners who declare at once, one is refused just if it's the 
   (other, second) = each((north, "409 already_declared"), (south, "201"))
   with_server(() => {
     center = open_nation()
-    for paper in [sheet_a, sheet_b, sheet_c] { _ = center.count_paper(paper) }
+    center.count_and_declare([])
     carl = hire("carl", :commissioner)
     (_, by_cora, by_carl) = tasks.all(
       () => hold_up("lock table declaration in share mode", 1s),

@@ -25,6 +25,7 @@ import ./totals
 // would take every connection. Only a commissioner's drawing or declaration goes straight ahead.
 claim before totals.add_up(_, _) inside totals.in_turn,
     declarations.declare_district,
+    declarations.declare_nation,
     drawings.record_for_district,
     drawings.record_for_balancing {
   true

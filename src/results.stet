@@ -15,8 +15,9 @@ pub fn add_routes(edit router: http.Router<Bearer>) {
   router.read("GET /results/balancing", show_balancing)
 }
 
-data NationalResult is Json {
+pub data NationalResult is Json {
   status: Status,
+  declaration_id: Int?,
   rules_version: Int,
   seats: Int,
   seats_awarded: Int,
@@ -26,7 +27,7 @@ data NationalResult is Json {
   balancing_status: Status,
 }
 
-data DistrictSummary {
+pub data DistrictSummary {
   id: Text,
   name: Text,
   status: Status,
@@ -35,10 +36,12 @@ data DistrictSummary {
   winners: List<Text>,
 }
 
-fn show_parliament(_: Reader) -> NationalResult {
-  now = count.latest()
+fn show_parliament(_: Reader) -> NationalResult { of_nation(count.latest()) }
+
+pub fn of_nation(now: Count) -> NationalResult {
   NationalResult {
     status: now.status(),
+    declaration_id: now.declaration_of(none),
     rules_version: now.in_force.version.value,
     seats: now.districts.sum(district => district.seats) + now.in_force.rules.value.balancing_seats,
     seats_awarded: now.parliament.parties.sum(party => party.seats),
@@ -84,8 +87,9 @@ pub fn of_district(now: Count, at: Size) -> ContestResult {
   }
 }
 
-fn show_balancing(_: Reader) -> ContestResult {
-  now = count.latest()
+fn show_balancing(_: Reader) -> ContestResult { of_balancing(count.latest()) }
+
+pub fn of_balancing(now: Count) -> ContestResult {
   ContestResult {
     status: now.balancing_status(),
     declaration_id: now.declaration_of(none),
