@@ -363,5 +363,48 @@ pub Migrations is db.Schema {
           = (select count(district) from declaration where set_aside_by is null)
         """,
     ),
+    // A declaration closes its own district, or every district if its result rests on them all.
+    // Nothing is declared before the count, so each change to the register has a record to check.
+    // These wait for the commit, so that a handler's own refusals come first.
+    db.step(
+      "declared_result_is_closed",
+      """
+        alter table declaration add closes_every_district boolean not null;
+        create index declaration_closing_every_district on declaration (closes_every_district)
+          where set_aside_by is null;
+        create function declarations_closing(text) returns setof bigint language sql stable as $$
+          select id from declaration where set_aside_by is null and closes_every_district
+          union
+          select id from declaration where set_aside_by is null and district = $1
+        $$;
+        create function refuse_if_declared() returns trigger language plpgsql as $$
+        declare closed boolean;
+        begin
+          if tg_table_name = 'sheet' then
+            closed = exists (
+              select 1 from station, declarations_closing(district) where id = new.station);
+          elsif tg_table_name = 'rule_version' then
+            closed = exists (select 1 from declaration where set_aside_by is null);
+          else
+            closed = case new.kind
+              when 'party' then exists (select 1 from declaration where set_aside_by is null)
+              when 'district' then exists (select 1 from declarations_closing(new.subject))
+              else exists (select 1 from declarations_closing(new.before ->> 'district'))
+                or exists (
+                  select 1 from station, declarations_closing(district) where id = new.subject)
+            end;
+          end if;
+          if closed then raise check_violation using constraint = tg_name; end if;
+          return null;
+        end $$;
+        create constraint trigger declared_result_is_closed after insert or update on sheet
+          initially deferred for each row when (new.status <> 'verified')
+          execute function refuse_if_declared();
+        create constraint trigger declared_result_is_closed after insert on rule_version
+          initially deferred for each row execute function refuse_if_declared();
+        create constraint trigger declared_result_is_closed after insert on register_change
+          initially deferred for each row execute function refuse_if_declared()
+        """,
+    ),
   ]
 }

@@ -1,4 +1,5 @@
 // A commissioner declares a result, and the declaration keeps it just as observers were shown it.
+// While it stands, the database refuses any write that could change that result.
 import error
 import format
 import json { Json }
@@ -19,6 +20,12 @@ pub fn add_routes(edit router: http.Router<Bearer>) {
   router.change("POST /results/declarations", declare_nation)
   router.read("GET /declarations", list_declarations)
   router.query("GET /declarations/:id", show_declaration)
+}
+
+// Any route can meet that refusal as it commits, so main passes every failure through this.
+pub fn explain_refusal(take failure: error.Error) -> error.Error {
+  if failure.cause != :constraint("declared_result_is_closed") { return failure }
+  error.conflict("That could change a declared result, so it needs a recount.", code: "declared")
 }
 
 // A reply is kept as it was written, so a later release's types can't change what was declared.
@@ -74,10 +81,12 @@ fn declare_district(
   now.declared[id] = declaration_id
   counted = sheets.ids_counted_in(edit tx, id)
   Created(row.required(tx.execute_one<Declaration>("""
-    insert into {commissioner.declarations()} (id, district, minutes, by, result, totals, sheets)
+    insert into {commissioner.declarations()}
+      (id, district, closes_every_district, minutes, by, result, totals, sheets)
     values (
-      {declaration_id}, {id}, {new.minutes}, {commissioner.id},
-      {json.AsText(results.of_district(now, at))}, {json.AsText(now.districts[at].totals)}, {counted}::bigint[])
+      {declaration_id}, {id}, {now.in_force.guards_district_seats()},
+      {new.minutes}, {commissioner.id}, {json.AsText(results.of_district(now, at))},
+      {json.AsText(now.districts[at].totals)}, {counted}::bigint[])
     returning *
     """)))
 }
@@ -96,9 +105,10 @@ fn declare_nation(
   declaration_id = next_id(edit tx)
   now.declared[none] = declaration_id
   Created(row.required(tx.execute_one<Declaration>("""
-    insert into {commissioner.declarations()} (id, minutes, by, result, balancing)
+    insert into {commissioner.declarations()}
+      (id, closes_every_district, minutes, by, result, balancing)
     values (
-      {declaration_id}, {new.minutes}, {commissioner.id},
+      {declaration_id}, true, {new.minutes}, {commissioner.id},
       {json.AsText(results.of_nation(now))}, {json.AsText(results.of_balancing(now))})
     returning *
     """)))

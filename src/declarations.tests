@@ -1,9 +1,11 @@
 import keys
+import sql
 import tasks
 import server/scenarios { anonymous }
+import server/test_db
 import ./helpers {
-  admin, after, hire, hold_up, nation, north, open_center, open_nation, outcome, rules_json,
-  sheet_a, sheet_b, sheet_c, south, test_keys, with_server,
+  Center, Paper, admin, after, hire, hold_up, nation, north, open_center, open_nation, outcome,
+  rules_json, sheet_a, sheet_b, sheet_c, south, test_keys, with_server,
 }
 
 with scenarios
@@ -140,5 +142,159 @@ test "of two commissioners who declare at once, one is refused just if it's the 
     )
 
     expect [outcome(by_cora), outcome(by_carl)].sorted() == ["201", second]
+  })
+}
+
+// ## What's closed
+
+test "a declared district is closed, and the others go on counting" {
+  with_server(() => {
+    center = open_nation()
+    (a, _) = (center.count_paper(sheet_a), center.count_paper(sheet_b))
+    declared = center.declare(north)
+    rows = test_db.read_rows()
+    for reply in [
+      center.send_paper(sheet_a),
+      center.reject(a),
+      center.add_station("north", "n3"),
+      center.commissioner.put("/rules", center.observer.get("/rules").json_at("rules")),
+      center.add_party("gold"),
+      center.commissioner.delete("/parties/green"),
+    ] {
+      expect outcome(reply) == "409 declared"
+    }
+
+    expect test_db.read_rows() == rows
+    expect center.commissioner.put("/districts/south", `{"name":"S","seats":3}`).status() == 200
+    expect center.reject(center.count_paper(sheet_c)).status() == 200
+    _ = center.count_paper(sheet_c)
+    expect center.add_station("south", "s2").status() == 201
+    expect center.annul("s2").status() == 200 and center.restore("s2").status() == 200
+    expect center.add_district("west", 1).status() == 201
+    expect center.commissioner.delete("/districts/west").status() == 204
+    expect center.observer.get(north).body == declared.json_at("result")
+  })
+}
+
+test "a write is refused as declared only if nothing else refuses it" {
+  with_server(() => {
+    center = open_nation()
+    superseded = center.count_paper(sheet_a)
+    _ = (center.add_station("north", "n3"), center.annul("n3"))
+    center.count_and_declare([north, south, nation])
+    expect outcome(center.add_district("west", 1)) == "409 declared"
+
+    for_gold = `{"ballots_cast":1,"spoiled":0,"votes":{"gold":1}}`
+    for (reply, refusal) in [
+      (center.clerk.post("/stations/n1/sheets", for_gold), "400"),
+      (center.send_paper(Paper { station: "n3" }), "409 station_annulled"),
+      (center.reject(superseded), "409 wrong_status"),
+      (center.add_station("north", "n1"), "409 id_taken"),
+      (center.restore("n1"), "409 not_annulled"),
+      (center.annul("n1"), "409 has_sheet"),
+      (center.commissioner.delete("/stations/n3"), "409 count_begun"),
+      (center.correct_north(seats: 3), "409 count_begun"),
+      (center.add_district("south", 1), "409 id_taken"),
+      (center.add_party("red"), "409 id_taken"),
+      (center.commissioner.delete("/parties/gold"), "404"),
+    ] {
+      expect outcome(reply) == refusal
+    }
+
+    for path in ["/parties/red", "/districts/south"] {
+      in_use = center.commissioner.delete(path)
+      expect in_use.status() == 409 and not in_use.contains("declared")
+    }
+  })
+}
+
+test "if the threshold guards district seats, one declaration closes every district" {
+  with_server(() => {
+    center = open_nation(2000, "all_seats")
+    center.count_and_declare([south])
+    expect center.observer.get(south).text_at("allocation.awarded.0.party") == "green"
+    for reply in [
+      center.send_paper(sheet_b),
+      center.reject(1),
+      center.add_station("north", "n3"),
+      center.add_district("west", 1),
+    ] {
+      expect outcome(reply) == "409 declared"
+    }
+  })
+}
+
+test "a district whose stations are all annulled can be declared, and is then closed" {
+  with_server(() => {
+    center = open_nation()
+    _ = (center.count_paper(sheet_a), center.annul("s1"))
+    declared = center.declare(south)
+    expect declared.text_at("result.status") == "seats_unfilled"
+    expect declared.json_at("sheets") == "[]"
+
+    expect outcome(center.restore("s1")) == "409 declared"
+    two_seats = `{"name":"South","seats":2}`
+    expect outcome(center.commissioner.put("/districts/south", two_seats)) == "409 declared"
+    expect center.changes() == ["cora: annul station s1"]
+  })
+}
+
+// Each could change north's result, and some leave it provisional.
+table Write    | reopens: Bool {
+  enter        | true
+  reject       | true
+  add_station  | true
+  restore      | true
+  enter_south  | true
+  add_district | true
+  set_rules    | false
+  add_party    | false
+  delete_party | false
+}
+
+fn Write.send(self, center: Center) -> Text {
+  outcome(match self {
+    :enter => center.send_paper(sheet_a)
+    :reject => center.reject(1)
+    :add_station => center.add_station("north", "n4")
+    :restore => center.restore("n3")
+    :enter_south => center.send_paper(sheet_c)
+    :add_district => center.add_district("west", 1)
+    :set_rules => center.commissioner.put("/rules", rules_json())
+    :add_party => center.add_party("pink")
+    :delete_party => center.commissioner.delete("/parties/gold")
+  })
+}
+
+// Each lock lets both requests make their checks, and then holds up one's write or both.
+test "a write that races a declaration is either refused, or seen by it" {
+  set_time_limit(120s)
+  write = each(Write.all)
+  held: List<Sql> = [
+    "declaration",
+    "sheet, register_change, rule_version",
+    "declaration, sheet, register_change, rule_version",
+  ]
+  tables = held[each(0..held.size)]
+
+  with_server(() => {
+    is_elsewhere = write is :enter_south | :add_district
+    center = open_nation(0, if is_elsewhere { "all_seats" } else { "balancing_seats" })
+    center.count_and_declare([])
+    _ = (center.add_party("gold"), center.add_station("north", "n3"), center.annul("n3"))
+    carl = hire("carl", :commissioner)
+    (_, written, declared) = tasks.all(
+      () => hold_up("lock table {tables} in share mode", 1s),
+      () => after(100ms, () => write.send(center)),
+      () => after(100ms, () => carl.post("{north}/declarations", read_out)),
+    )
+
+    expect written is "200" | "201" | "204" | "409 declared"
+    if write.reopens and written != "409 declared" {
+      expect outcome(declared) == "409 not_ready"
+    } else {
+      expect declared.json_at("result") == center.observer.get(north).body
+      expect declared.json_at("totals") == center.observer.get("/districts/north").json_at("totals")
+    }
   })
 }

@@ -230,7 +230,7 @@ pub fn Center.declare(self, path: Str, minutes: Str = "Read out") -> Reply {
   @commissioner.post("{path}/declarations", json.object().put("minutes", minutes).finish())
 }
 
-// Counts A, B and C as sheets 1, 2 and 3, and then declares these results.
+// Counts A, B and C, in that order, and then declares these results.
 pub fn Center.count_and_declare(self, paths: [Str]) {
   for paper in [sheet_a, sheet_b, sheet_c] { _ = @count_paper(paper) }
   for path in paths { expect @declare(path).status() == 201 }

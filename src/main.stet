@@ -75,7 +75,7 @@ pub fn main() {
         port,
         http_config,
         request => access.sign_in(request, admin_token),
-        http.json_errors,
+        (request, failure) => http.json_errors(request, declarations.explain_refusal(failure)),
         add_routes,
       )
     }

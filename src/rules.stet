@@ -25,6 +25,11 @@ pub data Version is Json, Row {
   set_at: Moment,
 }
 
+// If it does, votes anywhere can move any district's seats.
+pub fn Version.guards_district_seats(self) -> Bool {
+  @rules.value.threshold_applies_to is :all_seats
+}
+
 fn set_rules(commissioner: Commissioner, edit tx: Tx, rules: Rules) -> Version {
   number = if current(edit tx) is some(last) { last.version.value + 1 } else { 1 }
   row.required(tx.execute_one<Version>("""
