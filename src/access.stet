@@ -78,20 +78,30 @@ pub Commissioner is verbs.Caller<Bearer> {
   checks = ["commissioner"]
 
   fn admit(take by: Reader, _given: (), edit tx: Tx) -> Commissioner {
-    id = admit_official(edit tx, by, :commissioner)
+    check_role(by, :commissioner)
 
     // The database records this transaction's changes to the register in this name.
-    _ = tx.one<Text>("select set_config('tally.commissioner', {id}, true)")
-    Commissioner { id }
+    is_snapshot = tx.one<Bool>("""
+      select current_setting('transaction_read_only') = 'on'
+      from set_config('tally.commissioner', {by.id.account}, true)
+      """)
+
+    // Before it takes a body as large as a recount's, the library also asks in a snapshot, which
+    // can neither lock nor save.
+    if is_snapshot == true { return Commissioner { id: by.id.account } }
+    Commissioner { id: admit_official(edit tx, by, :commissioner) }
   }
+}
+
+fn check_role(caller: Reader, role: Role) {
+  if caller.role != Int(role) { fail error.forbidden("Only a {role} may do this.") }
 }
 
 // A token can end between signing in and saving. So a write locks its account until it commits, and
 // the admin's change to the token either comes first, or waits for it. The lock isn't shared, since
 // Postgres lets new sharers go ahead of a waiting update, and a busy token could never be revoked.
 fn admit_official(edit tx: Tx, caller: Reader, role: Role) -> Text {
-  if caller.role != Int(role) { fail error.forbidden("Only a {role} may do this.") }
-
+  check_role(caller, role)
   tx.one<Text>("""
     select id from {Accounts.writable(caller.owner())}
     where token_hash = {caller.id.token_hash} for no key update
@@ -234,3 +244,14 @@ pub fn standing_declarations() -> sql.Rows<Declarations> {
 pub fn Commissioner.declarations(self) -> sql.Writable<Declarations, sql.Everyone> {
   Declarations.rows()
 }
+
+pub type Recounts {}
+Recounts is tables.Shared { name = "recount" }
+
+pub Recounts is row_ids.Table {
+  Key = Int
+  fn column() -> row_ids.Column { Recounts.whole().ids_in("id") }
+}
+
+pub fn recounts() -> sql.Rows<Recounts> { Recounts.rows().read_only() }
+pub fn Commissioner.recounts(self) -> sql.Writable<Recounts, sql.Everyone> { Recounts.rows() }

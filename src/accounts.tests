@@ -1,11 +1,11 @@
 import keys
 import tasks
-import server/scenarios { StoredRow, anonymous, as_user, checkpoint }
+import server/scenarios { anonymous, as_user, checkpoint }
 import server/test_db
 import server/two_worlds
 import ./helpers {
-  admin, after, hire, hold_up, north, open_center, open_nation, rules_json, south, test_keys,
-  with_server,
+  admin, after, election_rows, hire, hold_up, north, open_center, open_nation, rules_json, south,
+  test_keys, with_server,
 }
 
 with scenarios
@@ -77,6 +77,7 @@ fn every_write() -> List<(Role, Text, Text, Text)> {
     (:commissioner, "POST", "/results/balancing/drawings", drawing),
     (:commissioner, "POST", "/results/districts/south/declarations", `{"minutes":"Read out"}`),
     (:commissioner, "POST", "/results/declarations", `{"minutes":"Read out"}`),
+    (:commissioner, "POST", "/districts/south/recounts", `{"reason":"Close","stations":["s1"]}`),
   ]
 }
 
@@ -95,7 +96,7 @@ fn prepare_for(path: Str) {
 }
 
 const all_but_accounts: Sql =
-  "party, district, station, register_change, sheet, rule_version, drawing, declaration"
+  "party, district, station, register_change, sheet, rule_version, drawing, declaration, recount"
 
 // A write that's under way may be saved first, or else refused. If the admin ends someone else's
 // token, it's saved.
@@ -128,8 +129,6 @@ test "no write is saved once the admin has been told that its token has ended" {
     }
   })
 }
-
-fn election_rows() -> List<StoredRow> { test_db.read_rows().filter(row => row.table != "account") }
 
 test "a token's later writes can't get ahead of its revocation" {
   with_server(() => {

@@ -406,5 +406,44 @@ pub Migrations is db.Schema {
           initially deferred for each row execute function refuse_if_declared()
         """,
     ),
+    // A recount ends just the declarations that close its district.
+    db.step(
+      "create_recount",
+      """
+        create table recount (
+          id bigint primary key,
+          district text not null references district,
+          reason text not null,
+          stations text[] not null,
+          by text not null references account,
+          at timestamptz not null default clock_timestamp(),
+          set_aside bigint[] not null default '\{}');
+        alter table declaration add foreign key (set_aside_by) references recount initially deferred;
+        create function set_declarations_aside() returns trigger language plpgsql as $$
+        begin
+          new.set_aside = array(select * from declarations_closing(new.district) order by 1);
+          update declaration set set_aside_by = new.id where id = any(new.set_aside);
+          return new;
+        end $$;
+        create trigger recount_reopens_its_district before insert on recount
+          for each row execute function set_declarations_aside()
+        """,
+    ),
+    db_rules.on_insert(
+      "ordered_by_a_commissioner",
+      "recount",
+      "(select role from account where id = new.by) = 'commissioner'",
+    ),
+    db_rules.on_update("recount_is_final", "recount", "false"),
+    db_rules.on_delete("recount_is_kept", "recount", "false"),
+    db_rules.on_insert("declaration_starts_standing", "declaration", "new.set_aside_by is null"),
+    db_rules.on_update(
+      "only_a_recount_sets_aside",
+      "declaration",
+      """
+        old.set_aside_by is null and exists (
+          select 1 from recount where id = new.set_aside_by and new.id = any(set_aside))
+        """,
+    ),
   ]
 }

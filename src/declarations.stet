@@ -37,6 +37,7 @@ data Summary is Json, Row {
   minutes: Text,
   by: Text,
   at: Moment,
+  set_aside_by: Int?,
 }
 
 // A district's has `totals` and `sheets`, and the nation's has `balancing`.
@@ -79,7 +80,7 @@ fn declare_district(
 
   declaration_id = next_id(edit tx)
   now.declared[id] = declaration_id
-  counted = sheets.ids_counted_in(edit tx, id)
+  counted = sheets.counted_in(edit tx, id).map(sheet => sheet.id)
   Created(row.required(tx.execute_one<Declaration>("""
     insert into {commissioner.declarations()}
       (id, district, closes_every_district, minutes, by, result, totals, sheets)

@@ -2,10 +2,9 @@ import keys
 import sql
 import tasks
 import server/scenarios { anonymous }
-import server/test_db
 import ./helpers {
-  Center, Paper, admin, after, hire, hold_up, nation, north, open_center, open_nation, outcome,
-  rules_json, sheet_a, sheet_b, sheet_c, south, test_keys, with_server,
+  Center, Paper, admin, after, election_rows, hire, hold_up, nation, north, open_center,
+  open_nation, outcome, rules_json, sheet_a, sheet_b, sheet_c, south, test_keys, with_server,
 }
 
 with scenarios
@@ -152,7 +151,7 @@ test "a declared district is closed, and the others go on counting" {
     center = open_nation()
     (a, _) = (center.count_paper(sheet_a), center.count_paper(sheet_b))
     declared = center.declare(north)
-    rows = test_db.read_rows()
+    rows = election_rows()
     for reply in [
       center.send_paper(sheet_a),
       center.reject(a),
@@ -164,7 +163,7 @@ test "a declared district is closed, and the others go on counting" {
       expect outcome(reply) == "409 declared"
     }
 
-    expect test_db.read_rows() == rows
+    expect election_rows() == rows
     expect center.commissioner.put("/districts/south", `{"name":"S","seats":3}`).status() == 200
     expect center.reject(center.count_paper(sheet_c)).status() == 200
     _ = center.count_paper(sheet_c)

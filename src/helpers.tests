@@ -31,6 +31,17 @@ pub fn hold_up(lock: Sql, span: Duration) {
   }
 }
 
+// Every table but the accounts and the library's own, at one moment. It doesn't use
+// `test_db.read_rows`, after which the scene's database refuses new connections.
+pub fn election_rows() -> List<List<Text?>> {
+  test_db.rows("""
+    select query_to_xml(format('select * from %I t order by t::text', tablename), true, true, '')::text
+    from pg_tables
+    where schemaname = 'public' and tablename <> 'account' and not starts_with(tablename, 'st_')
+    order by tablename
+    """)
+}
+
 pub fn after<R>(delay: Duration, step: fn() -> R) -> R {
   _ = tasks.sleep(delay)
   step()
@@ -234,4 +245,9 @@ pub fn Center.declare(self, path: Str, minutes: Str = "Read out") -> Reply {
 pub fn Center.count_and_declare(self, paths: [Str]) {
   for paper in [sheet_a, sheet_b, sheet_c] { _ = @count_paper(paper) }
   for path in paths { expect @declare(path).status() == 201 }
+}
+
+pub fn Center.recount(self, district: Str, stations: [Text], reason: Str = "Disputed") -> Reply {
+  body = json.object().put("reason", reason).put("stations", stations).finish()
+  @commissioner.post("/districts/{district}/recounts", body)
 }

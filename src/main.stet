@@ -15,6 +15,7 @@ import ./changes
 import ./database
 import ./declarations
 import ./drawings
+import ./recounts
 import ./register
 import ./results
 import ./rules
@@ -42,6 +43,7 @@ fn add_routes(edit router: http.Router<Bearer>) {
   results.add_routes(edit router)
   drawings.add_routes(edit router)
   declarations.add_routes(edit router)
+  recounts.add_routes(edit router)
   router.health("/healthz", () => true)
 }
 

@@ -58,9 +58,11 @@ pub fn counted_at(edit tx: Tx, stations: [Text]) -> List<Sheet> {
   )
 }
 
-pub fn ids_counted_in(edit tx: Tx, district: Str) -> List<Int> {
-  tx.all<Int>("""
-    select sheet.id from {access.counted_sheets()}
+pub data CountedSheet is Row { id: Int, station: Text }
+
+pub fn counted_in(edit tx: Tx, district: Str) -> List<CountedSheet> {
+  tx.all<CountedSheet>("""
+    select sheet.id, sheet.station from {access.counted_sheets()}
       join {access.stations()} on station.id = sheet.station
     where station.district = {district} order by sheet.id
     """)

@@ -1,0 +1,146 @@
+import keys
+import sql
+import tasks
+import server/scenarios { anonymous }
+import ./helpers {
+  Paper, admin, after, hire, hold_up, nation, north, open_center, open_nation, outcome, sheet_a,
+  sheet_b, sheet_c, south, test_keys, with_server,
+}
+
+with scenarios
+with Keys, keys.KeyChecks = test_keys()
+
+const reopen: Str = `{"reason":"Disputed","stations":[]}`
+
+test "a recount sets aside its district's declaration and the nation's, which keep all they said" {
+  with_server(() => {
+    center = open_nation()
+    center.count_and_declare([north, south, nation])
+    said = [1, 2, 3].map(id => center.observer.get("/declarations/{id}").body)
+    recount = center.recount("north", ["n2", "n1"])
+    expect recount.status() == 201 and recount.is_time_near("at", 0s)
+    expect recount.body.replace(recount.json_at("at"), "0")
+      == `{"id":1,"district":"north","reason":"Disputed","stations":["n2","n1"],`
+        + `"by":"cora","at":0,"set_aside":[1,3]}`
+
+    expect center.recount("north", []).json_at("set_aside") == "[]"
+    for id in [1, 3] {
+      kept = center.observer.get("/declarations/{id}")
+      expect kept.int_at("set_aside_by") == 1
+      expect kept.body.replace(`"set_aside_by":1,`, "") == said[id - 1]
+    }
+
+    expect center.observer.get("/declarations").int_at("items.0.set_aside_by") == 1
+    expect center.observer.get("/declarations/2").body == said[1]
+    expect center.observer.get(south).int_at("declaration_id") == 2
+    expect outcome(center.send_paper(sheet_c)) == "409 declared"
+    expect outcome(center.add_party("gold")) == "409 declared"
+    expect center.send_paper(sheet_a).status() == 201
+    expect center.add_district("west", 1).status() == 201
+
+    expect center.recount("south", []).json_at("set_aside") == "[2]"
+    expect center.add_party("gold").status() == 201
+  })
+}
+
+test "if the threshold guards district seats, a recount anywhere sets every declaration aside" {
+  with_server(() => {
+    center = open_nation(2000, "all_seats")
+    center.count_and_declare([south])
+    expect center.recount("north", ["n2"]).json_at("set_aside") == "[1]"
+
+    _ = center.count_paper(Paper { ..sheet_b, red: 101 })
+    again = center.declare(south)
+    expect again.text_at("result.allocation.awarded.0.party") == "red"
+
+    _ = (center.declare(north), center.declare(nation))
+    expect center.recount("north", []).json_at("set_aside") == "[2,3,4]"
+  })
+}
+
+test "a recount with no stations just reopens its district" {
+  with_server(() => {
+    center = open_nation()
+    _ = (center.count_paper(sheet_a), center.annul("s1"), center.declare(south))
+    expect center.recount("south", []).json_at("set_aside") == "[1]"
+
+    reopened = center.observer.get(south)
+    expect reopened.text_at("status") == "seats_unfilled"
+      and not reopened.contains("declaration_id")
+    expect center.restore("s1").status() == 200
+  })
+}
+
+test "a commissioner orders a recount for a reason, of the district's counted stations" {
+  with_server(() => {
+    center = open_nation()
+    _ = (center.count_paper(sheet_a), center.send_paper(sheet_b), center.count_paper(sheet_c))
+    for station in ["n2", "s1", "zz", "Not an id"] {
+      expect outcome(center.recount("north", [station])) == "409 not_counted"
+      expect outcome(center.recount("north", ["n1", station])) == "409 not_counted"
+    }
+
+    expect center.recount("north", ["n1", "zz", "n1"]).status() == 400
+    expect center.commissioner.post("/districts/north/recounts", `{"reason":"Why"}`).status() == 400
+    expect center.recount("west", []).status() == 404
+    for other in [center.observer, center.clerk, center.supervisor, admin()] {
+      expect other.post("/districts/north/recounts", reopen).status() == 403
+    }
+
+    longest = "é".repeat(2000)
+    for reason in ["", " ", "{longest}!"] {
+      expect center.recount("north", ["n1"], reason).status() == 400
+    }
+
+    expect center.recount("north", ["n1"], longest).status() == 201
+    expect center.observer.get("/recounts").int_at("items.size") == 1
+  })
+}
+
+test "a recount has room to name 20,000 stations" {
+  with_server(() => {
+    named = List.filled_by(20_000, n => n.zero_pad(40))
+    expect outcome(open_nation().recount("north", named)) == "409 not_counted"
+  })
+}
+
+test "every role can page through the recounts, which have a retried one once" {
+  with_server(() => {
+    center = open_center()
+    retrying = center.commissioner.with_header("idempotency-key", "k")
+    ordered = retrying.post("/districts/south/recounts", reopen)
+    expect retrying.post("/districts/south/recounts", reopen).body == ordered.body
+    _ = (center.add_district("west", 1), center.recount("west", []))
+    expect center.commissioner.delete("/districts/west").status() == 409
+
+    expect anonymous().get("/recounts").status() == 401
+    for reader in [center.observer, center.clerk, center.supervisor, center.commissioner, admin()] {
+      first = reader.get("/recounts?limit=1")
+      rest = reader.get("/recounts?after={first.text_at("next")}")
+      expect first.json_at("items") == "[{ordered.body}]"
+      expect rest.int_at("items.size") == 1 and rest.text_at("items.0.district") == "west"
+    }
+  })
+}
+
+// Each lock lets both requests make their checks, and then holds up one's write or both.
+test "a recount that races the nation's declaration leaves none standing" {
+  held: List<Sql> = ["declaration", "recount", "declaration, recount"]
+  tables = held[each(0..held.size)]
+  (cora_waits, carl_waits) = each((100ms, 300ms), (300ms, 100ms))
+
+  with_server(() => {
+    center = open_nation()
+    center.count_and_declare([north, south])
+    carl = hire("carl", :commissioner)
+    (_, declared, recount) = tasks.all(
+      () => hold_up("lock table {tables} in share mode", 1s),
+      () => after(cora_waits, () => center.declare(nation)),
+      () => after(carl_waits, () => carl.post("/districts/north/recounts", reopen)),
+    )
+
+    expect (outcome(declared), recount.json_at("set_aside")) is ("201", "[1,3]")
+      | ("409 districts_undeclared", "[1]")
+    expect not center.observer.get("/results/balancing").contains("declaration_id")
+  })
+}
