@@ -255,3 +255,9 @@ pub Recounts is row_ids.Table {
 
 pub fn recounts() -> sql.Rows<Recounts> { Recounts.rows().read_only() }
 pub fn Commissioner.recounts(self) -> sql.Writable<Recounts, sql.Everyone> { Recounts.rows() }
+
+pub type AwaitedRecounts {}
+AwaitedRecounts is tables.Shared { name = "awaited_recount" }
+
+// The database writes these itself. A station has one at most.
+pub fn awaited_recounts() -> sql.Rows<AwaitedRecounts> { AwaitedRecounts.rows().read_only() }

@@ -102,6 +102,7 @@ pub spec fn have_reported(districts: [CountedDistrict]) -> Bool {
       and district.totals.stations
         == district.totals.stations_counted + district.totals.stations_annulled
       and district.totals.sheets_pending == 0
+      and district.totals.stations_recounting == 0
   }
 }
 
@@ -119,7 +120,10 @@ fn status_of(decisions: [Decision], has_every_sheet: Bool) -> Status {
 // station is both counted and annulled, which the database sees to.
 fn is_counted(district: CountedDistrict) -> Bool {
   Totals { stations, stations_counted, stations_annulled, sheets_pending, .. } = district.totals
-  stations > 0 and stations_counted + stations_annulled == stations and sheets_pending == 0
+  stations > 0
+    and stations_counted + stations_annulled == stations
+    and sheets_pending == 0
+    and district.totals.stations_recounting == 0
 }
 
 fn Count.is_all_counted(self) -> Bool { not @districts.is_empty() and @districts.all(is_counted) }

@@ -445,5 +445,43 @@ pub Migrations is db.Schema {
           select 1 from recount where id = new.set_aside_by and new.id = any(set_aside))
         """,
     ),
+    // A station has a row here while it awaits its recount. A sheet has to come after that by both
+    // id and time, since two times can be equal, and a recount can't see a sheet that races it.
+    db.step(
+      "create_awaited_recount",
+      """
+        create table awaited_recount (
+          station text primary key references station,
+          recount_id bigint not null references recount,
+          last_sheet bigint not null);
+        create function await_recount() returns trigger language plpgsql as $$
+        begin
+          insert into awaited_recount
+          select named, new.id, (select max(id) from sheet where station = named)
+          from unnest(new.stations) named
+          on conflict (station) do update
+            set recount_id = excluded.recount_id, last_sheet = excluded.last_sheet;
+          return null;
+        end $$;
+        create trigger named_stations_await_it after insert on recount
+          for each row execute function await_recount();
+        create function end_wait_if_recounted() returns trigger language plpgsql as $$
+        begin
+          delete from awaited_recount
+          where station = new.station and last_sheet < new.id
+            and (select at from recount where id = recount_id) <= new.entered_at;
+          return null;
+        end $$;
+        create trigger later_sheet_ends_the_wait after update on sheet
+          for each row when (new.status = 'verified') execute function end_wait_if_recounted();
+        create function end_wait() returns trigger language plpgsql as $$
+        begin
+          delete from awaited_recount where station = new.subject;
+          return null;
+        end $$;
+        create trigger annulment_ends_the_wait after insert on register_change
+          for each row when (new.action = 'annul') execute function end_wait()
+        """,
+    ),
   ]
 }

@@ -1,5 +1,5 @@
-// A recount is the only way to reopen a declared result. The database sets the declarations aside
-// as it saves the recount.
+// A recount is the only way to reopen a declared result. As the database saves one, it sets the
+// declarations aside, and has the named stations await it.
 import error
 import json { Json }
 import sql { Row }

@@ -3,8 +3,8 @@ import sql
 import tasks
 import server/scenarios { anonymous }
 import ./helpers {
-  Paper, admin, after, hire, hold_up, nation, north, open_center, open_nation, outcome, sheet_a,
-  sheet_b, sheet_c, south, test_keys, with_server,
+  Center, Paper, admin, after, hire, hold_up, nation, north, open_center, open_nation, outcome,
+  sheet_a, sheet_b, sheet_c, south, test_keys, with_server,
 }
 
 with scenarios
@@ -142,5 +142,86 @@ test "a recount that races the nation's declaration leaves none standing" {
     expect (outcome(declared), recount.json_at("set_aside")) is ("201", "[1,3]")
       | ("409 districts_undeclared", "[1]")
     expect not center.observer.get("/results/balancing").contains("declaration_id")
+  })
+}
+
+// ## Stations that await a recount
+
+fn recounting(center: Center) -> Int {
+  center.observer.get("/totals").int_at("stations_recounting")
+}
+
+test "a named station goes on counting, but holds results up as a pending sheet would" {
+  (applies_to, elsewhere) = each(("balancing_seats", "complete"), ("all_seats", "provisional"))
+  with_server(() => {
+    center = open_nation(0, applies_to)
+    center.count_and_declare([north, south, nation])
+    recount = center.recount("north", ["n1"])
+    for path in [north, "/results/balancing", nation] {
+      shown = center.observer.get(path)
+      expect shown.text_at("status") == "provisional"
+      expect not json.parse(shown.body).at("declaration_id").has_value()
+    }
+
+    expect center.observer.get(south).text_at("status") == elsewhere
+    expect center.observer.get("/totals").int_at("stations_counted") == 3
+      and recounting(center) == 1
+    station = center.observer.get("/stations/n1")
+    expect station.int_at("recount_id") == recount.int_at("id")
+    expect center.observer.get("/districts/north/stations").json_at("items.0") == station.body
+    expect outcome(center.declare(north)) == "409 not_ready"
+
+    _ = center.count_paper(sheet_a)
+    expect not center.observer.get("/stations/n1").contains("recount_id")
+    expect center.declare(north).status() == 201
+  })
+}
+
+test "a station awaits its recount until it's annulled, or a later sheet is verified" {
+  with_server(() => {
+    center = open_nation()
+    (_, b) = (center.count_paper(sheet_a), center.count_paper(sheet_b))
+    too_early = center.send_paper(sheet_a).int_at("id")
+    expect center.recount("north", ["n1", "n2"]).json_at("set_aside") == "[]"
+    expect center.verify(too_early).status() == 200 and recounting(center) == 2
+
+    _ = center.reject(center.send_paper(sheet_a).int_at("id"))
+    expect recounting(center) == 2
+    recounted = center.count_paper(sheet_a)
+    expect center.reject(b).status() == 200 and recounting(center) == 1
+    expect not center.annul("n2").contains("recount_id") and recounting(center) == 0
+    expect center.observer.get(north).text_at("status") == "complete"
+
+    expect center.restore("n2").status() == 200 and center.reject(recounted).status() == 200
+    expect recounting(center) == 0
+  })
+}
+
+test "a station awaits the latest recount that named it" {
+  with_server(() => {
+    center = open_nation()
+    _ = (center.count_paper(sheet_a), center.recount("north", ["n1"]))
+    between = center.send_paper(sheet_a).int_at("id")
+    latest = center.recount("north", ["n1"])
+    _ = (center.recount("north", []), center.verify(between))
+    expect center.observer.get("/stations/n1").int_at("recount_id") == latest.int_at("id")
+  })
+}
+
+// The lock holds up one of the two until the other has been answered.
+test "a sheet that was on its way before a recount was saved isn't that recount" {
+  held: List<(Sql, Duration)> = [("sheet", 100ms), ("recount", 700ms)]
+  (locked, clerk_waits) = held[each(0..held.size)]
+  with_server(() => {
+    center = open_nation()
+    _ = center.count_paper(sheet_a)
+    (_, entered, recount) = tasks.all(
+      () => hold_up("lock table {locked} in share mode", 1s),
+      () => after(clerk_waits, () => center.send_paper(sheet_a)),
+      () => after(400ms, () => center.recount("north", ["n1"])),
+    )
+
+    expect entered.text_at("entered_at") < recount.text_at("at")
+    expect center.verify(entered.int_at("id")).status() == 200 and recounting(center) == 1
   })
 }

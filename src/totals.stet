@@ -25,6 +25,7 @@ pub data Totals is Json, Row {
   stations: Int,
   stations_counted: Int,
   stations_annulled: Int,
+  stations_recounting: Int,
   sheets_pending: Int,
   ballots_cast: Int,
   spoiled: Int,
@@ -61,6 +62,7 @@ pub fn of_nation(districts: [CountedDistrict]) -> Totals {
     stations: districts.sum(district => district.totals.stations),
     stations_counted: districts.sum(district => district.totals.stations_counted),
     stations_annulled: districts.sum(district => district.totals.stations_annulled),
+    stations_recounting: districts.sum(district => district.totals.stations_recounting),
     sheets_pending: districts.sum(district => district.totals.sheets_pending),
     ballots_cast: districts.sum(district => district.totals.ballots_cast),
     spoiled: districts.sum(district => district.totals.spoiled),
@@ -82,6 +84,9 @@ fn add_up(edit tx: Tx, districts: sql.Rows<Districts>) -> List<CountedDistrict> 
       count(station.id) as stations, count(sheet.id) as stations_counted,
       count(*) filter (where station.id in (select station from {register.annulled_stations()}))
         as stations_annulled,
+      count(*) filter (
+        where station.id in (select awaited_recount.station from {access.awaited_recounts()}))
+        as stations_recounting,
       count(*) filter (where station.id in (select sheet.station from {access.pending_sheets()}))
         as sheets_pending,
       coalesce(sum(sheet.ballots_cast), 0)::bigint as ballots_cast,
@@ -140,10 +145,13 @@ pub data CountedStation is Json {
   district: Text,
   counted_sheet: Sheet?,
   annulled: Annulment?,
+  recount_id: Int?,  // The recount that it awaits.
 }
 
 // An annulment's record is never deleted.
 pub CountedStation is row_ids.Searchable { skip annulled }
+
+data AwaitedRecount is Row { station: Text, recount_id: Int }
 
 fn of_stations(edit tx: Tx, stations: [Station]) -> List<CountedStation> {
   ids = stations.map(station => copy station.id.value)
@@ -151,6 +159,8 @@ fn of_stations(edit tx: Tx, stations: [Station]) -> List<CountedStation> {
   annulled = tx.all<AnnulledStation>(
     "select * from {register.annulled_stations()} where station = any({ids})"
   )
+  awaited =
+    tx.all<AwaitedRecount>("select * from {access.awaited_recounts()} where station = any({ids})")
 
   stations.map(station => CountedStation {
     id: station.id,
@@ -158,6 +168,7 @@ fn of_stations(edit tx: Tx, stations: [Station]) -> List<CountedStation> {
     district: station.district,
     counted_sheet: counted.first_where(sheet => sheet.station == station.id.value),
     annulled: annulled.first_where(row => row.station == station.id.value)?.annulment,
+    recount_id: awaited.first_where(row => row.station == station.id.value)?.recount_id,
   })
 }
 

@@ -122,9 +122,16 @@ type Action =
   | reject(Few)
   | annul(Place)
   | restore(Place)
+  | recount(Place)
 
 data PlainSheet { id: Int, paper: Paper, adds_up: Bool, status: sheets.Status = :pending }
-data Model { sheets: List<PlainSheet> = [], annulled: List<Place> = [] }
+data Awaited { recount_id: Int, sheets_before: Size }
+
+data Model {
+  sheets: List<PlainSheet> = [],
+  annulled: List<Place> = [],
+  awaited: Map<Place, Awaited> = Map(),
+}
 
 fn Model.has_sheet(self, place: Place, status: sheets.Status) -> Bool {
   @sheets.any(sheet => sheet.paper.place == place and sheet.status == status)
@@ -160,6 +167,7 @@ fn Model.verify(edit self, center: Center, back: Few) {
   }
 
   @sheets[at].status = :verified
+  @awaited.retain((other, awaited) => other != place or at < awaited.sheets_before)
 }
 
 fn Model.reject(edit self, center: Center, back: Few) {
@@ -173,12 +181,24 @@ fn Model.annul(edit self, center: Center, place: Place) {
   is_in_use = @has_sheet(place, :pending) or @has_sheet(place, :verified)
   is_allowed = not @sheets.is_empty() and not is_in_use and not @annulled.has(place)
   expect center.annul(place.name).status() == if is_allowed { 200 } else { 409 }
-  if is_allowed { @annulled.push(place) }
+  if is_allowed {
+    @annulled.push(place)
+    _ = @awaited.swap_remove(place)
+  }
 }
 
 fn Model.restore(edit self, center: Center, place: Place) {
   expect center.restore(place.name).status() == if @annulled.has(place) { 200 } else { 409 }
   @annulled.retain(other => other != place)
+}
+
+fn Model.recount(edit self, center: Center, place: Place) {
+  reply = center.recount(place.district, [place.name])
+  is_allowed = @has_sheet(place, :verified)
+  expect reply.status() == if is_allowed { 201 } else { 409 }
+  if is_allowed {
+    @awaited[place] = Awaited { recount_id: reply.int_at("id"), sheets_before: @sheets.size }
+  }
 }
 
 fn Model.expect_totals(self, shown: Totals, places: [Place]) {
@@ -190,6 +210,7 @@ fn Model.expect_totals(self, shown: Totals, places: [Place]) {
 
   expect shown.stations == places.size and shown.stations_counted == counted.size
   expect shown.stations_annulled == places.count(place => @annulled.has(place))
+  expect shown.stations_recounting == places.count(place => @awaited.has(place))
   expect shown.sheets_pending == places.count(place => @has_sheet(place, :pending))
   expect shown.valid_votes == red + blue and shown.spoiled == spoiled
   expect shown.ballots_cast == red + blue + spoiled
@@ -209,6 +230,7 @@ fn Model.expect_every_level(self, center: Center) {
     counted = @sheets.first_where(sheet => sheet.paper.place == place and sheet.status is :verified)
     expect station.at("counted_sheet").at("id").as_int() == counted?.id
     expect station.at("annulled").has_value() == @annulled.has(place)
+    expect station.at("recount_id").as_int() == @awaited.get(place)?.recount_id
   }
 }
 
@@ -231,6 +253,7 @@ test "after every step, each total is the sum of the verified sheets under it" (
         :reject(back) => model.reject(center, back)
         :annul(place) => model.annul(center, place)
         :restore(place) => model.restore(center, place)
+        :recount(place) => model.recount(center, place)
       }
 
       model.expect_every_level(center)
