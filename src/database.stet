@@ -483,5 +483,26 @@ pub Migrations is db.Schema {
           for each row when (new.action = 'annul') execute function end_wait()
         """,
     ),
+    // `seats` has each party's, which the next declaration's changes are counted from.
+    db.step(
+      "compare_declarations",
+      """
+        alter table declaration
+          add seats json not null,
+          add replaces bigint references declaration,
+          add seat_changes json;
+        create index declaration_by_district on declaration (district, id)
+        """,
+    ),
+    db_rules.on_update(
+      "declaration_is_final",
+      "declaration",
+      """
+        (new.id, new.district, new.minutes, new.by, new.at, new.closes_every_district, new.result,
+          new.totals, new.sheets, new.balancing, new.seats, new.replaces, new.seat_changes)::text
+        = (old.id, old.district, old.minutes, old.by, old.at, old.closes_every_district, old.result,
+          old.totals, old.sheets, old.balancing, old.seats, old.replaces, old.seat_changes)::text
+        """,
+    ),
   ]
 }

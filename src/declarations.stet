@@ -31,12 +31,17 @@ pub fn explain_refusal(take failure: error.Error) -> error.Error {
 // A reply is kept as it was written, so a later release's types can't change what was declared.
 type Kept = json.AsText<Map<Text, json.RawJson>>
 
+// By party. One that's left out has 0.
+type Seats = Map<Text, Int>
+
 data Summary is Json, Row {
   id: Id<Declarations>,
   district: Text?,  // It's none for the nation.
   minutes: Text,
   by: Text,
   at: Moment,
+  replaces: Int?,
+  seat_changes: json.AsText<Seats>?,
   set_aside_by: Int?,
 }
 
@@ -81,13 +86,22 @@ fn declare_district(
   declaration_id = next_id(edit tx)
   now.declared[id] = declaration_id
   counted = sheets.counted_in(edit tx, id).map(sheet => sheet.id)
+  decision = now.parliament.districts[at]
+  seats = Map.of(
+    decision.contest.contenders,
+    each => (copy each.party, decision.seats_won_by(each.party)),
+  )
+  (replaces, changes) =
+    compare_with_latest(edit tx, access.declarations().where("district = {id}"), seats)
   Created(row.required(tx.execute_one<Declaration>("""
     insert into {commissioner.declarations()}
-      (id, district, closes_every_district, minutes, by, result, totals, sheets)
+      (id, district, closes_every_district, minutes, by, result, totals, sheets,
+        seats, replaces, seat_changes)
     values (
       {declaration_id}, {id}, {now.in_force.guards_district_seats()},
       {new.minutes}, {commissioner.id}, {json.AsText(results.of_district(now, at))},
-      {json.AsText(now.districts[at].totals)}, {counted}::bigint[])
+      {json.AsText(now.districts[at].totals)}, {counted}::bigint[],
+      {json.AsText(seats)}, {replaces}, {changes})
     returning *
     """)))
 }
@@ -105,12 +119,16 @@ fn declare_nation(
 
   declaration_id = next_id(edit tx)
   now.declared[none] = declaration_id
+  seats = Map.of(now.parliament.parties, each => (copy each.party, each.seats))
+  (replaces, changes) =
+    compare_with_latest(edit tx, access.declarations().where("district is null"), seats)
   Created(row.required(tx.execute_one<Declaration>("""
     insert into {commissioner.declarations()}
-      (id, closes_every_district, minutes, by, result, balancing)
+      (id, closes_every_district, minutes, by, result, balancing, seats, replaces, seat_changes)
     values (
       {declaration_id}, true, {new.minutes}, {commissioner.id},
-      {json.AsText(results.of_nation(now))}, {json.AsText(results.of_balancing(now))})
+      {json.AsText(results.of_nation(now))}, {json.AsText(results.of_balancing(now))},
+      {json.AsText(seats)}, {replaces}, {changes})
     returning *
     """)))
 }
@@ -129,4 +147,33 @@ fn check_ready(standing: Int?, status: Status) {
 // an observer who pages through them misses none.
 fn next_id(edit tx: Tx) -> Int {
   row.required(tx.one<Int>("select coalesce(max(id), 0) + 1 from {access.declarations()}"))
+}
+
+// ## Replacing an earlier declaration
+
+data Replaced is Row { id: Int, seats: json.AsText<Seats> }
+
+// The id of the latest of these declarations, if there's one, and the changes since then.
+fn compare_with_latest(
+  edit tx: Tx,
+  earlier: sql.Rows<Declarations>,
+  seats: Seats,
+) -> (Int?, json.AsText<Seats>?) {
+  latest = tx.one<Replaced>("select id, seats from {earlier} order by id desc limit 1")
+    else return (none, none)
+
+  (latest.id, json.AsText(seat_changes(latest.seats.value, seats)))
+}
+
+fn seat_changes(before: Seats, now: Seats) -> Seats {
+  claim every party: Text {
+    (before.get(party) else 0) + (result.get(party) else 0) == (now.get(party) else 0)
+  }
+
+  claim every _, change in result { change != 0 }
+
+  var changes = copy now
+  for party, seats in before { changes.get_or_insert(party, 0) -= seats }
+  changes.retain((_, change) => change != 0)
+  changes
 }

@@ -52,6 +52,7 @@ test "if the threshold guards district seats, a recount anywhere sets every decl
     _ = center.count_paper(Paper { ..sheet_b, red: 101 })
     again = center.declare(south)
     expect again.text_at("result.allocation.awarded.0.party") == "red"
+    expect again.json_at("seat_changes") == `{"red":1,"green":-1}`
 
     _ = (center.declare(north), center.declare(nation))
     expect center.recount("north", []).json_at("set_aside") == "[2,3,4]"
@@ -223,5 +224,55 @@ test "a sheet that was on its way before a recount was saved isn't that recount"
 
     expect entered.text_at("entered_at") < recount.text_at("at")
     expect center.verify(entered.int_at("id")).status() == 200 and recounting(center) == 1
+  })
+}
+
+// ## Declaring again
+
+test "a declaration says how the seats have changed since the one that it replaces" {
+  with_server(() => {
+    center = open_nation()
+    center.count_and_declare([north, south, nation])
+    _ = center.recount("north", ["n1"])
+    _ = center.count_paper(Paper { station: "n1", red: 750, blue: 150 })
+    second = center.declare(north)
+    expect second.int_at("replaces") == 1
+      and second.json_at("seat_changes") == `{"blue":-1,"red":1}`
+    expect center.observer.get("/declarations").int_at("items.3.seat_changes.red") == 1
+
+    whole = center.declare(nation)
+    expect whole.text_at("balancing.allocation.awarded.0.party") == "blue"
+    expect whole.int_at("replaces") == 3 and whole.json_at("seat_changes") == "\{}"
+
+    first = center.observer.get("/declarations/1")
+    expect first.json_at("sheets") == "[1,2]" and first.int_at("set_aside_by") == 1
+    expect first.text_at("result.allocation.awarded.1.party") == "blue"
+
+    _ = (center.recount("north", []), center.count_paper(Paper { station: "n1", green: 2000 }))
+    third = center.declare(north)
+    expect third.int_at("replaces") == second.int_at("id")
+    expect third.json_at("seat_changes") == `{"green":2,"red":-2}`
+    expect center.declare(nation).json_at("seat_changes") == `{"blue":-1,"green":3,"red":-2}`
+  })
+}
+
+test "a drawing still holds if a recount finds the same numbers" {
+  with_server(() => {
+    center = open_nation()
+    tied = Paper { station: "s1", red: 100, green: 100 }
+    _ = center.count_paper(tied)
+    expect outcome(center.declare(south)) == "409 not_ready"
+
+    order = `{"order":["green","red"],"minutes":"From an urn"}`
+    drawing = center.commissioner.post("{south}/drawings", order)
+    expect center.declare(south).status() == 201
+
+    _ = center.recount("south", ["s1"])
+    recounted = center.count_paper(tied)
+    again = center.declare(south)
+    expect again.text_at("result.status") == "complete"
+    expect again.text_at("result.allocation.awarded.0.party") == "green"
+    expect again.int_at("result.allocation.tie.drawing_id") == drawing.int_at("id")
+    expect again.json_at("sheets") == "[{recounted}]" and again.json_at("seat_changes") == "\{}"
   })
 }
