@@ -53,3 +53,4 @@ None.
 - A recount has to have `stations`, even if that's empty.
 - A station that has stopped awaiting a recount doesn't await it again if it's restored, or if the new sheet is rejected. It's then just uncounted.
 - A sheet that races a recount was entered after it only if its `entered_at` isn't before the recount's `at`.
+- Other writes may be paused, for up to 10 seconds, so that a declaration gets through among busy clerks.

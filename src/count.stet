@@ -24,10 +24,30 @@ pub data Count {
 pub fn latest() -> Count { totals.in_turn(() => db.snapshot(tx => load(edit tx))) }
 
 pub fn load(edit tx: Tx) -> Count {
-  in_force = rules.current(edit tx)
-    else fail error.conflict("The commissioners haven't set the rules yet.", code: "no_rules")
-
+  in_force = rules_in_force(edit tx)
   districts = totals.of_districts(edit tx)
+  work_out(edit tx, in_force, districts)
+}
+
+// It leaves out the districts that can't change this one's result, so use it for no other result.
+pub fn load_for_district(edit tx: Tx, id: Str) -> Count {
+  in_force = rules_in_force(edit tx)
+  if in_force.guards_district_seats() { return load(edit tx) }
+
+  district = totals.of_district(edit tx, id)
+  work_out(edit tx, in_force, [district])
+}
+
+fn rules_in_force(edit tx: Tx) -> rules.Version {
+  rules.current(edit tx)
+    else fail error.conflict("The commissioners haven't set the rules yet.", code: "no_rules")
+}
+
+fn work_out(
+  edit tx: Tx,
+  take in_force: rules.Version,
+  take districts: List<CountedDistrict>,
+) -> Count {
   stored = tx.all<StoredDrawing>("select * from {access.drawings()} order by id")
   election = election_of(in_force.rules.value, register.party_ids(edit tx), districts, stored)
   standing = tx.all<Standing>("select id, district from {access.standing_declarations()}")

@@ -79,7 +79,7 @@ fn declare_district(
   id: Code,
   new: NewDeclaration,
 ) -> Created<Declaration> {
-  var now = count.load(edit tx)
+  var now = count.load_for_district(edit tx, id)
   at = now.find_district(id)
   check_ready(now.declaration_of(id), now.district_status(at))
 

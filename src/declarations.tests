@@ -297,3 +297,32 @@ test "a write that races a declaration is either refused, or seen by it" {
     }
   })
 }
+
+// The lock stands in for a district so large that a try at declaring it takes three seconds.
+test "busy clerks elsewhere don't make a declaration fail" {
+  set_time_limit(120s)
+  with_server(() => {
+    center = open_nation()
+    center.count_and_declare([])
+    teams = List.filled_by(3, n => {
+      _ = center.add_station("south", "busy-{n}")
+      Center {
+        ..center,
+        clerk: hire("clerk-{n}", :clerk),
+        supervisor: hire("sup-{n}", :supervisor),
+      }
+    })
+
+    closing_time = Clock.now() + 10s
+    (_, _, declared) = tasks.all(
+      () => hold_up("lock table declaration in share mode", 3s),
+      () => tasks.map_index(teams.size, n => {
+        while Clock.now() < closing_time { _ = teams[n].count("busy-{n}", red: 1) }
+      }),
+      () => after(100ms, () => center.declare(north)),
+    )
+
+    expect declared.status() == 201 and json.decode<Moment>(declared.json_at("at")) < closing_time
+    expect declared.json_at("result") == center.observer.get(north).body
+  })
+}

@@ -66,6 +66,11 @@ pub fn main() {
   // Transactions behave as if they ran one at a time, across all copies of the server. So what a
   // handler has checked is still true when it commits.
   var opened = db.open_from_settings(db.all_serializable())
+
+  // Postgres finds conflicts between a declaration and other districts' sheets, so other writes
+  // have to pause while it runs alone. The library only does that for one whose tries take less
+  // than this.
+  opened.max_write_pause = 10s
   opened.migrate<database.Migrations>()
 
   // Up to four cores serve requests. They share what's created above, and the database's

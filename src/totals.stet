@@ -123,6 +123,11 @@ fn add_up(edit tx: Tx, districts: sql.Rows<Districts>) -> List<CountedDistrict> 
 
 pub fn of_districts(edit tx: Tx) -> List<CountedDistrict> { add_up(edit tx, access.districts()) }
 
+pub fn of_district(edit tx: Tx, id: Str) -> CountedDistrict {
+  [district] = add_up(edit tx, access.districts().where("id = {id}")) else fail error.not_found()
+  district
+}
+
 fn list_districts(_: Reader, paging: Paging) -> Page<CountedDistrict> {
   in_turn(() => db.snapshot(tx => {
     page = tx.page<District>(access.districts(), "id", paging.page())
@@ -132,9 +137,7 @@ fn list_districts(_: Reader, paging: Paging) -> Page<CountedDistrict> {
 }
 
 fn show_district(_: Reader, id: Code) -> CountedDistrict {
-  found = in_turn(() => db.snapshot(tx => add_up(edit tx, access.districts().where("id = {id}"))))
-  [district] = found else fail error.not_found()
-  district
+  in_turn(() => db.snapshot(tx => of_district(edit tx, id)))
 }
 
 // ## Stations
