@@ -437,6 +437,7 @@ pub Migrations is db.Schema {
     db_rules.on_update("recount_is_final", "recount", "false"),
     db_rules.on_delete("recount_is_kept", "recount", "false"),
     db_rules.on_insert("declaration_starts_standing", "declaration", "new.set_aside_by is null"),
+    // The recount's trigger makes the one update that this allows, so nothing else is rewritten.
     db_rules.on_update(
       "only_a_recount_sets_aside",
       "declaration",
@@ -492,16 +493,6 @@ pub Migrations is db.Schema {
           add replaces bigint references declaration,
           add seat_changes json;
         create index declaration_by_district on declaration (district, id)
-        """,
-    ),
-    db_rules.on_update(
-      "declaration_is_final",
-      "declaration",
-      """
-        (new.id, new.district, new.minutes, new.by, new.at, new.closes_every_district, new.result,
-          new.totals, new.sheets, new.balancing, new.seats, new.replaces, new.seat_changes)::text
-        = (old.id, old.district, old.minutes, old.by, old.at, old.closes_every_district, old.result,
-          old.totals, old.sheets, old.balancing, old.seats, old.replaces, old.seat_changes)::text
         """,
     ),
   ]

@@ -5,7 +5,9 @@ import sql
 import tasks
 import server/scenarios
 import server/test_db
-import ./helpers { hire, open_center, rules_json, test_keys, with_server }
+import ./helpers {
+  hire, nation, north, open_center, open_nation, rules_json, south, test_keys, with_server,
+}
 import ./main
 import ./seats/contest { Contender }
 
@@ -287,7 +289,67 @@ test "a station is annulled during the count, for a reason, and with no sheet th
   })
 }
 
-type Job = enter | verify | reject | set_rules | draw
+fn declare_by_hand(district: Str?, by: Str = "cora", set_aside_by: Int? = none) -> Sql {
+  """
+    insert into declaration
+      (id, district, minutes, by, set_aside_by, closes_every_district, result, seats)
+    values (9, {district}, '', {by}, {set_aside_by}, false, 'null', 'null')
+    """
+}
+
+test "only a recount that records it sets a declaration aside, and both are final" {
+  with_server(() => {
+    center = open_nation()
+    center.count_and_declare([north, south, nation])
+    expect breaks_rule("one_standing_declaration", declare_by_hand("north"))
+    expect breaks_rule("one_national_declaration", declare_by_hand(none))
+
+    _ = (center.recount("north", []), center.recount("north", []))
+    writes: List<(Str, Sql)> = [
+      ("nation_follows_its_districts", declare_by_hand(none)),
+      ("declaration_starts_standing", declare_by_hand("north", set_aside_by: 1)),
+      ("only_a_recount_sets_aside", "update declaration set set_aside_by = 1 where id = 2"),
+      ("only_a_recount_sets_aside", "update declaration set set_aside_by = 2 where id = 1"),
+      ("only_a_recount_sets_aside", "update declaration set set_aside_by = null where id = 1"),
+      ("only_a_recount_sets_aside", "update declaration set result = 'null' where id = 2"),
+      ("only_a_recount_sets_aside", "update declaration set minutes = '' where id = 1"),
+      (
+        "only_a_recount_sets_aside",
+        """
+          with rewritten as (
+            update declaration set minutes = '', set_aside_by = 3 where id = 2 returning id)
+          insert into recount (id, district, reason, stations, by, set_aside)
+          select 3, 'south', '', '\{}', 'cora', array[id] from rewritten
+          """,
+      ),
+      ("declaration_is_kept", "delete from declaration"),
+      ("recount_is_final", "update recount set reason = ''"),
+      ("recount_is_kept", "delete from recount where id = 2"),
+    ]
+    for (rule, write) in writes { expect breaks_rule(rule, write) }
+  })
+}
+
+test "a declared district is closed even to writes that no route sends" {
+  with_server(() => {
+    center = open_nation()
+    center.count_and_declare([])
+    _ = (center.add_station("north", "n3"), center.annul("n3"), center.add_station("south", "s2"))
+    expect center.declare(north).status() == 201
+    writes: List<Sql> = [
+      "update sheet set status = 'superseded' where station = 'n1'",
+      "update station set district = 'south' where id = 'n3'",
+      "update station set district = 'north' where id = 's2'",
+      "update party set name = 'Renamed'",
+    ]
+    for write in writes { expect breaks_rule("declared_result_is_closed", write) }
+
+    _ = center.recount("north", [])
+    for write in writes { expect refusal_of(write) is none }
+  })
+}
+
+type Job = enter | verify | reject | set_rules | draw | declare | recount
 
 fn Job.done_by(self, account: Str) -> Sql {
   match self {
@@ -299,6 +361,11 @@ fn Job.done_by(self, account: Str) -> Sql {
     :reject => "update sheet set status = 'rejected', rejected_by = {account} where station = 'n2'"
     :set_rules => "insert into rule_version (version, rules, set_by) values (1, 'null', {account})"
     :draw => "insert into drawing (drawn, minutes, recorded_by) values ('[]', '', {account})"
+    :declare => declare_by_hand("north", account)
+    :recount => """
+      insert into recount (id, district, reason, stations, by)
+      values (1, 'north', '', '\{}', {account})
+      """
   }
 }
 
@@ -313,6 +380,8 @@ test "no job is recorded in the name of another role" {
       ("rejected_by_a_supervisor", "sam", :reject),
       ("set_by_a_commissioner", "cora", :set_rules),
       ("recorded_by_a_commissioner", "cora", :draw),
+      ("declared_by_a_commissioner", "cora", :declare),
+      ("ordered_by_a_commissioner", "cora", :recount),
     ] {
       for other in ["admin", "otto", "cora", "sam", "lee"] {
         if other != official { expect breaks_rule(rule, job.done_by(other)) }

@@ -326,3 +326,110 @@ test "busy clerks elsewhere don't make a declaration fail" {
     expect declared.json_at("result") == center.observer.get(north).body
   })
 }
+
+// ## Whatever is sent
+
+table Place | district: Str {
+  n1        | "north"
+  n2        | "north"
+  s1        | "south"
+}
+
+type Few = Int where 0 <= it <= 3
+
+type Action =
+  | write(Write)
+  | count(Place, Few, Few)
+  | close(Place)
+  | restore(Place)
+  | draw(Place)
+  | guard_all_seats
+  | declare(Place)
+  | declare_all
+  | recount(Place, Bool)
+
+// Any of these requests may be refused.
+fn Action.send(self, center: Center) {
+  match self {
+    :write(write) => _ = write.send(center)
+    :count(place, red, green) => {
+      _ = center.send_paper(Paper { station: place.name, red: 200 * red, green: 200 * green })
+      for sheet in ids(center, "/sheets?status=pending") { _ = center.verify(sheet) }
+    }
+    :close(place) => {
+      for sheet in ids(center, "/sheets?station={place}") { _ = center.reject(sheet) }
+      _ = center.annul(place.name)
+    }
+    :restore(place) => _ = center.restore(place.name)
+    :draw(place) => for contest in ["districts/{place.district}", "balancing"] {
+      order = `{"order":["green","red"],"minutes":"From an urn"}`
+      _ = center.commissioner.post("/results/{contest}/drawings", order)
+    }
+    :guard_all_seats => _ = center.commissioner.put("/rules", rules_json(2000, "all_seats"))
+    :declare(place) => _ = center.declare("/results/districts/{place.district}")
+    :declare_all => for path in [south, north, nation] { _ = center.declare(path) }
+    :recount(place, is_named) => {
+      named: List<Text> = if is_named { [place.name] } else { [] }
+      _ = center.recount(place.district, named)
+    }
+  }
+}
+
+fn fetch(center: Center, path: Str) -> json.Tree {
+  var reply = json.decode<json.Tree>(center.observer.get(path).body)
+  reply.sort()
+  reply
+}
+
+fn ids(center: Center, path: Str) -> List<Int> {
+  listed = fetch(center, path)
+  listed.at("items").items().map(item => item.at("id").int())
+}
+
+fn expect_to_be_live(center: Center, declared: json.Tree) {
+  district = declared.at("district").opt_text() else {
+    expect declared.get("result") == fetch(center, nation)
+    expect declared.get("balancing") == fetch(center, "/results/balancing")
+    for entry in declared.at("result").at("districts").items() {
+      expect entry.at("declaration_id").has_value()
+    }
+
+    return
+  }
+
+  expect declared.get("result") == fetch(center, "/results/districts/{district}")
+  expect declared.get("totals") == fetch(center, "/districts/{district}").get("totals")
+  stations = fetch(center, "/districts/{district}/stations")
+  counted =
+    stations.at("items").items().filter_map(each => each.at("counted_sheet").at("id").as_int())
+  expect declared.at("sheets").decode<List<Int>>() == counted.sorted()
+}
+
+test "after every step, a declaration is as it was, and is live unless a recount has ended it" (
+  applies_to_all: Bool,
+  actions: [Action; 12],
+) {
+  set_time_limit(180s)
+  with_server(() => {
+    center = open_nation(2500, if applies_to_all { "all_seats" } else { "balancing_seats" })
+    center.count_and_declare([])
+    _ = (center.add_party("gold"), center.add_station("north", "n3"), center.annul("n3"))
+    expect center.declare(south).status() == 201
+    var said = Map.of_pairs([(1, fetch(center, "/declarations/1"))])
+    for action in actions {
+      action.send(center)
+      recounts = fetch(center, "/recounts")
+      for id in Set.of(said.keys() + ids(center, "/declarations")) {
+        var declared = fetch(center, "/declarations/{id}")
+        ended_by = recounts.at("items")
+          .items()
+          .filter(recount => recount.at("set_aside").decode<List<Int>>().has(id))
+          .map(recount => recount.at("id").int())
+
+        expect ended_by.size <= 1 and declared.remove("set_aside_by")?.as_int() == ended_by.first()
+        expect said.get_or_insert(id, declared) == declared
+        if ended_by.is_empty() { expect_to_be_live(center, declared) }
+      }
+    }
+  })
+}
