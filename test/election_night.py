@@ -7,6 +7,7 @@ import json
 import os
 import random
 import subprocess
+import threading
 import time
 from collections import Counter
 from concurrent.futures import ThreadPoolExecutor
@@ -36,11 +37,11 @@ def call(token, method, path, body=None, statuses=(200, 201)):
     return json.loads(text)
 
 
-def pages(token, path):
-    page = call(token, "GET", path)
+def pages(token, path, query=""):
+    page = call(token, "GET", f"{path}?{query}")
     yield from page["items"]
     while page.get("next"):
-        page = call(token, "GET", f"{path}?after={page['next']}")
+        page = call(token, "GET", f"{path}?{query}&after={page['next']}")
         yield from page["items"]
 
 
@@ -98,14 +99,15 @@ def register(commissioner):
     call(commissioner, "PUT", "/rules", RULES)
 
 
-def count(teams):
-    def count_station(assignment):
-        station, (clerk, supervisor) = assignment
-        votes = make_votes(station)
-        sheet = {"ballots_cast": sum(votes.values()) + 3, "spoiled": 3, "votes": votes}
-        entered = call(clerk, "POST", f"/stations/{station}/sheets", sheet)
-        call(supervisor, "POST", f"/sheets/{entered['id']}/verify")
+def count_station(assignment):
+    station, (clerk, supervisor) = assignment
+    votes = make_votes(station)
+    sheet = {"ballots_cast": sum(votes.values()) + 3, "spoiled": 3, "votes": votes}
+    entered = call(clerk, "POST", f"/stations/{station}/sheets", sheet)
+    call(supervisor, "POST", f"/sheets/{entered['id']}/verify")
 
+
+def count(teams):
     together(count_station, zip(STATIONS, cycle(teams)))
 
 
@@ -179,6 +181,55 @@ def race_to_close(observer, teams, commissioners):
     assert record == [("add", station) for station in late] + [("annul", station) for station in annulled]
 
 
+def declare(observer, teams, commissioners):
+    """Declares the districts while the last few are still being corrected, and then the nation."""
+    for sheet in list(pages(observer, "/sheets", "status=pending")):
+        call(teams[0][1], "POST", f"/sheets/{sheet['id']}/verify")
+
+    minutes = {"minutes": "Read out"}
+    declared = {}
+
+    def declare_districts(districts):
+        def send(assignment):
+            district, commissioner = assignment
+            path = f"/results/districts/{district}/declarations"
+            declared[district] = call(commissioner, "POST", path, minutes)
+
+        together(send, zip(districts, cycle(commissioners)))
+
+    done = threading.Event()
+
+    def keep_correcting(district, team):
+        while not done.is_set():
+            count_station((f"{district}-0", team))
+
+    districts = list(SEATS)
+    with ThreadPoolExecutor(8) as clerks:
+        corrections = clerks.map(keep_correcting, districts[-8:], teams)
+        try:
+            declare_districts(districts[:50])
+        finally:
+            done.set()
+        list(corrections)
+
+    declare_districts(districts[50:])
+    with timed("the nation's declaration"):
+        nation = call(commissioners[0], "POST", "/results/declarations", minutes)
+    assert nation["result"] == call(observer, "GET", "/results")
+    assert nation["balancing"] == call(observer, "GET", "/results/balancing")
+    for district in districts[:2] + districts[-2:]:
+        assert declared[district]["result"] == call(observer, "GET", f"/results/districts/{district}")
+        assert declared[district]["totals"] == call(observer, "GET", f"/districts/{district}")["totals"]
+
+    order = {"reason": "Disputed", "stations": ["d000-0"]}
+    recount = call(commissioners[0], "POST", "/districts/d000/recounts", order)
+    assert recount["set_aside"] == [declared["d000"]["id"], nation["id"]]
+    count_station(("d000-0", teams[0]))
+    declare_districts(["d000"])
+    assert declared["d000"]["seat_changes"] == {}
+    assert [each["id"] for each in pages(observer, "/declarations")] == list(range(1, 1003))
+
+
 def wait_for(server):
     for _ in range(600):
         assert server.poll() is None, "the server stopped"
@@ -202,8 +253,11 @@ def main():
             count(teams)
         observer = hire("observer")
         check(observer)
+        commissioners = [hire("commissioner", n) for n in range(1, 9)]
         with timed("racing to close stations"):
-            race_to_close(observer, teams, [hire("commissioner", n) for n in range(1, 9)])
+            race_to_close(observer, teams, commissioners)
+        with timed("declaring"):
+            declare(observer, teams, commissioners)
     except Exception:
         subprocess.run(["tail", "-20", "server.log"])
         raise
