@@ -50,7 +50,7 @@ None.
 - Requests for the nation's or districts' totals, or for results, take turns, and one that has waited 20 seconds gets 429.
 - Declaring a district that doesn't exist gets 404, but `no_rules` comes first, as it does for its result.
 - A recount can be ordered at any time, even before the rules are set or the count begins. Its district can't be deleted afterwards.
-- A recount has to have `stations`, even if that's empty.
+- A recount has to have `stations`, even if that's empty. Its body may be up to 1 MB, where others' may be 64 KiB.
 - A station that has stopped awaiting a recount doesn't await it again if it's restored, or if the new sheet is rejected. It's then just uncounted.
 - A sheet that races a recount was entered after it only if its `entered_at` isn't before the recount's `at`.
 - Other writes may be paused, for up to 10 seconds, so that a declaration gets through among busy clerks.

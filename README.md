@@ -1,6 +1,6 @@
 # From Tally Sheets to Seats
 
-A results center, as an HTTP service on Postgres. Clerks enter polling stations' tally sheets, supervisors verify them, and commissioners set the threshold and the divisors. The service awards each district's seats by the highest votes-per-divisor figure, and then gives balancing seats to the parties that are underrepresented nationally. Observers can follow any total down to its stations, and see the comparison behind every seat.
+A results center, as an HTTP service on Postgres. Clerks enter polling stations' tally sheets, supervisors verify them, and commissioners set the threshold and the divisors. The service awards each district's seats by the highest votes-per-divisor figure, and then gives balancing seats to the parties that are underrepresented nationally. Observers can follow any total down to its stations, and see the comparison behind every seat. A result that commissioners have declared stays as it is, until they order a recount.
 
 ## Running it
 It's written in Stet, and needs Postgres 14 or later to be installed.
@@ -55,6 +55,8 @@ The `rivals` are all the other parties that the threshold doesn't bar from the c
 | | `POST /stations/:id/annul`, `/stations/:id/restore` | `{reason}`. Closes a station during the count, or undoes that |
 | | `PUT /rules` | Adds a version of the rules |
 | | `POST /results/districts/:id/drawings`, `POST /results/balancing/drawings` | `{order, minutes}`: all the tied parties' ids as they were drawn, and an account of the drawing |
+| | `POST /results/districts/:id/declarations`, `POST /results/declarations` | `{minutes}`. Declares a district's result, or the nation's |
+| | `POST /districts/:id/recounts` | `{reason, stations}`. Reopens the district, and has those stations counted again |
 | Clerk | `POST /stations/:id/sheets` | `{ballots_cast, spoiled, votes}` |
 | Supervisor | `POST /sheets/:id/verify` | Makes the sheet count, if it adds up |
 | | `POST /sheets/:id/reject` | `{reason}` |
@@ -63,6 +65,7 @@ The `rivals` are all the other parties that the threshold doesn't bar from the c
 | | `GET /results` | Each party's seats, and each district's winners |
 | | `GET /results/districts/:id`, `/results/balancing` | Each seat against its runner-up, any deciding tie, and how close each rival came to the last seat |
 | | `GET /register/changes` | Every change to a party, district or station since the count began, oldest first |
+| | `GET /declarations`, `/declarations/:id`, `/recounts` | Oldest first. The list of declarations leaves out `result`, `balancing`, `totals` and `sheets` |
 | | `GET /parties`, `/rules`, `/rules/versions`, `/drawings`, `/drawings/:id` | |
 | Anyone | `GET /healthz` | Says that the server is up. It doesn't look at the database |
 
@@ -82,7 +85,24 @@ The rules are:
 - `divisors`: those in `first`, and then each `step` more than the last. D'Hondt is `[1]` with a step of 1, and Sainte-Laguë is `[1]` with 2. Scale fractions up, so that 1.4, 3, 5, … is `[14, 30]` with 20.
 - `balancing_seats`: how many there are. They go to the highest national votes-per-divisor figures, with each party's divisors going on from the district seats that it won.
 
-A result's `status` is `waiting_for_lots`, `provisional` while a station that could change it has a pending sheet or is neither counted nor annulled, `seats_unfilled` if no party that may take some seat has a vote, or `complete`. The first of those that fits applies. Totals have `sheets_pending`, which includes sheets that don't add up.
+A result's `status` is `waiting_for_lots`, `provisional` while a station that could change it has a pending sheet, awaits a recount, or is neither counted nor annulled, `seats_unfilled` if no party that may take some seat has a vote, or `complete`. The first of those that fits applies. Totals have `sheets_pending`, which includes sheets that don't add up.
+
+### Declarations
+A declaration is `{id, district, minutes, by, at, result}`, where `result` is that result's whole reply. A district's also has its `totals`, and its counted sheets' ids in `sheets`. The nation's has `balancing`, and no `district`. One that follows another has `replaces`, and each party's gain or loss in `seat_changes`. While it stands, its result shows `declaration_id`.
+
+Declaring is refused with the first of these 409s that fits: `no_rules`; `already_declared`; `not_ready`, unless the result is `complete` or `seats_unfilled`; and, for the nation, `districts_undeclared`.
+
+These then get 409 `declared`, if nothing else refuses them:
+- In a declared district: entering or rejecting a sheet, adding or restoring a station, and correcting the district.
+- While any declaration stands: setting the rules, and adding or deleting a party.
+- While the nation's stands: adding a district.
+
+With the threshold on `all_seats`, any standing declaration closes every district, and none can be added. Lots are drawn as before.
+
+### Recounts
+A recount is `{id, district, reason, stations, by, at, set_aside}`. It sets aside its district's declaration and the nation's, and on `all_seats` every other too. Each keeps all that it said, and gains `set_aside_by`.
+
+`stations` may be empty. Each is named once, and has to be in that district and have a verified sheet, or the answer is 409 `not_counted`. It then shows `recount_id`, and is in the totals' `stations_recounting`, until it's annulled or a sheet that was entered after that recount is verified there. Its last sheet counts meanwhile.
 
 ## What's proved, and what isn't
 ### Proved
@@ -104,27 +124,33 @@ These hold for any votes, rules and drawings, in every district and in balancing
 - Each seat has its real winner and figure, the strongest rival at that moment, both sides of their comparison, and the true reason. A deciding tie has its parties, its seats and its drawing.
 - Once a contest is full, its last seat lists every other party that the threshold doesn't bar, with the fewest votes that would lift its figure over the winner's. One with no votes there is shown at the first divisor. The closest comes first, and equal margins go by id.
 - Explaining a decided contest can't panic.
-- A status is as described above, given how many stations each district has, how many are counted or annulled, and how many sheets are pending.
+- A status is as described above, given how many stations each district has, how many are counted, annulled or awaiting a recount, and how many sheets are pending.
+- Given each party's seats at two declarations, `seat_changes` leads from the first to the second, and has no zeros. Finding those seats is only tested.
 
 **Crowds**
-- Every request that sums sheets goes through one queue, except for recording a drawing. That this leaves room for the officials is only tested.
+- Every request that sums sheets goes through one queue, except for recording a drawing or declaring a result. That this leaves room for the officials is only tested.
 
 **Where the proofs stop.** They start from each district's totals, the rules and the stored drawings. They end at each party's seats, each contest's explanation and the statuses. They don't see the SQL, the JSON, or how a handler puts a reply together, such as the seat totals and the lists of winners in `GET /results`. Some suppose that no two parties share an id, which is the table's primary key. They cover the counts that finish: a number that's too large for its type is caught at run time, and fails the request.
 
 ### Checked by the database on every write
 - A sheet starts as pending. A verified one adds up, and a station has at most one.
-- A sheet is entered in a clerk's name, and verified or rejected in a supervisor's. Rules and drawings are in a commissioner's. No account is deleted, or changes its role.
+- A sheet is entered in a clerk's name, and verified or rejected in a supervisor's. Rules, drawings, declarations and recounts are in a commissioner's. No account is deleted, or changes its role.
 - No sheet's numbers, version of the rules or drawing is changed or deleted. A sheet keeps who entered and verified it, and when, and one that's superseded or rejected never changes again.
 - A tie is drawn only once.
 - Once the count has begun, each change to a party, district or station is recorded in a commissioner's name, and no station is deleted. No record is changed or deleted, and the count can't be undone. A station is annulled or restored only by such a record.
 - An annulled station has no pending or verified sheet.
 - A district that has a verified sheet isn't changed, and a station that has any sheet keeps its id, name and district.
+- While a declaration stands, the rules and the parties don't change, and nor does a district that it closes, its stations or which sheets count there.
+- A district or the nation has one standing declaration at most, and the nation is declared only while every district's stands.
+- A declaration changes only when a recount that lists it sets it aside. No recount is changed, and neither is deleted.
 
-Against a write at the same moment, those last two rely on serializable transactions, which the server uses. The database can't tell who really sent a request, or whether a drawing's tie existed. Its owner can still drop a rule or a table.
+Against a write at the same moment, those last five rely on serializable transactions, which the server uses. The database can't tell who really sent a request, whether a drawing's tie existed, or whether a declaration has the true result and closes the right districts. Its owner can still drop a rule or a table.
 
 ### Only tested
-- Adding sheets up into each district's totals, and counting its annulled stations and pending sheets. Generated runs of entering, verifying, rejecting, annulling and restoring are compared with a plain list of sheets, at every level and after every step.
+- Adding sheets up into each district's totals, and counting its annulled stations, pending sheets and awaited recounts. Generated runs of entering, verifying, rejecting, annulling, restoring and recounting are compared with a plain list of sheets, at every level and after every step.
 - That the latest rules and the right rows are read, that a drawing is saved as it was accepted, and that each reply has the right contest.
+- That a standing declaration equals the live result, totals and counted sheets. That's compared after every step of generated runs, and when a write races a declaration.
+- When a result may be declared, which declarations a recount sets aside, and that busy clerks elsewhere don't make a declaration fail.
 - That the record names the commissioner who made each change, and leads from the register at the first sheet to today's.
 - That balancing gives each party its national share, as far as the district seats allow.
 - That a rival with `votes_to_overtake` more votes would gain a seat in a recount, and with one fewer wouldn't. That supposes that the same parties meet the threshold and, for balancing, that the districts have the same winners.
@@ -132,4 +158,4 @@ Against a write at the same moment, those last two rely on serializable transact
 - That a token isn't stored, logged or given away by a later reply.
 - The quotas and other limits, and requests that race.
 
-test/election_night.py counts 3,000 sheets for 200 parties and 6,000 seats through the built server, and compares the result with a plain count. It then races a sheet against an annulment at 1,000 more stations.
+test/election_night.py counts 3,000 sheets for 200 parties and 6,000 seats through the built server, and compares the result with a plain count. It then races a sheet against an annulment at 1,000 more stations, declares every district and the nation, and orders a recount.
