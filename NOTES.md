@@ -18,6 +18,8 @@ None.
 12. While a declaration stands, the live result, its totals and its counted sheets are exactly those declared, even when requests race.
 13. Only a recorded recount sets a declaration aside, and nobody rewrites or removes either.
 14. The nation's declaration stands only while every district's does.
+15. Rejecting a sheet and then reinstating it, with nothing done in between, leaves every total and result as it was.
+16. No rejection or reinstatement is ever lost from a sheet's history, or changed there.
 
 ## Other rules
 - One database holds one election.
@@ -31,10 +33,13 @@ None.
 - A change to the register that races the first sheet is either saved before that sheet, or recorded.
 - If the count began under a release that kept no record, the record starts at the upgrade.
 - Deleting, annulling or restoring a station that doesn't exist gets 404, whether or not the count has begun.
-- A restored station is uncounted until a new sheet is verified. No earlier sheet comes back.
+- A restored station is uncounted until a sheet is verified there, or one that was verified is reinstated. Restoring it brings no sheet back.
 - A sheet that doesn't add up is saved, and shows its discrepancy, but it can only be rejected.
 - A station has one pending sheet at a time. A correction is a new sheet, and the last one counts until that's verified.
 - A verified sheet can still be rejected. Its station is then uncounted, and no earlier sheet comes back.
+- A sheet can't be reinstated at an annulled station, or in a district that a declaration closes, by rules 10 and 12. It gets `station_annulled` or `declared`, in that order, if nothing else refuses it.
+- For `replaced`, a later sheet is one that was entered later. So a pending sheet can be reinstated beside an earlier one, even if that was verified after the rejection.
+- A reinstated sheet isn't a new one. If it was entered before a recount, it doesn't end the wait for that recount.
 - There are no results until the rules are set. The same divisors serve the districts and balancing. They have to rise, and those in `first`, like the step, are at most 1,000,000.
 - Commissioners have to say whether the threshold bars a party from district seats too. Either way it's a share of the nation's valid votes.
 - Exactly the threshold is enough. Spoiled papers aren't part of the vote that it's a share of.
