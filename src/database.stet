@@ -306,7 +306,6 @@ pub Migrations is db.Schema {
           for each row when (new.action = 'annul') execute function require_no_sheet()
         """,
     ),
-    // Only a new sheet needs checking, since a rejected or superseded one never comes back.
     db.step(
       "annulled_station_gets_no_sheet",
       """
@@ -495,5 +494,84 @@ pub Migrations is db.Schema {
         create index declaration_by_district on declaration (district, id)
         """,
     ),
+    // Saving a reinstatement moves the sheet's rejection into it, and brings the sheet back. That's
+    // the only update of a sheet that a trigger makes, so nothing else can change a rejected one.
+    db.step(
+      "create_reinstatement",
+      """
+        create table reinstatement (
+          id bigserial primary key,
+          sheet_id bigint not null references sheet,
+          rejected_by text not null references account,
+          rejected_at timestamptz,
+          rejection_reason text,
+          reason text not null,
+          by text not null references account,
+          at timestamptz not null default clock_timestamp());
+        create index reinstatement_by_sheet on reinstatement (sheet_id, id);
+        create function reinstate_sheet() returns trigger language plpgsql as $$
+        begin
+          select rejected_by, rejected_at, rejection_reason
+          into new.rejected_by, new.rejected_at, new.rejection_reason
+          from sheet where id = new.sheet_id and status = 'rejected' for no key update;
+          if not found then raise check_violation using constraint = tg_name; end if;
+          update sheet
+          set status = case when verified_by is null then 'pending' else 'verified' end,
+            rejected_by = null, rejected_at = null, rejection_reason = null
+          where id = new.sheet_id;
+          return new;
+        end $$;
+        create trigger reinstatement_undoes_a_rejection before insert on reinstatement
+          for each row execute function reinstate_sheet();
+        create function refuse() returns trigger language plpgsql as $$
+        begin
+          raise check_violation using constraint = tg_name;
+        end $$;
+        create trigger rejected_until_reinstated before update on sheet
+          for each row when (old.status = 'rejected' and pg_trigger_depth() = 0)
+          execute function refuse()
+        """,
+    ),
+    db_rules.on_update("reinstatement_is_final", "reinstatement", "false"),
+    db_rules.on_delete("reinstatement_is_kept", "reinstatement", "false"),
+    db_rules.on_insert(
+      "reinstated_by_a_supervisor",
+      "reinstatement",
+      "(select role from account where id = new.by) = 'supervisor'",
+    ),
+    // Declared results need no new trigger. Theirs refuses a sheet that would be pending, and each
+    // station that they close is annulled, or has its one verified sheet already.
+    db.step(
+      "annulled_station_gets_none_back",
+      """
+        create trigger annulled_station_gets_none_back after update on sheet
+          for each row when (old.status = 'rejected') execute function require_no_annulment()
+        """,
+    ),
+    // These take over from the two that are then dropped, which made a rejection final.
+    db_rules.on_update(
+      "sheet_only_changes_status",
+      "sheet",
+      """
+        (new.station, new.ballots_cast, new.spoiled, new.valid_votes, new.entered_by)
+          = (old.station, old.ballots_cast, old.spoiled, old.valid_votes, old.entered_by)
+        and (old.status = 'pending' and new.status in ('verified', 'rejected')
+          or old.status = 'verified' and new.status in ('superseded', 'rejected')
+          or old.status = 'rejected' and new.status in ('pending', 'verified'))
+        """,
+    ),
+    db_rules.on_update(
+      "sheet_keeps_who_and_when",
+      "sheet",
+      """
+        (new.id, new.entered_at) = (old.id, old.entered_at)
+        and case when old.status = 'pending' and new.status = 'verified'
+          then new.verified_at is not null
+          else (new.verified_by, new.verified_at)
+            is not distinct from (old.verified_by, old.verified_at) end
+        """,
+    ),
+    db_rules.drop("sheet_only_moves_on"),
+    db_rules.drop("sheet_keeps_its_history"),
   ]
 }

@@ -57,7 +57,7 @@ test "a sheet can't be counted wrongly, or rewritten" {
     expect breaks_rule("valid_votes_are_the_sum", "insert into sheet_vote values (1, 'green', 1)")
     expect breaks_rule("votes_are_final", "update sheet_vote set votes = 3 - votes")
     expect breaks_rule(
-      "sheet_only_moves_on",
+      "sheet_only_changes_status",
       "update sheet set spoiled = 3, status = 'rejected', rejected_by = 'sam' where station = 's1'",
     )
     expect breaks_rule(
@@ -103,22 +103,22 @@ test "a sheet that's superseded or rejected keeps its numbers, and who verified 
     center = open_center()
     _ = (center.count("n1", red: 1), hire("sue", :supervisor), hire("lee", :clerk))
     rewrites: List<(Str, Sql)> = [
-      ("sheet_keeps_its_history", "verified_by = 'sue'"),
-      ("sheet_keeps_its_history", "verified_by = null"),
-      ("sheet_keeps_its_history", "verified_at = verified_at - interval '1 hour'"),
-      ("sheet_keeps_its_history", "verified_at = null"),
-      ("sheet_keeps_its_history", "entered_at = entered_at - interval '1 hour'"),
-      ("sheet_only_moves_on", "entered_by = 'lee'"),
-      ("sheet_only_moves_on", "station = 's1'"),
-      ("sheet_only_moves_on", "ballots_cast = 9"),
+      ("sheet_keeps_who_and_when", "verified_by = 'sue'"),
+      ("sheet_keeps_who_and_when", "verified_by = null"),
+      ("sheet_keeps_who_and_when", "verified_at = verified_at - interval '1 hour'"),
+      ("sheet_keeps_who_and_when", "verified_at = null"),
+      ("sheet_keeps_who_and_when", "entered_at = entered_at - interval '1 hour'"),
+      ("sheet_only_changes_status", "entered_by = 'lee'"),
+      ("sheet_only_changes_status", "station = 's1'"),
+      ("sheet_only_changes_status", "ballots_cast = 9"),
     ]
     for status in ["superseded", "rejected"] {
       for (rule, change) in rewrites { expect breaks_rule(rule, retire_by_hand(status, change)) }
     }
 
     expect refusal_of(retire_by_hand("rejected", "rejection_reason = 'Misread'")) is none
-    expect breaks_rule("sheet_only_moves_on", "update sheet set rejection_reason = 'Lost'")
-    expect breaks_rule("sheet_only_moves_on", "update sheet set status = 'verified'")
+    expect breaks_rule("rejected_until_reinstated", "update sheet set rejection_reason = 'Lost'")
+    expect breaks_rule("rejected_until_reinstated", "update sheet set status = 'verified'")
   })
 }
 
@@ -126,14 +126,48 @@ test "a sheet gets a verifier and a time just when it's verified" {
   with_server(() => {
     _ = open_center().enter("n1", red: 1)
     expect breaks_rule(
-      "sheet_keeps_its_history",
+      "sheet_keeps_who_and_when",
       "update sheet set status = 'verified', verified_by = 'sam'",
     )
     expect breaks_rule(
-      "sheet_keeps_its_history",
+      "sheet_keeps_who_and_when",
       "update sheet set status = 'rejected', rejected_by = 'sam', verified_by = 'sam'",
     )
     expect refusal_of(verify_by_hand("n1", "sam")) is none
+  })
+}
+
+// It tries to pass off a rejection of its own.
+fn reinstate_by_hand(sheet: Int, by: Str = "sam") -> Sql {
+  """
+    insert into reinstatement (sheet_id, reason, by, rejected_by, rejected_at, rejection_reason)
+    values ({sheet}, 'Wrong id', {by}, 'cora', '2000-01-01', 'Forged')
+    """
+}
+
+test "a rejection leaves a sheet only for its history, which is final" {
+  with_server(() => {
+    center = open_center()
+    (superseded, sheet) = (center.count("n1", red: 1), center.count("n1", red: 2))
+    for other in [superseded, sheet, center.enter("n2"), 999] {
+      expect breaks_rule("reinstatement_undoes_a_rejection", reinstate_by_hand(other))
+    }
+
+    _ = center.reject(sheet)
+    columns: Sql = "rejected_by, rejected_at, rejection_reason"
+    rejection = test_db.rows("select {columns} from sheet where status = 'rejected'")
+    expect refusal_of(reinstate_by_hand(sheet)) is none
+    expect test_db.rows("select {columns} from reinstatement") == rejection
+    expect breaks_rule("reinstatement_is_final", "update reinstatement set reason = ''")
+    expect breaks_rule("reinstatement_is_kept", "delete from reinstatement")
+    expect refusal_of("truncate reinstatement") is not none
+
+    // The first reinstatement doesn't cover a second rejection.
+    _ = center.reject(sheet)
+    expect breaks_rule(
+      "rejected_until_reinstated",
+      "update sheet set status = 'verified', ({columns}) = (null, null, null) where id = {sheet}",
+    )
   })
 }
 
@@ -283,9 +317,10 @@ test "a station is annulled during the count, for a reason, and with no sheet th
     expect refusal_of(annul_by_hand("s1")) is none
     expect breaks_rule("annulled_station_gets_no_sheet", Job.enter.done_by("kim"))
     expect breaks_rule(
-      "sheet_only_moves_on",
+      "rejected_until_reinstated",
       "update sheet set status = 'pending' where station = 's1'",
     )
+    expect breaks_rule("annulled_station_gets_none_back", reinstate_by_hand(3))
   })
 }
 
@@ -335,8 +370,10 @@ test "a declared district is closed even to writes that no route sends" {
     center = open_nation()
     center.count_and_declare([])
     _ = (center.add_station("north", "n3"), center.annul("n3"), center.add_station("south", "s2"))
+    correction = center.reject(center.enter("n2", red: 1)).int_at("id")
     expect center.declare(north).status() == 201
     writes: List<Sql> = [
+      reinstate_by_hand(correction),
       "update sheet set status = 'superseded' where station = 'n1'",
       "update station set district = 'south' where id = 'n3'",
       "update station set district = 'north' where id = 's2'",
@@ -349,7 +386,7 @@ test "a declared district is closed even to writes that no route sends" {
   })
 }
 
-type Job = enter | verify | reject | set_rules | draw | declare | recount
+type Job = enter | verify | reject | reinstate | set_rules | draw | declare | recount
 
 fn Job.done_by(self, account: Str) -> Sql {
   match self {
@@ -359,6 +396,7 @@ fn Job.done_by(self, account: Str) -> Sql {
       """
     :verify => verify_by_hand("n1", account)
     :reject => "update sheet set status = 'rejected', rejected_by = {account} where station = 'n2'"
+    :reinstate => reinstate_by_hand(2, account)
     :set_rules => "insert into rule_version (version, rules, set_by) values (1, 'null', {account})"
     :draw => "insert into drawing (drawn, minutes, recorded_by) values ('[]', '', {account})"
     :declare => declare_by_hand("north", account)
@@ -378,6 +416,7 @@ test "no job is recorded in the name of another role" {
       ("entered_by_a_clerk", "lee", Job.enter),
       ("verified_by_a_supervisor", "sam", :verify),
       ("rejected_by_a_supervisor", "sam", :reject),
+      ("reinstated_by_a_supervisor", "sam", :reinstate),
       ("set_by_a_commissioner", "cora", :set_rules),
       ("recorded_by_a_commissioner", "cora", :draw),
       ("declared_by_a_commissioner", "cora", :declare),
