@@ -201,6 +201,15 @@ SheetVotes is tables.Shared { name = "sheet_vote" }
 pub fn sheet_votes() -> sql.Rows<SheetVotes> { SheetVotes.rows().read_only() }
 pub fn Clerk.sheet_votes(self) -> sql.Writable<SheetVotes, sql.Everyone> { SheetVotes.rows() }
 
+pub type Reinstatements {}
+Reinstatements is tables.Shared { name = "reinstatement" }
+
+pub fn reinstatements() -> sql.Rows<Reinstatements> { Reinstatements.rows().read_only() }
+
+pub fn Supervisor.reinstatements(self) -> sql.Writable<Reinstatements, sql.Everyone> {
+  Reinstatements.rows()
+}
+
 pub type RuleVersions {}
 RuleVersions is tables.Shared { name = "rule_version" }
 

@@ -42,6 +42,10 @@ fn set_up_team(name: Str) -> Customer {
   _ = center.add_station(name, "{name}-annex")
   _ = (center.annul("{name}-annex"), center.restore("{name}-annex"))
 
+  _ = center.add_station(name, "{name}-hall")
+  doubted = center.enter("{name}-hall")
+  _ = (center.reject(doubted), center.reinstate(doubted), center.reject(doubted))
+
   Center { commissioner, supervisor, clerk, observer } = center
   Customer {
     people: [commissioner, supervisor, clerk, observer],

@@ -63,6 +63,7 @@ fn every_write() -> List<(Role, Text, Text, Text)> {
     (:clerk, "POST", "/stations/n2/sheets", `{"ballots_cast":0,"spoiled":0,"votes":{}}`),
     (:supervisor, "POST", "/sheets/1/verify", "\{}"),
     (:supervisor, "POST", "/sheets/1/reject", `{"reason":"Misread"}`),
+    (:supervisor, "POST", "/sheets/1/reinstate", `{"reason":"Wrong id"}`),
     (:commissioner, "POST", "/parties", named),
     (:commissioner, "DELETE", "/parties/gold", "\{}"),
     (:commissioner, "POST", "/districts", `{"id":"new","name":"New","seats":1}`),
@@ -91,6 +92,7 @@ fn prepare_for(path: Str) {
   _ = (center.enter("n1", red: 1), center.count("s1", red: 250, blue: 100, green: 100))
   _ = (center.add_party("gold"), center.add_district("west", 1))
   _ = (center.add_station("north", "n3"), center.annul("n3"))
+  if path.ends_with("reinstate") { _ = center.reject(1) }
   step = if path.ends_with("south/drawings") { 2 } else { 1 }
   center.set_rules(rules_json(step: step, balancing_seats: 1))
 }

@@ -64,6 +64,21 @@ test "a station can be restored and annulled again, and the record has each reas
   })
 }
 
+test "a sheet can't be reinstated while its station is annulled" {
+  status = each("pending", "verified")
+  with_server(() => {
+    center = open_north()
+    sheet = center.enter_close_race()
+    if status == "verified" { _ = center.verify(sheet) }
+    (rejected, _) = (center.reject(sheet), center.annul("n1"))
+    expect outcome(center.reinstate(sheet)) == "409 station_annulled"
+
+    _ = center.restore("n1")
+    expect center.observer.get("/sheets/{sheet}").body == rejected.body
+    expect center.reinstate(sheet).text_at("status") == status
+  })
+}
+
 test "no result waits for a station while it's annulled" {
   with_server(() => {
     center = open_north()

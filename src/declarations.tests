@@ -238,6 +238,28 @@ test "a district whose stations are all annulled can be declared, and is then cl
   })
 }
 
+test "no sheet is reinstated where a declaration stands, until there's a recount" {
+  (applies_to, declared) = each(("balancing_seats", north), ("all_seats", south))
+  with_server(() => {
+    center = open_nation(0, applies_to)
+    replaced = center.reject(center.count("n1", red: 1)).int_at("id")
+    center.count_and_declare([])
+    _ = center.add_station("north", "n3")
+    annulled = center.reject(center.count("n3", red: 1)).int_at("id")
+    correction = center.reject(center.enter("n1", red: 1)).int_at("id")
+    expect center.annul("n3").status() == 200 and center.declare(declared).status() == 201
+
+    rows = election_rows()
+    expect outcome(center.reinstate(replaced)) == "409 replaced"
+    expect outcome(center.reinstate(annulled)) == "409 station_annulled"
+    expect outcome(center.reinstate(correction)) == "409 declared"
+    expect election_rows() == rows
+
+    _ = center.recount("north", [])
+    expect center.reinstate(correction).status() == 200
+  })
+}
+
 // Each could change north's result, and some leave it provisional.
 table Write    | reopens: Bool {
   enter        | true

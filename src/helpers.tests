@@ -117,8 +117,12 @@ pub fn Center.restore(self, station: Str, reason: Str = "Box found") -> Reply {
 
 pub fn Center.verify(self, sheet: Int) -> Reply { @supervisor.post("/sheets/{sheet}/verify", "") }
 
-pub fn Center.reject(self, sheet: Int) -> Reply {
-  @supervisor.post("/sheets/{sheet}/reject", `{"reason":"Misread"}`)
+pub fn Center.reject(self, sheet: Int, reason: Str = "Misread") -> Reply {
+  @supervisor.post("/sheets/{sheet}/reject", json.object().put("reason", reason).finish())
+}
+
+pub fn Center.reinstate(self, sheet: Int, reason: Str = "Wrong id") -> Reply {
+  @supervisor.post("/sheets/{sheet}/reinstate", json.object().put("reason", reason).finish())
 }
 
 // Enters a sheet that adds up, with one spoiled paper, and returns its id.

@@ -198,6 +198,23 @@ test "a station awaits its recount until it's annulled, or a later sheet is veri
   })
 }
 
+test "a reinstated sheet is a recount only if it was entered after that was ordered" {
+  with_server(() => {
+    center = open_nation()
+    (a, too_early) = (center.count_paper(sheet_a), center.enter("n1", red: 1))
+    _ = center.recount("north", ["n1"])
+    for sheet in [a, too_early] {
+      expect center.reject(sheet).status() == 200 and center.reinstate(sheet).status() == 200
+    }
+
+    expect center.verify(too_early).status() == 200 and recounting(center) == 1
+    recounted = center.enter("n1", red: 2)
+    _ = (center.reject(recounted), center.reinstate(recounted))
+    expect recounting(center) == 1
+    expect center.verify(recounted).status() == 200 and recounting(center) == 0
+  })
+}
+
 test "a station awaits the latest recount that named it" {
   with_server(() => {
     center = open_nation()

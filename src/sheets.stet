@@ -16,6 +16,7 @@ pub fn add_routes(edit router: http.Router<Bearer>) {
   router.query("GET /sheets/:id", show_sheet)
   router.change("POST /sheets/:id/verify", verify)
   router.change("POST /sheets/:id/reject", reject)
+  router.change("POST /sheets/:id/reinstate", reinstate)
 }
 
 // Only a verified sheet counts. It's superseded when a later one for its station is verified.
@@ -37,25 +38,39 @@ pub data Sheet is Json, Row {
   rejected_by: Text?,
   rejected_at: Moment?,
   rejection_reason: Text?,
+  reinstatements: json.AsText<List<Reinstatement>>,  // Oldest first.
 }
 
-fn with_votes(rows: sql.Rows<Sheets>) -> sql.Rows<Sheet> {
+// A reinstatement is never deleted.
+pub Sheet is row_ids.Searchable { skip reinstatements }
+
+// A rejection as the sheet showed it, and then why, by whom and when it was taken back.
+pub data Reinstatement is Json {
+  rejected_by: Text,
+  rejected_at: Moment?,
+  rejection_reason: Text?,
+  reason: Text,
+  by: Text,
+  at: Moment,
+}
+
+fn in_full(rows: sql.Rows<Sheets>) -> sql.Rows<Sheet> {
   """
     select sheet.*, valid_votes + spoiled - ballots_cast as discrepancy,
       (select coalesce(jsonb_object_agg(party, votes), '\{}') from {access.sheet_votes()}
-        where sheet_id = sheet.id) as votes
+        where sheet_id = sheet.id) as votes,
+      (select coalesce(json_agg(reinstatement order by reinstatement.id), '[]')
+        from {access.reinstatements()} where sheet_id = sheet.id) as reinstatements
     from {rows}
     """
 }
 
 fn find_sheet(edit tx: Tx, id: Int) -> Sheet {
-  error.found(tx.find<Sheet>(with_votes(access.sheets()), id))
+  error.found(tx.find<Sheet>(in_full(access.sheets()), id))
 }
 
 pub fn counted_at(edit tx: Tx, stations: [Text]) -> List<Sheet> {
-  tx.all<Sheet>(
-    "select * from {with_votes(access.counted_sheets())} where station = any({stations})"
-  )
+  tx.all<Sheet>("select * from {in_full(access.counted_sheets())} where station = any({stations})")
 }
 
 pub data CountedSheet is Row { id: Int, station: Text }
@@ -78,7 +93,7 @@ fn show_sheet(_: Reader, edit tx: Tx, id: Int) -> Sheet { find_sheet(edit tx, id
 data Filter is http.Query { station: Code? = none, status: Status? = none }
 
 fn list_sheets(_: Reader, filter: Filter, paging: Paging) -> Page<Sheet> {
-  var rows = with_votes(access.sheets())
+  var rows = in_full(access.sheets())
   if filter.station is some(station) { rows = rows.where("station = {station}") }
   if filter.status is some(status) { rows = rows.where("status = {status}") }
   db.page<Sheet>(rows, "id", paging.page())
@@ -91,6 +106,10 @@ type Papers = Int where 0 <= it <= 10_000_000
 // A party that's left out has no votes.
 data NewSheet is Json { ballots_cast: Papers, spoiled: Papers, votes: Map<Text, Papers> }
 data VoteRow is Row { sheet_id: Int, party: Text, votes: Int }
+
+fn already_pending() -> error.Error {
+  error.conflict("This station has a sheet waiting for review.", code: "already_pending")
+}
 
 // A sheet that doesn't add up is still saved, since a clerk types what the paper says.
 fn enter(clerk: Clerk, edit tx: Tx, id: Code, new: NewSheet) -> Created<Sheet> {
@@ -106,10 +125,7 @@ fn enter(clerk: Clerk, edit tx: Tx, id: Code, new: NewSheet) -> Created<Sheet> {
     values ({id}, {new.ballots_cast}, {new.spoiled}, {valid_votes}, {clerk.id})
     on conflict do nothing returning id
     """)
-    else fail error.conflict(
-      "This station has a sheet waiting for review.",
-      code: "already_pending",
-    )
+    else fail already_pending()
 
   votes = new.votes.map((party, votes) => VoteRow { sheet_id, party, votes })
   _ = tx.insert_all(clerk.sheet_votes(), votes)
@@ -147,19 +163,49 @@ fn verify(supervisor: Supervisor, edit tx: Tx, id: Int) -> Sheet {
   find_sheet(edit tx, id)
 }
 
-data Rejection is Json { reason: Remark }
+data Grounds is Json { reason: Remark }
 
 // Rejecting a verified sheet leaves its station uncounted. One that it superseded doesn't return.
-fn reject(supervisor: Supervisor, edit tx: Tx, id: Int, rejection: Rejection) -> Sheet {
+fn reject(supervisor: Supervisor, edit tx: Tx, id: Int, grounds: Grounds) -> Sheet {
   sheet = find_sheet(edit tx, id)
   if sheet.status is :superseded | :rejected { fail wrong_status(sheet) }
 
   tx.must_change("""
     update {supervisor.sheets()}
     set status = 'rejected', rejected_by = {supervisor.id}, rejected_at = now(),
-      rejection_reason = {rejection.reason}
+      rejection_reason = {grounds.reason}
     where id = {id}
     """)
 
   find_sheet(edit tx, id)
+}
+
+// As the database saves a reinstatement, it gives the sheet back the status that it had.
+fn reinstate(supervisor: Supervisor, edit tx: Tx, id: Int, grounds: Grounds) -> Sheet {
+  sheet = find_sheet(edit tx, id)
+  if sheet.status is not :rejected {
+    fail error.conflict("This sheet isn't rejected.", code: "not_rejected")
+  }
+
+  verified_later = access.sheets().where("id > {id} and verified_by is not null")
+  if has_any(edit tx, sheet.station, verified_later) {
+    fail error.conflict("A later sheet has been verified at this station.", code: "replaced")
+  }
+
+  was_pending = sheet.verified_by is none
+  if was_pending and has_any(edit tx, sheet.station, access.pending_sheets()) {
+    fail already_pending()
+  }
+
+  register.check_not_annulled(edit tx, sheet.station)
+  tx.execute("""
+    insert into {supervisor.reinstatements()} (sheet_id, reason, by)
+    values ({id}, {grounds.reason}, {supervisor.id})
+    """)
+
+  find_sheet(edit tx, id)
+}
+
+fn has_any(edit tx: Tx, station: Str, rows: sql.Rows<Sheets>) -> Bool {
+  tx.one<Bool>("select exists (select 1 from {rows} where station = {station})") == true
 }

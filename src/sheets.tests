@@ -1,7 +1,13 @@
 import keys
 import tasks
 import server/scenarios
-import ./helpers { Center, admin, hire, open_center, test_keys, with_server }
+import server/test_db
+import ./database { Migrations }
+import ./helpers {
+  Center, Paper, admin, after, election_rows, hire, north, open_center, open_north, outcome,
+  sheet_a, test_keys, with_server,
+}
+import ./main
 
 with scenarios
 with Keys, keys.KeyChecks = test_keys()
@@ -124,5 +130,188 @@ test "a rejection holds, even if the sheet is being verified at the same time" {
     }))
 
     expect replies[..2].has(409) and replies[2] == 200 and statuses(center) == ["rejected"]
+  })
+}
+
+// ## Reinstating
+
+const at_n2 = Paper { station: "n2", red: 400, blue: 100 }
+const correction = Paper { station: "n1", red: 450, blue: 450 }
+
+fn red_and_blue(center: Center) -> (Int, Int) {
+  totals = center.observer.get("/totals")
+  (totals.int_at("votes.red"), totals.int_at("votes.blue"))
+}
+
+fn north_status(center: Center) -> Text { center.observer.get(north).text_at("status") }
+
+fn winners(center: Center) -> Text {
+  center.observer.get("/results").json_at("districts.0.winners")
+}
+
+test "a verified sheet that's reinstated counts again, and shows what happened" {
+  with_server(() => {
+    center = open_north()
+    (a, b) = (center.count_paper(sheet_a), center.count_paper(at_n2))
+    (verified, at_first) = (center.observer.get("/sheets/{a}"), center.observer.get(north))
+    expect north_status(center) == "complete" and winners(center) == `["red","blue"]`
+
+    rejected = after(1m, () => center.reject(a, "smudged"))
+    expect north_status(center) == "provisional" and winners(center) == `["red","red"]`
+
+    with_sue = Center { ..center, supervisor: hire("sue", :supervisor) }
+    back = after(1m, () => with_sue.reinstate(a, "wrong id"))
+    history = back.json_at("reinstatements")
+    expect back.status() == 200 and back.body.replace(history, "[]") == verified.body
+    expect back.is_time_near("reinstatements.0.at", 0s)
+    entry = json.object()
+      .put("rejected_by", "sam")
+      .put("rejected_at", rejected.text_at("rejected_at"))
+      .put("rejection_reason", "smudged")
+      .put("reason", "wrong id")
+      .put("by", "sue")
+      .put("at", back.text_at("reinstatements.0.at"))
+
+    expect history == "[{entry.finish()}]"
+    expect center.observer.get(north).body == at_first.body and red_and_blue(center) == (900, 500)
+    expect center.observer.get("/sheets/{a}").body == back.body
+    for (path, field) in [
+      ("/sheets", "items.0"),
+      ("/stations/n1", "counted_sheet"),
+      ("/districts/north/stations", "items.0.counted_sheet"),
+    ] {
+      expect center.observer.get(path).json_at(field) == back.body
+    }
+
+    expect center.observer.get("/sheets/{b}").json_at("reinstatements") == "[]"
+    expect center.observer.get("/sheets?status=rejected").int_at("items.size") == 0
+  })
+}
+
+test "a sheet keeps its history as it's rejected, reinstated again and superseded" {
+  with_server(() => {
+    center = open_north()
+    (a, _) = (center.count_paper(sheet_a), center.count_paper(at_n2))
+    (_, once) = (center.reject(a, "smudged"), center.reinstate(a))
+    expect outcome(center.reinstate(a)) == "409 not_rejected"
+
+    torn = center.reject(a, "torn")
+    expect torn.text_at("rejection_reason") == "torn"
+    expect torn.json_at("reinstatements") == once.json_at("reinstatements")
+
+    twice = center.reinstate(a)
+    expect twice.int_at("reinstatements.size") == 2
+    expect twice.text_at("reinstatements.0.rejection_reason") == "smudged"
+    expect twice.text_at("reinstatements.1.rejection_reason") == "torn"
+
+    _ = center.count_paper(correction)
+    superseded = center.observer.get("/sheets/{a}")
+    expect red_and_blue(center) == (850, 550) and superseded.text_at("status") == "superseded"
+    expect superseded.json_at("reinstatements") == twice.json_at("reinstatements")
+    expect outcome(center.reinstate(a)) == "409 not_rejected"
+  })
+}
+
+test "a pending sheet that's reinstated awaits review again" {
+  with_server(() => {
+    center = open_north()
+    (_, a) = (center.count_paper(at_n2), center.send_paper(sheet_a).int_at("id"))
+    (_, back) = (center.reject(a), center.reinstate(a))
+    expect back.text_at("status") == "pending" and not back.contains("verified_by")
+    expect red_and_blue(center) == (400, 100)
+    expect center.observer.get("/totals").int_at("sheets_pending") == 1
+    expect outcome(center.reinstate(a)) == "409 not_rejected"
+    expect center.verify(a).status() == 200 and north_status(center) == "complete"
+  })
+}
+
+test "a sheet is replaced for good once a later one has been verified" {
+  with_server(() => {
+    center = open_north()
+    (a, _) = (center.count_paper(sheet_a), center.count_paper(at_n2))
+    (_, c) = (center.reject(a), center.count_paper(correction))
+    expect outcome(center.reinstate(a)) == "409 replaced"
+
+    (_, rows) = (center.reject(c), election_rows())
+    expect outcome(center.reinstate(a)) == "409 replaced" and election_rows() == rows
+    expect center.observer.get("/sheets/{a}").json_at("reinstatements") == "[]"
+    expect center.reinstate(c).status() == 200 and red_and_blue(center) == (850, 550)
+  })
+}
+
+test "a pending sheet only keeps out one that would be pending too" {
+  with_server(() => {
+    center = open_north()
+    (a, _) = (center.count_paper(sheet_a), center.count_paper(at_n2))
+    (c, _) = (center.send_paper(correction).int_at("id"), center.reject(a))
+    expect center.reinstate(a).status() == 200
+    expect statuses(center) == ["verified", "verified", "pending"]
+    expect north_status(center) == "provisional" and red_and_blue(center) == (900, 500)
+
+    (_, retyped) = (center.reject(c), center.send_paper(correction).int_at("id"))
+    expect outcome(center.reinstate(c)) == "409 already_pending"
+    _ = center.reject(retyped)
+    expect center.reinstate(c).text_at("status") == "pending"
+    expect outcome(center.reinstate(retyped)) == "409 already_pending"
+
+    // A sheet that was entered earlier doesn't replace it, whenever that's verified.
+    expect center.verify(c).status() == 200
+    expect center.reinstate(retyped).text_at("status") == "pending"
+  })
+}
+
+test "reinstating needs a supervisor, a sheet, and a reason like a rejection's" {
+  with_server(() => {
+    center = open_north()
+    a = center.count_paper(sheet_a)
+    _ = center.reject(a)
+    for other in [center.observer, center.clerk, center.commissioner, admin()] {
+      expect other.post("/sheets/{a}/reinstate", `{"reason":"Wrong id"}`).status() == 403
+    }
+
+    longest = "é".repeat(2000)
+    for reason in ["", " ", "{longest}!"] { expect center.reinstate(a, reason).status() == 400 }
+    expect center.supervisor.post("/sheets/{a}/reinstate", "\{}").status() == 400
+    expect center.reinstate(999).status() == 404
+    expect center.reinstate(a, longest).text_at("reinstatements.0.reason") == longest
+  })
+}
+
+test "a late retry of a reinstatement doesn't undo another rejection" {
+  with_server(() => {
+    center = open_north()
+    retrying = Center {
+      ..center,
+      supervisor: center.supervisor.with_header("idempotency-key", "k"),
+    }
+
+    a = center.count_paper(sheet_a)
+    (_, first, _) = (center.reject(a), retrying.reinstate(a), center.reject(a))
+    expect retrying.reinstate(a).body == first.body and statuses(center) == ["rejected"]
+  })
+}
+
+test "sheets that were rejected under the first release can be reinstated" {
+  rejected: Sql = """
+    insert into account (id, name, role) values ('ann', 'Ann', 'clerk'), ('bo', 'Bo', 'supervisor');
+    insert into district values ('west', 'West', 1);
+    insert into station values ('w1', 'School', 'west');
+    insert into sheet (station, status, ballots_cast, spoiled, valid_votes, entered_by,
+      verified_by, verified_at, rejected_by, rejected_at, rejection_reason)
+    values ('w1', 'rejected', 9, 9, 0, 'ann', 'bo', now(), 'bo', '2027-01-02 03:04:05.678901Z', 'Torn'),
+      ('w1', 'rejected', 8, 1, 0, 'ann', null, null, 'bo', now(), 'Short')
+    """
+
+  test_db.run(main.main, Migrations.steps[..17], inserts: [rejected], () => {
+    center = open_center()
+    for id in [2, 1] {
+      (before, back) = (center.observer.get("/sheets/{id}"), center.reinstate(id))
+      for field in ["rejected_by", "rejected_at", "rejection_reason"] {
+        expect back.text_at("reinstatements.0.{field}") == before.text_at(field)
+      }
+    }
+
+    expect statuses(center) == ["verified", "pending"]
+    expect center.observer.get("/totals").int_at("ballots_cast") == 9
   })
 }
