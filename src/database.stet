@@ -502,6 +502,7 @@ pub Migrations is db.Schema {
         create table reinstatement (
           id bigserial primary key,
           sheet_id bigint not null references sheet,
+          station text not null references station,
           rejected_by text not null references account,
           rejected_at timestamptz,
           rejection_reason text,
@@ -509,19 +510,25 @@ pub Migrations is db.Schema {
           by text not null references account,
           at timestamptz not null default clock_timestamp());
         create index reinstatement_by_sheet on reinstatement (sheet_id, id);
-        create function reinstate_sheet() returns trigger language plpgsql as $$
+        create function keep_rejection() returns trigger language plpgsql as $$
         begin
-          select rejected_by, rejected_at, rejection_reason
-          into new.rejected_by, new.rejected_at, new.rejection_reason
+          select station, rejected_by, rejected_at, rejection_reason
+          into new.station, new.rejected_by, new.rejected_at, new.rejection_reason
           from sheet where id = new.sheet_id and status = 'rejected' for no key update;
           if not found then raise check_violation using constraint = tg_name; end if;
+          return new;
+        end $$;
+        create trigger reinstatement_undoes_a_rejection before insert on reinstatement
+          for each row execute function keep_rejection();
+        create function reinstate_sheet() returns trigger language plpgsql as $$
+        begin
           update sheet
           set status = case when verified_by is null then 'pending' else 'verified' end,
             rejected_by = null, rejected_at = null, rejection_reason = null
           where id = new.sheet_id;
-          return new;
+          return null;
         end $$;
-        create trigger reinstatement_undoes_a_rejection before insert on reinstatement
+        create trigger reinstated_sheet_comes_back after insert on reinstatement
           for each row execute function reinstate_sheet();
         create function refuse() returns trigger language plpgsql as $$
         begin
@@ -573,5 +580,20 @@ pub Migrations is db.Schema {
     ),
     db_rules.drop("sheet_only_moves_on"),
     db_rules.drop("sheet_keeps_its_history"),
+    // Postgres doesn't count the check of `one_pending_sheet` as a read. Without this one, it would
+    // let a reinstatement miss a sheet that was entered, and even verified, while it was under way.
+    db.step(
+      "new_sheet_meets_reinstatements",
+      """
+        create index reinstatement_by_station on reinstatement (station);
+        create function read_reinstatements() returns trigger language plpgsql as $$
+        begin
+          perform count(*) from reinstatement where station = new.station;
+          return null;
+        end $$;
+        create trigger new_sheet_meets_reinstatements after insert on sheet
+          for each row execute function read_reinstatements()
+        """,
+    ),
   ]
 }

@@ -264,6 +264,7 @@ test "no sheet is reinstated where a declaration stands, until there's a recount
 table Write    | reopens: Bool {
   enter        | true
   reject       | true
+  reinstate    | true
   add_station  | true
   restore      | true
   enter_south  | true
@@ -277,6 +278,7 @@ fn Write.send(self, center: Center) -> Text {
   outcome(match self {
     :enter => center.send_paper(sheet_a)
     :reject => center.reject(1)
+    :reinstate => center.reinstate(4)
     :add_station => center.add_station("north", "n4")
     :restore => center.restore("n3")
     :enter_south => center.send_paper(sheet_c)
@@ -303,6 +305,7 @@ test "a write that races a declaration is either refused, or seen by it" {
     center = open_nation(0, if is_elsewhere { "all_seats" } else { "balancing_seats" })
     center.count_and_declare([])
     _ = (center.add_party("gold"), center.add_station("north", "n3"), center.annul("n3"))
+    _ = center.reject(center.enter("n1"))
     carl = hire("carl", :commissioner)
     (_, written, declared) = tasks.all(
       () => hold_up("lock table {tables} in share mode", 1s),
@@ -436,6 +439,7 @@ test "after every step, a declaration is as it was, and is live unless a recount
     center = open_nation(2500, if applies_to_all { "all_seats" } else { "balancing_seats" })
     center.count_and_declare([])
     _ = (center.add_party("gold"), center.add_station("north", "n3"), center.annul("n3"))
+    _ = center.reject(center.enter("n1"))
     expect center.declare(south).status() == 201
     var said = Map.of_pairs([(1, fetch(center, "/declarations/1"))])
     for action in actions {

@@ -4,8 +4,8 @@ import server/scenarios
 import server/test_db
 import ./database { Migrations }
 import ./helpers {
-  Center, Paper, admin, after, election_rows, hire, north, open_center, open_north, outcome,
-  sheet_a, test_keys, with_server,
+  Center, Paper, admin, after, election_rows, hire, hold_up, north, open_center, open_north,
+  outcome, sheet_a, test_keys, with_server,
 }
 import ./main
 
@@ -313,5 +313,72 @@ test "sheets that were rejected under the first release can be reinstated" {
 
     expect statuses(center) == ["verified", "pending"]
     expect center.observer.get("/totals").int_at("ballots_cast") == 9
+  })
+}
+
+test "of two supervisors who reinstate a sheet at once, one is refused" {
+  with_server(() => {
+    center = open_north()
+    a = center.reject(center.count_paper(sheet_a)).int_at("id")
+    teams = [center, Center { ..center, supervisor: hire("sue", :supervisor) }]
+    outcomes = simulate(only: [], () => tasks.map_index(2, i => outcome(teams[i].reinstate(a))))
+    expect outcomes.sorted() == ["200", "409 not_rejected"]
+    expect center.observer.get("/sheets/{a}").int_at("reinstatements.size") == 1
+  })
+}
+
+// Postgres finds conflicts by the page, so in small tables it can catch a race by luck.
+fn reinstate_many_elsewhere(center: Center) {
+  expect center.add_district("west", 1).status() == 201
+  statements: List<Sql> = [
+    "select set_config('tally.commissioner', 'cora', true)",
+    "insert into station select 'w' || n, '', 'west' from generate_series(1, 1000) n",
+    """
+      insert into sheet (station, ballots_cast, spoiled, valid_votes, entered_by)
+      select id, 0, 0, 0, 'kim' from station where district = 'west'
+      """,
+    "update sheet set status = 'rejected', rejected_by = 'sam' where station like 'w%'",
+    """
+      insert into reinstatement (sheet_id, reason, by)
+      select id, '', 'sam' from sheet where station like 'w%'
+      """,
+    "analyze",
+  ]
+
+  with db.Pool = db.new_pool(), db.Db = test_db.of_scene() {
+    db.transaction(tx => for statement in statements { tx.execute(db.unchecked(statement)) })
+  }
+}
+
+table Rival       | refusal: Str {
+  enter           | "already_pending"
+  count           | "replaced"
+  reinstate_other | "already_pending"
+  annul           | "station_annulled"
+}
+
+// Sue's request takes its snapshot, and then waits for her account until the rival's is answered.
+test "a reinstatement that's overtaken is refused as if it had been sent later" {
+  set_time_limit(120s)
+  (rival, was_verified) = (each(Rival.all), each(false, true))
+  with_server(() => {
+    center = open_north()
+    with_sue = Center { ..center, supervisor: hire("sue", :supervisor) }
+    sheet = if was_verified { center.count("n1") } else { center.enter("n1") }
+    (_, other) = (center.reject(sheet), center.reject(center.enter("n1")).int_at("id"))
+    reinstate_many_elsewhere(center)
+    (_, overtaken, _) = tasks.all(
+      () => hold_up("select 1 from account where id = 'sue' for update", 1s),
+      () => after(100ms, () => with_sue.reinstate(sheet)),
+      () => after(300ms, () => match rival {
+        :enter => _ = center.enter("n1")
+        :count => _ = center.count("n1")
+        :reinstate_other => expect center.reinstate(other).status() == 200
+        :annul => expect center.annul("n1").status() == 200
+      }),
+    )
+
+    has_room = was_verified and rival.refusal == "already_pending"
+    expect outcome(overtaken) == if has_room { "200" } else { "409 {rival.refusal}" }
   })
 }
