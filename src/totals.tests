@@ -1,7 +1,9 @@
 import keys
 import tasks
 import server/scenarios { kill, start }
-import ./helpers { Center, after, hold_up, open_center, rules_json, test_keys, with_server }
+import ./helpers {
+  Center, after, hold_up, north, open_center, outcome, rules_json, south, test_keys, with_server,
+}
 
 with scenarios
 with Keys, keys.KeyChecks = test_keys()
@@ -120,11 +122,22 @@ type Action =
   | enter_one_short(Paper)
   | verify(Few)
   | reject(Few)
+  | reinstate(Few)
+  | reject_by_mistake(Few)
   | annul(Place)
   | restore(Place)
   | recount(Place)
 
-data PlainSheet { id: Int, paper: Paper, adds_up: Bool, status: sheets.Status = :pending }
+data PlainSheet {
+  id: Int,
+  paper: Paper,
+  adds_up: Bool,
+  status: sheets.Status = :pending,
+  before_rejection: sheets.Status = :pending,
+  was_ever_verified: Bool = false,
+  reasons: List<Text> = [],  // Of each rejection and reinstatement, oldest first.
+}
+
 data Awaited { recount_id: Int, sheets_before: Size }
 
 data Model {
@@ -167,14 +180,76 @@ fn Model.verify(edit self, center: Center, back: Few) {
   }
 
   @sheets[at].status = :verified
+  @sheets[at].was_ever_verified = true
   @awaited.retain((other, awaited) => other != place or at < awaited.sheets_before)
 }
 
 fn Model.reject(edit self, center: Center, back: Few) {
   at = @pick(back) else return
   is_allowed = @sheets[at].status is :pending | :verified
-  expect center.reject(@sheets[at].id).status() == if is_allowed { 200 } else { 409 }
-  if is_allowed { @sheets[at].status = :rejected }
+  edit sheet = @sheets[at]
+  reason = "Rejection {sheet.id}.{sheet.reasons.size}"
+  expect center.reject(sheet.id, reason).status() == if is_allowed { 200 } else { 409 }
+  if is_allowed {
+    sheet.before_rejection = replace(edit sheet.status, :rejected)
+    sheet.reasons.push(reason)
+  }
+}
+
+fn Model.reinstating(self, at: Size) -> Str {
+  (sheet, place) = (@sheets[at], @sheets[at].paper.place)
+  if sheet.status is not :rejected { return "409 not_rejected" }
+  if @sheets[at + 1..].any(later => later.paper.place == place and later.was_ever_verified) {
+    return "409 replaced"
+  }
+
+  if sheet.before_rejection is :pending and @has_sheet(place, :pending) {
+    return "409 already_pending"
+  }
+
+  if @annulled.has(place) { "409 station_annulled" } else { "200" }
+}
+
+fn Model.reinstate(edit self, center: Center, back: Few) {
+  at = @pick(back) else return
+  reason = "Reinstatement {@sheets[at].id}.{@sheets[at].reasons.size}"
+  answer = outcome(center.reinstate(@sheets[at].id, reason))
+  expect answer == @reinstating(at)
+  if answer == "200" {
+    @sheets[at].status = @sheets[at].before_rejection
+    @sheets[at].reasons.push(reason)
+  }
+}
+
+fn totals_and_results(center: Center) -> List<Text> {
+  ["/totals", "/districts", "/results", north, south, "/results/balancing"].map(
+    path => center.observer.get(path).body
+  )
+}
+
+fn Model.reject_by_mistake(edit self, center: Center, back: Few) {
+  at = @pick(back) else return
+  if @sheets[at].status is :rejected { return }
+
+  at_first = totals_and_results(center)
+  @reject(center, back)
+  @reinstate(center, back)
+  expect totals_and_results(center) == at_first
+}
+
+fn Model.expect_histories(self, center: Center) {
+  listed = json.decode<List<Sheet>>(center.observer.get("/sheets").json_at("items"))
+  expect listed.size == @sheets.size
+  for at, shown in listed {
+    var reasons = List<Text>()
+    for entry in shown.reinstatements.value {
+      if entry.rejection_reason is some(reason) { reasons.push(reason) }
+      reasons.push(entry.reason)
+    }
+
+    if shown.rejection_reason is some(reason) { reasons.push(reason) }
+    expect shown.status == @sheets[at].status and reasons == @sheets[at].reasons
+  }
 }
 
 fn Model.annul(edit self, center: Center, place: Place) {
@@ -234,12 +309,10 @@ fn Model.expect_every_level(self, center: Center) {
   }
 }
 
-test "after every step, each total is the sum of the verified sheets under it" (
-  actions: [Action; 18],
-) {
-  set_time_limit(120s)
+fn compare_with_model(actions: [Action]) {
   with_server(() => {
     center = open_center()
+    center.set_rules(rules_json())
     var model = Model {}
     for action in actions {
       match action {
@@ -251,12 +324,44 @@ test "after every step, each total is the sum of the verified sheets under it" (
         :enter_one_short(paper) => model.enter(center, paper, adds_up: false)
         :verify(back) => model.verify(center, back)
         :reject(back) => model.reject(center, back)
+        :reinstate(back) => model.reinstate(center, back)
+        :reject_by_mistake(back) => model.reject_by_mistake(center, back)
         :annul(place) => model.annul(center, place)
         :restore(place) => model.restore(center, place)
         :recount(place) => model.recount(center, place)
       }
 
       model.expect_every_level(center)
+      model.expect_histories(center)
     }
   })
+}
+
+test "after every step, each total is the sum of the verified sheets under it" (
+  actions: [Action; 22],
+) {
+  set_time_limit(120s)
+  compare_with_model(actions)
+}
+
+// The runs above seldom have several rejected sheets at one station.
+type Review = enter | enter_and_reject | verify | reject(Few) | reinstate(Few)
+
+test "however one station's sheets are reviewed, each keeps its whole history" (
+  reviews: [Review; 16],
+) {
+  set_time_limit(120s)
+  var actions = List<Action>()
+  for at, review in reviews {
+    paper = Paper { place: :n1, red: at % 10, blue: 5, spoiled: 0 }
+    actions.append(match review {
+      :enter => [:enter(paper)]
+      :enter_and_reject => [:enter(paper), :reject(0)]
+      :verify => [:verify(0), :verify(1)]
+      :reject(back) => [:reject(back)]
+      :reinstate(back) => [:reinstate(back)]
+    })
+  }
+
+  compare_with_model(actions)
 }
