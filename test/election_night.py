@@ -147,6 +147,40 @@ def check(observer):
     assert sorted([party for _, party in margins] + [last_seat["party"]]) == PARTIES
 
 
+def take_back_rejections(observer, teams):
+    """Rejects and reinstates a sheet in each district. Then races more against corrections."""
+    def review(supervisor, sheet, action):
+        return call(supervisor, "POST", f"/sheets/{sheet['id']}/{action}", {"reason": "Wrong id"})
+
+    at_first = call(observer, "GET", "/results")
+    sheets = [sheet for sheet in pages(observer, "/sheets") if sheet["station"].endswith("-0")]
+    supervisors = [supervisor for _, supervisor in teams]
+    for action in ["reject", "reinstate"]:
+        together(lambda job: review(*job, action), zip(cycle(supervisors), sheets))
+    assert call(observer, "GET", "/results") == at_first
+
+    def race(supervisor, sheet, rival):
+        reinstate = (supervisor, "POST", f"/sheets/{sheet['id']}/reinstate", {"reason": "Wrong id"})
+        with ThreadPoolExecutor(2) as pool:
+            return list(pool.map(lambda request: call(*request, [200, 201, 409]), [reinstate, rival]))
+
+    def correct(assignment):
+        sheet, (clerk, supervisor), other = assignment
+        same = {field: sheet[field] for field in ["ballots_cast", "spoiled", "votes"]}
+        enter = (clerk, "POST", f"/stations/{sheet['station']}/sheets", same)
+        replies = race(other, review(supervisor, call(*enter), "reject"), enter)
+        assert {reply.get("code") for reply in replies} == {None, "already_pending"}, replies
+
+        [pending] = [reply for reply in replies if "id" in reply]
+        verify = (supervisor, "POST", f"/sheets/{pending['id']}/verify", None)
+        back, verified = race(other, review(supervisor, sheet, "reject"), verify)
+        assert back.get("status") == "verified" or back.get("code") == "replaced", back
+        assert call(observer, "GET", f"/stations/{sheet['station']}")["counted_sheet"] == verified
+
+    together(correct, zip(sheets[:300], cycle(teams), cycle(reversed(supervisors))))
+    assert call(observer, "GET", "/results") == at_first
+
+
 def race_to_close(observer, teams, commissioners):
     """Adds a station to each district, and then sends each a sheet and an annulment at once."""
     def add_station(district):
@@ -253,6 +287,8 @@ def main():
             count(teams)
         observer = hire("observer")
         check(observer)
+        with timed("taking back rejections"):
+            take_back_rejections(observer, teams)
         commissioners = [hire("commissioner", n) for n in range(1, 9)]
         with timed("racing to close stations"):
             race_to_close(observer, teams, commissioners)
