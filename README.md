@@ -59,7 +59,7 @@ The `rivals` are all the other parties that the threshold doesn't bar from the c
 | | `POST /districts/:id/recounts` | `{reason, stations}`. Reopens the district, and has those stations counted again |
 | Clerk | `POST /stations/:id/sheets` | `{ballots_cast, spoiled, votes}` |
 | Supervisor | `POST /sheets/:id/verify` | Makes the sheet count, if it adds up |
-| | `POST /sheets/:id/reject` | `{reason}` |
+| | `POST /sheets/:id/reject`, `/sheets/:id/reinstate` | `{reason}`. Rejects a pending or verified sheet, or takes that back |
 | Any role | `GET /totals`, `/districts`, `/districts/:id`, `/districts/:id/stations`, `/stations/:id` | Totals, from the nation's down to a station's sheet |
 | | `GET /sheets?station=&status=`, `/sheets/:id` | Every sheet: `pending`, `verified`, `superseded` or `rejected` |
 | | `GET /results` | Each party's seats, and each district's winners |
@@ -87,13 +87,23 @@ The rules are:
 
 A result's `status` is `waiting_for_lots`, `provisional` while a station that could change it has a pending sheet, awaits a recount, or is neither counted nor annulled, `seats_unfilled` if no party that may take some seat has a vote, or `complete`. The first of those that fits applies. Totals have `sheets_pending`, which includes sheets that don't add up.
 
+### Reinstatements
+A reinstated sheet gets back the status that it had before its rejection, and keeps who entered and verified it. Its `rejected_by`, `rejected_at` and `rejection_reason` move to an entry in its `reinstatements`, beside the request's `reason`, `by` and `at`. Every sheet shows that list, oldest first.
+
+Reinstating is refused with the first of these 409s that fits:
+- `not_rejected`: the sheet isn't rejected.
+- `replaced`: a sheet that was entered later has been verified at its station, whatever has become of it since.
+- `already_pending`: it would be pending, and another sheet is pending there.
+- `station_annulled`: its station has to be restored first.
+- `declared`: a declaration closes its district, so it needs a recount first.
+
 ### Declarations
 A declaration is `{id, district, minutes, by, at, result}`, where `result` is that result's whole reply. A district's also has its `totals`, and its counted sheets' ids in `sheets`. The nation's has `balancing`, and no `district`. One that follows another has `replaces`, and each party's gain or loss in `seat_changes`. While it stands, its result shows `declaration_id`.
 
 Declaring is refused with the first of these 409s that fits: `no_rules`; `already_declared`; `not_ready`, unless the result is `complete` or `seats_unfilled`; and, for the nation, `districts_undeclared`.
 
 These then get 409 `declared`, if nothing else refuses them:
-- In a declared district: entering or rejecting a sheet, adding or restoring a station, and correcting the district.
+- In a declared district: entering, rejecting or reinstating a sheet, adding or restoring a station, and correcting the district.
 - While any declaration stands: setting the rules, and adding or deleting a party.
 - While the nation's stands: adding a district.
 
@@ -134,8 +144,9 @@ These hold for any votes, rules and drawings, in every district and in balancing
 
 ### Checked by the database on every write
 - A sheet starts as pending. A verified one adds up, and a station has at most one.
-- A sheet is entered in a clerk's name, and verified or rejected in a supervisor's. Rules, drawings, declarations and recounts are in a commissioner's. No account is deleted, or changes its role.
-- No sheet's numbers, version of the rules or drawing is changed or deleted. A sheet keeps who entered and verified it, and when, and one that's superseded or rejected never changes again.
+- A sheet is entered in a clerk's name, and verified, rejected or reinstated in a supervisor's. Rules, drawings, declarations and recounts are in a commissioner's. No account is deleted, or changes its role.
+- No sheet's numbers, version of the rules or drawing is changed or deleted. A sheet keeps who entered and verified it, and when, and one that's superseded never changes again.
+- A rejected sheet changes only by a reinstatement, which keeps the rejection as it was, and gives the sheet back its status. No reinstatement is changed or deleted.
 - A tie is drawn only once.
 - Once the count has begun, each change to a party, district or station is recorded in a commissioner's name, and no station is deleted. No record is changed or deleted, and the count can't be undone. A station is annulled or restored only by such a record.
 - An annulled station has no pending or verified sheet.
@@ -147,7 +158,8 @@ These hold for any votes, rules and drawings, in every district and in balancing
 Against a write at the same moment, those last five rely on serializable transactions, which the server uses. The database can't tell who really sent a request, whether a drawing's tie existed, or whether a declaration has the true result and closes the right districts. Its owner can still drop a rule or a table.
 
 ### Only tested
-- Adding sheets up into each district's totals, and counting its annulled stations, pending sheets and awaited recounts. Generated runs of entering, verifying, rejecting, annulling, restoring and recounting are compared with a plain list of sheets, at every level and after every step.
+- Adding sheets up into each district's totals, and counting its annulled stations, pending sheets and awaited recounts. Generated runs of entering, verifying, rejecting, reinstating, annulling, restoring and recounting are compared with a plain list of sheets, at every level and after every step.
+- When a sheet may be reinstated, that its whole history is shown, and that rejecting and then reinstating it leaves every total and result as it was. Those runs check these too.
 - That the latest rules and the right rows are read, that a drawing is saved as it was accepted, and that each reply has the right contest.
 - That a standing declaration equals the live result, totals and counted sheets. That's compared after every step of generated runs, and when a write races a declaration.
 - When a result may be declared, which declarations a recount sets aside, and that busy clerks elsewhere don't make a declaration fail.
@@ -158,4 +170,4 @@ Against a write at the same moment, those last five rely on serializable transac
 - That a token isn't stored, logged or given away by a later reply.
 - The quotas and other limits, and requests that race.
 
-test/election_night.py counts 3,000 sheets for 200 parties and 6,000 seats through the built server, and compares the result with a plain count. It then races a sheet against an annulment at 1,000 more stations, declares every district and the nation, and orders a recount.
+test/election_night.py counts 3,000 sheets for 200 parties and 6,000 seats through the built server, and compares the result with a plain count. It then rejects and reinstates 1,000 sheets, races reinstatements against corrections, races a sheet against an annulment at 1,000 more stations, declares every district and the nation, and orders a recount.
