@@ -85,7 +85,13 @@ The rules are:
 - `divisors`: those in `first`, and then each `step` more than the last. D'Hondt is `[1]` with a step of 1, and Sainte-Laguë is `[1]` with 2. Scale fractions up, so that 1.4, 3, 5, … is `[14, 30]` with 20.
 - `balancing_seats`: how many there are. They go to the highest national votes-per-divisor figures, with each party's divisors going on from the district seats that it won.
 
-A result's `status` is `waiting_for_lots`, `provisional` while a station that could change it has a pending sheet, awaits a recount, or is neither counted nor annulled, `seats_unfilled` if no party that may take some seat has a vote, or `complete`. The first of those that fits applies. Totals have `sheets_pending`, which includes sheets that don't add up.
+A result's `status` is the first of these that fits:
+- `waiting_for_lots`: a deciding tie has no drawing. Balancing and the nation also wait for any district's.
+- `provisional`: a station that could change it has a pending sheet, awaits a recount, or is neither counted nor annulled. It's also provisional if a district that could change it has no stations, or there are no districts.
+- `seats_unfilled`: no party that may take some seat has a vote.
+- `complete`.
+
+Totals have `sheets_pending`, which includes sheets that don't add up.
 
 ### Reinstatements
 A reinstated sheet gets back the status that it had before its rejection, and keeps who entered and verified it. Its `rejected_by`, `rejected_at` and `rejection_reason` move to an entry in its `reinstatements`, beside the request's `reason`, `by` and `at`. Every sheet shows that list, oldest first.
@@ -116,31 +122,32 @@ A recount is `{id, district, reason, stations, by, at, set_aside}`. It sets asid
 
 ## What's proved, and what isn't
 ### Proved
-These hold for any votes, rules and drawings, in every district and in balancing.
+These hold for any votes, rules and drawings. A *contest* shares out one district's seats, or the balancing seats. A party's *figure* is its votes over the divisor for its next seat.
 
 **The seats**
-- A district's contest is for that district's seats, by the commissioners' divisors, among just the parties that have votes there and that the threshold doesn't bar. Balancing is for the balancing seats, and each party that has votes and meets the threshold comes to it with its national vote and its district seats. It's put off just while a district waits for lots.
+- A district's contest is for that district's seats, by the commissioners' divisors, among just the parties that have votes there and that the threshold doesn't bar.
+- Each party that has votes and meets the threshold competes for the balancing seats, with its national vote, and divisors that go on from its district seats. Balancing is put off just while a district waits for lots.
 - Figures are compared exactly. Each seat in turn goes to a figure that no other beats, and no figure that missed a seat is higher than one that took a seat in the same contest.
-- A contest never awards more seats than it has. It awards them all, unless it waits for lots or has no contenders. The parties together never hold more seats than the house has.
+- A contest never awards more seats than it has. It awards them all, unless it waits for lots or no party that may take them has a vote. The parties together never hold more seats than the house has.
 - A party's seats are those that it won in the districts plus those that it won in balancing, so balancing takes none away.
 - A party's national vote is the sum of its votes in the districts. If that's under the threshold, it gets none of the seats that the threshold guards.
 
 **Lots**
 - Nobody loses a seat to an equal figure except by a drawing. Seats wait for one only if more parties share the highest figure than there are seats left.
 - A drawing settles only a tie in its own contest, among just its parties, while each has the same votes and the same seats so far. It still holds if the number of seats at stake changes. The tied seats go to the first who were drawn, and the seats won outright stay as they were.
-- An order is accepted just if it names each tied party once, and a drawing with that order ends the wait. If a tie had two drawings, the first would stand.
+- A drawing's `order` is accepted just if it names each tied party once, and it then ends the wait. If a tie had two drawings, the first would stand.
 
 **What observers are shown**
-- Each seat has its real winner and figure, the strongest rival at that moment, both sides of their comparison, and the true reason. A deciding tie has its parties, its seats and its drawing.
-- Once a contest is full, its last seat lists every other party that the threshold doesn't bar, with the fewest votes that would lift its figure over the winner's. One with no votes there is shown at the first divisor. The closest comes first, and equal margins go by id.
-- Explaining a decided contest can't panic.
-- A status is as described above, given how many stations each district has, how many are counted, annulled or awaiting a recount, and how many sheets are pending.
+- Each seat has its real winner and figure, the strongest rival that has votes there, both sides of their comparison, and the true reason. A deciding tie has its parties, its seats and its drawing.
+- Once a contest has awarded all its seats, its last seat lists every other party that the threshold doesn't bar, with the fewest votes that would lift its figure over the winner's. One with no votes there is shown at the first divisor. The closest comes first, and equal margins go by id.
+- Once a contest has been worked out, explaining it can't crash.
+- A result's `status` is as described under The API, given how many stations each district has, how many are counted, annulled or awaiting a recount, and how many sheets are pending.
 - Given each party's seats at two declarations, `seat_changes` leads from the first to the second, and has no zeros. Finding those seats is only tested.
 
 **Crowds**
-- Every request that sums sheets goes through one queue, except for recording a drawing or declaring a result. That this leaves room for the officials is only tested.
+- The function that sums sheets is only called through a queue, except to record a drawing or declare a result. That the queue leaves room for the officials is only tested, and many declarations at once can still hold them up (REVIEWS.md, bug 3).
 
-**Where the proofs stop.** They start from each district's totals, the rules and the stored drawings. They end at each party's seats, each contest's explanation and the statuses. They don't see the SQL, the JSON, or how a handler puts a reply together, such as the seat totals and the lists of winners in `GET /results`. Some suppose that no two parties share an id, which is the table's primary key. They cover the counts that finish: a number that's too large for its type is caught at run time, and fails the request.
+**Where the proofs stop.** They start from the list of parties, each district's seats and totals, the rules and the stored drawings. So they don't cover which sheets count, or what rejecting, reinstating, annulling, declaring or recounting does. They end at each party's seats, each contest's explanation and the statuses. They don't see the SQL, the JSON, or how a handler puts a reply together, such as the seat totals and the lists of winners in `GET /results`. Some suppose that no two parties share an id, which the database checks. It isn't proved that working out the seats always gives an answer: a number that's too large, for example, would fail the request.
 
 ### Checked by the database on every write
 - A sheet starts as pending. A verified one adds up, and a station has at most one.
@@ -155,7 +162,9 @@ These hold for any votes, rules and drawings, in every district and in balancing
 - A district or the nation has one standing declaration at most, and the nation is declared only while every district's stands.
 - A declaration changes only when a recount that lists it sets it aside. No recount is changed, and neither is deleted.
 
-Against a write at the same moment, those last five rely on serializable transactions, which the server uses. The database can't tell who really sent a request, whether a drawing's tie existed, or whether a declaration has the true result and closes the right districts. Its owner can still drop a rule or a table.
+Against a write at the same moment, those last five rely on serializable transactions, which the server uses. Racing writes then act as if they came one at a time, but not always in the order that they were saved. So a district can still be corrected just after its first sheet is verified, and a recount can miss a declaration that was saved just before it (REVIEWS.md, bugs 1 and 2).
+
+The database can't tell who really sent a request, or whether a drawing's tie existed. It also trusts the server that a declared result was ready and true, and that the declaration closes the right districts. Its owner can still drop a rule or a table.
 
 ### Only tested
 - Adding sheets up into each district's totals, and counting its annulled stations, pending sheets and awaited recounts. Generated runs of entering, verifying, rejecting, reinstating, annulling, restoring and recounting are compared with a plain list of sheets, at every level and after every step.
