@@ -38,3 +38,33 @@ Each of these was seen, and follows the rules as they're written.
 - Killing the server five times while 600 sheets were entered, verified, rejected and reinstated, with keys and retries. Nothing was lost or done twice.
 - Strangers, wrong roles, reused keys, repeated JSON fields, numbers past their limits, odd Unicode and NULs in reasons, bad ids and cursors, and a database in other time zones.
 - The largest register, with long ids and votes for all 200 parties in all 1,000 districts, where a result took 0.8 s. Also 24,000 stations, a recount of 20,000 of them, and a sheet with 300 reinstatements of the longest reasons.
+
+## 2027-01-08, a second review, at 4581195
+One more bug was found, and it needs a very large election. The code hasn't changed since the review above, so its three bugs and seven points are still open. This was all seen through HTTP, on the built server and Postgres 15 with its default memory settings, with four cores.
+
+### Bug
+**4. With 140,000 stations awaiting a recount or a review, the nation's totals and all results stop answering.**
+- **Input:** 30 parties, and 300 districts of two seats, among which are 140,000 counted stations, with UUIDs for ids. 30 more districts have one station each, which is tied. A commissioner orders a recount of every station in the 300, a district at a time. Wait a minute or so, and read `GET /totals`.
+- **Right answer:** The totals, in about the 2.7 s that they took before the recounts. Nothing limits the number of stations, and README.md says that a named station's last sheet counts meanwhile.
+- **What it did:** After 250 recounts, with 116,650 stations waiting, it took 2.6 s. After all 300, `GET /totals`, `GET /results` and the result of a district that wasn't being recounted each got 504 after 30 s. A drawing for such a district got 503 after 30 s. Nothing else was running, and the totals still got 504 two minutes later.
+- Pending sheets do the same. With 120,000 entered and none reviewed, the totals took 0.2 s. With 140,000, those three reads and `GET /districts?limit=50` got 504, on a restarted server too. `GET /results` still failed once 20,000 had been verified, and took 1.2 s after 40,000.
+- The spec speaks of thousands of sheets, and nothing like this was seen with 20,000 pending. So a stated limit on stations may be answer enough.
+
+### For the owner to decide
+Each of these was seen, and follows the rules as they're written.
+
+8. **A commissioner can declare a result that they haven't seen.** They read that red has north's one seat, by 500 to 400. A correction that reverses those is then verified. Their declaration, with the minutes "Red is elected", gets 201 and declares blue. Should it have to name the result that it means?
+9. **A drawing can be recorded for a tie that it wasn't held for.** Red and blue tie at 5, and a correction makes that 6 before the drawing is sent. It's accepted for the tie at 6. Sent a moment sooner, it would have lapsed (point 5).
+10. **A district that's added by mistake during the count is there for good, once it has a station.** The station can only be annulled, so the district can't be deleted, and it has to keep a seat. The nation then ends as `seats_unfilled`, and its `seats` includes that district's. The station's id can't be used in the right district either.
+11. **A party's misspelled name can't be put right once any sheet names it.** No route corrects a party, and even a rejected sheet that gave it 0 votes stops it from being deleted.
+12. **A busy commissioner's token takes nearly half a minute to revoke.** The token kept 16 `POST /results/declarations` going, which were refused. Revoking it took 25 s with 200 parties and 6,000 sheets, and 28 s with 30 parties and 140,000, where a request has 30 s. It never failed, but about 15 of the token's requests were handled first, and a thief's could be writes.
+13. **A drawing in a large election can make other districts' clerks fail.** With 200 parties, 1,000 districts, 3,000 sheets and 16 busy pairs of clerks and supervisors, 12 drawings in a row went with 237 503s in 2,920 other writes, and one drawing got 503. Postgres logged that it was out of memory for predicate locks (53200), a need that README.md doesn't mention. Other large runs had at most 9 503s, and there were none with 25 parties and 24,000 sheets.
+
+### Tried, with nothing else found
+- 2,098 rounds on two servers, in which a declaration raced up to three of: adding a station or a district, adding or deleting a party, correcting a district, restoring a station, setting the rules, a recount and another declaration. Every standing declaration equaled the live result, on both kinds of threshold.
+- Upgrading a count in progress from the builds at 3665e32, a60fa09 and 3eb55e6, with the old server still running, and reinstating the sheets that they'd rejected. Then `pg_dump` and `pg_restore`, after which the replies were the same, and a declared district was closed. The first of those builds gets 500 if it adds a party after the upgrade.
+- Ending all the database's sessions 12 times during 1,200 writes of eight kinds, each sent to two servers at once under one key, with retries. Each was done once, and both got the same reply.
+- Twelve commissioners racing past the quotas on parties and seats, and one account sending thousands of parties, districts, stations, sheets or verifications, 64 at a time.
+- Ids such as `null`, `true`, `00`, `-` and `balancing`, each shared by a party, a district and a station, through drawings, declarations and recounts. Every list but the accounts', paged one at a time.
+- A party with 4,990,000,000 votes, the largest divisors, 1,000 seats and a threshold of 100%.
+- Reading results while 20,000 sheets were counted, both as they came and after all had been entered. Forty observers asking for results without a pause didn't hold up a clerk.
