@@ -64,7 +64,7 @@ Each of these was seen, and follows the rules as they're written.
 - 2,098 rounds on two servers, in which a declaration raced up to three of: adding a station or a district, adding or deleting a party, correcting a district, restoring a station, setting the rules, a recount and another declaration. Every standing declaration equaled the live result, on both kinds of threshold.
 - Upgrading a count in progress from the builds at 3665e32, a60fa09 and 3eb55e6, with the old server still running, and reinstating the sheets that they'd rejected. Then `pg_dump` and `pg_restore`, after which the replies were the same, and a declared district was closed. The first of those builds gets 500 if it adds a party after the upgrade.
 - Ending all the database's sessions 12 times during 1,200 writes of eight kinds, each sent to two servers at once under one key, with retries. Each was done once, and both got the same reply.
-- Twelve commissioners racing past the quotas on parties and seats, and one account sending thousands of parties, districts, stations, sheets or verifications, 64 at a time.
-- Ids such as `null`, `true`, `00`, `-` and `balancing`, each shared by a party, a district and a station, through drawings, declarations and recounts. Every list but the accounts', paged one at a time.
+- Twelve commissioners racing past the quotas on parties and seats, and one account sending the whole register, or 3,000 sheets or verifications, 64 at a time.
+- Ids such as `null`, `true`, `00`, `-` and `balancing`, each shared by a party, a district and a station, through drawings, declarations and recounts. Eight of the lists, paged one item at a time.
 - A party with 4,990,000,000 votes, the largest divisors, 1,000 seats and a threshold of 100%.
 - Reading results while 20,000 sheets were counted, both as they came and after all had been entered. Forty observers asking for results without a pause didn't hold up a clerk.
