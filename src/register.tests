@@ -3,7 +3,8 @@ import tasks
 import server/scenarios { TestClient, anonymous }
 import server/test_db
 import ./helpers {
-  Center, admin, after, hire, hold_up, open_center, open_north, test_keys, with_server,
+  Center, admin, after, hire, hold_up, open_center, open_north, north, outcome, sheet_a, test_keys,
+  with_server,
 }
 
 with scenarios
@@ -117,6 +118,31 @@ test "a correction that races a district's first verification is either made or 
     expect verified.status() == 200
     seats = center.observer.get("/districts/south").int_at("seats")
     expect (corrected.status(), seats) is (200, 4) | (409, 2)
+  })
+}
+
+// The correction takes its snapshot, and then waits for Cora's account, as it would if she were
+// busy.
+test "a correction is refused if a sheet is verified or reinstated while it waits" {
+  is_reinstated = each(false, true)
+  with_server(() => {
+    center = open_north()
+    _ = center.commissioner.delete("/stations/n2")
+    a = center.send_paper(sheet_a).int_at("id")
+    if is_reinstated { _ = (center.verify(a), center.reject(a)) }
+    (_, corrected, seen) = tasks.all(
+      () => hold_up("select 1 from account where id = 'cora' for update", 1s),
+      () => after(100ms, () => center.correct_north(seats: 1)),
+      () => after(300ms, () => {
+        _ = if is_reinstated { center.reinstate(a) } else { center.verify(a) }
+        center.observer.get(north)
+      }),
+    )
+
+    expect seen.text_at("status") == "complete"
+    expect seen.text_at("allocation.awarded.1.party") == "blue"
+    expect outcome(corrected) == "409 count_begun"
+    expect center.observer.get(north).body == seen.body and center.changes().is_empty()
   })
 }
 
