@@ -204,6 +204,29 @@ pub fn Center.changes(self) -> List<Text> {
   })
 }
 
+// Postgres finds conflicts by the page, so in small tables it can catch a race by luck.
+pub fn Center.reinstate_many_elsewhere(self) {
+  expect @add_district("west", 1).status() == 201
+  statements: List<Sql> = [
+    "select set_config('tally.commissioner', 'cora', true)",
+    "insert into station select 'w' || n, '', 'west' from generate_series(1, 1000) n",
+    """
+      insert into sheet (station, ballots_cast, spoiled, valid_votes, entered_by)
+      select id, 0, 0, 0, 'kim' from station where district = 'west'
+      """,
+    "update sheet set status = 'rejected', rejected_by = 'sam' where station like 'w%'",
+    """
+      insert into reinstatement (sheet_id, reason, by)
+      select id, '', 'sam' from sheet where station like 'w%'
+      """,
+    "analyze",
+  ]
+
+  with db.Pool = db.new_pool(), db.Db = test_db.of_scene() {
+    db.transaction(tx => for statement in statements { tx.execute(db.unchecked(statement)) })
+  }
+}
+
 // ## Declarations
 
 pub const nation: Str = "/results"

@@ -3,8 +3,8 @@ import tasks
 import server/scenarios { TestClient, anonymous }
 import server/test_db
 import ./helpers {
-  Center, admin, after, hire, hold_up, open_center, open_north, north, outcome, sheet_a, test_keys,
-  with_server,
+  Center, Paper, admin, after, hire, hold_up, open_center, open_north, north, outcome, sheet_a,
+  test_keys, with_server,
 }
 
 with scenarios
@@ -143,6 +143,69 @@ test "a correction is refused if a sheet is verified or reinstated while it wait
     expect seen.text_at("allocation.awarded.1.party") == "blue"
     expect outcome(corrected) == "409 count_begun"
     expect center.observer.get(north).body == seen.body and center.changes().is_empty()
+  })
+}
+
+// N3 is only added when it's first used.
+type Place = n1 | n2 | n3
+type Step = enter(Place) | count(Place) | verify_all | reject_all | reinstate_all
+
+// Any of these requests may be refused.
+fn Step.send(self, center: Center, edit entered: List<Int>) {
+  match self {
+    :enter(place) | :count(place) => {
+      _ = center.add_station("north", place.name)
+      reply = center.send_paper(Paper { ..sheet_a, station: place.name })
+      if reply.status() != 201 { return }
+      entered.push(reply.int_at("id"))
+      if self is :count(_) { _ = center.verify(reply.int_at("id")) }
+    }
+    :verify_all => for sheet in entered { _ = center.verify(sheet) }
+    :reject_all => for sheet in entered { _ = center.reject(sheet) }
+    :reinstate_all => for sheet in entered { _ = center.reinstate(sheet) }
+  }
+}
+
+// The correction waits either before its own check, or after it.
+test "whatever overtakes a correction, it's saved just if no sheet then counts in its district" (
+  earlier: [Step; 2],
+  overtaking: [Step; 3],
+  has_checked: Bool,
+) {
+  set_time_limit(120s)
+  lock: Sql = if has_checked {
+    "select 1 from district for no key update"
+  } else {
+    "select 1 from account where id = 'carl' for update"
+  }
+
+  with_server(() => {
+    center = open_north()
+    with_carl = Center { ..center, commissioner: hire("carl", :commissioner) }
+    var entered = List<Int>()
+    for step in earlier { step.send(center, edit entered) }
+    if center.observer.get("/totals").int_at("stations_counted") > 0 {
+      Step.reject_all.send(center, edit entered)
+    }
+
+    center.reinstate_many_elsewhere()
+    (_, corrected, seen) = tasks.all(
+      () => hold_up(lock, 3s),
+      () => after(100ms, () => with_carl.correct_north(seats: 1)),
+      () => after(300ms, () => {
+        var known = copy entered
+        for step in overtaking { step.send(center, edit known) }
+        center.observer.get("/districts/north")
+      }),
+    )
+
+    expect seen.int_at("seats") == 2
+    expect (outcome(corrected), center.observer.get("/districts/north").int_at("seats"))
+      == if seen.int_at("totals.stations_counted") > 0 {
+        ("409 count_begun", 2)
+      } else {
+        ("200", 1)
+      }
   })
 }
 

@@ -327,29 +327,6 @@ test "of two supervisors who reinstate a sheet at once, one is refused" {
   })
 }
 
-// Postgres finds conflicts by the page, so in small tables it can catch a race by luck.
-fn reinstate_many_elsewhere(center: Center) {
-  expect center.add_district("west", 1).status() == 201
-  statements: List<Sql> = [
-    "select set_config('tally.commissioner', 'cora', true)",
-    "insert into station select 'w' || n, '', 'west' from generate_series(1, 1000) n",
-    """
-      insert into sheet (station, ballots_cast, spoiled, valid_votes, entered_by)
-      select id, 0, 0, 0, 'kim' from station where district = 'west'
-      """,
-    "update sheet set status = 'rejected', rejected_by = 'sam' where station like 'w%'",
-    """
-      insert into reinstatement (sheet_id, reason, by)
-      select id, '', 'sam' from sheet where station like 'w%'
-      """,
-    "analyze",
-  ]
-
-  with db.Pool = db.new_pool(), db.Db = test_db.of_scene() {
-    db.transaction(tx => for statement in statements { tx.execute(db.unchecked(statement)) })
-  }
-}
-
 table Rival       | refusal: Str {
   enter           | "already_pending"
   count           | "replaced"
@@ -366,7 +343,7 @@ test "a reinstatement that's overtaken is refused as if it had been sent later" 
     with_sue = Center { ..center, supervisor: hire("sue", :supervisor) }
     sheet = if was_verified { center.count("n1") } else { center.enter("n1") }
     (_, other) = (center.reject(sheet), center.reject(center.enter("n1")).int_at("id"))
-    reinstate_many_elsewhere(center)
+    center.reinstate_many_elsewhere()
     (_, overtaken, _) = tasks.all(
       () => hold_up("select 1 from account where id = 'sue' for update", 1s),
       () => after(100ms, () => with_sue.reinstate(sheet)),
