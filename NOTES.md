@@ -20,6 +20,7 @@ None.
 14. The nation's declaration stands only while every district's does.
 15. Rejecting a sheet and then reinstating it, with nothing done in between, leaves every total and result as it was.
 16. No rejection or reinstatement is ever lost from a sheet's history, or changed there.
+17. A district's seats never change while it has a verified sheet, even when requests overlap.
 
 ## Other rules
 - One database holds one election.

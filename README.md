@@ -162,7 +162,7 @@ These hold for any votes, rules and drawings. A *contest* shares out one distric
 - A district or the nation has one standing declaration at most, and the nation is declared only while every district's stands.
 - A declaration changes only when a recount that lists it sets it aside. No recount is changed, and neither is deleted.
 
-Against a write at the same moment, those last five rely on serializable transactions, which the server uses. Racing writes then act as if they came one at a time, but not always in the order that they were saved. So a district can still be corrected just after its first sheet is verified, and a recount can miss a declaration that was saved just before it (REVIEWS.md, bugs 1 and 2).
+Against a write at the same moment, those last five rely on serializable transactions, which the server uses. Racing writes then act as if they came one at a time, but not always in the order that they were saved. So a recount can miss a declaration that was saved just before it (REVIEWS.md, bug 2).
 
 The database can't tell who really sent a request, or whether a drawing's tie existed. It also trusts the server that a declared result was ready and true, and that the declaration closes the right districts. Its owner can still drop a rule or a table.
 

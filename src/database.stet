@@ -595,5 +595,19 @@ pub Migrations is db.Schema {
           for each row execute function read_reinstatements()
         """,
     ),
+    // A correction reads its district's sheets. With this read in return, Postgres can't order it
+    // before a sheet that came to count while it was under way, so one of the two is run again.
+    db.step(
+      "counted_sheet_meets_corrections",
+      """
+        create function read_district() returns trigger language plpgsql as $$
+        begin
+          perform seats from district where id = (select district from station where id = new.station);
+          return null;
+        end $$;
+        create trigger counted_sheet_meets_corrections after update on sheet
+          for each row when (new.status = 'verified') execute function read_district()
+        """,
+    ),
   ]
 }
