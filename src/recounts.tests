@@ -2,9 +2,12 @@ import keys
 import sql
 import tasks
 import server/scenarios { anonymous }
+import server/test_db
+import ./database { Migrations }
+import ./main
 import ./helpers {
-  Center, Paper, admin, after, hire, hold_up, nation, north, open_center, open_nation, outcome,
-  sheet_a, sheet_b, sheet_c, south, test_keys, with_server,
+  Center, Paper, admin, after, hire, hold_up, nation, north, open_center, open_nation, open_north,
+  outcome, sheet_a, sheet_b, sheet_c, south, test_keys, with_server,
 }
 
 with scenarios
@@ -241,6 +244,132 @@ test "a sheet that was on its way before a recount was saved isn't that recount"
 
     expect entered.text_at("entered_at") < recount.text_at("at")
     expect center.verify(entered.int_at("id")).status() == 200 and recounting(center) == 1
+  })
+}
+
+// ## Annulling a station that awaits one
+
+// N1 is the only station, and A is counted there.
+fn open_n1() -> (Center, Int) {
+  center = open_north()
+  expect center.commissioner.delete("/stations/n2").status() == 204
+  a = center.count_paper(sheet_a)
+  (center, a)
+}
+
+test "annulling a station only suspends its wait, so the disputed sheet can't be declared" {
+  with_server(() => {
+    (center, a) = open_n1()
+    (_, recount, _) = (center.declare(north), center.recount("north", ["n1"]), center.reject(a))
+    expect not center.annul("n1").contains("recount_id") and recounting(center) == 0
+    expect center.observer.get(north).text_at("status") == "seats_unfilled"
+
+    restored = center.restore("n1")
+    expect center.reinstate(a).status() == 200
+    expect center.seats() == ["red 1+0", "blue 1+0", "green 0+0"]
+    expect center.observer.get(north).text_at("status") == "provisional"
+    expect restored.int_at("recount_id") == recount.int_at("id") and recounting(center) == 1
+    expect outcome(center.declare(north)) == "409 not_ready"
+
+    c = center.count_paper(Paper { station: "n1", red: 750, blue: 150 })
+    expect center.seats() == ["red 2+0", "blue 0+0", "green 0+0"]
+    again = center.declare(north)
+    expect again.text_at("result.status") == "complete" and again.json_at("sheets") == "[{c}]"
+    expect again.json_at("seat_changes") == `{"blue":-1,"red":1}`
+  })
+}
+
+test "a station that was recounted awaits nothing once it's restored" {
+  with_server(() => {
+    (center, a) = open_n1()
+    _ = center.recount("north", ["n1"])
+    c = center.count_paper(Paper { station: "n1", red: 750, blue: 150 })
+    (_, _, restored) = (center.reject(c), center.annul("n1"), center.restore("n1"))
+    expect restored.status() == 200 and not restored.contains("recount_id")
+    expect recounting(center) == 0
+    expect outcome(center.reinstate(a)) == "409 not_rejected"
+    expect center.reinstate(c).status() == 200
+    expect center.observer.get(north).text_at("status") == "complete"
+  })
+}
+
+test "each time that it's restored, a station awaits the latest recount that named it" {
+  with_server(() => {
+    (center, a) = open_n1()
+    _ = center.recount("north", ["n1"])
+    (second, _) = (center.recount("north", ["n1"]).int_at("id"), center.reject(a))
+    for _ in 0..2 {
+      expect center.annul("n1").status() == 200
+      expect center.restore("n1").int_at("recount_id") == second
+    }
+
+    (_, declared) = (center.annul("n1"), center.declare(north))
+    expect declared.text_at("result.status") == "seats_unfilled"
+    expect outcome(center.restore("n1")) == "409 declared"
+    expect center.observer.get(north).body == declared.json_at("result")
+
+    _ = center.recount("north", [])
+    expect center.restore("n1").int_at("recount_id") == second
+  })
+}
+
+test "of the waits that an earlier release's annulments ended, a restoration brings back its own" {
+  count_at: Sql = """
+    insert into sheet (station, ballots_cast, spoiled, valid_votes, entered_by, entered_at)
+    select id, 0, 0, 0, 'ann',
+    """
+  verify_all: Sql = """
+    update sheet set status = 'verified', verified_by = 'bo', verified_at = now()
+    where status = 'pending'
+    """
+  reject_all: Sql =
+    "update sheet set status = 'rejected', rejected_by = 'bo' where status <> 'rejected'"
+  rule: Sql = """
+    insert into register_change (by, kind, subject, reason, action) select 'cy', 'station', id, '',
+    """
+  inserts: List<Sql> = [
+    """
+      insert into account (id, name, role)
+      values ('ann', '', 'clerk'), ('bo', '', 'supervisor'), ('cy', '', 'commissioner');
+      insert into district values ('west', 'West', 1);
+      insert into station
+      select unnest('\{annulled,restored,recounted,unverified,unnamed}'::text[]), '', 'west'
+      """,
+    "{count_at} '2027-01-01' from station; {verify_all}",
+    """
+      insert into recount (id, district, reason, stations, by, at)
+      values (1, 'west', '', '\{annulled,restored,recounted,unverified}', 'cy', '2027-01-02')
+      """,
+    reject_all,
+    "{count_at} '2027-01-03' from station where id in ('annulled', 'recounted'); {verify_all}",
+    "{count_at} '2027-01-03' from station where id = 'unverified'",
+    """
+      insert into recount (id, district, reason, stations, by, at)
+      values (2, 'west', '', '\{annulled}', 'cy', '2027-01-04')
+      """,
+    reject_all,
+    "{rule} 'annul' from station",
+    "{rule} 'restore' from station where id = 'restored'",
+  ]
+
+  test_db.run(main.main, Migrations.steps[..62], inserts: inserts, () => {
+    center = open_center()
+    expect recounting(center) == 0
+    expect not center.observer.get("/districts/west/stations").contains("recount_id")
+    for (station, awaited) in [
+      ("annulled", some(2)),
+      ("unverified", some(1)),
+      ("recounted", none),
+      ("unnamed", none),
+    ] {
+      restored = center.restore(station)
+      expect restored.status() == 200
+      expect json.parse(restored.body).at("recount_id").as_int() == awaited
+    }
+
+    expect recounting(center) == 2
+    expect center.annul("restored").status() == 200
+    expect center.restore("restored").int_at("recount_id") == 1
   })
 }
 
