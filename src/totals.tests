@@ -138,12 +138,21 @@ data PlainSheet {
   reasons: List<Text> = [],  // Of each rejection and reinstatement, oldest first.
 }
 
-data Awaited { recount_id: Int, sheets_before: Size }
+data PlainRecount { id: Int, place: Place, sheets_before: Size }
 
 data Model {
   sheets: List<PlainSheet> = [],
   annulled: List<Place> = [],
-  awaited: Map<Place, Awaited> = Map(),
+  recounts: List<PlainRecount> = [],
+}
+
+// It makes no difference whether the station was ever annulled before.
+fn Model.awaited(self, place: Place) -> Int? {
+  latest = try @recounts.last_where(recount => recount.place == place)
+  is_recounted = @sheets[latest.sheets_before..].any(
+    sheet => sheet.paper.place == place and sheet.was_ever_verified
+  )
+  if is_recounted or @annulled.has(place) { none } else { latest.id }
 }
 
 fn Model.has_sheet(self, place: Place, status: sheets.Status) -> Bool {
@@ -181,7 +190,6 @@ fn Model.verify(edit self, center: Center, back: Few) {
 
   @sheets[at].status = :verified
   @sheets[at].was_ever_verified = true
-  @awaited.retain((other, awaited) => other != place or at < awaited.sheets_before)
 }
 
 fn Model.reject(edit self, center: Center, back: Few) {
@@ -256,10 +264,7 @@ fn Model.annul(edit self, center: Center, place: Place) {
   is_in_use = @has_sheet(place, :pending) or @has_sheet(place, :verified)
   is_allowed = not @sheets.is_empty() and not is_in_use and not @annulled.has(place)
   expect center.annul(place.name).status() == if is_allowed { 200 } else { 409 }
-  if is_allowed {
-    @annulled.push(place)
-    _ = @awaited.swap_remove(place)
-  }
+  if is_allowed { @annulled.push(place) }
 }
 
 fn Model.restore(edit self, center: Center, place: Place) {
@@ -272,7 +277,7 @@ fn Model.recount(edit self, center: Center, place: Place) {
   is_allowed = @has_sheet(place, :verified)
   expect reply.status() == if is_allowed { 201 } else { 409 }
   if is_allowed {
-    @awaited[place] = Awaited { recount_id: reply.int_at("id"), sheets_before: @sheets.size }
+    @recounts.push(PlainRecount { id: reply.int_at("id"), place, sheets_before: @sheets.size })
   }
 }
 
@@ -285,7 +290,7 @@ fn Model.expect_totals(self, shown: Totals, places: [Place]) {
 
   expect shown.stations == places.size and shown.stations_counted == counted.size
   expect shown.stations_annulled == places.count(place => @annulled.has(place))
-  expect shown.stations_recounting == places.count(place => @awaited.has(place))
+  expect shown.stations_recounting == places.count(place => @awaited(place) is not none)
   expect shown.sheets_pending == places.count(place => @has_sheet(place, :pending))
   expect shown.valid_votes == red + blue and shown.spoiled == spoiled
   expect shown.ballots_cast == red + blue + spoiled
@@ -305,7 +310,7 @@ fn Model.expect_every_level(self, center: Center) {
     counted = @sheets.first_where(sheet => sheet.paper.place == place and sheet.status is :verified)
     expect station.at("counted_sheet").at("id").as_int() == counted?.id
     expect station.at("annulled").has_value() == @annulled.has(place)
-    expect station.at("recount_id").as_int() == @awaited.get(place)?.recount_id
+    expect station.at("recount_id").as_int() == @awaited(place)
   }
 }
 
@@ -359,6 +364,31 @@ test "however one station's sheets are reviewed, each keeps its whole history" (
       :enter_and_reject => [:enter(paper), :reject(0)]
       :verify => [:verify(0), :verify(1)]
       :reject(back) => [:reject(back)]
+      :reinstate(back) => [:reinstate(back)]
+    })
+  }
+
+  compare_with_model(actions)
+}
+
+// Nor do they often annul a station that a recount has named.
+type Dispute = recount | enter | verify | close | restore | close_and_restore | reinstate(Few)
+
+test "however a disputed station is annulled and restored, only a later sheet ends its wait" (
+  disputes: [Dispute; 6],
+) {
+  set_time_limit(120s)
+  paper = Paper { place: :n1, red: 5, blue: 4, spoiled: 0 }
+  close: List<Action> = [:reject(0), :reject(1), :annul(:n1)]
+  var actions: List<Action> = [:count(paper), :recount(:n1)]
+  for dispute in disputes {
+    actions.append(match dispute {
+      :recount => [:recount(:n1)]
+      :enter => [:enter(paper)]
+      :verify => [:verify(0)]
+      :close => close
+      :restore => [:restore(:n1)]
+      :close_and_restore => close + [:restore(:n1)]
       :reinstate(back) => [:reinstate(back)]
     })
   }
