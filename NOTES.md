@@ -21,6 +21,7 @@ None.
 15. Rejecting a sheet and then reinstating it, with nothing done in between, leaves every total and result as it was.
 16. No rejection or reinstatement is ever lost from a sheet's history, or changed there.
 17. A district's seats never change while it has a verified sheet, even when requests overlap.
+18. Annulling and restoring a station never gets it out of its recount.
 
 ## Other rules
 - One database holds one election.
@@ -57,6 +58,7 @@ None.
 - Declaring a district that doesn't exist gets 404, but `no_rules` comes first, as it does for its result.
 - A recount can be ordered at any time, even before the rules are set or the count begins. Its district can't be deleted afterwards.
 - A recount has to have `stations`, even if that's empty. Its body may be up to 1 MB, where others' may be 64 KiB.
-- A station that has stopped awaiting a recount doesn't await it again if it's restored, or if the new sheet is rejected. It's then just uncounted.
+- A station that has been recounted doesn't await that recount again if the new sheet is rejected. It's then just uncounted.
+- A station that was restored under a release in which annulling ended the wait awaits nothing. But if it's annulled and restored again, it awaits its recount like any other.
 - A sheet that races a recount was entered after it only if its `entered_at` isn't before the recount's `at`.
 - Other writes may be paused, for up to 10 seconds, so that a declaration gets through among busy clerks.

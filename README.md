@@ -118,7 +118,7 @@ With the threshold on `all_seats`, any standing declaration closes every distric
 ### Recounts
 A recount is `{id, district, reason, stations, by, at, set_aside}`. It sets aside its district's declaration and the nation's, and on `all_seats` every other too. Each keeps all that it said, and gains `set_aside_by`.
 
-`stations` may be empty. Each is named once, and has to be in that district and have a verified sheet, or the answer is 409 `not_counted`. It then shows `recount_id`, and is in the totals' `stations_recounting`, until it's annulled or a sheet that was entered after that recount is verified there. Its last sheet counts meanwhile.
+`stations` may be empty. Each is named once, and has to be in that district and have a verified sheet, or the answer is 409 `not_counted`. It then shows `recount_id`, and is in the totals' `stations_recounting`, until a sheet that was entered after that recount is verified there. Its last sheet counts meanwhile. Annulling it only suspends that wait: once it's restored, it awaits the latest recount that named it.
 
 ## What's proved, and what isn't
 ### Proved

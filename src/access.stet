@@ -268,5 +268,7 @@ pub fn Commissioner.recounts(self) -> sql.Writable<Recounts, sql.Everyone> { Rec
 pub type AwaitedRecounts {}
 AwaitedRecounts is tables.Shared { name = "awaited_recount" }
 
-// The database writes these itself. A station has one at most.
-pub fn awaited_recounts() -> sql.Rows<AwaitedRecounts> { AwaitedRecounts.rows().read_only() }
+// The database writes these itself. A station has one at most, and none while it's annulled.
+pub fn awaited_recounts() -> sql.Rows<AwaitedRecounts> {
+  AwaitedRecounts.rows().read_only().where("not is_suspended")
+}

@@ -609,5 +609,42 @@ pub Migrations is db.Schema {
           for each row when (new.status = 'verified') execute function read_district()
         """,
     ),
+    // An annulled station keeps its row, which is suspended until its next restoration. The rows
+    // that annulments had deleted come back in that state, and go by a sheet's time alone.
+    db.step(
+      "annulment_suspends_the_wait",
+      """
+        drop trigger annulment_ends_the_wait on register_change;
+        drop function end_wait;
+        alter table awaited_recount add is_suspended boolean not null default false;
+        create function suspend_or_resume_wait() returns trigger language plpgsql as $$
+        begin
+          update awaited_recount set is_suspended = (new.action = 'annul') where station = new.subject;
+          return null;
+        end $$;
+        create trigger annulment_suspends_the_wait after insert on register_change
+          for each row when (new.action in ('annul', 'restore'))
+          execute function suspend_or_resume_wait();
+        create or replace function await_recount() returns trigger language plpgsql as $$
+        begin
+          insert into awaited_recount
+          select named, new.id, (select max(id) from sheet where station = named)
+          from unnest(new.stations) named
+          on conflict (station) do update
+            set recount_id = excluded.recount_id, last_sheet = excluded.last_sheet,
+              is_suspended = false;
+          return null;
+        end $$;
+        insert into awaited_recount (station, recount_id, last_sheet, is_suspended)
+        select named, id, 0, true
+        from (
+          select distinct on (named) named, id, at from recount, unnest(stations) named
+          order by named, id desc) latest
+        where (
+          select bool_or(verified_by is not null and entered_at >= latest.at) from sheet
+          where station = named) is not true
+        on conflict (station) do nothing
+        """,
+    ),
   ]
 }

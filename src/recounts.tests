@@ -181,7 +181,7 @@ test "a named station goes on counting, but holds results up as a pending sheet 
   })
 }
 
-test "a station awaits its recount until it's annulled, or a later sheet is verified" {
+test "a station awaits its recount until a later sheet is verified, except while it's annulled" {
   with_server(() => {
     center = open_nation()
     (_, b) = (center.count_paper(sheet_a), center.count_paper(sheet_b))
@@ -196,8 +196,8 @@ test "a station awaits its recount until it's annulled, or a later sheet is veri
     expect not center.annul("n2").contains("recount_id") and recounting(center) == 0
     expect center.observer.get(north).text_at("status") == "complete"
 
-    expect center.restore("n2").status() == 200 and center.reject(recounted).status() == 200
-    expect recounting(center) == 0
+    expect center.reject(recounted).status() == 200 and recounting(center) == 0
+    expect center.restore("n2").status() == 200 and recounting(center) == 1
   })
 }
 
@@ -314,7 +314,8 @@ test "each time that it's restored, a station awaits the latest recount that nam
 }
 
 test "of the waits that an earlier release's annulments ended, a restoration brings back its own" {
-  count_at: Sql = """
+  is_named_again = each(false, true)
+  enter_at: Sql = """
     insert into sheet (station, ballots_cast, spoiled, valid_votes, entered_by, entered_at)
     select id, 0, 0, 0, 'ann',
     """
@@ -335,14 +336,14 @@ test "of the waits that an earlier release's annulments ended, a restoration bri
       insert into station
       select unnest('\{annulled,restored,recounted,unverified,unnamed}'::text[]), '', 'west'
       """,
-    "{count_at} '2027-01-01' from station; {verify_all}",
+    "{enter_at} '2027-01-01' from station; {verify_all}",
     """
       insert into recount (id, district, reason, stations, by, at)
       values (1, 'west', '', '\{annulled,restored,recounted,unverified}', 'cy', '2027-01-02')
       """,
     reject_all,
-    "{count_at} '2027-01-03' from station where id in ('annulled', 'recounted'); {verify_all}",
-    "{count_at} '2027-01-03' from station where id = 'unverified'",
+    "{enter_at} '2027-01-03' from station where id in ('annulled', 'recounted'); {verify_all}",
+    "{enter_at} '2027-01-03' from station where id = 'unverified'",
     """
       insert into recount (id, district, reason, stations, by, at)
       values (2, 'west', '', '\{annulled}', 'cy', '2027-01-04')
@@ -368,8 +369,14 @@ test "of the waits that an earlier release's annulments ended, a restoration bri
     }
 
     expect recounting(center) == 2
-    expect center.annul("restored").status() == 200
-    expect center.restore("restored").int_at("recount_id") == 1
+    if is_named_again {
+      _ = center.reinstate(center.observer.get("/sheets?station=restored").int_at("items.0.id"))
+      expect recounting(center) == 2 and center.recount("west", ["restored"]).status() == 201
+      expect center.observer.get("/stations/restored").int_at("recount_id") == 3
+    } else {
+      expect center.annul("restored").status() == 200
+      expect center.restore("restored").int_at("recount_id") == 1
+    }
   })
 }
 
