@@ -149,6 +149,31 @@ test "a recount that races the nation's declaration leaves none standing" {
   })
 }
 
+// The lock holds up the declaration once it has been dated.
+test "a recount that's sent while a declaration is being saved sets it aside, or is dated first" {
+  (applies_to, district) = each(("balancing_seats", "north"), ("all_seats", "south"))
+  is_one_commissioner = each(true, false)
+  with_server(() => {
+    center = open_nation(0, applies_to)
+    center.count_and_declare([])
+    sender = if is_one_commissioner { center.commissioner } else { hire("carl", :commissioner) }
+    (_, declared, recount) = tasks.all(
+      () => hold_up("select 1 from district where id = {district} for update", 1s),
+      () => after(100ms, () => center.declare("/results/districts/{district}")),
+      () => after(300ms, () => sender.post("/districts/north/recounts", reopen)),
+    )
+
+    expect declared.status() == 201
+    if recount.json_at("set_aside") == "[1]" {
+      expect center.send_paper(sheet_a).status() == 201
+    } else {
+      expect json.decode<Moment>(declared.json_at("at"))
+        >= json.decode<Moment>(recount.json_at("at"))
+      expect outcome(center.send_paper(sheet_a)) == "409 declared"
+    }
+  })
+}
+
 // ## Stations that await a recount
 
 fn recounting(center: Center) -> Int {
