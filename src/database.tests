@@ -6,7 +6,8 @@ import tasks
 import server/scenarios
 import server/test_db
 import ./helpers {
-  hire, nation, north, open_center, open_nation, rules_json, south, test_keys, with_server,
+  after, hire, hold_up, nation, north, open_center, open_nation, rules_json, south, test_keys,
+  with_server,
 }
 import ./main
 import ./seats/contest { Contender }
@@ -324,11 +325,16 @@ test "a station is annulled during the count, for a reason, and with no sheet th
   })
 }
 
-fn declare_by_hand(district: Str?, by: Str = "cora", set_aside_by: Int? = none) -> Sql {
+fn declare_by_hand(
+  district: Str?,
+  by: Str = "cora",
+  set_aside_by: Int? = none,
+  closes_every_district: Bool = false,
+) -> Sql {
   """
     insert into declaration
       (id, district, minutes, by, set_aside_by, closes_every_district, result, seats)
-    values (9, {district}, '', {by}, {set_aside_by}, false, 'null', 'null')
+    values (9, {district}, '', {by}, {set_aside_by}, {closes_every_district}, 'null', 'null')
     """
 }
 
@@ -362,6 +368,47 @@ test "only a recount that records it sets a declaration aside, and both are fina
       ("recount_is_kept", "delete from recount where id = 2"),
     ]
     for (rule, write) in writes { expect breaks_rule(rule, write) }
+  })
+}
+
+// As a copy of the server would, it tries again after a conflict.
+fn save_together(statements: [Sql]) {
+  with db.Pool = db.new_pool(), db.Db = test_db.of_scene() {
+    db.transaction(
+      tx => for statement in statements { _ = tx.execute_and_count(db.unchecked(statement)) }
+    )
+  }
+}
+
+// One of the two waits, before its write or after it, while the other is saved.
+test "however they overlap, a recount sets aside just the earlier declarations that it covers" {
+  set_time_limit(120s)
+  (declared, closes_every_district) = (each("north", "south"), each(false, true))
+  (waiting, has_written) = (each(0, 1), each(false, true))
+  writes = [
+    declare_by_hand(declared, closes_every_district: closes_every_district),
+    Job.recount.done_by("cora"),
+  ]
+  lock: Sql = "select pg_advisory_xact_lock(1)"
+
+  with_server(() => {
+    center = open_nation()
+    center.count_and_declare([])
+    _ = tasks.all(
+      () => hold_up(lock, 1s),
+      () => after(100ms, () => {
+        save_together(if has_written { [writes[waiting], lock] } else { [lock, writes[waiting]] })
+      }),
+      () => after(300ms, () => save_together([writes[1 - waiting]])),
+    )
+
+    (declaration, recounts) =
+      (center.observer.get("/declarations"), center.observer.get("/recounts"))
+    is_earlier = json.decode<Moment>(declaration.json_at("items.0.at"))
+      < json.decode<Moment>(recounts.json_at("items.0.at"))
+    is_ended = is_earlier and (declared == "north" or closes_every_district)
+    expect recounts.json_at("items.0.set_aside") == if is_ended { "[9]" } else { "[]" }
+    expect declaration.contains("set_aside_by") == is_ended
   })
 }
 
