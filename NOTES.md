@@ -22,6 +22,7 @@ None.
 16. No rejection or reinstatement is ever lost from a sheet's history, or changed there.
 17. A district's seats never change while it has a verified sheet, even when requests overlap.
 18. Annulling and restoring a station never gets it out of its recount.
+19. No declaration still stands after a later recount that covers it, even when requests overlap.
 
 ## Other rules
 - One database holds one election.

@@ -160,9 +160,9 @@ These hold for any votes, rules and drawings. A *contest* shares out one distric
 - A district that has a verified sheet isn't changed, and a station that has any sheet keeps its id, name and district.
 - While a declaration stands, the rules and the parties don't change, and nor does a district that it closes, its stations or which sheets count there.
 - A district or the nation has one standing declaration at most, and the nation is declared only while every district's stands.
-- A declaration changes only when a recount that lists it sets it aside. No recount is changed, and neither is deleted.
+- A recount sets aside each standing declaration that closes its district, and a declaration changes in no other way. No recount is changed, and neither is deleted.
 
-Against a write at the same moment, those last five rely on serializable transactions, which the server uses. Racing writes then act as if they came one at a time, but not always in the order that they were saved. So a recount can miss a declaration that was saved just before it (REVIEWS.md, bug 2).
+Against a write at the same moment, those last five rely on serializable transactions, which the server uses. Racing writes then act as if they came one at a time, but not always in the order that they were saved. A correction does see every sheet that was verified or reinstated before it's saved, and a recount every declaration.
 
 The database can't tell who really sent a request, or whether a drawing's tie existed. It also trusts the server that a declared result was ready and true, and that the declaration closes the right districts. Its owner can still drop a rule or a table.
 

@@ -646,5 +646,19 @@ pub Migrations is db.Schema {
         on conflict (station) do nothing
         """,
     ),
+    // A recount reads the declarations. With this read in return, the later of the two to be saved
+    // has always seen the other, and is dated after it.
+    db.step(
+      "declaration_meets_recounts",
+      """
+        create function read_recounts() returns trigger language plpgsql as $$
+        begin
+          perform count(*) from recount where new.closes_every_district or district = new.district;
+          return null;
+        end $$;
+        create trigger declaration_meets_recounts after insert on declaration
+          for each row execute function read_recounts()
+        """,
+    ),
   ]
 }
