@@ -2,20 +2,15 @@
 """Counts a whole election through the built server, with many officials at work at once, and
 compares every total and seat with a plain count in fractions. The register is as large as the
 quotas allow."""
-import http.client
-import json
-import os
 import random
-import subprocess
 import threading
-import time
 from collections import Counter
 from concurrent.futures import ThreadPoolExecutor
-from contextlib import closing, contextmanager
 from fractions import Fraction
 from itertools import cycle
 
-ADMIN = "an-admin-token-for-this-script"
+from center import call, hire, pages, serving, timed, together
+
 PARTIES = [f"p{n:03}" for n in range(200)]
 SEATS = {f"d{n:03}": {0: 1000, 1: 8}.get(n, 4) for n in range(1000)}
 STATIONS = {f"{district}-{n}": district for district in SEATS for n in range(3)}
@@ -25,42 +20,6 @@ RULES = {
     "divisors": {"first": [14, 30], "step": 20},
     "balancing_seats": 1000,
 }
-
-
-def call(token, method, path, body=None, statuses=(200, 201)):
-    with closing(http.client.HTTPConnection("127.0.0.1", os.environ["PORT"], timeout=60)) as server:
-        headers = {"Authorization": f"Bearer {token}", "Content-Type": "application/json"}
-        server.request(method, path, body and json.dumps(body), headers)
-        reply = server.getresponse()
-        text = reply.read()
-    assert reply.status in statuses, (method, path, reply.status, text)
-    return json.loads(text)
-
-
-def pages(token, path, query=""):
-    page = call(token, "GET", f"{path}?{query}")
-    yield from page["items"]
-    while page.get("next"):
-        page = call(token, "GET", f"{path}?{query}&after={page['next']}")
-        yield from page["items"]
-
-
-def hire(role, number=0):
-    account = f"{role}-{number}"
-    call(ADMIN, "POST", "/accounts", {"id": account, "name": account, "role": role})
-    return call(ADMIN, "POST", f"/accounts/{account}/token")["token"]
-
-
-def together(work, items):
-    with ThreadPoolExecutor(16) as pool:
-        list(pool.map(work, items))
-
-
-@contextmanager
-def timed(what):
-    start = time.monotonic()
-    yield
-    print(f"{what}: {time.monotonic() - start:.2f} s", flush=True)
 
 
 def make_votes(station):
@@ -264,22 +223,8 @@ def declare(observer, teams, commissioners):
     assert [each["id"] for each in pages(observer, "/declarations")] == list(range(1, 1003))
 
 
-def wait_for(server):
-    for _ in range(600):
-        assert server.poll() is None, "the server stopped"
-        try:
-            return call(ADMIN, "GET", "/accounts")
-        except ConnectionError:
-            time.sleep(0.1)
-    raise TimeoutError("the server didn't start")
-
-
 def main():
-    with open("server.log", "w") as log:
-        settings = {**os.environ, "ADMIN_TOKEN": ADMIN}
-        server = subprocess.Popen([os.environ["PROGRAM"]], env=settings, stdout=log, stderr=log)
-    try:
-        wait_for(server)
+    with serving():
         with timed("the register"):
             register(hire("commissioner"))
         teams = [(hire("clerk", n), hire("supervisor", n)) for n in range(16)]
@@ -294,12 +239,6 @@ def main():
             race_to_close(observer, teams, commissioners)
         with timed("declaring"):
             declare(observer, teams, commissioners)
-    except Exception:
-        subprocess.run(["tail", "-20", "server.log"])
-        raise
-    finally:
-        server.terminate()
-        server.wait()
 
 
 if __name__ == "__main__":
