@@ -8,11 +8,14 @@ from concurrent.futures import ThreadPoolExecutor
 from contextlib import closing, contextmanager
 
 ADMIN = "an-admin-token-for-this-script"
+PORT = int(os.environ["PORT"])
 
 
-def call(token, method, path, body=None, statuses=(200, 201)):
-    with closing(http.client.HTTPConnection("127.0.0.1", os.environ["PORT"], timeout=60)) as server:
+def call(token, method, path, body=None, statuses=(200, 201), port=PORT, key=None):
+    with closing(http.client.HTTPConnection("127.0.0.1", port, timeout=60)) as server:
         headers = {"Authorization": f"Bearer {token}", "Content-Type": "application/json"}
+        if key:
+            headers["Idempotency-Key"] = key
         server.request(method, path, body and json.dumps(body), headers)
         reply = server.getresponse()
         text = reply.read()
@@ -46,23 +49,23 @@ def timed(what):
     print(f"{what}: {time.monotonic() - start:.2f} s", flush=True)
 
 
-def wait_for(server):
+def wait_for(server, port):
     for _ in range(600):
         assert server.poll() is None, "the server stopped"
         try:
-            return call(ADMIN, "GET", "/accounts")
+            return call(ADMIN, "GET", "/accounts", port=port)
         except ConnectionError:
             time.sleep(0.1)
     raise TimeoutError("the server didn't start")
 
 
 @contextmanager
-def serving():
-    with open("server.log", "w") as log:
-        settings = {**os.environ, "ADMIN_TOKEN": ADMIN}
+def serving(port=PORT):
+    with open("server.log", "a") as log:
+        settings = {**os.environ, "ADMIN_TOKEN": ADMIN, "PORT": str(port)}
         server = subprocess.Popen([os.environ["PROGRAM"]], env=settings, stdout=log, stderr=log)
     try:
-        wait_for(server)
+        wait_for(server, port)
         yield
     except Exception:
         subprocess.run(["tail", "-20", "server.log"])
