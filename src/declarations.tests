@@ -1,7 +1,7 @@
 import keys
 import sql
 import tasks
-import server/scenarios { anonymous }
+import server/scenarios { anonymous, set_peer }
 import ./helpers {
   Center, Paper, admin, after, election_rows, hire, hold_up, nation, north, open_center,
   open_nation, outcome, rules_json, sheet_a, sheet_b, sheet_c, south, test_keys, with_server,
@@ -349,6 +349,58 @@ test "busy clerks elsewhere don't make a declaration fail" {
 
     expect declared.status() == 201 and json.decode<Moment>(declared.json_at("at")) < closing_time
     expect declared.json_at("result") == center.observer.get(north).body
+  })
+}
+
+// ## Many at once
+
+type Order = declare | draw | recount
+
+fn Order.send(self, center: Center, district: Str) {
+  path = "/results/districts/{district}"
+  reply = match self {
+    :declare => center.declare(path)
+    :draw => center.commissioner.post("{path}/drawings", `{"order":["red","blue"],"minutes":"Urn"}`)
+    :recount => center.recount(district, [])
+  }
+
+  expect reply.status() == 201
+}
+
+// A slow database stands in for a large count.
+test "orders that are sent together take about as long as one by one, and hold nobody else up" {
+  set_time_limit(120s)
+  mixes: List<List<Order>> = [[:declare], [:draw], [:recount], [:declare, :draw, :recount]]
+  (mix, commissioners) = (mixes[each(0..mixes.size)], each(1, 4))
+  with_server(() => {
+    center = open_nation()
+    center.count_and_declare([])
+    senders = List.filled_by(commissioners, n => Center {
+      ..center,
+      commissioner: hire("c{n}", :commissioner),
+    })
+
+    orders = List.filled_by(27, n => mix[n % mix.size])
+    for n, order in orders {
+      _ = (center.add_district("d{n}", 1), center.add_station("d{n}", "d{n}"))
+      _ = center.count("d{n}", red: 5, blue: if order is :draw { 5 } else { 4 })
+    }
+
+    set_peer("sql", :slow(10ms))
+    began = Clock.now()
+    for n in 24..27 { orders[n].send(senders[0], "d{n}") }
+    three_took = Clock.now() - began
+    _ = tasks.all(
+      () => tasks.map_index(24, n => orders[n].send(senders[n % senders.size], "d{n}")),
+      () => after(three_took, () => {
+        asked = Clock.now()
+        _ = (center.observer.get(nation).text_at("status"), center.enter("s1"))
+        Order.declare.send(center, "north")
+        expect Clock.now() - asked < three_took * 4
+      }),
+    )
+
+    expect Clock.now() - began < three_took * 10
   })
 }
 

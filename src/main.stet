@@ -22,15 +22,9 @@ import ./rules
 import ./sheets
 import ./totals
 
-// Summing sheets is slow, so whichever route does it has to wait its turn, or a crowd of observers
-// would take every connection. Only a commissioner's drawing or declaration goes straight ahead.
-claim before totals.add_up(_, _) inside totals.in_turn,
-    declarations.declare_district,
-    declarations.declare_nation,
-    drawings.record_for_district,
-    drawings.record_for_balancing {
-  true
-}
+// Summing sheets is slow, so whichever route does it has to wait its turn, or a crowd of callers
+// would take every connection.
+claim before totals.add_up(_, _) inside totals.in_turn { true }
 
 fn add_routes(edit router: http.Router<Bearer>) {
   accounts.add_routes(edit router)
