@@ -56,6 +56,7 @@ None.
 - `votes_to_overtake` supposes that nothing else changes, including who meets the threshold and, for balancing, who won the districts.
 - A result is provisional while a district that could change it has no stations.
 - Requests for the nation's or districts' totals, or for results, take turns, and one that has waited 20 seconds gets 429.
+- Declarations, drawings and recounts are saved one at a time, and one that has waited 20 seconds gets 429 too. One commissioner's backlog doesn't all go ahead of another's request.
 - Declaring a district that doesn't exist gets 404, but `no_rules` comes first, as it does for its result.
 - A recount can be ordered at any time, even before the rules are set or the count begins. Its district can't be deleted afterwards.
 - A recount has to have `stations`, even if that's empty. Its body may be up to 1 MB, where others' may be 64 KiB.

@@ -145,7 +145,7 @@ These hold for any votes, rules and drawings. A *contest* shares out one distric
 - Given each party's seats at two declarations, `seat_changes` leads from the first to the second, and has no zeros. Finding those seats is only tested.
 
 **Crowds**
-- The function that sums sheets is only called through a queue, except to record a drawing or declare a result. That the queue leaves room for the officials is only tested, and many declarations at once can still hold them up (REVIEWS.md, bug 3).
+- The function that sums sheets is only called through a queue: one for those who read, and one for declarations, drawings and recounts. That the queues leave room for everyone else is only tested.
 
 **Where the proofs stop.** They start from the list of parties, each district's seats and totals, the rules and the stored drawings. So they don't cover which sheets count, or what rejecting, reinstating, annulling, declaring or recounting does. They end at each party's seats, each contest's explanation and the statuses. They don't see the SQL, the JSON, or how a handler puts a reply together, such as the seat totals and the lists of winners in `GET /results`. Some suppose that no two parties share an id, which the database checks. It isn't proved that working out the seats always gives an answer: a number that's too large, for example, would fail the request.
 

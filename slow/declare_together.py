@@ -83,10 +83,11 @@ def main():
         commissioners = [(hire("commissioner", n), PORT + n % 2) for n in range(8)]
         count(commissioners[0][0])
         observer, supervisor = hire("observer"), hire("supervisor")
+        verify = f"/sheets/{next(pages(observer, '/sheets'))['id']}/verify"
 
         def meanwhile():
             assert call(observer, "GET", "/results")["status"] == "complete"
-            assert call(supervisor, "POST", "/sheets/1/verify", None, [409])["code"] == "wrong_status"
+            assert call(supervisor, "POST", verify, None, [409])["code"] == "wrong_status"
 
         one_by_one = declare_all(commissioners[:1], 1, meanwhile)
         for senders in [commissioners[:1], commissioners]:

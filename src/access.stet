@@ -86,14 +86,14 @@ pub Commissioner is verbs.Caller<Bearer> {
       from set_config('tally.commissioner', {by.id.account}, true)
       """)
 
-    // Before it takes a body as large as a recount's, the library also asks in a snapshot, which
-    // can neither lock nor save.
+    // Before it takes a large body, `router.change` also asks in a snapshot, which can neither lock
+    // nor save.
     if is_snapshot == true { return Commissioner { id: by.id.account } }
     Commissioner { id: admit_official(edit tx, by, :commissioner) }
   }
 }
 
-fn check_role(caller: Reader, role: Role) {
+pub fn check_role(caller: Reader, role: Role) {
   if caller.role != Int(role) { fail error.forbidden("Only a {role} may do this.") }
 }
 

@@ -404,6 +404,34 @@ test "orders that are sent together take about as long as one by one, and hold n
   })
 }
 
+test "an order that has waited 20 seconds gets 429, and its key can be sent again" {
+  with_server(() => {
+    center = open_nation()
+    center.count_and_declare([])
+    retrying = hire("carl", :commissioner).with_header("idempotency-key", "k")
+    (_, first, second, intruder) = tasks.all(
+      () => hold_up("lock table declaration in share mode", 21s),
+      () => after(100ms, () => center.declare(north)),
+      () => after(200ms, () => retrying.post("{south}/declarations", read_out)),
+      () => after(200ms, () => center.observer.post("{south}/declarations", read_out)),
+    )
+
+    expect (first.status(), second.status(), intruder.status()) == (201, 429, 403)
+    expect retrying.post("{south}/declarations", read_out).int_at("id") == 2
+  })
+}
+
+test "an order whose body is slow to arrive holds up no other" {
+  with_server(() => {
+    center = open_nation()
+    center.count_and_declare([])
+    slow = Center { ..center, commissioner: center.commissioner.with_slow_body(5s) }
+    (recount, _) =
+      tasks.all(() => slow.recount("north", []), () => after(1s, () => center.declare(north)))
+    expect recount.json_at("set_aside") == "[1]"
+  })
+}
+
 // ## Whatever is sent
 
 table Place | district: Str {

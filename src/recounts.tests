@@ -150,7 +150,7 @@ test "a recount that races the nation's declaration leaves none standing" {
 }
 
 // The lock holds up the declaration once it has been dated.
-test "a recount that's sent while a declaration is being saved sets it aside, or is dated first" {
+test "a recount that's sent while a declaration is being saved sets it aside" {
   (applies_to, district) = each(("balancing_seats", "north"), ("all_seats", "south"))
   is_one_commissioner = each(true, false)
   with_server(() => {
@@ -163,14 +163,8 @@ test "a recount that's sent while a declaration is being saved sets it aside, or
       () => after(300ms, () => sender.post("/districts/north/recounts", reopen)),
     )
 
-    expect declared.status() == 201
-    if recount.json_at("set_aside") == "[1]" {
-      expect center.send_paper(sheet_a).status() == 201
-    } else {
-      expect json.decode<Moment>(declared.json_at("at"))
-        >= json.decode<Moment>(recount.json_at("at"))
-      expect outcome(center.send_paper(sheet_a)) == "409 declared"
-    }
+    expect declared.status() == 201 and recount.json_at("set_aside") == "[1]"
+    expect center.send_paper(sheet_a).status() == 201
   })
 }
 
