@@ -272,3 +272,9 @@ AwaitedRecounts is tables.Shared { name = "awaited_recount" }
 pub fn awaited_recounts() -> sql.Rows<AwaitedRecounts> {
   AwaitedRecounts.rows().read_only().where("not is_suspended")
 }
+
+// It has one row.
+pub type Turns {}
+Turns is tables.Shared { name = "turn" }
+
+pub fn Commissioner.turn(self) -> sql.Writable<Turns, sql.Everyone> { Turns.rows() }

@@ -660,5 +660,10 @@ pub Migrations is db.Schema {
           for each row execute function read_recounts()
         """,
     ),
+    // Copies of the server take turns by updating this table's one row. See src/turns.stet.
+    db.step(
+      "create_turn",
+      "create table turn (number bigint not null); insert into turn values (0)",
+    ),
   ]
 }

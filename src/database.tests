@@ -6,10 +6,9 @@ import tasks
 import server/scenarios
 import server/test_db
 import ./helpers {
-  after, hire, hold_up, nation, north, open_center, open_nation, rules_json, south, test_keys,
-  with_server,
+  after, after_upgrade, hire, hold_up, nation, north, open_center, open_nation, rules_json, south,
+  test_keys, with_server,
 }
-import ./main
 import ./seats/contest { Contender }
 
 with scenarios
@@ -494,7 +493,7 @@ test "a count that began under the first release goes on under these rules" {
     values ('w1', 'rejected', 9, 1, 0, 'ann', null, 'bo'), ('w1', 'verified', 9, 9, 0, 'ann', 'bo', null)
     """
 
-  test_db.run(main.main, Migrations.steps[..17], inserts: [begun], () => {
+  after_upgrade(17, [begun], () => {
     center = open_center()
     expect center.observer.get("/totals").int_at("ballots_cast") == 9
     expect center.changes().first() == "cora: add party red"

@@ -19,6 +19,16 @@ pub fn test_keys() -> FakeKeys {
 
 pub fn with_server(scene: fn()) { test_db.run(main.main, database.Migrations.steps, scene) }
 
+// The database starts with these rows, under only its first migrations. Each of the rest takes 0.2
+// s of the simulated clock, and `autostart` would only wait for 10 s.
+pub fn after_upgrade(migrated: Size, inserts: [Sql], scene: fn()) {
+  steps = database.Migrations.steps[..migrated]
+  test_db.run(main.main, steps, autostart: false, inserts: inserts, () => {
+    scenarios.main_host().start_service("PORT=8090")
+    scene()
+  })
+}
+
 // Keeps a lock in the scene's database for this long, so that the server's statements have to wait.
 pub fn hold_up(lock: Sql, span: Duration) {
   var patient = test_db.of_scene()
@@ -31,13 +41,14 @@ pub fn hold_up(lock: Sql, span: Duration) {
   }
 }
 
-// Every table but the accounts and the library's own, at one moment. It doesn't use
+// Every table but the accounts, the turn and the library's own, at one moment. It doesn't use
 // `test_db.read_rows`, after which the scene's database refuses new connections.
 pub fn election_rows() -> List<List<Text?>> {
   test_db.rows("""
     select query_to_xml(format('select * from %I t order by t::text', tablename), true, true, '')::text
     from pg_tables
-    where schemaname = 'public' and tablename <> 'account' and not starts_with(tablename, 'st_')
+    where schemaname = 'public' and tablename not in ('account', 'turn')
+      and not starts_with(tablename, 'st_')
     order by tablename
     """)
 }

@@ -2,12 +2,9 @@ import keys
 import sql
 import tasks
 import server/scenarios { anonymous }
-import server/test_db
-import ./database { Migrations }
-import ./main
 import ./helpers {
-  Center, Paper, admin, after, hire, hold_up, nation, north, open_center, open_nation, open_north,
-  outcome, sheet_a, sheet_b, sheet_c, south, test_keys, with_server,
+  Center, Paper, admin, after, after_upgrade, hire, hold_up, nation, north, open_center,
+  open_nation, open_north, outcome, sheet_a, sheet_b, sheet_c, south, test_keys, with_server,
 }
 
 with scenarios
@@ -372,7 +369,7 @@ test "of the waits that an earlier release's annulments ended, a restoration bri
     "{rule} 'restore' from station where id = 'restored'",
   ]
 
-  test_db.run(main.main, Migrations.steps[..62], inserts: inserts, () => {
+  after_upgrade(62, inserts, () => {
     center = open_center()
     expect recounting(center) == 0
     expect not center.observer.get("/districts/west/stations").contains("recount_id")

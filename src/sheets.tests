@@ -1,13 +1,10 @@
 import keys
 import tasks
 import server/scenarios
-import server/test_db
-import ./database { Migrations }
 import ./helpers {
-  Center, Paper, admin, after, election_rows, hire, hold_up, north, open_center, open_north,
-  outcome, sheet_a, test_keys, with_server,
+  Center, Paper, admin, after, after_upgrade, election_rows, hire, hold_up, north, open_center,
+  open_north, outcome, sheet_a, test_keys, with_server,
 }
-import ./main
 
 with scenarios
 with Keys, keys.KeyChecks = test_keys()
@@ -302,7 +299,7 @@ test "sheets that were rejected under the first release can be reinstated" {
       ('w1', 'rejected', 8, 1, 0, 'ann', null, null, 'bo', now(), 'Short')
     """
 
-  test_db.run(main.main, Migrations.steps[..17], inserts: [rejected], () => {
+  after_upgrade(17, [rejected], () => {
     center = open_center()
     for id in [2, 1] {
       (before, back) = (center.observer.get("/sheets/{id}"), center.reinstate(id))

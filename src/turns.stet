@@ -19,6 +19,12 @@ pub fn one_at_a_time<R, E>(save: fn() -> R fails E) -> R {
     else fail error.new(429, "Too many orders are waiting. Try again shortly.", code: "busy")
 }
 
+// Each copy of the server has its own queue. If another's request is saved first, this has the
+// transaction start again at once, and not after it has summed the sheets.
+fn wait_for_other_servers(commissioner: Commissioner, edit tx: Tx) {
+  tx.execute("update {commissioner.turn()} set number = number + 1")
+}
+
 // Like `router.change`, for a commissioner's request that waits its turn.
 pub inline fn change<A: record of Input, R: row_ids.Searchable + verbs.Outcome of db.Recorded>(
   edit router: http.Router<Bearer>,
@@ -38,7 +44,10 @@ pub inline fn change<A: record of Input, R: row_ids.Searchable + verbs.Outcome o
           call,
           key,
           use,
-          (commissioner, tx) => handler(commissioner, edit tx, ..call.inputs<A>()),
+          (commissioner, tx) => {
+            wait_for_other_servers(commissioner, edit tx)
+            handler(commissioner, edit tx, ..call.inputs<A>())
+          },
         )
       )
     },
