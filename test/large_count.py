@@ -57,6 +57,14 @@ def recount_all(commissioner):
         call(commissioner, "POST", f"/districts/{district}/recounts", {"reason": "Close", "stations": stations})
 
 
+def annul_all():
+    write_unchecked("sheet", "update sheet set status = 'rejected', rejected_by = 'supervisor-0'")
+    write_unchecked("register_change", """
+        insert into register_change (by, kind, subject, action, reason)
+        select 'commissioner-0', 'station', id, 'annul', 'Flooded' from station""")
+    psql("update awaited_recount set is_suspended = true")
+
+
 def read(observer, stage, path):
     start = time.monotonic()
     reply = call(observer, "GET", path)
@@ -67,19 +75,28 @@ def read(observer, stage, path):
 
 
 def check(observer, stage, status, seats_each, **totals):
-    """Totals that aren't named have to be zero."""
+    """Totals that aren't named have to be zero. Postgres plans by its statistics, so this reads both
+    while they're still those of the stage before, and once they've caught up."""
+    def read_all(label):
+        shown = read(observer, label, "/totals")
+        assert {name: total for name, total in shown.items() if total} == {"stations": ALL, **totals}, shown
+        district = read(observer, label, "/districts/d007")["totals"]
+        assert all(district[name] * len(STATIONS) == shown[name] for name in shown if name != "votes")
+
+        nation = read(observer, label, "/results")
+        assert nation["status"] == read(observer, label, "/results/districts/d007")["status"] == status
+        seats = {each["party"]: each["seats"] for each in nation["parties"]}
+        assert seats["red"] == seats["blue"] == seats_each
+
+    read_all(stage)
     psql(f"analyze {', '.join(TABLES)}")
-    shown = read(observer, stage, "/totals")
-    assert {name: total for name, total in shown.items() if total} == {"stations": ALL, **totals}, shown
-    nation = read(observer, stage, "/results")
-    assert nation["status"] == read(observer, stage, "/results/districts/d007")["status"] == status
-    seats = {each["party"]: each["seats"] for each in nation["parties"]}
-    assert seats["red"] == seats["blue"] == seats_each
+    read_all(f"{stage} and analyzed")
 
 
 def main():
     with serving():
         commissioner, observer, _, _ = map(hire, ["commissioner", "observer", "clerk", "supervisor"])
+        psql("".join(f"alter table {table} set (autovacuum_enabled = false);" for table in TABLES))
         register(commissioner)
         enter_all()
         check(observer, "pending", "provisional", 0, sheets_pending=ALL)
@@ -89,6 +106,9 @@ def main():
         counted = {"stations_counted": ALL, "ballots_cast": 9 * ALL, "valid_votes": 9 * ALL, "votes": votes}
         recount_all(commissioner)
         check(observer, "recounting", "provisional", 280, stations_recounting=ALL, **counted)
+
+        annul_all()
+        check(observer, "annulled", "seats_unfilled", 0, stations_annulled=ALL)
 
 
 if __name__ == "__main__":
