@@ -76,28 +76,32 @@ pub fn of_nation(districts: [CountedDistrict]) -> Totals {
 pub data CountedDistrict is Json, Row { id: Text, name: Text, seats: Size, totals: Totals }
 data DistrictVotes is Row { district: Text, votes: json.AsText<Map<Text, Size>> }
 
-// The papers and the votes are summed in separate statements. With a subquery for each district,
-// Postgres read every sheet for each, while its statistics lagged behind the count.
+// A station has one row at most in each left join. Each of these simpler forms had Postgres compare
+// every pair of rows, in a large count or while its statistics lagged behind:
+// - a subquery for each district's votes, in place of the second statement;
+// - `station.id in (select …)`, in place of a left join;
+// - a left join to the stations, in place of the union with the districts that have none.
 fn add_up(edit tx: Tx, districts: sql.Rows<Districts>) -> List<CountedDistrict> {
   var counted = tx.all<CountedDistrict>("""
     select district.id, district.name, district.seats,
       count(station.id) as stations, count(sheet.id) as stations_counted,
-      count(*) filter (where station.id in (select station from {register.annulled_stations()}))
-        as stations_annulled,
-      count(*) filter (
-        where station.id in (select awaited_recount.station from {access.awaited_recounts()}))
-        as stations_recounting,
-      count(*) filter (where station.id in (select sheet.station from {access.pending_sheets()}))
-        as sheets_pending,
+      count(annulled.station) as stations_annulled, count(awaited.station) as stations_recounting,
+      count(pending.station) as sheets_pending,
       coalesce(sum(sheet.ballots_cast), 0)::bigint as ballots_cast,
       coalesce(sum(sheet.spoiled), 0)::bigint as spoiled,
       coalesce(sum(sheet.valid_votes), 0)::bigint as valid_votes,
       '\{}' as votes
     from {districts}
-      left join {access.stations()} on station.district = district.id
+      join {access.stations()} on station.district = district.id
       left join {access.counted_sheets()} on sheet.station = station.id
+      left join {access.pending_sheets()} pending on pending.station = station.id
+      left join {access.awaited_recounts()} awaited on awaited.station = station.id
+      left join {register.annulled_stations()} annulled on annulled.station = station.id
     group by district.id, district.name, district.seats
-    order by district.id
+    union all
+    select id, name, seats, 0, 0, 0, 0, 0, 0, 0, 0, '\{}' from {districts}
+    where not exists (select 1 from {access.stations()} where station.district = district.id)
+    order by id
     """)
 
   polled = tx.all<DistrictVotes>("""

@@ -33,6 +33,17 @@ test "an observer drills from the nation's total to the sheets" {
   })
 }
 
+test "a district with no stations is listed in its place, with nothing counted" {
+  with_server(() => {
+    center = open_center()
+    _ = (center.add_district("outer", 1), center.count("s1", red: 1))
+    listed = center.observer.get("/districts")
+    expect [0, 1, 2].map(at => listed.text_at("items.{at}.id")) == ["north", "outer", "south"]
+    expect listed.json_at("items.1") == center.observer.get("/districts/outer").body
+    expect listed.json_at("items.1.totals") == json.encode(of_nation([]))
+  })
+}
+
 test "a station counts by its verified sheet alone" {
   with_server(() => {
     center = open_center()

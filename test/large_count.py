@@ -104,6 +104,8 @@ def main():
         verify_all()
         votes = {"red": 5 * ALL, "blue": 4 * ALL}
         counted = {"stations_counted": ALL, "ballots_cast": 9 * ALL, "valid_votes": 9 * ALL, "votes": votes}
+        check(observer, "counted", "complete", 280, **counted)
+
         recount_all(commissioner)
         check(observer, "recounting", "provisional", 280, stations_recounting=ALL, **counted)
 
