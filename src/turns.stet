@@ -1,7 +1,6 @@
 // Declarations, drawings and recounts read what the others write, so of two that overlap, one has
-// to start again. They take turns here, before their transactions begin. One that waited for a lock
-// in the database would hold a connection, and its snapshot would be out of date when its turn
-// came.
+// to start again. They queue here, before their transactions begin, because a wait for a lock in the
+// database holds a connection, and ends with a snapshot that's out of date.
 import error
 import type_parts
 import server/db { Tx }
@@ -37,8 +36,8 @@ pub inline fn change<A: record of Input, R: row_ids.Searchable + verbs.Outcome o
   router.writes(
     route.planned,
     call => {
-      access.check_role(call.by, :commissioner)  // So nobody else takes up a turn.
       key = repeats.key_sent(call, use)
+      access.check_role(call.by, :commissioner)  // So nobody else takes up a turn.
       one_at_a_time(
         () => verbs.change_once<http.Router<Bearer>, Commissioner, A, R, error.Error>(
           call,
