@@ -11,6 +11,8 @@ It's written in Stet, and needs Postgres 14 or later to be installed.
 
 That serves http://127.0.0.1:8080, on a development database. Set DATABASE_URL to use your own, HOST and PORT to listen elsewhere, and HOSTS to the names that it's called by.
 
+Stop any older build when you upgrade, since it may show an annulled station as awaiting its recount.
+
 ## A small election
 ```sh
 api() { curl -s -H "Authorization: Bearer $1" -X "$2" "127.0.0.1:8080$3" ${4:+--json "$4"}; echo; }
@@ -145,7 +147,7 @@ These hold for any votes, rules and drawings. A *contest* shares out one distric
 - Given each party's seats at two declarations, `seat_changes` leads from the first to the second, and has no zeros. Finding those seats is only tested.
 
 **Crowds**
-- The function that sums sheets is only called through a queue: one for those who read, and one for declarations, drawings and recounts. That the queues leave room for everyone else is only tested.
+- The function that sums sheets is only called through a queue, even to record a drawing or declare a result. That the queues leave room for everyone else is only tested.
 
 **Where the proofs stop.** They start from the list of parties, each district's seats and totals, the rules and the stored drawings. So they don't cover which sheets count, or what rejecting, reinstating, annulling, declaring or recounting does. They end at each party's seats, each contest's explanation and the statuses. They don't see the SQL, the JSON, or how a handler puts a reply together, such as the seat totals and the lists of winners in `GET /results`. Some suppose that no two parties share an id, which the database checks. It isn't proved that working out the seats always gives an answer: a number that's too large, for example, would fail the request.
 
@@ -177,6 +179,9 @@ The database can't tell who really sent a request, or whether a drawing's tie ex
 - That a rival with `votes_to_overtake` more votes would gain a seat in a recount, and with one fewer wouldn't. That supposes that the same parties meet the threshold and, for balancing, that the districts have the same winners.
 - Who may call what, and that nothing is saved by a token once it's been revoked or replaced.
 - That a token isn't stored, logged or given away by a later reply.
+- That declarations, drawings and recounts take about as long when they're sent together as one by one.
 - The quotas and other limits, and requests that race.
 
 test/election_night.py counts 3,000 sheets for 200 parties and 6,000 seats through the built server, and compares the result with a plain count. It then rejects and reinstates 1,000 sheets, races reinstatements against corrections, races a sheet against an annulment at 1,000 more stations, declares every district and the nation, and orders a recount.
+
+test/large_count.py reads the totals and results of 140,000 stations, while they're pending, counted, awaiting a recount and annulled. slow/declare_together.py times 100 declarations, sent one by one and together, to one server and to two.

@@ -1,4 +1,5 @@
 # Reviews
+Bugs 1 to 4 have since been fixed, and point 1 is settled: a restored station awaits its recount again.
 
 ## 2027-01-08, at 02afa55
 Three bugs were found, all in requests that overlap. They were seen through HTTP, on the built server and Postgres 15, with four cores. Unless a case says otherwise, the parties are red and blue, and north has two seats and the station n1. The rules are a threshold of 0 on `balancing_seats`, divisors `[1]` with a step of 2, and no balancing seats. A is n1's sheet, with red 500 and blue 400.

@@ -1,6 +1,6 @@
 // Declarations, drawings and recounts read what the others write, so of two that overlap, one has
-// to start again. They queue here, before their transactions begin, because a wait for a lock in the
-// database holds a connection, and ends with a snapshot that's out of date.
+// to start again. They queue here, before their transactions begin, because a wait for a lock in
+// the database holds a connection, and ends with a snapshot that's out of date.
 import error
 import type_parts
 import server/db { Tx }
