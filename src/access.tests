@@ -1,6 +1,6 @@
 import server/access_test { Customer }
 import server/scenarios
-import ./helpers { Center, admin, hire, rules_json, test_keys, with_server }
+import ./helpers { Center, admin, balancing, hire, rules_json, test_keys, with_server }
 
 with scenarios
 with Keys, keys.KeyChecks = test_keys()
@@ -34,9 +34,8 @@ fn set_up_team(name: Str) -> Customer {
   red_seats = center.observer.get("/totals").int_at("stations_counted") + 1
   center.set_rules(rules_json(balancing_seats: red_seats + 1))
   _ = center.count(name, red: 5, blue: 5)
-  drawing = `{"order":["red","blue"],"minutes":"From an urn"}`
-  _ = center.commissioner.post("/results/districts/{name}/drawings", drawing)
-  _ = center.commissioner.post("/results/balancing/drawings", drawing)
+  _ = center.draw("/results/districts/{name}", ["red", "blue"])
+  _ = center.draw(balancing, ["red", "blue"])
   _ = center.enter(name, red: 6)
 
   _ = center.add_station(name, "{name}-annex")

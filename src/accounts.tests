@@ -4,8 +4,8 @@ import server/scenarios { anonymous, as_user, checkpoint }
 import server/test_db
 import server/two_worlds
 import ./helpers {
-  admin, after, election_rows, hire, hold_up, north, open_center, open_nation, rules_json, south,
-  test_keys, with_server,
+  admin, after, drawing_json, election_rows, hire, hold_up, north, open_center, open_nation,
+  rules_json, south, test_keys, with_server,
 }
 
 with scenarios
@@ -55,10 +55,10 @@ test "a commissioner whose token is revoked can't finish setting the rules" {
 }
 
 const named: Str = `{"id":"new","name":"New"}`
-const drawing: Str = `{"order":["green","blue"],"minutes":"From an urn"}`
 
 // Each route by which an official saves something: who sends it, the method, the path and the body.
 fn every_write() -> List<(Role, Text, Text, Text)> {
+  drawing = drawing_json(["green", "blue"])
   [
     (:clerk, "POST", "/stations/n2/sheets", `{"ballots_cast":0,"spoiled":0,"votes":{}}`),
     (:supervisor, "POST", "/sheets/1/verify", "\{}"),

@@ -6,8 +6,8 @@ import tasks
 import server/scenarios
 import server/test_db
 import ./helpers {
-  after, after_upgrade, hire, hold_up, nation, north, open_center, open_nation, rules_json, south,
-  test_keys, with_server,
+  act_as, run_sql, after, after_upgrade, hire, hold_up, nation, north, open_center, open_nation,
+  rules_json, south, test_keys, with_server,
 }
 import ./seats/contest { Contender }
 
@@ -17,17 +17,9 @@ with Keys, keys.KeyChecks = test_keys()
 // Why the database refused the statement, or none if it was committed. Any change that it makes to
 // the register is in the name of `by`.
 fn refusal_of(statement: Sql, by: Str? = "cora") -> Text? {
-  with db.Pool = db.new_pool(), db.Db = test_db.of_scene() {
-    db.transaction(tx => {
-      if by is some(account) {
-        tx.execute("select set_config('tally.commissioner', {account}, true)")
-      }
-
-      tx.execute(db.unchecked(statement))
-    }) catch e {
-      if e.cause is :duplicate(name) | :foreign_key(name) | :constraint(name) { return "{name}" }
-      return "{e.reason}"
-    }
+  run_sql(if by is some(account) { [act_as(account), statement] } else { [statement] }) catch e {
+    if e.cause is :duplicate(name) | :foreign_key(name) | :constraint(name) { return "{name}" }
+    return "{e.reason}"
   }
 
   none
@@ -176,8 +168,7 @@ test "a version of the rules and a drawing are final" {
     center = open_center()
     center.set_rules(rules_json())
     _ = center.count("s1", red: 2, blue: 1)
-    drawing = `{"order":["red","blue"],"minutes":"From an urn"}`
-    expect center.commissioner.post("/results/districts/south/drawings", drawing).status() == 201
+    expect center.draw(south, ["red", "blue"]).status() == 201
 
     expect breaks_rule("rule_version_is_final", "update rule_version set set_by = 'sam'")
     expect breaks_rule("rule_version_is_kept", "delete from rule_version")
@@ -370,15 +361,6 @@ test "only a recount that records it sets a declaration aside, and both are fina
   })
 }
 
-// As a copy of the server would, it tries again after a conflict.
-fn save_together(statements: [Sql]) {
-  with db.Pool = db.new_pool(), db.Db = test_db.of_scene() {
-    db.transaction(
-      tx => for statement in statements { _ = tx.execute_and_count(db.unchecked(statement)) }
-    )
-  }
-}
-
 // One of the two waits, before its write or after it, while the other is saved.
 test "however they overlap, a recount sets aside just the earlier declarations that it covers" {
   set_time_limit(120s)
@@ -396,9 +378,9 @@ test "however they overlap, a recount sets aside just the earlier declarations t
     _ = tasks.all(
       () => hold_up(lock, 1s),
       () => after(100ms, () => {
-        save_together(if has_written { [writes[waiting], lock] } else { [lock, writes[waiting]] })
+        run_sql(if has_written { [writes[waiting], lock] } else { [lock, writes[waiting]] })
       }),
-      () => after(300ms, () => save_together([writes[1 - waiting]])),
+      () => after(300ms, () => run_sql([writes[1 - waiting]])),
     )
 
     (declaration, recounts) =

@@ -3,7 +3,7 @@ import sql
 import tasks
 import server/scenarios { anonymous, set_peer }
 import ./helpers {
-  Center, Paper, admin, after, election_rows, hire, hold_up, nation, north, open_center,
+  Center, Paper, admin, after, balancing, election_rows, hire, hold_up, nation, north, open_center,
   open_nation, outcome, rules_json, sheet_a, sheet_b, sheet_c, south, test_keys, with_server,
 }
 
@@ -80,13 +80,9 @@ test "a result can't be declared while it waits for lots, which are drawn as bef
     _ = center.count("s1", red: 100, green: 100)
     expect center.declare(north).status() == 201
 
-    for (path, contest, order) in [
-      (south, south, "green"),
-      (nation, "/results/balancing", "blue"),
-    ] {
+    for (path, contest, first) in [(south, south, "green"), (nation, balancing, "blue")] {
       expect outcome(center.declare(path)) == "409 not_ready"
-      drawing = json.object().put("order", [order, "red"]).put("minutes", "From an urn").finish()
-      expect center.commissioner.post("{contest}/drawings", drawing).status() == 201
+      expect center.draw(contest, [first, "red"]).status() == 201
       expect center.declare(path).status() == 201
     }
   })
@@ -360,7 +356,7 @@ fn Order.send(self, center: Center, district: Str) {
   path = "/results/districts/{district}"
   reply = match self {
     :declare => center.declare(path)
-    :draw => center.commissioner.post("{path}/drawings", `{"order":["red","blue"],"minutes":"Urn"}`)
+    :draw => center.draw(path, ["red", "blue"])
     :recount => center.recount(district, [])
   }
 
@@ -467,8 +463,7 @@ fn Action.send(self, center: Center) {
     }
     :restore(place) => _ = center.restore(place.name)
     :draw(place) => for contest in ["districts/{place.district}", "balancing"] {
-      order = `{"order":["green","red"],"minutes":"From an urn"}`
-      _ = center.commissioner.post("/results/{contest}/drawings", order)
+      _ = center.draw("/results/{contest}", ["green", "red"])
     }
     :guard_all_seats => _ = center.commissioner.put("/rules", rules_json(2000, "all_seats"))
     :declare(place) => _ = center.declare("/results/districts/{place.district}")

@@ -1,21 +1,13 @@
 import keys
 import tasks
 import server/scenarios { kill, start }
-import ./helpers { Center, admin, hire, open_center, rules_json, test_keys, with_server }
+import ./helpers {
+  Center, balancing, drawing_json, south, admin, hire, open_center, rules_json, test_keys,
+  with_server,
+}
 
 with scenarios
 with Keys, keys.KeyChecks = test_keys()
-
-const south: Str = "/results/districts/south"
-const balancing: Str = "/results/balancing"
-
-fn drawing_of(order: List<Text>) -> Text {
-  json.object().put("order", order).put("minutes", "From an urn, before both agents").finish()
-}
-
-fn draw(center: Center, contest: Str, order: List<Text>) -> scenarios.Reply {
-  center.commissioner.post("{contest}/drawings", drawing_of(order))
-}
 
 // Red has south's first seat, and ties with blue for the second.
 fn with_south_tied() -> Center {
@@ -35,7 +27,7 @@ test "a deciding tie holds up its seat, and balancing, until lots are recorded" 
       expect center.observer.get(path).text_at("status") == "waiting_for_lots"
     }
 
-    expect draw(center, south, ["red", "blue"]).status() == 201
+    expect center.draw(south, ["red", "blue"]).status() == 201
     kill()
     start([])
     expect center.seats() == ["red 2+0", "blue 0+1", "green 0+0"]
@@ -51,7 +43,7 @@ test "only a commissioner records lots, among just the tied parties, and only on
   with_server(() => {
     center = with_south_tied()
     for other in [center.observer, center.clerk, center.supervisor, admin()] {
-      expect other.post("{south}/drawings", drawing_of(["red", "blue"])).status() == 403
+      expect other.post("{south}/drawings", drawing_json(["red", "blue"])).status() == 403
     }
 
     wrong: List<List<Text>> = [
@@ -62,25 +54,25 @@ test "only a commissioner records lots, among just the tied parties, and only on
       ["red", "blue", "green"],
     ]
     for order in wrong {
-      expect draw(center, south, order).text_at("code") == "wrong_parties"
+      expect center.draw(south, order).text_at("code") == "wrong_parties"
     }
 
-    expect draw(center, "/results/districts/north", ["red", "blue"]).text_at("code") == "no_tie"
-    expect draw(center, balancing, ["red", "blue"]).text_at("code") == "district_tied"
+    expect center.draw("/results/districts/north", ["red", "blue"]).text_at("code") == "no_tie"
+    expect center.draw(balancing, ["red", "blue"]).text_at("code") == "district_tied"
 
-    expect draw(center, south, ["blue", "red"]).status() == 201
-    expect draw(center, south, ["red", "blue"]).text_at("code") == "no_tie"
+    expect center.draw(south, ["blue", "red"]).status() == 201
+    expect center.draw(south, ["red", "blue"]).text_at("code") == "no_tie"
 
     // Writing the same divisors another way doesn't earn a second drawing.
     center.set_rules(rules_json(first: [10], step: 10))
-    expect draw(center, south, ["red", "blue"]).text_at("code") == "no_tie"
+    expect center.draw(south, ["red", "blue"]).text_at("code") == "no_tie"
   })
 }
 
 test "a drawing holds only for its own district and votes" {
   with_server(() => {
     center = with_south_tied()
-    id = draw(center, south, ["blue", "red"]).int_at("id")
+    id = center.draw(south, ["blue", "red"]).int_at("id")
 
     _ = (center.add_district("west", 2), center.add_station("west", "w1"))
     _ = center.count("w1", red: 200, blue: 100)
@@ -100,13 +92,13 @@ test "a drawing lapses while new rules change who is tied, and then applies agai
     center = open_center()
     center.set_rules(rules_json())
     _ = (center.count("s1", red: 200, blue: 100, green: 100), center.count("n1", blue: 100))
-    among_three = draw(center, south, ["blue", "green", "red"]).int_at("id")
+    among_three = center.draw(south, ["blue", "green", "red"]).int_at("id")
 
     // Green has a fifth of the nation's vote.
     center.set_rules(rules_json(2001, "all_seats"))
     expect center.observer.get(south).json_at("allocation.tie")
       == `{"seats":1,"parties":["blue","red"]}`
-    expect draw(center, south, ["red", "blue"]).status() == 201
+    expect center.draw(south, ["red", "blue"]).status() == 201
     expect center.observer.get(south).text_at("allocation.last_seat.party") == "red"
 
     center.set_rules(rules_json())
@@ -120,7 +112,7 @@ test "a drawing still holds when new rules change only how many seats its tie is
     center = open_center()
     center.set_rules(rules_json(balancing_seats: 1))
     _ = center.count("s1", red: 300, blue: 100, green: 100)
-    expect draw(center, balancing, ["green", "blue", "red"]).status() == 201
+    expect center.draw(balancing, ["green", "blue", "red"]).status() == 201
 
     center.set_rules(rules_json(balancing_seats: 2))
     expect center.seats() == ["red 2+0", "blue 0+1", "green 0+1"]
@@ -133,7 +125,7 @@ test "a balancing seat can be tied too" {
     center.set_rules(rules_json(balancing_seats: 1))
     _ = center.count("s1", red: 250, blue: 100, green: 100)
     expect center.observer.get("/results").text_at("status") == "waiting_for_lots"
-    expect draw(center, balancing, ["green", "blue"]).status() == 201
+    expect center.draw(balancing, ["green", "blue"]).status() == 201
     expect center.seats() == ["red 2+0", "green 0+1", "blue 0+0"]
   })
 }
@@ -148,14 +140,14 @@ test "a district's drawing doesn't settle the same tie in balancing, nor the oth
     center = open_center()
     _ = center.count("s1", red: 250, blue: 100, green: 100)
     center.set_rules(rules_json(step: drawn_step, balancing_seats: 1))
-    first = draw(center, drawn, ["green", "blue"])
+    first = center.draw(drawn, ["green", "blue"])
     expect center.observer.get(drawn).text_at("allocation.last_seat.party") == "green"
 
     center.set_rules(rules_json(step: other_step, balancing_seats: 1))
     expect center.observer.get(other).json_at("allocation.tie")
       == `{"seats":1,"parties":["blue","green"]}`
 
-    second = draw(center, other, ["blue", "green"])
+    second = center.draw(other, ["blue", "green"])
     expect second.json_at("drawn.0") == first.json_at("drawn.1")
     expect second.json_at("drawn.1") == first.json_at("drawn.0")
     expect center.observer.get(other).text_at("allocation.last_seat.party") == "blue"
@@ -168,7 +160,7 @@ test "of two drawings that are recorded at once, one stands" {
     orders: List<List<Text>> = [["red", "blue"], ["blue", "red"]]
     commissioners = [center.commissioner, hire("carl", :commissioner)]
     statuses = simulate(only: [], () => tasks.map_index(2, i => {
-      commissioners[i].post("{south}/drawings", drawing_of(orders[i])).status()
+      commissioners[i].post("{south}/drawings", drawing_json(orders[i])).status()
     }))
 
     expect statuses.sorted() == [201, 409]

@@ -29,17 +29,29 @@ pub fn after_upgrade(migrated: Size, inserts: [Sql], scene: fn()) {
   })
 }
 
-// Keeps a lock in the scene's database for this long, so that the server's statements have to wait.
-pub fn hold_up(lock: Sql, span: Duration) {
+// Sends these to the scene's database in one transaction. As a copy of the server would, it tries
+// again after a conflict. With `held_for`, it tries once, and keeps its locks for that long.
+pub fn run_sql(statements: [Sql], held_for: Duration? = none) {
   var patient = test_db.of_scene()
   patient.idle_transaction_timeout = none
   with db.Pool = db.new_pool(), db.Db = patient {
+    span = held_for else return db.transaction(tx => send_each(edit tx, statements))
     db.transaction_no_retry(tx => {
-      _ = tx.execute_and_count(db.unchecked(lock))
+      send_each(edit tx, statements)
       _ = tasks.sleep(span)
     })
   }
 }
+
+fn send_each(edit tx: db.Tx, statements: [Sql]) {
+  for statement in statements { _ = tx.execute_and_count(db.unchecked(statement)) }
+}
+
+// Keeps a lock for this long, so that the server's statements have to wait.
+pub fn hold_up(lock: Sql, span: Duration) { run_sql([lock], held_for: span) }
+
+// The transaction's later changes to the register are recorded in this account's name.
+pub fn act_as(account: Str) -> Sql { "select set_config('tally.commissioner', {account}, true)" }
 
 // Every table but the accounts, the turn and the library's own, at one moment. It doesn't use
 // `test_db.read_rows`, after which the scene's database refuses new connections.
@@ -82,9 +94,8 @@ pub data Center {
   observer: TestClient,
 }
 
-// The parties are red, blue and green. North has three seats, and the stations n1 and n2. South has
-// two seats, and the station s1.
-pub fn open_center() -> Center {
+// The parties are red, blue and green. Each district is given by its id, seats and stations.
+pub fn open_with(districts: List<(Text, Int, List<Text>)>) -> Center {
   center = Center {
     commissioner: hire("cora", :commissioner),
     supervisor: hire("sam", :supervisor),
@@ -93,14 +104,30 @@ pub fn open_center() -> Center {
   }
 
   for id in ["red", "blue", "green"] { expect center.add_party(id).status() == 201 }
-  for (id, seats) in [("north", 3), ("south", 2)] {
-    expect center.add_district(id, seats).status() == 201
+  for (district, seats, stations) in districts {
+    expect center.add_district(district, seats).status() == 201
+    for id in stations { expect center.add_station(district, id).status() == 201 }
   }
 
-  for (district, id) in [("north", "n1"), ("north", "n2"), ("south", "s1")] {
-    expect center.add_station(district, id).status() == 201
-  }
+  center
+}
 
+// This leaves the rules unset.
+pub fn open_center() -> Center {
+  open_with([("north", 3, ["n1", "n2"]), ("south", 2, ["s1"])])
+}
+
+// North is the only district. The divisors are Sainte-Laguë's, and there are no balancing seats.
+pub fn open_north(stations: List<Text> = ["n1", "n2"], seats: Int = 2) -> Center {
+  center = open_with([("north", seats, stations)])
+  center.set_rules(rules_json(step: 2, balancing_seats: 0))
+  center
+}
+
+// The divisors are Sainte-Laguë's, and there's one balancing seat.
+pub fn open_nation(threshold: Int = 0, applies_to: Str = "balancing_seats") -> Center {
+  center = open_with([("north", 2, ["n1", "n2"]), ("south", 1, ["s1"])])
+  center.set_rules(rules_json(threshold, applies_to, step: 2, balancing_seats: 1))
   center
 }
 
@@ -182,18 +209,6 @@ pub fn Center.seats(self) -> List<Text> {
   })
 }
 
-// A center with just north, which has two Sainte-Laguë seats. There are no balancing seats.
-pub fn open_north() -> Center {
-  center = open_center()
-  for path in ["/stations/s1", "/districts/south"] {
-    expect center.commissioner.delete(path).status() == 204
-  }
-
-  expect center.correct_north(seats: 2).status() == 200
-  center.set_rules(rules_json(step: 2, balancing_seats: 0))
-  center
-}
-
 pub fn Center.correct_north(self, seats: Int) -> Reply {
   body = json.object().put("name", "North").put("seats", seats).finish()
   @commissioner.put("/districts/north", body)
@@ -219,7 +234,7 @@ pub fn Center.changes(self) -> List<Text> {
 pub fn Center.reinstate_many_elsewhere(self) {
   expect @add_district("west", 1).status() == 201
   statements: List<Sql> = [
-    "select set_config('tally.commissioner', 'cora', true)",
+    act_as("cora"),
     "insert into station select 'w' || n, '', 'west' from generate_series(1, 1000) n",
     """
       insert into sheet (station, ballots_cast, spoiled, valid_votes, entered_by)
@@ -233,25 +248,15 @@ pub fn Center.reinstate_many_elsewhere(self) {
     "analyze",
   ]
 
-  with db.Pool = db.new_pool(), db.Db = test_db.of_scene() {
-    db.transaction(tx => for statement in statements { tx.execute(db.unchecked(statement)) })
-  }
+  run_sql(statements)
 }
 
-// ## Declarations
+// ## Results, drawings and declarations
 
 pub const nation: Str = "/results"
 pub const north: Str = "/results/districts/north"
 pub const south: Str = "/results/districts/south"
-
-// North has two Sainte-Laguë seats, south has one, and there's one balancing seat.
-pub fn open_nation(threshold: Int = 0, applies_to: Str = "balancing_seats") -> Center {
-  center = open_center()
-  expect center.correct_north(seats: 2).status() == 200
-  expect center.commissioner.put("/districts/south", `{"name":"South","seats":1}`).status() == 200
-  center.set_rules(rules_json(threshold, applies_to, step: 2, balancing_seats: 1))
-  center
-}
+pub const balancing: Str = "/results/balancing"
 
 // A sheet that adds up, has no spoiled papers, and names only the parties that have votes.
 pub data Paper { station: Text, red: Int = 0, blue: Int = 0, green: Int = 0 }
@@ -273,6 +278,14 @@ pub fn Center.count_paper(self, paper: Paper) -> Int {
   sheet = @send_paper(paper).int_at("id")
   expect @verify(sheet).status() == 200
   sheet
+}
+
+pub fn Center.draw(self, contest: Str, order: [Text]) -> Reply {
+  @commissioner.post("{contest}/drawings", drawing_json(order))
+}
+
+pub fn drawing_json(order: [Text]) -> Text {
+  json.object().put("order", order).put("minutes", "From an urn").finish()
 }
 
 pub fn Center.declare(self, path: Str, minutes: Str = "Read out") -> Reply {

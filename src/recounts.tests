@@ -265,17 +265,10 @@ test "a sheet that was on its way before a recount was saved isn't that recount"
 
 // ## Annulling a station that awaits one
 
-// N1 is the only station, and A is counted there.
-fn open_n1() -> (Center, Int) {
-  center = open_north()
-  expect center.commissioner.delete("/stations/n2").status() == 204
-  a = center.count_paper(sheet_a)
-  (center, a)
-}
-
 test "annulling a station only suspends its wait, so the disputed sheet can't be declared" {
   with_server(() => {
-    (center, a) = open_n1()
+    center = open_north(["n1"])
+    a = center.count_paper(sheet_a)
     (_, recount, _) = (center.declare(north), center.recount("north", ["n1"]), center.reject(a))
     expect not center.annul("n1").contains("recount_id") and recounting(center) == 0
     expect center.observer.get(north).text_at("status") == "seats_unfilled"
@@ -297,7 +290,8 @@ test "annulling a station only suspends its wait, so the disputed sheet can't be
 
 test "a station that was recounted awaits nothing once it's restored" {
   with_server(() => {
-    (center, a) = open_n1()
+    center = open_north(["n1"])
+    a = center.count_paper(sheet_a)
     _ = center.recount("north", ["n1"])
     c = center.count_paper(Paper { station: "n1", red: 750, blue: 150 })
     (_, _, restored) = (center.reject(c), center.annul("n1"), center.restore("n1"))
@@ -311,7 +305,8 @@ test "a station that was recounted awaits nothing once it's restored" {
 
 test "each time that it's restored, a station awaits the latest recount that named it" {
   with_server(() => {
-    (center, a) = open_n1()
+    center = open_north(["n1"])
+    a = center.count_paper(sheet_a)
     _ = center.recount("north", ["n1"])
     (second, _) = (center.recount("north", ["n1"]).int_at("id"), center.reject(a))
     for _ in 0..2 {
@@ -432,8 +427,7 @@ test "a drawing still holds if a recount finds the same numbers" {
     _ = center.count_paper(tied)
     expect outcome(center.declare(south)) == "409 not_ready"
 
-    order = `{"order":["green","red"],"minutes":"From an urn"}`
-    drawing = center.commissioner.post("{south}/drawings", order)
+    drawing = center.draw(south, ["green", "red"])
     expect center.declare(south).status() == 201
 
     _ = center.recount("south", ["s1"])

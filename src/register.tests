@@ -126,8 +126,7 @@ test "a correction that races a district's first verification is either made or 
 test "a correction is refused if a sheet is verified or reinstated while it waits" {
   is_reinstated = each(false, true)
   with_server(() => {
-    center = open_north()
-    _ = center.commissioner.delete("/stations/n2")
+    center = open_north(["n1"])
     a = center.send_paper(sheet_a).int_at("id")
     if is_reinstated { _ = (center.verify(a), center.reject(a)) }
     (_, corrected, seen) = tasks.all(
@@ -226,7 +225,7 @@ test "from the first sheet on, observers see who changed the register, and how" 
       == ["cora: correct district north", "cora: add party gold", "cora: delete party gold"]
 
     record = center.observer.get("/register/changes")
-    expect record.json_at("items.0.before") == `{"id":"north","name":"North","seats":2}`
+    expect record.json_at("items.0.before") == `{"id":"north","name":"north","seats":2}`
     expect record.json_at("items.0.after") == `{"id":"north","name":"North","seats":1}`
     expect record.json_at("items.1.after") == `{"id":"gold","name":"gold"}`
     expect record.json_at("items.2.before") == `{"id":"gold","name":"gold"}`

@@ -68,8 +68,7 @@ test "a result is provisional until every station that could change it is counte
 
 test "a result is provisional while a correction that could change it is pending" {
   with_server(() => {
-    center = open_north()
-    expect center.commissioner.delete("/stations/n2").status() == 204
+    center = open_north(["n1"])
     _ = (center.add_district("south", 1), center.add_station("south", "s1"))
     _ = center.verify(center.enter_close_race())
     all_green = `{"ballots_cast":100,"spoiled":0,"votes":{"green":100}}`
