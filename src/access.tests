@@ -1,6 +1,6 @@
 import server/access_test { Customer }
 import server/scenarios
-import ./helpers { Center, admin, balancing, hire, rules_json, test_keys, with_server }
+import ./helpers { Center, Paper, admin, balancing, hire, rules_json, test_keys, with_server }
 
 with scenarios
 with Keys, keys.KeyChecks = test_keys()
@@ -33,16 +33,16 @@ fn set_up_team(name: Str) -> Customer {
   // seat.
   red_seats = center.observer.get("/totals").int_at("stations_counted") + 1
   center.set_rules(rules_json(balancing_seats: red_seats + 1))
-  _ = center.count(name, red: 5, blue: 5)
+  _ = center.count(Paper(name, red: 5, blue: 5))
   _ = center.draw("/results/districts/{name}", ["red", "blue"])
   _ = center.draw(balancing, ["red", "blue"])
-  _ = center.enter(name, red: 6)
+  _ = center.enter(Paper(name, red: 6))
 
   _ = center.add_station(name, "{name}-annex")
   _ = (center.annul("{name}-annex"), center.restore("{name}-annex"))
 
   _ = center.add_station(name, "{name}-hall")
-  doubted = center.enter("{name}-hall")
+  doubted = center.enter(Paper("{name}-hall"))
   _ = (center.reject(doubted), center.reinstate(doubted), center.reject(doubted))
 
   Center { commissioner, supervisor, clerk, observer } = center

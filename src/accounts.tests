@@ -4,7 +4,7 @@ import server/scenarios { anonymous, as_user, checkpoint }
 import server/test_db
 import server/two_worlds
 import ./helpers {
-  admin, after, drawing_json, election_rows, hire, hold_up, north, open_center, open_nation,
+  Paper, admin, after, drawing_json, election_rows, hire, hold_up, north, open_center, open_nation,
   rules_json, south, test_keys, with_server,
 }
 
@@ -60,7 +60,7 @@ const named: Str = `{"id":"new","name":"New"}`
 fn every_write() -> List<(Role, Text, Text, Text)> {
   drawing = drawing_json(["green", "blue"])
   [
-    (:clerk, "POST", "/stations/n2/sheets", `{"ballots_cast":0,"spoiled":0,"votes":{}}`),
+    (:clerk, "POST", "/stations/n2/sheets", Paper("n2").body()),
     (:supervisor, "POST", "/sheets/1/verify", "\{}"),
     (:supervisor, "POST", "/sheets/1/reject", `{"reason":"Misread"}`),
     (:supervisor, "POST", "/sheets/1/reinstate", `{"reason":"Wrong id"}`),
@@ -89,7 +89,10 @@ fn prepare_for(path: Str) {
   center = open_center()
   if path == "/stations/n2" { return }  // A station can only be deleted before the count.
 
-  _ = (center.enter("n1", red: 1), center.count("s1", red: 250, blue: 100, green: 100))
+  _ = (
+    center.enter(Paper("n1", red: 1)),
+    center.count(Paper("s1", red: 250, blue: 100, green: 100)),
+  )
   _ = (center.add_party("gold"), center.add_district("west", 1))
   _ = (center.add_station("north", "n3"), center.annul("n3"))
   if path.ends_with("reinstate") { _ = center.reject(1) }
@@ -168,7 +171,7 @@ test "once a token is handed out, nothing that the admin is sent depends on it" 
   two_worlds.run(with_server, worlds => {
     center = open_center()
     center.set_rules(rules_json())
-    _ = center.count("n1", red: 1)
+    _ = center.count(Paper("n1", red: 1))
     _ = worlds.secretly(
       owner: center.supervisor,
       outsiders: [admin()],

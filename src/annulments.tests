@@ -2,12 +2,13 @@ import keys
 import sql
 import tasks
 import server/scenarios
-import ./helpers { admin, after, hire, hold_up, open_north, outcome, test_keys, with_server }
+import ./helpers {
+  Paper, admin, after, hire, hold_up, open_north, outcome, sheet_a, test_keys, with_server,
+}
 
 with scenarios
 with Keys, keys.KeyChecks = test_keys()
 
-const blank_sheet: Str = `{"ballots_cast":0,"spoiled":0,"votes":{}}`
 const flooded: Str = `{"reason":"Flooded"}`
 
 test "a commissioner annuls a station during the count, if no sheet is pending or verified there" {
@@ -15,8 +16,8 @@ test "a commissioner annuls a station during the count, if no sheet is pending o
     center = open_north()
     expect outcome(center.annul("n2")) == "409 count_not_begun"
 
-    _ = center.verify(center.enter_close_race())
-    mistaken = center.enter("n2", green: 1)
+    _ = center.count(sheet_a)
+    mistaken = center.enter(Paper("n2", green: 1))
     for station in ["n1", "n2"] { expect outcome(center.annul(station)) == "409 has_sheet" }
 
     _ = center.reject(mistaken)
@@ -32,7 +33,7 @@ test "a commissioner annuls a station during the count, if no sheet is pending o
     expect center.observer.get("/districts/north/stations").json_at("items.1") == annulled.body
     expect not center.observer.get("/stations/n1").contains("annulled")
 
-    expect outcome(center.clerk.post("/stations/n2/sheets", blank_sheet)) == "409 station_annulled"
+    expect outcome(center.send(Paper("n2"))) == "409 station_annulled"
     expect outcome(center.annul("n2")) == "409 station_annulled"
     expect outcome(center.commissioner.delete("/stations/n2")) == "409 count_begun"
     expect center.changes() == ["cora: annul station n2"]
@@ -44,7 +45,7 @@ test "a station can be restored and annulled again, and the record has each reas
     center = open_north()
     expect outcome(center.restore("n2")) == "409 not_annulled"
 
-    _ = center.enter_close_race()
+    _ = center.enter(sheet_a)
     annulled = center.annul("n2", "Registered twice")
     restored = center.restore("n2", "Box found")
     expect restored.status() == 200
@@ -58,7 +59,7 @@ test "a station can be restored and annulled again, and the record has each reas
     expect changes.text_at("items.0.reason") == "Registered twice"
     expect changes.text_at("items.1.reason") == "Box found"
 
-    _ = center.reject(center.count("n2", green: 450))
+    _ = center.reject(center.count(Paper("n2", green: 450)))
     again = hire("carl", :commissioner).post("/stations/n2/annul", flooded)
     expect again.text_at("annulled.by") == "carl" and again.text_at("annulled.reason") == "Flooded"
   })
@@ -68,7 +69,7 @@ test "a sheet can't be reinstated while its station is annulled" {
   status = each("pending", "verified")
   with_server(() => {
     center = open_north()
-    sheet = center.enter_close_race()
+    sheet = center.enter(sheet_a)
     if status == "verified" { _ = center.verify(sheet) }
     (rejected, _) = (center.reject(sheet), center.annul("n1"))
     expect outcome(center.reinstate(sheet)) == "409 station_annulled"
@@ -82,7 +83,7 @@ test "a sheet can't be reinstated while its station is annulled" {
 test "no result waits for a station while it's annulled" {
   with_server(() => {
     center = open_north()
-    _ = (center.verify(center.enter_close_race()), center.reject(center.enter("n2", green: 1)))
+    _ = (center.count(sheet_a), center.reject(center.enter(Paper("n2", green: 1))))
     _ = center.annul("n2")
     without = center.observer.get("/results")
     expect without.text_at("status") == "complete"
@@ -93,8 +94,7 @@ test "no result waits for a station while it's annulled" {
     expect waiting.text_at("status") == "provisional"
     expect waiting.int_at("totals.stations_annulled") == 0
 
-    found = `{"ballots_cast":450,"spoiled":0,"votes":{"green":450}}`
-    _ = center.verify(center.clerk.post("/stations/n2/sheets", found).int_at("id"))
+    _ = center.count(Paper("n2", green: 450))
     whole = center.observer.get("/results")
     expect whole.text_at("status") == "complete"
     expect whole.json_at("districts.0.winners") == `["red","green"]`
@@ -104,7 +104,7 @@ test "no result waits for a station while it's annulled" {
 test "a district whose stations are all annulled has reported, with no votes" {
   with_server(() => {
     center = open_north()
-    _ = center.reject(center.enter_close_race())
+    _ = center.reject(center.enter(sheet_a))
     expect outcome(center.commissioner.delete("/stations/n2")) == "409 count_begun"
     for station in ["n1", "n2"] { expect center.annul(station).status() == 200 }
 
@@ -126,7 +126,7 @@ test "annulling or restoring needs a station, and a reason like a rejection's" {
     center = open_north()
     expect center.annul("nowhere").status() == 404 and center.restore("nowhere").status() == 404
 
-    _ = center.enter_close_race()
+    _ = center.enter(sheet_a)
     expect center.annul("nowhere").status() == 404 and center.restore("nowhere").status() == 404
     longest = "é".repeat(2000)
     for reason in ["", " ", "{longest}!"] {
@@ -142,7 +142,7 @@ test "annulling or restoring needs a station, and a reason like a rejection's" {
 test "a late retry of an annulment doesn't undo a restoration" {
   with_server(() => {
     center = open_north()
-    _ = center.enter_close_race()
+    _ = center.enter(sheet_a)
     retrying = center.commissioner.with_header("idempotency-key", "k")
     first = retrying.post("/stations/n2/annul", flooded)
     _ = center.restore("n2")
@@ -159,10 +159,10 @@ test "of a sheet and an annulment that race, one is saved and the other is refus
 
   with_server(() => {
     center = open_north()
-    _ = center.enter_close_race()
+    _ = center.enter(sheet_a)
     (_, entered, annulled) = tasks.all(
       () => hold_up("lock table {tables} in share mode", 1s),
-      () => after(clerk_waits, () => center.clerk.post("/stations/n2/sheets", blank_sheet)),
+      () => after(clerk_waits, () => center.send(Paper("n2"))),
       () => after(commissioner_waits, () => center.annul("n2")),
     )
 
@@ -176,7 +176,7 @@ test "of a sheet and an annulment that race, one is saved and the other is refus
 test "of two commissioners who annul or restore a station at once, one is refused" {
   with_server(() => {
     center = open_north()
-    _ = center.enter_close_race()
+    _ = center.enter(sheet_a)
     commissioners = [center.commissioner, hire("carl", :commissioner)]
     for (action, refusal) in [("annul", "409 station_annulled"), ("restore", "409 not_annulled")] {
       outcomes = simulate(only: [], () => tasks.map_index(2, i => {

@@ -6,8 +6,8 @@ import tasks
 import server/scenarios
 import server/test_db
 import ./helpers {
-  act_as, run_sql, after, after_upgrade, hire, hold_up, nation, north, open_center, open_nation,
-  rules_json, south, test_keys, with_server,
+  Paper, act_as, after, after_upgrade, hire, hold_up, nation, north, open_center, open_nation,
+  rules_json, run_sql, south, test_keys, with_server,
 }
 import ./seats/contest { Contender }
 
@@ -32,16 +32,9 @@ fn breaks_rule(rule: Str, statement: Sql, by: Str = "cora") -> Bool {
 test "a sheet can't be counted wrongly, or rewritten" {
   with_server(() => {
     center = open_center()
-    balanced = `{"ballots_cast":3,"spoiled":0,"votes":{"red":2,"blue":1}}`
-    expect center.verify(center.clerk.post("/stations/n1/sheets", balanced).int_at("id")).status()
-      == 200
-    for (station, sheet) in [
-      ("n1", balanced),
-      ("n2", balanced),
-      ("s1", `{"ballots_cast":3,"spoiled":0,"votes":{}}`),
-    ] {
-      expect center.clerk.post("/stations/{station}/sheets", sheet).status() == 201
-    }
+    _ = center.count(Paper("n1", red: 2, blue: 1))
+    for station in ["n1", "n2"] { _ = center.enter(Paper(station, red: 2, blue: 1)) }
+    _ = center.enter(Paper("s1", discrepancy: -3))
 
     expect breaks_rule("one_verified_sheet", verify_by_hand("n1", "sam"))
     expect breaks_rule("verified_by_another", verify_by_hand("n2", "kim"))
@@ -93,7 +86,7 @@ fn retire_by_hand(status: Str, change: Sql) -> Sql {
 test "a sheet that's superseded or rejected keeps its numbers, and who verified it and when" {
   with_server(() => {
     center = open_center()
-    _ = (center.count("n1", red: 1), hire("sue", :supervisor), hire("lee", :clerk))
+    _ = (center.count(Paper("n1", red: 1)), hire("sue", :supervisor), hire("lee", :clerk))
     rewrites: List<(Str, Sql)> = [
       ("sheet_keeps_who_and_when", "verified_by = 'sue'"),
       ("sheet_keeps_who_and_when", "verified_by = null"),
@@ -116,7 +109,7 @@ test "a sheet that's superseded or rejected keeps its numbers, and who verified 
 
 test "a sheet gets a verifier and a time just when it's verified" {
   with_server(() => {
-    _ = open_center().enter("n1", red: 1)
+    _ = open_center().enter(Paper("n1", red: 1))
     expect breaks_rule(
       "sheet_keeps_who_and_when",
       "update sheet set status = 'verified', verified_by = 'sam'",
@@ -140,8 +133,8 @@ fn reinstate_by_hand(sheet: Int, by: Str = "sam") -> Sql {
 test "a rejection leaves a sheet only for its history, which is final" {
   with_server(() => {
     center = open_center()
-    (superseded, sheet) = (center.count("n1", red: 1), center.count("n1", red: 2))
-    for other in [superseded, sheet, center.enter("n2"), 999] {
+    (superseded, sheet) = (center.count(Paper("n1", red: 1)), center.count(Paper("n1", red: 2)))
+    for other in [superseded, sheet, center.enter(Paper("n2")), 999] {
       expect breaks_rule("reinstatement_undoes_a_rejection", reinstate_by_hand(other))
     }
 
@@ -167,7 +160,7 @@ test "a version of the rules and a drawing are final" {
   with_server(() => {
     center = open_center()
     center.set_rules(rules_json())
-    _ = center.count("s1", red: 2, blue: 1)
+    _ = center.count(Paper("s1", red: 2, blue: 1))
     expect center.draw(south, ["red", "blue"]).status() == 201
 
     expect breaks_rule("rule_version_is_final", "update rule_version set set_by = 'sam'")
@@ -233,7 +226,7 @@ fn replace_district(id: Str) -> Sql {
 test "a district's seats can't change while a sheet counts there" {
   with_server(() => {
     center = open_center()
-    (counted, _) = (center.count("n2", red: 1), center.enter("s1", red: 1))
+    (counted, _) = (center.count(Paper("n2", red: 1)), center.enter(Paper("s1", red: 1)))
     add_seat: Sql = "update district set seats = seats + 1 where id = 'north'"
     expect breaks_rule("counted_district_is_final", add_seat)
     expect breaks_rule("counted_district_is_final", replace_district("north"))
@@ -247,7 +240,7 @@ test "a district's seats can't change while a sheet counts there" {
 test "a station that has a sheet stays in its district" {
   with_server(() => {
     center = open_center()
-    _ = center.count("n1", red: 1)
+    _ = center.count(Paper("n1", red: 1))
     expect breaks_rule(
       "reported_station_is_final",
       "update station set district = 'south' where id = 'n1'",
@@ -270,7 +263,7 @@ test "during the count, the register only changes on the record, which is final"
     rename: Sql = "update station set name = 'School' where district = 'north'"
     expect refusal_of(rename, by: none) is none
 
-    _ = center.enter("s1", red: 1)
+    _ = center.enter(Paper("s1", red: 1))
     expect refusal_of(rename, by: none) is not none
     for other in ["admin", "otto", "sam", "kim"] {
       expect breaks_rule("changed_by_a_commissioner", rename, by: other)
@@ -300,7 +293,11 @@ test "a station is annulled during the count, for a reason, and with no sheet th
     center = open_center()
     expect breaks_rule("recorded_during_the_count", annul_by_hand("s1"))
 
-    _ = (center.enter("n1", red: 1), center.count("n2", red: 1), center.reject(center.enter("s1")))
+    _ = (
+      center.enter(Paper("n1", red: 1)),
+      center.count(Paper("n2", red: 1)),
+      center.reject(center.enter(Paper("s1"))),
+    )
     expect breaks_rule("annulled_station_has_no_sheet", annul_by_hand("n1"))
     expect breaks_rule("annulled_station_has_no_sheet", annul_by_hand("n2"))
     expect breaks_rule("ruling_has_a_reason", annul_by_hand("s1", none))
@@ -398,7 +395,7 @@ test "a declared district is closed even to writes that no route sends" {
     center = open_nation()
     center.count_and_declare([])
     _ = (center.add_station("north", "n3"), center.annul("n3"), center.add_station("south", "s2"))
-    correction = center.reject(center.enter("n2", red: 1)).int_at("id")
+    correction = center.reject(center.enter(Paper("n2", red: 1))).int_at("id")
     expect center.declare(north).status() == 201
     writes: List<Sql> = [
       reinstate_by_hand(correction),
@@ -438,7 +435,7 @@ fn Job.done_by(self, account: Str) -> Sql {
 test "no job is recorded in the name of another role" {
   with_server(() => {
     center = open_center()
-    _ = (center.enter("n1", red: 1), center.count("n2", red: 1), hire("lee", :clerk))
+    _ = (center.enter(Paper("n1", red: 1)), center.count(Paper("n2", red: 1)), hire("lee", :clerk))
     expect breaks_rule("rejected_by_someone", "update sheet set status = 'rejected'")
     for (rule, official, job) in [
       ("entered_by_a_clerk", "lee", Job.enter),
@@ -479,7 +476,7 @@ test "a count that began under the first release goes on under these rules" {
     center = open_center()
     expect center.observer.get("/totals").int_at("ballots_cast") == 9
     expect center.changes().first() == "cora: add party red"
-    _ = center.count("w1", red: 4)
+    _ = center.count(Paper("w1", red: 4, spoiled: 1))
     expect center.observer.get("/totals").int_at("ballots_cast") == 5
   })
 }

@@ -3,8 +3,9 @@ import sql
 import tasks
 import server/scenarios { anonymous, set_peer }
 import ./helpers {
-  Center, Paper, admin, after, balancing, election_rows, hire, hold_up, nation, north, open_center,
-  open_nation, outcome, rules_json, sheet_a, sheet_b, sheet_c, south, test_keys, with_server,
+  Center, Paper, Place, admin, after, balancing, election_rows, hire, hold_up, nation, north,
+  open_center, open_nation, outcome, rules_json, sheet_a, sheet_b, sheet_c, south, test_keys,
+  with_server,
 }
 
 with scenarios
@@ -15,14 +16,14 @@ const read_out: Str = `{"minutes":"Read out"}`
 test "a commissioner declares a district once it's counted, and only once" {
   with_server(() => {
     center = open_nation()
-    _ = center.count_paper(sheet_a)
-    (b, a) = (center.count_paper(sheet_b), center.count_paper(sheet_a))
+    _ = center.count(sheet_a)
+    (b, a) = (center.count(sheet_b), center.count(sheet_a))
     for path in [south, nation] { expect outcome(center.declare(path)) == "409 not_ready" }
     for other in [center.observer, center.clerk, center.supervisor, admin()] {
       expect other.post("{north}/declarations", read_out).status() == 403
     }
 
-    _ = center.count_paper(sheet_c)
+    _ = center.count(sheet_c)
     declared = center.declare(north)
     expect declared.status() == 201 and declared.text_at("district") == "north"
     expect declared.text_at("by") == "cora" and declared.text_at("minutes") == "Read out"
@@ -76,8 +77,11 @@ test "the nation is declared after every district" {
 test "a result can't be declared while it waits for lots, which are drawn as before" {
   with_server(() => {
     center = open_nation(0, "all_seats")
-    _ = (center.count("n1", red: 50, blue: 50), center.count("n2", red: 50, blue: 150))
-    _ = center.count("s1", red: 100, green: 100)
+    _ = (
+      center.count(Paper("n1", red: 50, blue: 50)),
+      center.count(Paper("n2", red: 50, blue: 150)),
+    )
+    _ = center.count(Paper("s1", red: 100, green: 100))
     expect center.declare(north).status() == 201
 
     for (path, contest, first) in [(south, south, "green"), (nation, balancing, "blue")] {
@@ -94,7 +98,7 @@ test "a declaration needs rules, a district, and minutes like a drawing's" {
     for path in [south, nation] { expect outcome(center.declare(path)) == "409 no_rules" }
 
     center.set_rules(rules_json())
-    _ = center.count_paper(sheet_c)
+    _ = center.count(sheet_c)
     expect center.declare("/results/districts/west").status() == 404
     longest = "é".repeat(2000)
     for minutes in ["", " ", "{longest}!"] { expect center.declare(south, minutes).status() == 400 }
@@ -145,11 +149,11 @@ test "of two commissioners who declare at once, one is refused just if it's the 
 test "a declared district is closed, and the others go on counting" {
   with_server(() => {
     center = open_nation()
-    (a, _) = (center.count_paper(sheet_a), center.count_paper(sheet_b))
+    (a, _) = (center.count(sheet_a), center.count(sheet_b))
     declared = center.declare(north)
     rows = election_rows()
     for reply in [
-      center.send_paper(sheet_a),
+      center.send(sheet_a),
       center.reject(a),
       center.add_station("north", "n3"),
       center.commissioner.put("/rules", center.observer.get("/rules").json_at("rules")),
@@ -161,8 +165,8 @@ test "a declared district is closed, and the others go on counting" {
 
     expect election_rows() == rows
     expect center.commissioner.put("/districts/south", `{"name":"S","seats":3}`).status() == 200
-    expect center.reject(center.count_paper(sheet_c)).status() == 200
-    _ = center.count_paper(sheet_c)
+    expect center.reject(center.count(sheet_c)).status() == 200
+    _ = center.count(sheet_c)
     expect center.add_station("south", "s2").status() == 201
     expect center.annul("s2").status() == 200 and center.restore("s2").status() == 200
     expect center.add_district("west", 1).status() == 201
@@ -174,7 +178,7 @@ test "a declared district is closed, and the others go on counting" {
 test "a write is refused as declared only if nothing else refuses it" {
   with_server(() => {
     center = open_nation()
-    superseded = center.count_paper(sheet_a)
+    superseded = center.count(sheet_a)
     _ = (center.add_station("north", "n3"), center.annul("n3"))
     center.count_and_declare([north, south, nation])
     expect outcome(center.add_district("west", 1)) == "409 declared"
@@ -182,7 +186,7 @@ test "a write is refused as declared only if nothing else refuses it" {
     for_gold = `{"ballots_cast":1,"spoiled":0,"votes":{"gold":1}}`
     for (reply, refusal) in [
       (center.clerk.post("/stations/n1/sheets", for_gold), "400"),
-      (center.send_paper(Paper { station: "n3" }), "409 station_annulled"),
+      (center.send(Paper("n3")), "409 station_annulled"),
       (center.reject(superseded), "409 wrong_status"),
       (center.add_station("north", "n1"), "409 id_taken"),
       (center.restore("n1"), "409 not_annulled"),
@@ -209,7 +213,7 @@ test "if the threshold guards district seats, one declaration closes every distr
     center.count_and_declare([south])
     expect center.observer.get(south).text_at("allocation.awarded.0.party") == "green"
     for reply in [
-      center.send_paper(sheet_b),
+      center.send(sheet_b),
       center.reject(1),
       center.add_station("north", "n3"),
       center.add_district("west", 1),
@@ -222,7 +226,7 @@ test "if the threshold guards district seats, one declaration closes every distr
 test "a district whose stations are all annulled can be declared, and is then closed" {
   with_server(() => {
     center = open_nation()
-    _ = (center.count_paper(sheet_a), center.annul("s1"))
+    _ = (center.count(sheet_a), center.annul("s1"))
     declared = center.declare(south)
     expect declared.text_at("result.status") == "seats_unfilled"
     expect declared.json_at("sheets") == "[]"
@@ -238,11 +242,11 @@ test "no sheet is reinstated where a declaration stands, until there's a recount
   (applies_to, declared) = each(("balancing_seats", north), ("all_seats", south))
   with_server(() => {
     center = open_nation(0, applies_to)
-    replaced = center.reject(center.count("n1", red: 1)).int_at("id")
+    replaced = center.reject(center.count(Paper("n1", red: 1))).int_at("id")
     center.count_and_declare([])
     _ = center.add_station("north", "n3")
-    annulled = center.reject(center.count("n3", red: 1)).int_at("id")
-    correction = center.reject(center.enter("n1", red: 1)).int_at("id")
+    annulled = center.reject(center.count(Paper("n3", red: 1))).int_at("id")
+    correction = center.reject(center.enter(Paper("n1", red: 1))).int_at("id")
     expect center.annul("n3").status() == 200 and center.declare(declared).status() == 201
 
     rows = election_rows()
@@ -272,12 +276,12 @@ table Write    | reopens: Bool {
 
 fn Write.send(self, center: Center) -> Text {
   outcome(match self {
-    :enter => center.send_paper(sheet_a)
+    :enter => center.send(sheet_a)
     :reject => center.reject(1)
     :reinstate => center.reinstate(4)
     :add_station => center.add_station("north", "n4")
     :restore => center.restore("n3")
-    :enter_south => center.send_paper(sheet_c)
+    :enter_south => center.send(sheet_c)
     :add_district => center.add_district("west", 1)
     :set_rules => center.commissioner.put("/rules", rules_json())
     :add_party => center.add_party("pink")
@@ -301,7 +305,7 @@ test "a write that races a declaration is either refused, or seen by it" {
     center = open_nation(0, if is_elsewhere { "all_seats" } else { "balancing_seats" })
     center.count_and_declare([])
     _ = (center.add_party("gold"), center.add_station("north", "n3"), center.annul("n3"))
-    _ = center.reject(center.enter("n1"))
+    _ = center.reject(center.enter(Paper("n1")))
     carl = hire("carl", :commissioner)
     (_, written, declared) = tasks.all(
       () => hold_up("lock table {tables} in share mode", 1s),
@@ -338,7 +342,7 @@ test "busy clerks elsewhere don't make a declaration fail" {
     (_, _, declared) = tasks.all(
       () => hold_up("lock table declaration in share mode", 3s),
       () => tasks.map_index(teams.size, n => {
-        while Clock.now() < closing_time { _ = teams[n].count("busy-{n}", red: 1) }
+        while Clock.now() < closing_time { _ = teams[n].count(Paper("busy-{n}", red: 1)) }
       }),
       () => after(100ms, () => center.declare(north)),
     )
@@ -379,7 +383,7 @@ test "orders that are sent together take about as long as one by one, and hold n
     orders = List.filled_by(27, n => mix[n % mix.size])
     for n, order in orders {
       _ = (center.add_district("d{n}", 1), center.add_station("d{n}", "d{n}"))
-      _ = center.count("d{n}", red: 5, blue: if order is :draw { 5 } else { 4 })
+      _ = center.count(Paper("d{n}", red: 5, blue: if order is :draw { 5 } else { 4 }))
     }
 
     set_peer("sql", :slow(10ms))
@@ -390,7 +394,7 @@ test "orders that are sent together take about as long as one by one, and hold n
       () => tasks.map_index(24, n => orders[n].send(senders[n % senders.size], "d{n}")),
       () => after(three_took, () => {
         asked = Clock.now()
-        _ = (center.observer.get(nation).text_at("status"), center.enter("s1"))
+        _ = (center.observer.get(nation).text_at("status"), center.enter(Paper("s1")))
         Order.declare.send(center, "north")
         expect Clock.now() - asked < three_took * 4
       }),
@@ -430,12 +434,6 @@ test "an order whose body is slow to arrive holds up no other" {
 
 // ## Whatever is sent
 
-table Place | district: Str {
-  n1        | "north"
-  n2        | "north"
-  s1        | "south"
-}
-
 type Few = Int where 0 <= it <= 3
 
 type Action =
@@ -454,7 +452,7 @@ fn Action.send(self, center: Center) {
   match self {
     :write(write) => _ = write.send(center)
     :count(place, red, green) => {
-      _ = center.send_paper(Paper { station: place.name, red: 200 * red, green: 200 * green })
+      _ = center.send(Paper(place.name, red: 200 * red, green: 200 * green))
       for sheet in ids(center, "/sheets?status=pending") { _ = center.verify(sheet) }
     }
     :close(place) => {
@@ -514,7 +512,7 @@ test "after every step, a declaration is as it was, and is live unless a recount
     center = open_nation(2500, if applies_to_all { "all_seats" } else { "balancing_seats" })
     center.count_and_declare([])
     _ = (center.add_party("gold"), center.add_station("north", "n3"), center.annul("n3"))
-    _ = center.reject(center.enter("n1"))
+    _ = center.reject(center.enter(Paper("n1")))
     expect center.declare(south).status() == 201
     var said = Map.of_pairs([(1, fetch(center, "/declarations/1"))])
     for action in actions {

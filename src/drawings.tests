@@ -2,7 +2,7 @@ import keys
 import tasks
 import server/scenarios { kill, start }
 import ./helpers {
-  Center, balancing, drawing_json, south, admin, hire, open_center, rules_json, test_keys,
+  Center, Paper, admin, balancing, drawing_json, hire, open_center, rules_json, south, test_keys,
   with_server,
 }
 
@@ -13,7 +13,7 @@ with Keys, keys.KeyChecks = test_keys()
 fn with_south_tied() -> Center {
   center = open_center()
   center.set_rules(rules_json(balancing_seats: 1))
-  _ = center.count("s1", red: 200, blue: 100, green: 10)
+  _ = center.count(Paper("s1", red: 200, blue: 100, green: 10))
   center
 }
 
@@ -75,14 +75,14 @@ test "a drawing holds only for its own district and votes" {
     id = center.draw(south, ["blue", "red"]).int_at("id")
 
     _ = (center.add_district("west", 2), center.add_station("west", "w1"))
-    _ = center.count("w1", red: 200, blue: 100)
+    _ = center.count(Paper("w1", red: 200, blue: 100))
     expect center.observer.get("/results/districts/west").text_at("status") == "waiting_for_lots"
 
-    _ = center.count("s1", red: 201, blue: 100)
+    _ = center.count(Paper("s1", red: 201, blue: 100))
     expect center.observer.get(south).text_at("allocation.last_seat.party") == "red"
-    _ = center.count("s1", red: 202, blue: 101)
+    _ = center.count(Paper("s1", red: 202, blue: 101))
     expect center.observer.get(south).text_at("status") == "waiting_for_lots"
-    _ = center.count("s1", red: 200, blue: 100)
+    _ = center.count(Paper("s1", red: 200, blue: 100))
     expect center.observer.get(south).int_at("allocation.tie.drawing_id") == id
   })
 }
@@ -91,7 +91,10 @@ test "a drawing lapses while new rules change who is tied, and then applies agai
   with_server(() => {
     center = open_center()
     center.set_rules(rules_json())
-    _ = (center.count("s1", red: 200, blue: 100, green: 100), center.count("n1", blue: 100))
+    _ = (
+      center.count(Paper("s1", red: 200, blue: 100, green: 100)),
+      center.count(Paper("n1", blue: 100)),
+    )
     among_three = center.draw(south, ["blue", "green", "red"]).int_at("id")
 
     // Green has a fifth of the nation's vote.
@@ -111,7 +114,7 @@ test "a drawing still holds when new rules change only how many seats its tie is
   with_server(() => {
     center = open_center()
     center.set_rules(rules_json(balancing_seats: 1))
-    _ = center.count("s1", red: 300, blue: 100, green: 100)
+    _ = center.count(Paper("s1", red: 300, blue: 100, green: 100))
     expect center.draw(balancing, ["green", "blue", "red"]).status() == 201
 
     center.set_rules(rules_json(balancing_seats: 2))
@@ -123,7 +126,7 @@ test "a balancing seat can be tied too" {
   with_server(() => {
     center = open_center()
     center.set_rules(rules_json(balancing_seats: 1))
-    _ = center.count("s1", red: 250, blue: 100, green: 100)
+    _ = center.count(Paper("s1", red: 250, blue: 100, green: 100))
     expect center.observer.get("/results").text_at("status") == "waiting_for_lots"
     expect center.draw(balancing, ["green", "blue"]).status() == 201
     expect center.seats() == ["red 2+0", "green 0+1", "blue 0+0"]
@@ -138,7 +141,7 @@ test "a district's drawing doesn't settle the same tie in balancing, nor the oth
 
   with_server(() => {
     center = open_center()
-    _ = center.count("s1", red: 250, blue: 100, green: 100)
+    _ = center.count(Paper("s1", red: 250, blue: 100, green: 100))
     center.set_rules(rules_json(step: drawn_step, balancing_seats: 1))
     first = center.draw(drawn, ["green", "blue"])
     expect center.observer.get(drawn).text_at("allocation.last_seat.party") == "green"

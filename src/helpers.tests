@@ -117,6 +117,13 @@ pub fn open_center() -> Center {
   open_with([("north", 3, ["n1", "n2"]), ("south", 2, ["s1"])])
 }
 
+// The stations of `open_center` and `open_nation`, for a test to generate.
+pub table Place | district: Str {
+  n1            | "north"
+  n2            | "north"
+  s1            | "south"
+}
+
 // North is the only district. The divisors are Sainte-Laguë's, and there are no balancing seats.
 pub fn open_north(stations: List<Text> = ["n1", "n2"], seats: Int = 2) -> Center {
   center = open_with([("north", seats, stations)])
@@ -153,33 +160,6 @@ pub fn Center.restore(self, station: Str, reason: Str = "Box found") -> Reply {
   @commissioner.post("/stations/{station}/restore", json.object().put("reason", reason).finish())
 }
 
-pub fn Center.verify(self, sheet: Int) -> Reply { @supervisor.post("/sheets/{sheet}/verify", "") }
-
-pub fn Center.reject(self, sheet: Int, reason: Str = "Misread") -> Reply {
-  @supervisor.post("/sheets/{sheet}/reject", json.object().put("reason", reason).finish())
-}
-
-pub fn Center.reinstate(self, sheet: Int, reason: Str = "Wrong id") -> Reply {
-  @supervisor.post("/sheets/{sheet}/reinstate", json.object().put("reason", reason).finish())
-}
-
-// Enters a sheet that adds up, with one spoiled paper, and returns its id.
-pub fn Center.enter(self, station: Str, red: Int = 0, blue: Int = 0, green: Int = 0) -> Int {
-  sheet = json.object()
-    .put("ballots_cast", red + blue + green + 1)
-    .put("spoiled", 1)
-    .object("votes", json.object().put("red", red).put("blue", blue).put("green", green))
-
-  @clerk.post("/stations/{station}/sheets", sheet.finish()).int_at("id")
-}
-
-// The same, and verifies it.
-pub fn Center.count(self, station: Str, red: Int = 0, blue: Int = 0, green: Int = 0) -> Int {
-  sheet = @enter(station, red, blue, green)
-  expect @verify(sheet).status() == 200
-  sheet
-}
-
 pub fn rules_json(
   threshold: Int = 0,
   applies_to: Str = "balancing_seats",
@@ -214,12 +194,6 @@ pub fn Center.correct_north(self, seats: Int) -> Reply {
   @commissioner.put("/districts/north", body)
 }
 
-// Enters red 500 and blue 400 at n1, with no spoiled paper, and returns the sheet's id.
-pub fn Center.enter_close_race(self) -> Int {
-  sheet = `{"ballots_cast":900,"spoiled":0,"votes":{"red":500,"blue":400}}`
-  @clerk.post("/stations/n1/sheets", sheet).int_at("id")
-}
-
 // The register's record, as in "cora: add party gold".
 pub fn Center.changes(self) -> List<Text> {
   changes = @observer.get("/register/changes")
@@ -251,34 +225,71 @@ pub fn Center.reinstate_many_elsewhere(self) {
   run_sql(statements)
 }
 
+// ## Sheets
+
+// A tally sheet, as a clerk is handed it. It adds up unless it has a discrepancy.
+pub data Paper { station: Text, votes: Map<Text, Int>, spoiled: Int, discrepancy: Int }
+
+// It names only the parties that are given, even if that's with 0.
+pub fn Paper.new(
+  station: Str,
+  red: Int? = none,
+  blue: Int? = none,
+  green: Int? = none,
+  spoiled: Int = 0,
+  discrepancy: Int = 0,
+) -> Paper {
+  var votes = Map<Text, Int>()
+  for (party, given) in [("red", red), ("blue", blue), ("green", green)] {
+    if given is some(polled) { votes[party] = polled }
+  }
+
+  Paper { station, votes, spoiled, discrepancy }
+}
+
+pub const sheet_a = Paper("n1", red: 500, blue: 400)
+pub const sheet_b = Paper("n2", red: 100, blue: 100)
+pub const sheet_c = Paper("s1", red: 100, green: 300)
+
+pub fn Paper.body(self) -> Text {
+  json.object()
+    .put("ballots_cast", @votes.values().sum() + @spoiled - @discrepancy)
+    .put("spoiled", @spoiled)
+    .put("votes", @votes)
+    .finish()
+}
+
+// This one may be refused.
+pub fn Center.send(self, paper: Paper) -> Reply {
+  @clerk.post("/stations/{paper.station}/sheets", paper.body())
+}
+
+// Returns the pending sheet's id.
+pub fn Center.enter(self, paper: Paper) -> Int { @send(paper).int_at("id") }
+
+// Enters and verifies it, and returns the sheet's id.
+pub fn Center.count(self, paper: Paper) -> Int {
+  sheet = @enter(paper)
+  expect @verify(sheet).status() == 200
+  sheet
+}
+
+pub fn Center.verify(self, sheet: Int) -> Reply { @supervisor.post("/sheets/{sheet}/verify", "") }
+
+pub fn Center.reject(self, sheet: Int, reason: Str = "Misread") -> Reply {
+  @supervisor.post("/sheets/{sheet}/reject", json.object().put("reason", reason).finish())
+}
+
+pub fn Center.reinstate(self, sheet: Int, reason: Str = "Wrong id") -> Reply {
+  @supervisor.post("/sheets/{sheet}/reinstate", json.object().put("reason", reason).finish())
+}
+
 // ## Results, drawings and declarations
 
 pub const nation: Str = "/results"
 pub const north: Str = "/results/districts/north"
 pub const south: Str = "/results/districts/south"
 pub const balancing: Str = "/results/balancing"
-
-// A sheet that adds up, has no spoiled papers, and names only the parties that have votes.
-pub data Paper { station: Text, red: Int = 0, blue: Int = 0, green: Int = 0 }
-
-pub const sheet_a = Paper { station: "n1", red: 500, blue: 400 }
-pub const sheet_b = Paper { station: "n2", red: 100, blue: 100 }
-pub const sheet_c = Paper { station: "s1", red: 100, green: 300 }
-
-pub fn Center.send_paper(self, paper: Paper) -> Reply {
-  var votes = Map.of_pairs([("red", paper.red), ("blue", paper.blue), ("green", paper.green)])
-  votes.retain((_, polled) => polled > 0)
-  sheet =
-    json.object().put("ballots_cast", votes.values().sum()).put("spoiled", 0).put("votes", votes)
-  @clerk.post("/stations/{paper.station}/sheets", sheet.finish())
-}
-
-// Enters and verifies it, and returns the sheet's id.
-pub fn Center.count_paper(self, paper: Paper) -> Int {
-  sheet = @send_paper(paper).int_at("id")
-  expect @verify(sheet).status() == 200
-  sheet
-}
 
 pub fn Center.draw(self, contest: Str, order: [Text]) -> Reply {
   @commissioner.post("{contest}/drawings", drawing_json(order))
@@ -294,7 +305,7 @@ pub fn Center.declare(self, path: Str, minutes: Str = "Read out") -> Reply {
 
 // Counts A, B and C, in that order, and then declares these results.
 pub fn Center.count_and_declare(self, paths: [Str]) {
-  for paper in [sheet_a, sheet_b, sheet_c] { _ = @count_paper(paper) }
+  for paper in [sheet_a, sheet_b, sheet_c] { _ = @count(paper) }
   for path in paths { expect @declare(path).status() == 201 }
 }
 

@@ -1,7 +1,7 @@
 import keys { FakeKeys }
 import server/scenarios { anonymous, run_command, set_peer }
 import server/test_db
-import ./helpers { open_center, test_keys, with_server }
+import ./helpers { Paper, open_center, test_keys, with_server }
 
 with scenarios
 
@@ -22,7 +22,7 @@ test "while the database is down, nobody is shown a result or told that their to
     with Keys, keys.KeyChecks = test_keys() {
   with_server(() => {
     center = open_center()
-    _ = center.count("s1", red: 10)
+    _ = center.count(Paper("s1", red: 10))
     set_peer("sql", :down)
     expect center.observer.get("/totals").status() == 503
     expect anonymous().get("/healthz").status() == 200

@@ -33,9 +33,9 @@ test "a recount sets aside its district's declaration and the nation's, which ke
     expect center.observer.get("/declarations").int_at("items.0.set_aside_by") == 1
     expect center.observer.get("/declarations/2").body == said[1]
     expect center.observer.get(south).int_at("declaration_id") == 2
-    expect outcome(center.send_paper(sheet_c)) == "409 declared"
+    expect outcome(center.send(sheet_c)) == "409 declared"
     expect outcome(center.add_party("gold")) == "409 declared"
-    expect center.send_paper(sheet_a).status() == 201
+    expect center.send(sheet_a).status() == 201
     expect center.add_district("west", 1).status() == 201
 
     expect center.recount("south", []).json_at("set_aside") == "[2]"
@@ -49,7 +49,7 @@ test "if the threshold guards district seats, a recount anywhere sets every decl
     center.count_and_declare([south])
     expect center.recount("north", ["n2"]).json_at("set_aside") == "[1]"
 
-    _ = center.count_paper(Paper { ..sheet_b, red: 101 })
+    _ = center.count(Paper("n2", red: 101, blue: 100))
     again = center.declare(south)
     expect again.text_at("result.allocation.awarded.0.party") == "red"
     expect again.json_at("seat_changes") == `{"red":1,"green":-1}`
@@ -62,7 +62,7 @@ test "if the threshold guards district seats, a recount anywhere sets every decl
 test "a recount with no stations just reopens its district" {
   with_server(() => {
     center = open_nation()
-    _ = (center.count_paper(sheet_a), center.annul("s1"), center.declare(south))
+    _ = (center.count(sheet_a), center.annul("s1"), center.declare(south))
     expect center.recount("south", []).json_at("set_aside") == "[1]"
 
     reopened = center.observer.get(south)
@@ -75,7 +75,7 @@ test "a recount with no stations just reopens its district" {
 test "a commissioner orders a recount for a reason, of the district's counted stations" {
   with_server(() => {
     center = open_nation()
-    _ = (center.count_paper(sheet_a), center.send_paper(sheet_b), center.count_paper(sheet_c))
+    _ = (center.count(sheet_a), center.send(sheet_b), center.count(sheet_c))
     for station in ["n2", "s1", "zz", "Not an id"] {
       expect outcome(center.recount("north", [station])) == "409 not_counted"
       expect outcome(center.recount("north", ["n1", station])) == "409 not_counted"
@@ -161,7 +161,7 @@ test "a recount that's sent while a declaration is being saved sets it aside" {
     )
 
     expect declared.status() == 201 and recount.json_at("set_aside") == "[1]"
-    expect center.send_paper(sheet_a).status() == 201
+    expect center.send(sheet_a).status() == 201
   })
 }
 
@@ -191,7 +191,7 @@ test "a named station goes on counting, but holds results up as a pending sheet 
     expect center.observer.get("/districts/north/stations").json_at("items.0") == station.body
     expect outcome(center.declare(north)) == "409 not_ready"
 
-    _ = center.count_paper(sheet_a)
+    _ = center.count(sheet_a)
     expect not center.observer.get("/stations/n1").contains("recount_id")
     expect center.declare(north).status() == 201
   })
@@ -200,14 +200,14 @@ test "a named station goes on counting, but holds results up as a pending sheet 
 test "a station awaits its recount until a later sheet is verified, except while it's annulled" {
   with_server(() => {
     center = open_nation()
-    (_, b) = (center.count_paper(sheet_a), center.count_paper(sheet_b))
-    too_early = center.send_paper(sheet_a).int_at("id")
+    (_, b) = (center.count(sheet_a), center.count(sheet_b))
+    too_early = center.enter(sheet_a)
     expect center.recount("north", ["n1", "n2"]).json_at("set_aside") == "[]"
     expect center.verify(too_early).status() == 200 and recounting(center) == 2
 
-    _ = center.reject(center.send_paper(sheet_a).int_at("id"))
+    _ = center.reject(center.enter(sheet_a))
     expect recounting(center) == 2
-    recounted = center.count_paper(sheet_a)
+    recounted = center.count(sheet_a)
     expect center.reject(b).status() == 200 and recounting(center) == 1
     expect not center.annul("n2").contains("recount_id") and recounting(center) == 0
     expect center.observer.get(north).text_at("status") == "complete"
@@ -220,14 +220,14 @@ test "a station awaits its recount until a later sheet is verified, except while
 test "a reinstated sheet is a recount only if it was entered after that was ordered" {
   with_server(() => {
     center = open_nation()
-    (a, too_early) = (center.count_paper(sheet_a), center.enter("n1", red: 1))
+    (a, too_early) = (center.count(sheet_a), center.enter(Paper("n1", red: 1)))
     _ = center.recount("north", ["n1"])
     for sheet in [a, too_early] {
       expect center.reject(sheet).status() == 200 and center.reinstate(sheet).status() == 200
     }
 
     expect center.verify(too_early).status() == 200 and recounting(center) == 1
-    recounted = center.enter("n1", red: 2)
+    recounted = center.enter(Paper("n1", red: 2))
     _ = (center.reject(recounted), center.reinstate(recounted))
     expect recounting(center) == 1
     expect center.verify(recounted).status() == 200 and recounting(center) == 0
@@ -237,8 +237,8 @@ test "a reinstated sheet is a recount only if it was entered after that was orde
 test "a station awaits the latest recount that named it" {
   with_server(() => {
     center = open_nation()
-    _ = (center.count_paper(sheet_a), center.recount("north", ["n1"]))
-    between = center.send_paper(sheet_a).int_at("id")
+    _ = (center.count(sheet_a), center.recount("north", ["n1"]))
+    between = center.enter(sheet_a)
     latest = center.recount("north", ["n1"])
     _ = (center.recount("north", []), center.verify(between))
     expect center.observer.get("/stations/n1").int_at("recount_id") == latest.int_at("id")
@@ -251,10 +251,10 @@ test "a sheet that was on its way before a recount was saved isn't that recount"
   (locked, clerk_waits) = held[each(0..held.size)]
   with_server(() => {
     center = open_nation()
-    _ = center.count_paper(sheet_a)
+    _ = center.count(sheet_a)
     (_, entered, recount) = tasks.all(
       () => hold_up("lock table {locked} in share mode", 1s),
-      () => after(clerk_waits, () => center.send_paper(sheet_a)),
+      () => after(clerk_waits, () => center.send(sheet_a)),
       () => after(400ms, () => center.recount("north", ["n1"])),
     )
 
@@ -268,7 +268,7 @@ test "a sheet that was on its way before a recount was saved isn't that recount"
 test "annulling a station only suspends its wait, so the disputed sheet can't be declared" {
   with_server(() => {
     center = open_north(["n1"])
-    a = center.count_paper(sheet_a)
+    a = center.count(sheet_a)
     (_, recount, _) = (center.declare(north), center.recount("north", ["n1"]), center.reject(a))
     expect not center.annul("n1").contains("recount_id") and recounting(center) == 0
     expect center.observer.get(north).text_at("status") == "seats_unfilled"
@@ -280,7 +280,7 @@ test "annulling a station only suspends its wait, so the disputed sheet can't be
     expect restored.int_at("recount_id") == recount.int_at("id") and recounting(center) == 1
     expect outcome(center.declare(north)) == "409 not_ready"
 
-    c = center.count_paper(Paper { station: "n1", red: 750, blue: 150 })
+    c = center.count(Paper("n1", red: 750, blue: 150))
     expect center.seats() == ["red 2+0", "blue 0+0", "green 0+0"]
     again = center.declare(north)
     expect again.text_at("result.status") == "complete" and again.json_at("sheets") == "[{c}]"
@@ -291,9 +291,9 @@ test "annulling a station only suspends its wait, so the disputed sheet can't be
 test "a station that was recounted awaits nothing once it's restored" {
   with_server(() => {
     center = open_north(["n1"])
-    a = center.count_paper(sheet_a)
+    a = center.count(sheet_a)
     _ = center.recount("north", ["n1"])
-    c = center.count_paper(Paper { station: "n1", red: 750, blue: 150 })
+    c = center.count(Paper("n1", red: 750, blue: 150))
     (_, _, restored) = (center.reject(c), center.annul("n1"), center.restore("n1"))
     expect restored.status() == 200 and not restored.contains("recount_id")
     expect recounting(center) == 0
@@ -306,7 +306,7 @@ test "a station that was recounted awaits nothing once it's restored" {
 test "each time that it's restored, a station awaits the latest recount that named it" {
   with_server(() => {
     center = open_north(["n1"])
-    a = center.count_paper(sheet_a)
+    a = center.count(sheet_a)
     _ = center.recount("north", ["n1"])
     (second, _) = (center.recount("north", ["n1"]).int_at("id"), center.reject(a))
     for _ in 0..2 {
@@ -398,7 +398,7 @@ test "a declaration says how the seats have changed since the one that it replac
     center = open_nation()
     center.count_and_declare([north, south, nation])
     _ = center.recount("north", ["n1"])
-    _ = center.count_paper(Paper { station: "n1", red: 750, blue: 150 })
+    _ = center.count(Paper("n1", red: 750, blue: 150))
     second = center.declare(north)
     expect second.int_at("replaces") == 1
       and second.json_at("seat_changes") == `{"blue":-1,"red":1}`
@@ -412,7 +412,7 @@ test "a declaration says how the seats have changed since the one that it replac
     expect first.json_at("sheets") == "[1,2]" and first.int_at("set_aside_by") == 1
     expect first.text_at("result.allocation.awarded.1.party") == "blue"
 
-    _ = (center.recount("north", []), center.count_paper(Paper { station: "n1", green: 2000 }))
+    _ = (center.recount("north", []), center.count(Paper("n1", green: 2000)))
     third = center.declare(north)
     expect third.int_at("replaces") == second.int_at("id")
     expect third.json_at("seat_changes") == `{"green":2,"red":-2}`
@@ -423,15 +423,15 @@ test "a declaration says how the seats have changed since the one that it replac
 test "a drawing still holds if a recount finds the same numbers" {
   with_server(() => {
     center = open_nation()
-    tied = Paper { station: "s1", red: 100, green: 100 }
-    _ = center.count_paper(tied)
+    tied = Paper("s1", red: 100, green: 100)
+    _ = center.count(tied)
     expect outcome(center.declare(south)) == "409 not_ready"
 
     drawing = center.draw(south, ["green", "red"])
     expect center.declare(south).status() == 201
 
     _ = center.recount("south", ["s1"])
-    recounted = center.count_paper(tied)
+    recounted = center.count(tied)
     again = center.declare(south)
     expect again.text_at("result.status") == "complete"
     expect again.text_at("result.allocation.awarded.0.party") == "green"

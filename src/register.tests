@@ -3,7 +3,7 @@ import tasks
 import server/scenarios { TestClient, anonymous }
 import server/test_db
 import ./helpers {
-  Center, Paper, admin, after, hire, hold_up, open_center, open_north, north, outcome, sheet_a,
+  Center, Paper, admin, after, hire, hold_up, north, open_center, open_north, outcome, sheet_a,
   test_keys, with_server,
 }
 
@@ -68,7 +68,11 @@ test "a mistake can be removed until something refers to it" {
     expect center.commissioner.delete("/districts/south").status() == 409
     for path in ["/stations/s1", "/districts/south"] { expect_to_remove(center, path) }
 
-    _ = (center.enter("n1", red: 1), center.add_party("gold"), center.add_district("west", 1))
+    _ = (
+      center.enter(Paper("n1", red: 1)),
+      center.add_party("gold"),
+      center.add_district("west", 1),
+    )
     for path in ["/parties/red", "/stations/n1", "/districts/north"] {
       expect center.commissioner.delete(path).status() == 409
     }
@@ -80,7 +84,7 @@ test "a mistake can be removed until something refers to it" {
 test "once the count has begun, no station can be deleted" {
   with_server(() => {
     center = open_north()
-    _ = center.verify(center.enter_close_race())
+    _ = center.count(sheet_a)
     for station in ["n2", "n1"] {
       refused = center.commissioner.delete("/stations/{station}")
       expect refused.status() == 409 and refused.text_at("code") == "count_begun"
@@ -95,7 +99,7 @@ test "once the count has begun, no station can be deleted" {
 test "a district's seats can be corrected until a sheet counts there" {
   with_server(() => {
     center = open_center()
-    _ = center.count("n1", red: 1)
+    _ = center.count(Paper("n1", red: 1))
     correction = `{"name":"Corrected","seats":4}`
     expect center.commissioner.put("/districts/south", correction).int_at("seats") == 4
     expect center.commissioner.put("/districts/north", correction).text_at("code") == "count_begun"
@@ -106,7 +110,7 @@ test "a district's seats can be corrected until a sheet counts there" {
 test "a correction that races a district's first verification is either made or refused" {
   with_server(() => {
     center = open_center()
-    sheet = center.enter("s1", red: 1)
+    sheet = center.enter(Paper("s1", red: 1))
     (verified, corrected) = simulate(
       only: [],
       () => tasks.all(
@@ -127,7 +131,7 @@ test "a correction is refused if a sheet is verified or reinstated while it wait
   is_reinstated = each(false, true)
   with_server(() => {
     center = open_north(["n1"])
-    a = center.send_paper(sheet_a).int_at("id")
+    a = center.enter(sheet_a)
     if is_reinstated { _ = (center.verify(a), center.reject(a)) }
     (_, corrected, seen) = tasks.all(
       () => hold_up("select 1 from account where id = 'cora' for update", 1s),
@@ -146,15 +150,15 @@ test "a correction is refused if a sheet is verified or reinstated while it wait
 }
 
 // N3 is only added when it's first used.
-type Place = n1 | n2 | n3
-type Step = enter(Place) | count(Place) | verify_all | reject_all | reinstate_all
+type Site = n1 | n2 | n3
+type Step = enter(Site) | count(Site) | verify_all | reject_all | reinstate_all
 
 // Any of these requests may be refused.
 fn Step.send(self, center: Center, edit entered: List<Int>) {
   match self {
-    :enter(place) | :count(place) => {
-      _ = center.add_station("north", place.name)
-      reply = center.send_paper(Paper { ..sheet_a, station: place.name })
+    :enter(site) | :count(site) => {
+      _ = center.add_station("north", site.name)
+      reply = center.send(Paper { ..sheet_a, station: site.name })
       if reply.status() != 201 { return }
       entered.push(reply.int_at("id"))
       if self is :count(_) { _ = center.verify(reply.int_at("id")) }
@@ -215,7 +219,7 @@ test "from the first sheet on, observers see who changed the register, and how" 
     center = open_north()
     expect center.add_station("north", "n3").status() == 201
     expect center.commissioner.delete("/stations/n3").status() == 204
-    sheet = center.enter_close_race()
+    sheet = center.enter(sheet_a)
     expect center.changes().is_empty()
 
     expect center.correct_north(seats: 1).status() == 200
@@ -302,7 +306,7 @@ test "after every step, the record leads from the register at the first sheet to
     _ = center.add_district("west", 1)
     commissioners = [("cora", center.commissioner), ("carl", hire("carl", :commissioner))]
     at_first = stored_entries()
-    _ = center.reject(center.enter_close_race())
+    _ = center.reject(center.enter(sheet_a))
 
     var authors = List<Text>()
     for turn, write in writes {
@@ -329,7 +333,7 @@ test "a change that's saved after the first sheet is recorded, even if it was se
       () => hold_up("lock table party, district, station in share mode", 1s),
       () => after(100ms, () => write.send(center.commissioner)),
       () => after(400ms, () => {
-        _ = center.enter_close_race()
+        _ = center.enter(sheet_a)
         stored_entries()
       }),
     )
@@ -350,7 +354,7 @@ test "a change that's saved after the first sheet is recorded, even if it was se
 test "every role can page through the record, which has a retried change once" {
   with_server(() => {
     center = open_north()
-    _ = center.enter_close_race()
+    _ = center.enter(sheet_a)
     retrying = center.commissioner.with_header("idempotency-key", "k")
     for _ in 0..2 { expect Write.add_party.send(retrying) == 201 }
     scenarios.wait(1h)

@@ -1,7 +1,9 @@
 import keys
 import tasks
 import server/scenarios
-import ./helpers { Center, hire, open_center, open_north, rules_json, test_keys, with_server }
+import ./helpers {
+  Center, Paper, hire, open_center, open_north, rules_json, sheet_a, test_keys, with_server,
+}
 
 with scenarios
 with Keys, keys.KeyChecks = test_keys()
@@ -16,9 +18,9 @@ fn statuses(center: Center) -> List<Text> {
 test "sheets become a parliament, with the comparison behind each seat" {
   with_server(() => {
     center = open_center()
-    _ = center.count("n1", red: 300, blue: 100, green: 100)
-    _ = center.count("n2", red: 200, blue: 210, green: 90)
-    _ = center.count("s1", red: 560, blue: 230, green: 210)
+    _ = center.count(Paper("n1", red: 300, blue: 100, green: 100, spoiled: 1))
+    _ = center.count(Paper("n2", red: 200, blue: 210, green: 90, spoiled: 1))
+    _ = center.count(Paper("s1", red: 560, blue: 230, green: 210, spoiled: 1))
     expect center.observer.get("/results").text_at("code") == "no_rules"
 
     center.set_rules(rules_json(500))
@@ -55,9 +57,9 @@ test "a result is provisional until every station that could change it is counte
     center.set_rules(rules_json())
     expect center.seats() == ["blue 0+0", "green 0+0", "red 0+0"]
 
-    _ = center.count("n1", red: 31)
-    _ = center.count("s1", red: 10, blue: 7)
-    _ = center.enter("n2", green: 500)
+    _ = center.count(Paper("n1", red: 31, blue: 0, green: 0))
+    _ = center.count(Paper("s1", red: 10, blue: 7))
+    _ = center.enter(Paper("n2", green: 500))
     expect statuses(center) == ["provisional", "provisional", "complete", "provisional"]
     expect center.seats().has("green 0+0")
 
@@ -70,13 +72,11 @@ test "a result is provisional while a correction that could change it is pending
   with_server(() => {
     center = open_north(["n1"])
     _ = (center.add_district("south", 1), center.add_station("south", "s1"))
-    _ = center.verify(center.enter_close_race())
-    all_green = `{"ballots_cast":100,"spoiled":0,"votes":{"green":100}}`
-    _ = center.verify(center.clerk.post("/stations/s1/sheets", all_green).int_at("id"))
+    _ = center.count(sheet_a)
+    _ = center.count(Paper("s1", green: 100))
     expect statuses(center).all(status => status == "complete")
 
-    landslide = `{"ballots_cast":1000,"spoiled":0,"votes":{"red":900,"blue":100}}`
-    correction = center.clerk.post("/stations/n1/sheets", landslide).int_at("id")
+    correction = center.enter(Paper("n1", red: 900, blue: 100))
     expect statuses(center) == ["provisional", "provisional", "complete", "provisional"]
     nation = center.observer.get("/totals")
     expect nation.int_at("sheets_pending") == 1 and nation.int_at("stations_counted") == 2
@@ -114,17 +114,16 @@ const journey: List<(Step, Bool)> = [
 
 test "a result is complete just while nothing more is expected of a station that could change it" {
   applies_to = each("balancing_seats", "all_seats")
-  one_short = `{"ballots_cast":1,"spoiled":0,"votes":{}}`
   with_server(() => {
     center = open_center()
     center.set_rules(rules_json(500, applies_to))
-    _ = (center.count("n1", red: 5), center.count("s1", red: 5))
+    _ = (center.count(Paper("n1", red: 5)), center.count(Paper("s1", red: 5)))
 
     var sheet = 0
     for (step, is_awaited) in journey {
       match step {
-        :enter => sheet = center.enter("n2", red: 5)
-        :enter_one_short => sheet = center.clerk.post("/stations/n2/sheets", one_short).int_at("id")
+        :enter => sheet = center.enter(Paper("n2", red: 5))
+        :enter_one_short => sheet = center.enter(Paper("n2", discrepancy: -1))
         :verify => expect center.verify(sheet).status() == 200
         :reject => expect center.reject(sheet).status() == 200
         :annul => expect center.annul("n2").status() == 200
@@ -142,7 +141,7 @@ test "a result is provisional while a district that could change it has no stati
   with_server(() => {
     center = open_center()
     center.set_rules(rules_json())
-    for station in ["n1", "n2", "s1"] { _ = center.count(station, red: 5) }
+    for station in ["n1", "n2", "s1"] { _ = center.count(Paper(station, red: 5)) }
     expect center.add_district("west", 1).status() == 201
     expect statuses(center) == ["provisional", "complete", "complete", "provisional"]
     expect center.observer.get("/results/districts/west").text_at("status") == "provisional"
@@ -168,7 +167,10 @@ test "a district with no valid votes leaves its seats unfilled" {
   with_server(() => {
     center = open_center()
     center.set_rules(rules_json())
-    for (station, red) in [("n1", 5), ("n2", 5), ("s1", 0)] { _ = center.count(station, red) }
+    for (station, red) in [("n1", 5), ("n2", 5), ("s1", 0)] {
+      _ = center.count(Paper(station, red, blue: 0, green: 0, spoiled: 1))
+    }
+
     expect statuses(center) == ["seats_unfilled", "complete", "seats_unfilled", "complete"]
   })
 }
@@ -177,7 +179,7 @@ test "equal figures that each get a seat are listed in the order of the parties'
   with_server(() => {
     center = open_center()
     center.set_rules(rules_json())
-    _ = center.count("n1", red: 7, blue: 7, green: 7)
+    _ = center.count(Paper("n1", red: 7, blue: 7, green: 7))
     expect center.observer.get("/results").json_at("districts.0.winners")
       == `["blue","green","red"]`
   })
@@ -194,7 +196,7 @@ fn margins(contest: scenarios.Reply) -> List<Text> {
 test "a party with no votes is a rival for the last seat, unless the threshold bars it" {
   with_server(() => {
     center = open_north()
-    _ = center.verify(center.enter_close_race())
+    _ = center.count(sheet_a)
     north = center.observer.get("/results/districts/north")
     expect north.json_at("allocation.last_seat")
       == `{"party":"blue","figure":{"votes":400,"divisor":1},"rivals":[`
@@ -216,8 +218,7 @@ test "a party with no votes is a rival for the last seat, unless the threshold b
 test "an unopposed seat has rivals but no runner-up, and equal margins go by id" {
   with_server(() => {
     center = open_north()
-    all_red = `{"ballots_cast":90,"spoiled":0,"votes":{"red":90}}`
-    _ = center.verify(center.clerk.post("/stations/n1/sheets", all_red).int_at("id"))
+    _ = center.count(Paper("n1", red: 90))
     center.set_rules(rules_json(step: 2, balancing_seats: 1))
 
     north = center.observer.get("/results/districts/north")
@@ -241,7 +242,7 @@ test "each of a crowd of observers gets a turn" {
   with_server(() => {
     center = open_center()
     center.set_rules(rules_json())
-    _ = center.count("s1", red: 10, blue: 7)
+    _ = center.count(Paper("s1", red: 10, blue: 7))
     seen = tasks.map_index(20, _ => center.observer.get("/results").int_at("seats_awarded"))
     expect seen.all(seats => seats == 4)
   })

@@ -1,7 +1,7 @@
 import keys
 import tasks
 import server/scenarios
-import ./helpers { admin, hire, open_center, rules_json, test_keys, with_server }
+import ./helpers { Paper, admin, hire, open_center, rules_json, test_keys, with_server }
 
 with scenarios
 with Keys, keys.KeyChecks = test_keys()
@@ -36,7 +36,7 @@ test "the rules can go right up to their limits, and no further" {
   with_server(() => {
     center = open_center()
     center.set_rules(rules_json(10_000, first: [1_000_000], step: 1_000_000, balancing_seats: 1000))
-    _ = center.count("n1", red: 9_999_999)
+    _ = center.count(Paper("n1", red: 9_999_999, blue: 0, green: 0, spoiled: 1))
     expect center.seats() == ["red 3+1000", "blue 0+0", "green 0+0"]
 
     for rules in [

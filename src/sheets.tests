@@ -9,13 +9,14 @@ import ./helpers {
 with scenarios
 with Keys, keys.KeyChecks = test_keys()
 
-const balanced: Str = `{"ballots_cast":100,"spoiled":2,"votes":{"red":60,"blue":38}}`
-const one_short: Str = `{"ballots_cast":100,"spoiled":1,"votes":{"red":60,"blue":38}}`
+const balanced = Paper("n1", red: 60, blue: 38, spoiled: 2)
+const one_short = Paper { ..balanced, spoiled: 1, discrepancy: -1 }
+const one_over = Paper { ..balanced, spoiled: 3, discrepancy: 1 }
 
 test "a clerk enters a sheet as it's written, even if it doesn't add up" {
   with_server(() => {
     center = open_center()
-    id = center.clerk.post("/stations/n1/sheets", one_short).int_at("id")
+    id = center.enter(one_short)
     sheet = center.observer.get("/sheets/{id}")
     expect sheet.text_at("status") == "pending" and sheet.text_at("entered_by") == "kim"
     expect sheet.int_at("votes.red") == 60 and sheet.int_at("discrepancy") == -1
@@ -23,7 +24,7 @@ test "a clerk enters a sheet as it's written, even if it doesn't add up" {
     expect center.observer.get("/sheets?station=n2").int_at("items.size") == 0
 
     for other in [center.observer, center.supervisor, center.commissioner, admin()] {
-      expect other.post("/stations/n2/sheets", balanced).status() == 403
+      expect other.post("/stations/n2/sheets", balanced.body()).status() == 403
     }
   })
 }
@@ -31,7 +32,7 @@ test "a clerk enters a sheet as it's written, even if it doesn't add up" {
 test "a sheet that can't be real is refused" {
   with_server(() => {
     center = open_center()
-    expect center.clerk.post("/stations/nowhere/sheets", balanced).status() == 404
+    expect center.clerk.post("/stations/nowhere/sheets", balanced.body()).status() == 404
     for sheet in [
       `{"ballots_cast":1,"spoiled":0,"votes":{"gold":1}}`,
       `{"ballots_cast":1,"spoiled":0,"votes":{"red":2,"blue":-1}}`,
@@ -50,7 +51,8 @@ test "a sheet that can't be real is refused" {
 test "when two clerks enter a station's sheet at once, one is told that it's waiting" {
   with_server(() => {
     clerks = [open_center().clerk, hire("lee", :clerk)]
-    statuses = tasks.map_index(2, i => clerks[i].post("/stations/n1/sheets", balanced).status())
+    statuses =
+      tasks.map_index(2, i => clerks[i].post("/stations/n1/sheets", balanced.body()).status())
     expect statuses.sorted() == [201, 409]
   })
 }
@@ -58,14 +60,10 @@ test "when two clerks enter a station's sheet at once, one is told that it's wai
 test "a retry gets the same sheet, even if a reply is lost" {
   with_server(() => {
     clerk = open_center().clerk.with_header("idempotency-key", "k")
-    _ = simulate(only: [:lost_reply], () => clerk.post("/stations/n1/sheets", balanced))
-    expect clerk.post("/stations/n1/sheets", balanced).status() == 201
+    _ = simulate(only: [:lost_reply], () => clerk.post("/stations/n1/sheets", balanced.body()))
+    expect clerk.post("/stations/n1/sheets", balanced.body()).status() == 201
     expect clerk.get("/sheets").int_at("items.size") == 1
   })
-}
-
-fn enter_at_n1(center: Center, sheet: Str) -> Int {
-  center.clerk.post("/stations/n1/sheets", sheet).int_at("id")
 }
 
 fn statuses(center: Center) -> List<Text> {
@@ -76,7 +74,7 @@ fn statuses(center: Center) -> List<Text> {
 test "only a supervisor reviews a sheet, and verifies it once" {
   with_server(() => {
     center = open_center()
-    id = enter_at_n1(center, balanced)
+    id = center.enter(balanced)
     for other in [center.observer, center.clerk, center.commissioner, admin()] {
       expect other.post("/sheets/{id}/verify", "").status() == 403
       expect other.post("/sheets/{id}/reject", `{"reason":"No"}`).status() == 403
@@ -91,8 +89,8 @@ test "only a supervisor reviews a sheet, and verifies it once" {
 test "a sheet that doesn't add up can only be rejected" {
   with_server(() => {
     center = open_center()
-    for sheet in [one_short, `{"ballots_cast":100,"spoiled":3,"votes":{"red":60,"blue":38}}`] {
-      id = enter_at_n1(center, sheet)
+    for sheet in [one_short, one_over] {
+      id = center.enter(sheet)
       expect center.verify(id).text_at("code") == "does_not_add_up"
       expect center.reject(id).text_at("rejection_reason") == "Misread"
       expect center.verify(id).text_at("code") == "wrong_status"
@@ -103,9 +101,9 @@ test "a sheet that doesn't add up can only be rejected" {
 test "a correction takes the last sheet's place once it's verified" {
   with_server(() => {
     center = open_center()
-    first = enter_at_n1(center, balanced)
+    first = center.enter(balanced)
     expect center.verify(first).status() == 200
-    second = enter_at_n1(center, balanced)
+    second = center.enter(balanced)
     expect statuses(center) == ["verified", "pending"]
     expect center.verify(second).status() == 200 and statuses(center) == ["superseded", "verified"]
     expect center.reject(second).status() == 200 and statuses(center) == ["superseded", "rejected"]
@@ -116,7 +114,7 @@ test "a correction takes the last sheet's place once it's verified" {
 test "a rejection holds, even if the sheet is being verified at the same time" {
   with_server(() => {
     center = open_center()
-    id = enter_at_n1(center, balanced)
+    id = center.enter(balanced)
     verifiers = [hire("sue", :supervisor), hire("sid", :supervisor)]
     replies = simulate(only: [], () => tasks.map_index(3, i => {
       (if i == 2 {
@@ -132,8 +130,8 @@ test "a rejection holds, even if the sheet is being verified at the same time" {
 
 // ## Reinstating
 
-const at_n2 = Paper { station: "n2", red: 400, blue: 100 }
-const correction = Paper { station: "n1", red: 450, blue: 450 }
+const at_n2 = Paper("n2", red: 400, blue: 100)
+const correction = Paper("n1", red: 450, blue: 450)
 
 fn red_and_blue(center: Center) -> (Int, Int) {
   totals = center.observer.get("/totals")
@@ -149,7 +147,7 @@ fn winners(center: Center) -> Text {
 test "a verified sheet that's reinstated counts again, and shows what happened" {
   with_server(() => {
     center = open_north()
-    (a, b) = (center.count_paper(sheet_a), center.count_paper(at_n2))
+    (a, b) = (center.count(sheet_a), center.count(at_n2))
     (verified, at_first) = (center.observer.get("/sheets/{a}"), center.observer.get(north))
     expect north_status(center) == "complete" and winners(center) == `["red","blue"]`
 
@@ -188,7 +186,7 @@ test "a verified sheet that's reinstated counts again, and shows what happened" 
 test "a sheet keeps its history as it's rejected, reinstated again and superseded" {
   with_server(() => {
     center = open_north()
-    (a, _) = (center.count_paper(sheet_a), center.count_paper(at_n2))
+    (a, _) = (center.count(sheet_a), center.count(at_n2))
     (_, once) = (center.reject(a, "smudged"), center.reinstate(a))
     expect outcome(center.reinstate(a)) == "409 not_rejected"
 
@@ -201,7 +199,7 @@ test "a sheet keeps its history as it's rejected, reinstated again and supersede
     expect twice.text_at("reinstatements.0.rejection_reason") == "smudged"
     expect twice.text_at("reinstatements.1.rejection_reason") == "torn"
 
-    _ = center.count_paper(correction)
+    _ = center.count(correction)
     superseded = center.observer.get("/sheets/{a}")
     expect red_and_blue(center) == (850, 550) and superseded.text_at("status") == "superseded"
     expect superseded.json_at("reinstatements") == twice.json_at("reinstatements")
@@ -212,7 +210,7 @@ test "a sheet keeps its history as it's rejected, reinstated again and supersede
 test "a pending sheet that's reinstated awaits review again" {
   with_server(() => {
     center = open_north()
-    (_, a) = (center.count_paper(at_n2), center.send_paper(sheet_a).int_at("id"))
+    (_, a) = (center.count(at_n2), center.enter(sheet_a))
     (_, back) = (center.reject(a), center.reinstate(a))
     expect back.text_at("status") == "pending" and not back.contains("verified_by")
     expect red_and_blue(center) == (400, 100)
@@ -225,8 +223,8 @@ test "a pending sheet that's reinstated awaits review again" {
 test "a sheet is replaced for good once a later one has been verified" {
   with_server(() => {
     center = open_north()
-    (a, _) = (center.count_paper(sheet_a), center.count_paper(at_n2))
-    (_, c) = (center.reject(a), center.count_paper(correction))
+    (a, _) = (center.count(sheet_a), center.count(at_n2))
+    (_, c) = (center.reject(a), center.count(correction))
     expect outcome(center.reinstate(a)) == "409 replaced"
 
     (_, rows) = (center.reject(c), election_rows())
@@ -239,13 +237,13 @@ test "a sheet is replaced for good once a later one has been verified" {
 test "a pending sheet only keeps out one that would be pending too" {
   with_server(() => {
     center = open_north()
-    (a, _) = (center.count_paper(sheet_a), center.count_paper(at_n2))
-    (c, _) = (center.send_paper(correction).int_at("id"), center.reject(a))
+    (a, _) = (center.count(sheet_a), center.count(at_n2))
+    (c, _) = (center.enter(correction), center.reject(a))
     expect center.reinstate(a).status() == 200
     expect statuses(center) == ["verified", "verified", "pending"]
     expect north_status(center) == "provisional" and red_and_blue(center) == (900, 500)
 
-    (_, retyped) = (center.reject(c), center.send_paper(correction).int_at("id"))
+    (_, retyped) = (center.reject(c), center.enter(correction))
     expect outcome(center.reinstate(c)) == "409 already_pending"
     _ = center.reject(retyped)
     expect center.reinstate(c).text_at("status") == "pending"
@@ -260,7 +258,7 @@ test "a pending sheet only keeps out one that would be pending too" {
 test "reinstating needs a supervisor, a sheet, and a reason like a rejection's" {
   with_server(() => {
     center = open_north()
-    a = center.count_paper(sheet_a)
+    a = center.count(sheet_a)
     _ = center.reject(a)
     for other in [center.observer, center.clerk, center.commissioner, admin()] {
       expect other.post("/sheets/{a}/reinstate", `{"reason":"Wrong id"}`).status() == 403
@@ -282,7 +280,7 @@ test "a late retry of a reinstatement doesn't undo another rejection" {
       supervisor: center.supervisor.with_header("idempotency-key", "k"),
     }
 
-    a = center.count_paper(sheet_a)
+    a = center.count(sheet_a)
     (_, first, _) = (center.reject(a), retrying.reinstate(a), center.reject(a))
     expect retrying.reinstate(a).body == first.body and statuses(center) == ["rejected"]
   })
@@ -316,7 +314,7 @@ test "sheets that were rejected under the first release can be reinstated" {
 test "of two supervisors who reinstate a sheet at once, one is refused" {
   with_server(() => {
     center = open_north()
-    a = center.reject(center.count_paper(sheet_a)).int_at("id")
+    a = center.reject(center.count(sheet_a)).int_at("id")
     teams = [center, Center { ..center, supervisor: hire("sue", :supervisor) }]
     outcomes = simulate(only: [], () => tasks.map_index(2, i => outcome(teams[i].reinstate(a))))
     expect outcomes.sorted() == ["200", "409 not_rejected"]
@@ -338,15 +336,15 @@ test "a reinstatement that's overtaken is refused as if it had been sent later" 
   with_server(() => {
     center = open_north()
     with_sue = Center { ..center, supervisor: hire("sue", :supervisor) }
-    sheet = if was_verified { center.count("n1") } else { center.enter("n1") }
-    (_, other) = (center.reject(sheet), center.reject(center.enter("n1")).int_at("id"))
+    sheet = if was_verified { center.count(Paper("n1")) } else { center.enter(Paper("n1")) }
+    (_, other) = (center.reject(sheet), center.reject(center.enter(Paper("n1"))).int_at("id"))
     center.reinstate_many_elsewhere()
     (_, overtaken, _) = tasks.all(
       () => hold_up("select 1 from account where id = 'sue' for update", 1s),
       () => after(100ms, () => with_sue.reinstate(sheet)),
       () => after(300ms, () => match rival {
-        :enter => _ = center.enter("n1")
-        :count => _ = center.count("n1")
+        :enter => _ = center.enter(Paper("n1"))
+        :count => _ = center.count(Paper("n1"))
         :reinstate_other => expect center.reinstate(other).status() == 200
         :annul => expect center.annul("n1").status() == 200
       }),

@@ -2,7 +2,8 @@ import keys
 import tasks
 import server/scenarios { kill, start }
 import ./helpers {
-  Center, after, hold_up, north, open_center, outcome, rules_json, south, test_keys, with_server,
+  Center, Paper, Place, after, hold_up, north, open_center, outcome, rules_json, south, test_keys,
+  with_server,
 }
 
 with scenarios
@@ -11,9 +12,9 @@ with Keys, keys.KeyChecks = test_keys()
 test "an observer drills from the nation's total to the sheets" {
   with_server(() => {
     center = open_center()
-    _ = center.count("n1", red: 60, blue: 30)
-    sheet = center.count("n2", red: 5, green: 20)
-    _ = center.count("s1", red: 100, blue: 7)
+    _ = center.count(Paper("n1", red: 60, blue: 30, spoiled: 1))
+    sheet = center.count(Paper("n2", red: 5, green: 20, spoiled: 1))
+    _ = center.count(Paper("s1", red: 100, blue: 7, spoiled: 1))
 
     nation = center.observer.get("/totals")
     expect nation.int_at("votes.red") == 165 and nation.int_at("valid_votes") == 222
@@ -36,7 +37,7 @@ test "an observer drills from the nation's total to the sheets" {
 test "a district with no stations is listed in its place, with nothing counted" {
   with_server(() => {
     center = open_center()
-    _ = (center.add_district("outer", 1), center.count("s1", red: 1))
+    _ = (center.add_district("outer", 1), center.count(Paper("s1", red: 1, spoiled: 1)))
     listed = center.observer.get("/districts")
     expect [0, 1, 2].map(at => listed.text_at("items.{at}.id")) == ["north", "outer", "south"]
     expect listed.json_at("items.1") == center.observer.get("/districts/outer").body
@@ -48,13 +49,13 @@ test "a station counts by its verified sheet alone" {
   with_server(() => {
     center = open_center()
     nothing_counted = center.observer.get("/totals").body
-    first = center.enter("n1", red: 60)
+    first = center.enter(Paper("n1", red: 60, spoiled: 1))
     expect center.observer.get("/totals").body
       == nothing_counted.replace(`"sheets_pending":0`, `"sheets_pending":1`)
     expect not center.observer.get("/stations/n1").contains("counted_sheet")
 
     _ = center.verify(first)
-    correction = center.enter("n1", red: 66)
+    correction = center.enter(Paper("n1", red: 66, spoiled: 1))
     expect center.observer.get("/totals").int_at("votes.red") == 60
 
     _ = center.verify(correction)
@@ -70,8 +71,8 @@ test "a station counts by its verified sheet alone" {
 test "an observer never sees both of a station's sheets, or neither" {
   with_server(() => {
     center = open_center()
-    _ = center.count("n1", red: 60)
-    correction = center.enter("n1", red: 66)
+    _ = center.count(Paper("n1", red: 60, spoiled: 1))
+    correction = center.enter(Paper("n1", red: 66, spoiled: 1))
     (_, seen) = simulate(only: [], () => {
       tasks.all(() => center.verify(correction), () => center.observer.get("/totals"))
     })
@@ -101,7 +102,7 @@ test "a crowd that asks for totals or results doesn't hold up an official" {
   with_server(() => {
     center = open_center()
     center.set_rules(rules_json())
-    _ = center.count("s1", red: 10, blue: 7)
+    _ = center.count(Paper("s1", red: 10, blue: 7, spoiled: 1))
     (_, crowd, added) = tasks.all(
       () => hold_up("lock table sheet_vote", 5s),
       () => after(100ms, () => tasks.map_index(40, _ => center.observer.get(path).status())),
@@ -117,20 +118,16 @@ test "a crowd that asks for totals or results doesn't hold up an official" {
 
 // ## The server against a plain list of sheets
 
-table Place | district: Str {
-  n1        | "north"
-  n2        | "north"
-  s1        | "south"
-}
-
 type Few = Int where 0 <= it <= 9
-data Paper { place: Place, red: Few, blue: Few, spoiled: Few }
+
+// A paper with small numbers, for the runs to generate.
+data Draft { place: Place, red: Few, blue: Few, spoiled: Few }
 
 // A review picks its sheet by counting back from the latest.
 type Action =
-  | count(Paper)
-  | enter(Paper)
-  | enter_one_short(Paper)
+  | count(Draft)
+  | enter(Draft)
+  | enter_one_short(Draft)
   | verify(Few)
   | reject(Few)
   | reinstate(Few)
@@ -141,7 +138,7 @@ type Action =
 
 data PlainSheet {
   id: Int,
-  paper: Paper,
+  draft: Draft,
   adds_up: Bool,
   status: sheets.Status = :pending,
   before_rejection: sheets.Status = :pending,
@@ -161,26 +158,23 @@ data Model {
 fn Model.awaited(self, place: Place) -> Int? {
   latest = try @recounts.last_where(recount => recount.place == place)
   is_recounted = @sheets[latest.sheets_before..].any(
-    sheet => sheet.paper.place == place and sheet.was_ever_verified
+    sheet => sheet.draft.place == place and sheet.was_ever_verified
   )
   if is_recounted or @annulled.has(place) { none } else { latest.id }
 }
 
 fn Model.has_sheet(self, place: Place, status: sheets.Status) -> Bool {
-  @sheets.any(sheet => sheet.paper.place == place and sheet.status == status)
+  @sheets.any(sheet => sheet.draft.place == place and sheet.status == status)
 }
 
-fn Model.enter(edit self, center: Center, paper: Paper, adds_up: Bool) {
-  body = json.object()
-    .put("ballots_cast", paper.red + paper.blue + paper.spoiled + Int(not adds_up))
-    .put("spoiled", paper.spoiled)
-    .object("votes", json.object().put("red", paper.red).put("blue", paper.blue))
-
-  reply = center.clerk.post("/stations/{paper.place}/sheets", body.finish())
-  is_allowed = not @has_sheet(paper.place, :pending) and not @annulled.has(paper.place)
+fn Model.enter(edit self, center: Center, draft: Draft, adds_up: Bool) {
+  Draft { place, red, blue, spoiled } = draft
+  discrepancy = if adds_up { 0 } else { -1 }
+  reply = center.send(Paper(place.name, red, blue, spoiled: spoiled, discrepancy: discrepancy))
+  is_allowed = not @has_sheet(place, :pending) and not @annulled.has(place)
   expect reply.status() == if is_allowed { 201 } else { 409 }
   if is_allowed {
-    @sheets.push(PlainSheet { id: reply.int_at("id"), paper, adds_up })
+    @sheets.push(PlainSheet { id: reply.int_at("id"), draft, adds_up })
   }
 }
 
@@ -194,9 +188,9 @@ fn Model.verify(edit self, center: Center, back: Few) {
   expect center.verify(@sheets[at].id).status() == if is_allowed { 200 } else { 409 }
   if not is_allowed { return }
 
-  place = @sheets[at].paper.place
+  place = @sheets[at].draft.place
   for edit sheet in @sheets {
-    if sheet.paper.place == place and sheet.status is :verified { sheet.status = :superseded }
+    if sheet.draft.place == place and sheet.status is :verified { sheet.status = :superseded }
   }
 
   @sheets[at].status = :verified
@@ -216,9 +210,9 @@ fn Model.reject(edit self, center: Center, back: Few) {
 }
 
 fn Model.reinstating(self, at: Size) -> Str {
-  (sheet, place) = (@sheets[at], @sheets[at].paper.place)
+  (sheet, place) = (@sheets[at], @sheets[at].draft.place)
   if sheet.status is not :rejected { return "409 not_rejected" }
-  if @sheets[at + 1..].any(later => later.paper.place == place and later.was_ever_verified) {
+  if @sheets[at + 1..].any(later => later.draft.place == place and later.was_ever_verified) {
     return "409 replaced"
   }
 
@@ -294,10 +288,10 @@ fn Model.recount(edit self, center: Center, place: Place) {
 
 fn Model.expect_totals(self, shown: Totals, places: [Place]) {
   counted = @sheets
-    .filter(sheet => sheet.status is :verified and places.has(sheet.paper.place))
-    .map(sheet => sheet.paper)
-  (red, blue) = (counted.sum(paper => Int(paper.red)), counted.sum(paper => Int(paper.blue)))
-  spoiled = counted.sum(paper => Int(paper.spoiled))
+    .filter(sheet => sheet.status is :verified and places.has(sheet.draft.place))
+    .map(sheet => sheet.draft)
+  (red, blue) = (counted.sum(draft => Int(draft.red)), counted.sum(draft => Int(draft.blue)))
+  spoiled = counted.sum(draft => Int(draft.spoiled))
 
   expect shown.stations == places.size and shown.stations_counted == counted.size
   expect shown.stations_annulled == places.count(place => @annulled.has(place))
@@ -318,7 +312,7 @@ fn Model.expect_every_level(self, center: Center) {
 
   for place in Place.all {
     station = json.parse(center.observer.get("/stations/{place}").body)
-    counted = @sheets.first_where(sheet => sheet.paper.place == place and sheet.status is :verified)
+    counted = @sheets.first_where(sheet => sheet.draft.place == place and sheet.status is :verified)
     expect station.at("counted_sheet").at("id").as_int() == counted?.id
     expect station.at("annulled").has_value() == @annulled.has(place)
     expect station.at("recount_id").as_int() == @awaited(place)
@@ -332,12 +326,12 @@ fn compare_with_model(actions: [Action]) {
     var model = Model {}
     for action in actions {
       match action {
-        :count(paper) => {
-          model.enter(center, paper, adds_up: true)
+        :count(draft) => {
+          model.enter(center, draft, adds_up: true)
           model.verify(center, back: 0)
         }
-        :enter(paper) => model.enter(center, paper, adds_up: true)
-        :enter_one_short(paper) => model.enter(center, paper, adds_up: false)
+        :enter(draft) => model.enter(center, draft, adds_up: true)
+        :enter_one_short(draft) => model.enter(center, draft, adds_up: false)
         :verify(back) => model.verify(center, back)
         :reject(back) => model.reject(center, back)
         :reinstate(back) => model.reinstate(center, back)
@@ -369,10 +363,10 @@ test "however one station's sheets are reviewed, each keeps its whole history" (
   set_time_limit(120s)
   var actions = List<Action>()
   for at, review in reviews {
-    paper = Paper { place: :n1, red: at % 10, blue: 5, spoiled: 0 }
+    draft = Draft { place: :n1, red: at % 10, blue: 5, spoiled: 0 }
     actions.append(match review {
-      :enter => [:enter(paper)]
-      :enter_and_reject => [:enter(paper), :reject(0)]
+      :enter => [:enter(draft)]
+      :enter_and_reject => [:enter(draft), :reject(0)]
       :verify => [:verify(0), :verify(1)]
       :reject(back) => [:reject(back)]
       :reinstate(back) => [:reinstate(back)]
@@ -389,13 +383,13 @@ test "however a disputed station is annulled and restored, only a later sheet en
   disputes: [Dispute; 6],
 ) {
   set_time_limit(120s)
-  paper = Paper { place: :n1, red: 5, blue: 4, spoiled: 0 }
+  draft = Draft { place: :n1, red: 5, blue: 4, spoiled: 0 }
   close: List<Action> = [:reject(0), :reject(1), :annul(:n1)]
-  var actions: List<Action> = [:count(paper), :recount(:n1)]
+  var actions: List<Action> = [:count(draft), :recount(:n1)]
   for dispute in disputes {
     actions.append(match dispute {
       :recount => [:recount(:n1)]
-      :enter => [:enter(paper)]
+      :enter => [:enter(draft)]
       :verify => [:verify(0)]
       :close => close
       :restore => [:restore(:n1)]
