@@ -5,7 +5,7 @@ import server/test_db
 import server/two_worlds
 import ./helpers {
   Paper, admin, after, drawing_json, election_rows, hire, hold_up, north, open_center, open_nation,
-  rules_json, south, test_keys, with_server,
+  read_out, rules_json, south, test_keys, with_server,
 }
 
 with scenarios
@@ -76,8 +76,8 @@ fn every_write() -> List<(Role, Text, Text, Text)> {
     (:commissioner, "PUT", "/rules", rules_json()),
     (:commissioner, "POST", "/results/districts/south/drawings", drawing),
     (:commissioner, "POST", "/results/balancing/drawings", drawing),
-    (:commissioner, "POST", "/results/districts/south/declarations", `{"minutes":"Read out"}`),
-    (:commissioner, "POST", "/results/declarations", `{"minutes":"Read out"}`),
+    (:commissioner, "POST", "/results/districts/south/declarations", read_out),
+    (:commissioner, "POST", "/results/declarations", read_out),
     (:commissioner, "POST", "/districts/south/recounts", `{"reason":"Close","stations":["s1"]}`),
   ]
 }

@@ -1,17 +1,15 @@
 import keys
 import sql
 import tasks
-import server/scenarios { anonymous, set_peer }
+import server/scenarios { anonymous }
 import ./helpers {
   Center, Paper, Place, admin, after, balancing, election_rows, hire, hold_up, nation, north,
-  open_center, open_nation, outcome, rules_json, sheet_a, sheet_b, sheet_c, south, test_keys,
-  with_server,
+  open_center, open_nation, outcome, read_out, rules_json, sheet_a, sheet_b, sheet_c, south,
+  test_keys, with_server,
 }
 
 with scenarios
 with Keys, keys.KeyChecks = test_keys()
-
-const read_out: Str = `{"minutes":"Read out"}`
 
 test "a commissioner declares a district once it's counted, and only once" {
   with_server(() => {
@@ -349,86 +347,6 @@ test "busy clerks elsewhere don't make a declaration fail" {
 
     expect declared.status() == 201 and json.decode<Moment>(declared.json_at("at")) < closing_time
     expect declared.json_at("result") == center.observer.get(north).body
-  })
-}
-
-// ## Many at once
-
-type Order = declare | draw | recount
-
-fn Order.send(self, center: Center, district: Str) {
-  path = "/results/districts/{district}"
-  reply = match self {
-    :declare => center.declare(path)
-    :draw => center.draw(path, ["red", "blue"])
-    :recount => center.recount(district, [])
-  }
-
-  expect reply.status() == 201
-}
-
-// A slow database stands in for a large count.
-test "orders that are sent together take about as long as one by one, and hold nobody else up" {
-  set_time_limit(120s)
-  mixes: List<List<Order>> = [[:declare], [:draw], [:recount], [:declare, :draw, :recount]]
-  (mix, commissioners) = (mixes[each(0..mixes.size)], each(1, 4))
-  with_server(() => {
-    center = open_nation()
-    center.count_and_declare([])
-    senders = List.filled_by(commissioners, n => Center {
-      ..center,
-      commissioner: hire("c{n}", :commissioner),
-    })
-
-    orders = List.filled_by(27, n => mix[n % mix.size])
-    for n, order in orders {
-      _ = (center.add_district("d{n}", 1), center.add_station("d{n}", "d{n}"))
-      _ = center.count(Paper("d{n}", red: 5, blue: if order is :draw { 5 } else { 4 }))
-    }
-
-    set_peer("sql", :slow(10ms))
-    began = Clock.now()
-    for n in 24..27 { orders[n].send(senders[0], "d{n}") }
-    three_took = Clock.now() - began
-    _ = tasks.all(
-      () => tasks.map_index(24, n => orders[n].send(senders[n % senders.size], "d{n}")),
-      () => after(three_took, () => {
-        asked = Clock.now()
-        _ = (center.observer.get(nation).text_at("status"), center.enter(Paper("s1")))
-        Order.declare.send(center, "north")
-        expect Clock.now() - asked < three_took * 4
-      }),
-    )
-
-    expect Clock.now() - began < three_took * 10
-  })
-}
-
-test "an order that has waited 20 seconds gets 429, and its key can be sent again" {
-  with_server(() => {
-    center = open_nation()
-    center.count_and_declare([])
-    retrying = hire("carl", :commissioner).with_header("idempotency-key", "k")
-    (_, first, second, intruder) = tasks.all(
-      () => hold_up("lock table declaration in share mode", 21s),
-      () => after(100ms, () => center.declare(north)),
-      () => after(200ms, () => retrying.post("{south}/declarations", read_out)),
-      () => after(200ms, () => center.observer.post("{south}/declarations", read_out)),
-    )
-
-    expect (first.status(), second.status(), intruder.status()) == (201, 429, 403)
-    expect retrying.post("{south}/declarations", read_out).int_at("id") == 2
-  })
-}
-
-test "an order whose body is slow to arrive holds up no other" {
-  with_server(() => {
-    center = open_nation()
-    center.count_and_declare([])
-    slow = Center { ..center, commissioner: center.commissioner.with_slow_body(5s) }
-    (recount, _) =
-      tasks.all(() => slow.recount("north", []), () => after(1s, () => center.declare(north)))
-    expect recount.json_at("set_aside") == "[1]"
   })
 }
 

@@ -299,6 +299,8 @@ pub fn drawing_json(order: [Text]) -> Text {
   json.object().put("order", order).put("minutes", "From an urn").finish()
 }
 
+pub const read_out: Str = `{"minutes":"Read out"}`
+
 pub fn Center.declare(self, path: Str, minutes: Str = "Read out") -> Reply {
   @commissioner.post("{path}/declarations", json.object().put("minutes", minutes).finish())
 }

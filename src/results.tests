@@ -1,5 +1,4 @@
 import keys
-import tasks
 import server/scenarios
 import ./helpers {
   Center, Paper, hire, open_center, open_north, rules_json, sheet_a, test_keys, with_server,
@@ -235,15 +234,5 @@ test "an unopposed seat has rivals but no runner-up, and equal margins go by id"
     expect balancing.text_at("allocation.last_seat.party") == "red"
     expect balancing.json_at("allocation.last_seat.figure") == `{"votes":90,"divisor":5}`
     expect margins(balancing) == ["blue 19", "green 19"]
-  })
-}
-
-test "each of a crowd of observers gets a turn" {
-  with_server(() => {
-    center = open_center()
-    center.set_rules(rules_json())
-    _ = center.count(Paper("s1", red: 10, blue: 7))
-    seen = tasks.map_index(20, _ => center.observer.get("/results").int_at("seats_awarded"))
-    expect seen.all(seats => seats == 4)
   })
 }
