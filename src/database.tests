@@ -6,8 +6,8 @@ import tasks
 import server/scenarios
 import server/test_db
 import ./helpers {
-  Paper, act_as, after, after_upgrade, hire, hold_up, nation, north, open_center, open_nation,
-  rules_json, run_sql, south, test_keys, with_server,
+  Paper, act_as, after, after_upgrade, balancing, hire, hold_up, nation, north, open_center,
+  open_nation, rules_json, run_sql, south, test_keys, with_server,
 }
 import ./seats/contest { Contender }
 
@@ -17,7 +17,11 @@ with Keys, keys.KeyChecks = test_keys()
 // Why the database refused the statement, or none if it was committed. Any change that it makes to
 // the register is in the name of `by`.
 fn refusal_of(statement: Sql, by: Str? = "cora") -> Text? {
-  run_sql(if by is some(account) { [act_as(account), statement] } else { [statement] }) catch e {
+  refusal_of_all(if by is some(account) { [act_as(account), statement] } else { [statement] })
+}
+
+fn refusal_of_all(statements: [Sql]) -> Text? {
+  run_sql(statements) catch e {
     if e.cause is :duplicate(name) | :foreign_key(name) | :constraint(name) { return "{name}" }
     return "{e.reason}"
   }
@@ -25,8 +29,13 @@ fn refusal_of(statement: Sql, by: Str? = "cora") -> Text? {
   none
 }
 
+// A refusal ends with the name of the rule that was broken.
+fn rule_in(refusal: Str) -> Text {
+  refusal.words().last() else panic("a refusal is never blank")
+}
+
 fn breaks_rule(rule: Str, statement: Sql, by: Str = "cora") -> Bool {
-  refusal_of(statement, by) is some(why) and why.words().last() == rule
+  refusal_of(statement, by) is some(why) and rule_in(why) == rule
 }
 
 test "a sheet can't be counted wrongly, or rewritten" {
@@ -317,11 +326,12 @@ fn declare_by_hand(
   by: Str = "cora",
   set_aside_by: Int? = none,
   closes_every_district: Bool = false,
+  id: Int = 9,
 ) -> Sql {
   """
     insert into declaration
       (id, district, minutes, by, set_aside_by, closes_every_district, result, seats)
-    values (9, {district}, '', {by}, {set_aside_by}, {closes_every_district}, 'null', 'null')
+    values ({id}, {district}, '', {by}, {set_aside_by}, {closes_every_district}, 'null', 'null')
     """
 }
 
@@ -358,7 +368,22 @@ test "only a recount that records it sets a declaration aside, and both are fina
   })
 }
 
-// One of the two waits, before its write or after it, while the other is saved.
+// The first transaction begins, and waits, before its write or after it, while the second is sent.
+// Returns the rule that refused each, if any did.
+fn overlap(first: Sql, has_written: Bool, second: Sql) -> (Text?, Text?) {
+  lock: Sql = "select pg_advisory_xact_lock(1)"
+  (_, of_first, of_second) = tasks.all(
+    () => hold_up(lock, 1s),
+    () => after(
+      100ms,
+      () => refusal_of_all(if has_written { [first, lock] } else { [lock, first] }),
+    ),
+    () => after(300ms, () => refusal_of_all([second])),
+  )
+
+  (of_first.map(why => rule_in(why)), of_second.map(why => rule_in(why)))
+}
+
 test "however they overlap, a recount sets aside just the earlier declarations that it covers" {
   set_time_limit(120s)
   (declared, closes_every_district) = (each("north", "south"), each(false, true))
@@ -367,18 +392,11 @@ test "however they overlap, a recount sets aside just the earlier declarations t
     declare_by_hand(declared, closes_every_district: closes_every_district),
     Job.recount.done_by("cora"),
   ]
-  lock: Sql = "select pg_advisory_xact_lock(1)"
 
   with_server(() => {
     center = open_nation()
     center.count_and_declare([])
-    _ = tasks.all(
-      () => hold_up(lock, 1s),
-      () => after(100ms, () => {
-        run_sql(if has_written { [writes[waiting], lock] } else { [lock, writes[waiting]] })
-      }),
-      () => after(300ms, () => run_sql([writes[1 - waiting]])),
-    )
+    expect overlap(writes[waiting], has_written, writes[1 - waiting]) == (none, none)
 
     (declaration, recounts) =
       (center.observer.get("/declarations"), center.observer.get("/recounts"))
@@ -387,6 +405,38 @@ test "however they overlap, a recount sets aside just the earlier declarations t
     is_ended = is_earlier and (declared == "north" or closes_every_district)
     expect recounts.json_at("items.0.set_aside") == if is_ended { "[9]" } else { "[]" }
     expect declaration.contains("set_aside_by") == is_ended
+  })
+}
+
+test "however they overlap, a recount leaves no declaration of the nation standing" {
+  (waiting, has_written) = (each(0, 1), each(false, true))
+  writes = [declare_by_hand(none, closes_every_district: true), Job.recount.done_by("cora")]
+  with_server(() => {
+    center = open_nation()
+    center.count_and_declare([north, south])
+    (of_first, of_second) = overlap(writes[waiting], has_written, writes[1 - waiting])
+    (of_declaration, of_recount) = if waiting == 0 {
+      (of_first, of_second)
+    } else {
+      (of_second, of_first)
+    }
+
+    expect of_recount is none
+    set_aside = center.observer.get("/recounts").json_at("items.0.set_aside")
+    expect (of_declaration, set_aside) is (none, "[1,9]")
+      | (some("nation_follows_its_districts"), "[1]")
+    expect not center.observer.get(balancing).contains("declaration_id")
+  })
+}
+
+test "however two declarations overlap, one is refused just if they're for the same district" {
+  (other, has_written) = (each("north", "south"), each(false, true))
+  with_server(() => {
+    open_nation().count_and_declare([])
+    (of_first, of_second) =
+      overlap(declare_by_hand("north"), has_written, declare_by_hand(other, id: 10))
+    refusals = [of_first, of_second].filter_map(refusal => refusal)
+    expect refusals.join(", ") == if other == "north" { "one_standing_declaration" } else { "" }
   })
 }
 

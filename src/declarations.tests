@@ -126,16 +126,18 @@ test "every role can read the declarations, and a retried one is made once" {
   })
 }
 
-test "of two commissioners who declare at once, one is refused just if it's the same district" {
+// The lock holds up one's write, and the other waits behind it. They overlap in src/database.tests.
+test "a declaration that waits behind another is refused just if it's for the same district" {
   (other, second) = each((north, "409 already_declared"), (south, "201"))
+  calls_a_copy = each(false, true)
   with_server(() => {
     center = open_nation()
     center.count_and_declare([])
-    carl = hire("carl", :commissioner)
+    with_carl = center.with_carl(calls_a_copy)
     (_, by_cora, by_carl) = tasks.all(
       () => hold_up("lock table declaration in share mode", 1s),
       () => after(100ms, () => center.declare(north)),
-      () => after(100ms, () => carl.post("{other}/declarations", read_out)),
+      () => after(100ms, () => with_carl.declare(other)),
     )
 
     expect [outcome(by_cora), outcome(by_carl)].sorted() == ["201", second]
@@ -304,11 +306,11 @@ test "a write that races a declaration is either refused, or seen by it" {
     center.count_and_declare([])
     _ = (center.add_party("gold"), center.add_station("north", "n3"), center.annul("n3"))
     _ = center.reject(center.enter(Paper("n1")))
-    carl = hire("carl", :commissioner)
+    with_carl = center.with_carl()
     (_, written, declared) = tasks.all(
       () => hold_up("lock table {tables} in share mode", 1s),
       () => after(100ms, () => write.send(center)),
-      () => after(100ms, () => carl.post("{north}/declarations", read_out)),
+      () => after(100ms, () => with_carl.declare(north)),
     )
 
     expect written is "200" | "201" | "204" | "409 declared"

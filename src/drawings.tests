@@ -2,7 +2,7 @@ import keys
 import tasks
 import server/scenarios { kill, start }
 import ./helpers {
-  Center, Paper, admin, balancing, drawing_json, hire, open_center, rules_json, south, test_keys,
+  Center, Paper, admin, balancing, drawing_json, open_center, outcome, rules_json, south, test_keys,
   with_server,
 }
 
@@ -157,19 +157,20 @@ test "a district's drawing doesn't settle the same tie in balancing, nor the oth
   })
 }
 
-test "of two drawings that are recorded at once, one stands" {
+// One waits behind the other. Two that overlap are in src/database.tests.
+test "of two drawings that are sent for one tie, whichever is saved first stands" {
+  calls_a_copy = each(false, true)
   with_server(() => {
     center = with_south_tied()
     orders: List<List<Text>> = [["red", "blue"], ["blue", "red"]]
-    commissioners = [center.commissioner, hire("carl", :commissioner)]
-    statuses = simulate(only: [], () => tasks.map_index(2, i => {
-      commissioners[i].post("{south}/drawings", drawing_json(orders[i])).status()
-    }))
+    senders = [center, center.with_carl(calls_a_copy)]
+    outcomes =
+      simulate(only: [], () => tasks.map_index(2, i => outcome(senders[i].draw(south, orders[i]))))
 
-    expect statuses.sorted() == [201, 409]
+    expect outcomes.sorted() == ["201", "409 no_tie"]
     expect center.observer.get("/drawings").int_at("items.size") == 1
 
-    winner = if statuses[0] == 201 { "red" } else { "blue" }
+    winner = if outcomes[0] == "201" { "red" } else { "blue" }
     expect center.observer.get(south).text_at("allocation.last_seat.party") == winner
   })
 }

@@ -138,6 +138,16 @@ pub fn open_nation(threshold: Int = 0, applies_to: Str = "balancing_seats") -> C
   center
 }
 
+// The same center, with a second commissioner in Cora's place. He may call a copy of the server,
+// which this starts beside the first, on the same database.
+pub fn Center.with_carl(self, calls_a_copy: Bool = false) -> Center {
+  carl = hire("carl", :commissioner)
+  if not calls_a_copy { return Center { ..self, commissioner: carl } }
+
+  scenarios.main_host().start_service("PORT=9000")
+  Center { ..self, commissioner: carl.with_port(9000) }
+}
+
 pub fn Center.add_party(self, id: Str) -> Reply {
   @commissioner.post("/parties", json.object().put("id", id).put("name", id).finish())
 }

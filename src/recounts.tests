@@ -3,7 +3,7 @@ import sql
 import tasks
 import server/scenarios { anonymous }
 import ./helpers {
-  Center, Paper, admin, after, after_upgrade, hire, hold_up, nation, north, open_center,
+  Center, Paper, admin, after, after_upgrade, balancing, hire, hold_up, nation, north, open_center,
   open_nation, open_north, outcome, sheet_a, sheet_b, sheet_c, south, test_keys, with_server,
 }
 
@@ -124,25 +124,28 @@ test "every role can page through the recounts, which have a retried one once" {
   })
 }
 
-// Each lock lets both requests make their checks, and then holds up one's write or both.
-test "a recount that races the nation's declaration leaves none standing" {
+// A lock can hold up the first one's write, and the second then waits behind it. They overlap in
+// src/database.tests.
+test "a recount leaves no declaration of the nation standing, whichever of the two is sent first" {
+  set_time_limit(120s)
   held: List<Sql> = ["declaration", "recount", "declaration, recount"]
   tables = held[each(0..held.size)]
-  (cora_waits, carl_waits) = each((100ms, 300ms), (300ms, 100ms))
+  (is_declared_first, calls_a_copy) = (each(true, false), each(false, true))
+  (cora_waits, carl_waits) = if is_declared_first { (100ms, 300ms) } else { (300ms, 100ms) }
 
   with_server(() => {
     center = open_nation()
     center.count_and_declare([north, south])
-    carl = hire("carl", :commissioner)
+    with_carl = center.with_carl(calls_a_copy)
     (_, declared, recount) = tasks.all(
       () => hold_up("lock table {tables} in share mode", 1s),
       () => after(cora_waits, () => center.declare(nation)),
-      () => after(carl_waits, () => carl.post("/districts/north/recounts", reopen)),
+      () => after(carl_waits, () => with_carl.recount("north", [])),
     )
 
-    expect (outcome(declared), recount.json_at("set_aside")) is ("201", "[1,3]")
-      | ("409 districts_undeclared", "[1]")
-    expect not center.observer.get("/results/balancing").contains("declaration_id")
+    expect (outcome(declared), recount.json_at("set_aside"))
+      == if is_declared_first { ("201", "[1,3]") } else { ("409 districts_undeclared", "[1]") }
+    expect not center.observer.get(balancing).contains("declaration_id")
   })
 }
 

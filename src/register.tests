@@ -107,21 +107,24 @@ test "a district's seats can be corrected until a sheet counts there" {
   })
 }
 
-test "a correction that races a district's first verification is either made or refused" {
+test "a correction that races a district's first verification is saved before it, or refused" {
   with_server(() => {
     center = open_center()
     sheet = center.enter(Paper("s1", red: 1))
-    (verified, corrected) = simulate(
+    (seats_when_verified, corrected) = simulate(
       only: [],
       () => tasks.all(
-        () => center.verify(sheet),
+        () => {
+          expect center.verify(sheet).status() == 200
+          center.observer.get("/districts/south").int_at("seats")
+        },
         () => center.commissioner.put("/districts/south", `{"name":"South","seats":4}`),
       ),
     )
 
-    expect verified.status() == 200
     seats = center.observer.get("/districts/south").int_at("seats")
-    expect (corrected.status(), seats) is (200, 4) | (409, 2)
+    expect seats == seats_when_verified
+    expect (outcome(corrected), seats) is ("200", 4) | ("409 count_begun", 2)
   })
 }
 
@@ -184,7 +187,7 @@ test "whatever overtakes a correction, it's saved just if no sheet then counts i
 
   with_server(() => {
     center = open_north()
-    with_carl = Center { ..center, commissioner: hire("carl", :commissioner) }
+    with_carl = center.with_carl()
     var entered = List<Int>()
     for step in earlier { step.send(center, edit entered) }
     if center.observer.get("/totals").int_at("stations_counted") > 0 {
