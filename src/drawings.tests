@@ -2,8 +2,8 @@ import keys
 import tasks
 import server/scenarios { kill, start }
 import ./helpers {
-  Center, Paper, admin, balancing, drawing_json, open_center, outcome, rules_json, south, test_keys,
-  with_server,
+  Center, Paper, admin, balancing, drawing_json, north, open_center, open_north, outcome,
+  rules_json, south, test_keys, with_server,
 }
 
 with scenarios
@@ -57,7 +57,7 @@ test "only a commissioner records lots, among just the tied parties, and only on
       expect center.draw(south, order).text_at("code") == "wrong_parties"
     }
 
-    expect center.draw("/results/districts/north", ["red", "blue"]).text_at("code") == "no_tie"
+    expect center.draw(north, ["red", "blue"]).text_at("code") == "no_tie"
     expect center.draw(balancing, ["red", "blue"]).text_at("code") == "district_tied"
 
     expect center.draw(south, ["blue", "red"]).status() == 201
@@ -66,6 +66,26 @@ test "only a commissioner records lots, among just the tied parties, and only on
     // Writing the same divisors another way doesn't earn a second drawing.
     center.set_rules(rules_json(first: [10], step: 10))
     expect center.draw(south, ["red", "blue"]).text_at("code") == "no_tie"
+  })
+}
+
+test "a retried drawing is recorded once, and its key can't change the order" {
+  with_server(() => {
+    center = open_north(["n1"], seats: 1)
+    _ = center.count(Paper("n1", red: 5, blue: 5))
+    retrying = Center {
+      ..center,
+      commissioner: center.commissioner.with_header("idempotency-key", "k"),
+    }
+
+    (first, again) = (retrying.draw(north, ["blue", "red"]), retrying.draw(north, ["blue", "red"]))
+    expect first.status() == 201 and again.status() == 201 and again.body == first.body
+    expect outcome(retrying.draw(north, ["red", "blue"])) == "409 key_reused"
+    expect outcome(center.draw(north, ["blue", "red"])) == "409 no_tie"
+
+    expect center.observer.get("/drawings").int_at("items.size") == 1
+    expect center.observer.get(north).text_at("status") == "complete"
+    expect center.winners() == `["blue"]`
   })
 }
 

@@ -189,6 +189,9 @@ pub fn Center.set_rules(self, rules: Str) {
   expect @commissioner.put("/rules", rules).status() == 200
 }
 
+// The first district's winners, as JSON.
+pub fn Center.winners(self) -> Text { @observer.get("/results").json_at("districts.0.winners") }
+
 // Each party's district and balancing seats, as in "red 4+1".
 pub fn Center.seats(self) -> List<Text> {
   results = @observer.get("/results")

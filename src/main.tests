@@ -1,7 +1,7 @@
 import keys { FakeKeys }
 import server/scenarios { anonymous, run_command, set_peer }
 import server/test_db
-import ./helpers { Paper, open_center, test_keys, with_server }
+import ./helpers { Paper, open_center, open_north, test_keys, with_server }
 
 with scenarios
 
@@ -29,5 +29,19 @@ test "while the database is down, nobody is shown a result or told that their to
 
     set_peer("sql", :ok)
     expect center.observer.get("/totals").int_at("votes.red") == 10
+  })
+}
+
+test "a commissioner's body may be 64 KiB, or 1 MB for a recount"
+    with Keys, keys.KeyChecks = test_keys() {
+  (path, body, most) = each(
+    ("/parties", `{"id":"gold","name":"Gold"}`, 65_536),
+    ("/districts/north/recounts", `{"reason":"Disputed","stations":[]}`, 1_000_000),
+  )
+
+  with_server(() => {
+    commissioner = open_north(["n1"]).commissioner
+    expect commissioner.post(path, body.pad_end(most + 1)).status() == 413
+    expect commissioner.post(path, body.pad_end(most)).status() == 201
   })
 }

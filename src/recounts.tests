@@ -4,7 +4,8 @@ import tasks
 import server/scenarios { anonymous }
 import ./helpers {
   Center, Paper, admin, after, after_upgrade, balancing, hire, hold_up, nation, north, open_center,
-  open_nation, open_north, outcome, sheet_a, sheet_b, sheet_c, south, test_keys, with_server,
+  open_nation, open_north, open_with, outcome, rules_json, sheet_a, sheet_b, sheet_c, south,
+  test_keys, with_server,
 }
 
 with scenarios
@@ -420,6 +421,35 @@ test "a declaration says how the seats have changed since the one that it replac
     expect third.int_at("replaces") == second.int_at("id")
     expect third.json_at("seat_changes") == `{"green":2,"red":-2}`
     expect center.declare(nation).json_at("seat_changes") == `{"blue":-1,"green":3,"red":-2}`
+  })
+}
+
+test "each result's declaration replaces its own, in whatever order they're declared again" {
+  with_server(() => {
+    center = open_with([("north", 2, ["n1"]), ("south", 1, ["s1"])])
+    center.set_rules(rules_json(step: 2, balancing_seats: 0))
+    _ = (center.count(sheet_a), center.annul("s1"))
+    for (path, id, status) in [
+      (north, 1, "complete"),
+      (south, 2, "seats_unfilled"),
+      (nation, 3, "seats_unfilled"),
+    ] {
+      declared = center.declare(path)
+      expect declared.int_at("id") == id and declared.text_at("result.status") == status
+      expect not declared.contains("replaces")
+    }
+
+    expect center.recount("north", []).json_at("set_aside") == "[1,3]"
+    expect center.recount("south", []).json_at("set_aside") == "[2]"
+    _ = (center.restore("s1"), center.count(Paper("s1", green: 300)))
+    for (path, replaced, changes) in [
+      (south, 2, `{"green":1}`),
+      (north, 1, `{}`),
+      (nation, 3, `{"green":1}`),
+    ] {
+      again = center.declare(path)
+      expect again.int_at("replaces") == replaced and again.json_at("seat_changes") == changes
+    }
   })
 }
 

@@ -107,6 +107,22 @@ test "a district's seats can be corrected until a sheet counts there" {
   })
 }
 
+test "a district can be corrected while its only sheet stands rejected" {
+  with_server(() => {
+    center = open_north(["n1"])
+    a = center.count(sheet_a)
+    _ = center.reject(a)
+    expect center.correct_north(seats: 1).status() == 200 and center.reinstate(a).status() == 200
+    expect center.observer.get(north).text_at("status") == "complete"
+    expect center.winners() == `["red"]`
+    expect outcome(center.correct_north(seats: 2)) == "409 count_begun"
+
+    expect center.changes() == ["cora: correct district north"]
+    record = center.observer.get("/register/changes")
+    expect record.int_at("items.0.before.seats") == 2 and record.int_at("items.0.after.seats") == 1
+  })
+}
+
 test "a correction that races a district's first verification is saved before it, or refused" {
   with_server(() => {
     center = open_center()

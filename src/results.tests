@@ -86,7 +86,7 @@ test "a result is provisional while a correction that could change it is pending
 
     _ = center.verify(correction)
     expect statuses(center).all(status => status == "complete")
-    expect center.observer.get("/results").json_at("districts.0.winners") == `["red","red"]`
+    expect center.winners() == `["red","red"]`
   })
 }
 
@@ -179,8 +179,7 @@ test "equal figures that each get a seat are listed in the order of the parties'
     center = open_center()
     center.set_rules(rules_json())
     _ = center.count(Paper("n1", red: 7, blue: 7, green: 7))
-    expect center.observer.get("/results").json_at("districts.0.winners")
-      == `["blue","green","red"]`
+    expect center.winners() == `["blue","green","red"]`
   })
 }
 
@@ -211,6 +210,19 @@ test "a party with no votes is a rival for the last seat, unless the threshold b
     center.set_rules(rules_json(500, "balancing_seats", step: 2, balancing_seats: 1))
     expect margins(center.observer.get("/results/districts/north")) == ["green 401", "red 701"]
     expect margins(center.observer.get("/results/balancing")) == ["blue 101"]
+  })
+}
+
+test "a party just under the threshold is no rival, though one more vote would give it a seat" {
+  with_server(() => {
+    center = open_north(["n1"], seats: 3)
+    center.set_rules(rules_json(2000, "all_seats", step: 2, balancing_seats: 0))
+    _ = center.count(Paper("n1", red: 450, blue: 350, green: 199))
+    expect center.winners() == `["red","blue","red"]`
+    expect margins(center.observer.get("/results/districts/north")) == ["blue 101"]
+
+    _ = center.count(Paper("n1", red: 450, blue: 350, green: 200))
+    expect center.winners() == `["red","blue","green"]`
   })
 }
 

@@ -140,19 +140,15 @@ fn red_and_blue(center: Center) -> (Int, Int) {
 
 fn north_status(center: Center) -> Text { center.observer.get(north).text_at("status") }
 
-fn winners(center: Center) -> Text {
-  center.observer.get("/results").json_at("districts.0.winners")
-}
-
 test "a verified sheet that's reinstated counts again, and shows what happened" {
   with_server(() => {
     center = open_north()
     (a, b) = (center.count(sheet_a), center.count(at_n2))
     (verified, at_first) = (center.observer.get("/sheets/{a}"), center.observer.get(north))
-    expect north_status(center) == "complete" and winners(center) == `["red","blue"]`
+    expect north_status(center) == "complete" and center.winners() == `["red","blue"]`
 
     rejected = after(1m, () => center.reject(a, "smudged"))
-    expect north_status(center) == "provisional" and winners(center) == `["red","red"]`
+    expect north_status(center) == "provisional" and center.winners() == `["red","red"]`
 
     with_sue = Center { ..center, supervisor: hire("sue", :supervisor) }
     back = after(1m, () => with_sue.reinstate(a, "wrong id"))

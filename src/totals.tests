@@ -1,7 +1,7 @@
 import keys
 import tasks
 import server/scenarios { kill, start }
-import ./helpers { Paper, open_center, test_keys, with_server }
+import ./helpers { Paper, open_center, open_with, sheet_a, test_keys, with_server }
 
 with scenarios
 with Keys, keys.KeyChecks = test_keys()
@@ -39,6 +39,34 @@ test "a district with no stations is listed in its place, with nothing counted" 
     expect [0, 1, 2].map(at => listed.text_at("items.{at}.id")) == ["north", "outer", "south"]
     expect listed.json_at("items.1") == center.observer.get("/districts/outer").body
     expect listed.json_at("items.1.totals") == json.encode(of_nation([]))
+  })
+}
+
+test "each page of districts has its own districts' totals, and at most 200 are asked for" {
+  with_server(() => {
+    center = open_with([("north", 2, ["n1"]), ("south", 1, ["s1"]), ("outer", 1, [])])
+    _ = (center.count(sheet_a), center.count(Paper("s1", green: 300)))
+
+    var path = "/districts?limit=1"
+    for (id, stations, votes) in [
+      ("north", 1, `{"blue":400,"red":500}`),
+      ("outer", 0, `{}`),
+      ("south", 1, `{"green":300}`),
+    ] {
+      page = center.observer.get(path)
+      expect page.int_at("items.size") == 1 and page.text_at("items.0.id") == id
+      expect page.int_at("items.0.totals.stations") == stations
+      expect json.decode<Map<Text, Int>>(page.json_at("items.0.totals.votes"))
+        == json.decode<Map<Text, Int>>(votes)
+
+      next = json.parse(page.body).at("next").opt_text()
+      expect (next is none) == (id == "south")
+      if next is some(cursor) { path = "/districts?limit=1&after={cursor}" }
+    }
+
+    for (limit, status) in [(200, 200), (0, 400), (201, 400)] {
+      expect center.observer.get("/districts?limit={limit}").status() == status
+    }
   })
 }
 

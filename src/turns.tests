@@ -2,8 +2,8 @@ import keys
 import tasks
 import server/scenarios { set_peer }
 import ./helpers {
-  Center, Paper, after, hire, hold_up, nation, north, open_center, open_nation, read_out,
-  rules_json, south, test_keys, with_server,
+  Center, Paper, after, hire, hold_up, nation, north, open_center, open_nation, open_north,
+  read_out, rules_json, south, test_keys, with_server,
 }
 import ./totals
 
@@ -65,6 +65,27 @@ fn Order.send(self, center: Center, district: Str) {
   }
 
   expect reply.status() == 201
+}
+
+// The first route is added by `router.change`, and the queued ones have to refuse just as it does.
+test "a queued route looks at the key before the role, unless it takes a large body" {
+  (path, with_empty_key) = each(
+    ("/parties", 400),
+    ("{north}/drawings", 400),
+    ("{north}/declarations", 400),
+    ("/districts/north/recounts", 403),
+  )
+
+  with_server(() => {
+    center = open_north(["n1"])
+    expect center.commissioner.post(path, "\{").status() == 400
+    expect center.observer.post(path, "\{").status() == 403
+
+    // The test's client leaves out an empty header, but HTTP reads a space as empty too.
+    refused = center.observer.with_header("idempotency-key", " ").post(path, "\{")
+    expect refused.status() == with_empty_key
+    expect refused.contains("odd_key") == (with_empty_key == 400)
+  })
 }
 
 // A slow database stands in for a large count.
