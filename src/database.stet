@@ -1,4 +1,6 @@
 // The tables, and the rules that the database keeps whichever route writes to them.
+part database/replaced, database/sheets
+
 import server/db
 import server/db_rules
 import server/idempotency_sql
@@ -37,62 +39,13 @@ pub Migrations is db.Schema {
         create index station_by_district on station (district, id)
         """,
     ),
-    db.step(
-      "create_sheet",
-      """
-        create table sheet (
-          id bigserial primary key,
-          station text not null references station,
-          status text not null default 'pending',
-          ballots_cast bigint not null check (ballots_cast >= 0),
-          spoiled bigint not null check (spoiled >= 0),
-          valid_votes bigint not null,
-          entered_by text not null references account,
-          entered_at timestamptz not null default now());
-        create index sheet_by_station on sheet (station, id);
-        create index sheet_by_status on sheet (status, id);
-        create unique index one_pending_sheet on sheet (station) where status = 'pending';
-        create table sheet_vote (
-          sheet_id bigint not null references sheet,
-          party text not null references party,
-          votes integer not null check (votes >= 0),
-          primary key (sheet_id, party))
-        """,
-    ),
-    db_rules.always(
-      "valid_votes_are_the_sum",
-      "sheet",
-      "valid_votes = (select coalesce(sum(votes), 0) from sheet_vote where sheet_id = sheet.id)",
-    ),
-    db.step(
-      "review_sheets",
-      """
-        alter table sheet
-          add verified_by text references account,
-          add verified_at timestamptz,
-          add rejected_by text references account,
-          add rejected_at timestamptz,
-          add rejection_reason text,
-          add constraint verified_sheet_adds_up
-            check (status <> 'verified' or valid_votes + spoiled = ballots_cast),
-          add constraint verified_by_another
-            check (status <> 'verified' or (verified_by is not null and verified_by <> entered_by));
-        create unique index one_verified_sheet on sheet (station) where status = 'verified'
-        """,
-    ),
-    db_rules.on_update(
-      "sheet_only_moves_on",
-      "sheet",
-      """
-        (new.station, new.ballots_cast, new.spoiled, new.valid_votes, new.entered_by)
-          = (old.station, old.ballots_cast, old.spoiled, old.valid_votes, old.entered_by)
-        and (old.status = 'pending' and new.status in ('verified', 'rejected')
-          or old.status = 'verified' and new.status in ('superseded', 'rejected'))
-        """,
-    ),
-    db_rules.on_delete("sheet_is_kept", "sheet", "false"),
-    db_rules.on_update("votes_are_final", "sheet_vote", "false"),
-    db_rules.on_delete("votes_are_kept", "sheet_vote", "false"),
+    create_sheet,
+    valid_votes_are_the_sum,
+    review_sheets,
+    sheet_only_moves_on,
+    sheet_is_kept,
+    votes_are_final,
+    votes_are_kept,
     db.step(
       "create_rule_version",
       """
@@ -161,41 +114,11 @@ pub Migrations is db.Schema {
           for each row execute function keep_reported_station()
         """,
     ),
-    db_rules.on_insert(
-      "sheet_starts_pending",
-      "sheet",
-      "new.status = 'pending' and new.verified_by is null and new.verified_at is null",
-    ),
-    // A sheet only becomes verified once, by `sheet_only_moves_on`.
-    db_rules.on_update(
-      "sheet_keeps_its_history",
-      "sheet",
-      """
-        (new.id, new.entered_at) = (old.id, old.entered_at)
-        and case when new.status = 'verified' then new.verified_at is not null
-          else (new.verified_by, new.verified_at)
-            is not distinct from (old.verified_by, old.verified_at) end
-        """,
-    ),
+    sheet_starts_pending,
+    sheet_keeps_its_history,
     db_rules.on_update("account_keeps_its_role", "account", "new.role = old.role"),
     db_rules.on_delete("account_is_kept", "account", "false"),
-    // The two constant columns let a foreign key name the role along with the account.
-    db.step(
-      "sheets_name_the_right_roles",
-      """
-        alter table account add unique (id, role);
-        alter table sheet
-          add entered_as text not null default 'clerk' check (entered_as = 'clerk'),
-          add reviewed_as text not null default 'supervisor' check (reviewed_as = 'supervisor'),
-          add constraint entered_by_a_clerk
-            foreign key (entered_by, entered_as) references account (id, role),
-          add constraint verified_by_a_supervisor
-            foreign key (verified_by, reviewed_as) references account (id, role),
-          add constraint rejected_by_a_supervisor
-            foreign key (rejected_by, reviewed_as) references account (id, role),
-          add constraint rejected_by_someone check (status <> 'rejected' or rejected_by is not null)
-        """,
-    ),
+    sheets_name_the_right_roles,
     db_rules.on_insert(
       "set_by_a_commissioner",
       "rule_version",
@@ -306,21 +229,7 @@ pub Migrations is db.Schema {
           for each row when (new.action = 'annul') execute function require_no_sheet()
         """,
     ),
-    db.step(
-      "annulled_station_gets_no_sheet",
-      """
-        create function require_no_annulment() returns trigger language plpgsql as $$
-        begin
-          if 'annul' = (
-            select action from register_change
-            where subject = new.station and action in ('annul', 'restore') order by id desc limit 1)
-          then raise check_violation using constraint = tg_name; end if;
-          return null;
-        end $$;
-        create trigger annulled_station_gets_no_sheet after insert on sheet
-          for each row execute function require_no_annulment()
-        """,
-    ),
+    annulled_station_gets_no_sheet,
     // The type `json` keeps a reply as it was written, where `jsonb` would reorder it.
     db.step(
       "create_declaration",
@@ -494,107 +403,16 @@ pub Migrations is db.Schema {
         create index declaration_by_district on declaration (district, id)
         """,
     ),
-    // Saving a reinstatement moves the sheet's rejection into it, and brings the sheet back. That's
-    // the only update of a sheet that a trigger makes, so nothing else can change a rejected one.
-    db.step(
-      "create_reinstatement",
-      """
-        create table reinstatement (
-          id bigserial primary key,
-          sheet_id bigint not null references sheet,
-          station text not null references station,
-          rejected_by text not null references account,
-          rejected_at timestamptz,
-          rejection_reason text,
-          reason text not null,
-          by text not null references account,
-          at timestamptz not null default clock_timestamp());
-        create index reinstatement_by_sheet on reinstatement (sheet_id, id);
-        create function keep_rejection() returns trigger language plpgsql as $$
-        begin
-          select station, rejected_by, rejected_at, rejection_reason
-          into new.station, new.rejected_by, new.rejected_at, new.rejection_reason
-          from sheet where id = new.sheet_id and status = 'rejected' for no key update;
-          if not found then raise check_violation using constraint = tg_name; end if;
-          return new;
-        end $$;
-        create trigger reinstatement_undoes_a_rejection before insert on reinstatement
-          for each row execute function keep_rejection();
-        create function reinstate_sheet() returns trigger language plpgsql as $$
-        begin
-          update sheet
-          set status = case when verified_by is null then 'pending' else 'verified' end,
-            rejected_by = null, rejected_at = null, rejection_reason = null
-          where id = new.sheet_id;
-          return null;
-        end $$;
-        create trigger reinstated_sheet_comes_back after insert on reinstatement
-          for each row execute function reinstate_sheet();
-        create function refuse() returns trigger language plpgsql as $$
-        begin
-          raise check_violation using constraint = tg_name;
-        end $$;
-        create trigger rejected_until_reinstated before update on sheet
-          for each row when (old.status = 'rejected' and pg_trigger_depth() = 0)
-          execute function refuse()
-        """,
-    ),
-    db_rules.on_update("reinstatement_is_final", "reinstatement", "false"),
-    db_rules.on_delete("reinstatement_is_kept", "reinstatement", "false"),
-    db_rules.on_insert(
-      "reinstated_by_a_supervisor",
-      "reinstatement",
-      "(select role from account where id = new.by) = 'supervisor'",
-    ),
-    // Declared results need no new trigger. Theirs refuses a sheet that would be pending, and each
-    // station that they close is annulled, or has its one verified sheet already.
-    db.step(
-      "annulled_station_gets_none_back",
-      """
-        create trigger annulled_station_gets_none_back after update on sheet
-          for each row when (old.status = 'rejected') execute function require_no_annulment()
-        """,
-    ),
-    // These take over from the two that are then dropped, which made a rejection final.
-    db_rules.on_update(
-      "sheet_only_changes_status",
-      "sheet",
-      """
-        (new.station, new.ballots_cast, new.spoiled, new.valid_votes, new.entered_by)
-          = (old.station, old.ballots_cast, old.spoiled, old.valid_votes, old.entered_by)
-        and (old.status = 'pending' and new.status in ('verified', 'rejected')
-          or old.status = 'verified' and new.status in ('superseded', 'rejected')
-          or old.status = 'rejected' and new.status in ('pending', 'verified'))
-        """,
-    ),
-    db_rules.on_update(
-      "sheet_keeps_who_and_when",
-      "sheet",
-      """
-        (new.id, new.entered_at) = (old.id, old.entered_at)
-        and case when old.status = 'pending' and new.status = 'verified'
-          then new.verified_at is not null
-          else (new.verified_by, new.verified_at)
-            is not distinct from (old.verified_by, old.verified_at) end
-        """,
-    ),
-    db_rules.drop("sheet_only_moves_on"),
-    db_rules.drop("sheet_keeps_its_history"),
-    // Postgres doesn't count the check of `one_pending_sheet` as a read. Without this one, it would
-    // let a reinstatement miss a sheet that was entered, and even verified, while it was under way.
-    db.step(
-      "new_sheet_meets_reinstatements",
-      """
-        create index reinstatement_by_station on reinstatement (station);
-        create function read_reinstatements() returns trigger language plpgsql as $$
-        begin
-          perform count(*) from reinstatement where station = new.station;
-          return null;
-        end $$;
-        create trigger new_sheet_meets_reinstatements after insert on sheet
-          for each row execute function read_reinstatements()
-        """,
-    ),
+    create_reinstatement,
+    reinstatement_is_final,
+    reinstatement_is_kept,
+    reinstated_by_a_supervisor,
+    annulled_station_gets_none_back,
+    sheet_only_changes_status,
+    sheet_keeps_who_and_when,
+    drop_sheet_only_moves_on,
+    drop_sheet_keeps_its_history,
+    new_sheet_meets_reinstatements,
     // A correction reads its district's sheets. With this read in return, Postgres can't order it
     // before a sheet that came to count while it was under way, so one of the two is run again.
     db.step(
