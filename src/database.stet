@@ -1,5 +1,5 @@
 // The tables, and the rules that the database keeps whichever route writes to them.
-part database/replaced, database/sheets
+part database/accounts, database/register, database/replaced, database/sheets
 
 import server/db
 import server/db_rules
@@ -13,32 +13,8 @@ pub Migrations is db.Schema {
   steps = [
     db.app_id("e2783edc457df71b"),
     idempotency_sql.create_table,
-    db.step(
-      "create_account",
-      """
-        create table account (
-          id text primary key,
-          name text not null,
-          role text not null,
-          token_hash bytea unique);
-        insert into account (id, name, role) values ('admin', 'Administrator', 'admin')
-        """,
-    ),
-    db.step(
-      "create_register",
-      """
-        create table party (id text primary key, name text not null);
-        create table district (
-          id text primary key,
-          name text not null,
-          seats integer not null check (seats > 0));
-        create table station (
-          id text primary key,
-          name text not null,
-          district text not null references district);
-        create index station_by_district on station (district, id)
-        """,
-    ),
+    create_account,
+    create_register,
     create_sheet,
     valid_votes_are_the_sum,
     review_sheets,
@@ -83,41 +59,12 @@ pub Migrations is db.Schema {
             and other.drawn @> new.drawn and new.drawn @> other.drawn)
         """,
     ),
-    // These two are plain triggers, since a rule of db_rules that reads `sheet` makes counting over
-    // twice as slow. They cover deletes because a foreign key doesn't stop one statement from
-    // deleting a row and adding it back changed.
-    db.step(
-      "counted_district_is_final",
-      """
-        create function keep_counted_district() returns trigger language plpgsql as $$
-        begin
-          if exists (
-            select 1 from station join sheet on sheet.station = station.id
-            where station.district = old.id and sheet.status = 'verified')
-          then raise check_violation using constraint = tg_name; end if;
-          return null;
-        end $$;
-        create trigger counted_district_is_final after update or delete on district
-          for each row execute function keep_counted_district()
-        """,
-    ),
-    db.step(
-      "reported_station_is_final",
-      """
-        create function keep_reported_station() returns trigger language plpgsql as $$
-        begin
-          if exists (select 1 from sheet where station = old.id)
-          then raise check_violation using constraint = tg_name; end if;
-          return null;
-        end $$;
-        create trigger reported_station_is_final after update or delete on station
-          for each row execute function keep_reported_station()
-        """,
-    ),
+    counted_district_is_final,
+    reported_station_is_final,
     sheet_starts_pending,
     sheet_keeps_its_history,
-    db_rules.on_update("account_keeps_its_role", "account", "new.role = old.role"),
-    db_rules.on_delete("account_is_kept", "account", "false"),
+    account_keeps_its_role,
+    account_is_kept,
     sheets_name_the_right_roles,
     db_rules.on_insert(
       "set_by_a_commissioner",
@@ -129,106 +76,16 @@ pub Migrations is db.Schema {
       "drawing",
       "(select role from account where id = new.recorded_by) = 'commissioner'",
     ),
-    // The first sheet updates this table's one row, and a change to the register locks it. So that
-    // change is either saved first, or sees that the count has begun. If it only looked for a
-    // sheet, even a serializable one could be saved unrecorded after the clerk had been answered.
-    db.step(
-      "first_sheet_begins_the_count",
-      """
-        create table election (count_has_begun boolean not null);
-        create unique index one_election on election ((true));
-        create function begin_count() returns trigger language plpgsql as $$
-        begin
-          update election set count_has_begun = true where not count_has_begun;
-          return null;
-        end $$;
-        create trigger first_sheet_begins_the_count after insert on sheet
-          for each row execute function begin_count();
-        insert into election select exists (select 1 from sheet)
-        """,
-    ),
-    db_rules.on_update("count_begins_for_good", "election", "new.count_has_begun"),
-    db_rules.on_delete("election_is_kept", "election", "false"),
-    // The lock on the election also has records commit in the order of their ids and times, so an
-    // observer who pages through them misses none.
-    db.step(
-      "create_register_change",
-      """
-        create table register_change (
-          id bigserial primary key,
-          by text not null references account,
-          at timestamptz not null default clock_timestamp(),
-          kind text not null,
-          subject text not null,
-          action text not null,
-          before jsonb,
-          after jsonb);
-        create function record_change() returns trigger language plpgsql as $$
-        begin
-          if (select count_has_begun from election for update) then
-            insert into register_change (by, kind, subject, action, before, after)
-            values (
-              current_setting('tally.commissioner'), tg_table_name, coalesce(new.id, old.id),
-              case tg_op when 'INSERT' then 'add' when 'UPDATE' then 'correct' else 'delete' end,
-              to_jsonb(old), to_jsonb(new));
-          end if;
-          return null;
-        end $$;
-        create trigger party_is_on_record after insert or update or delete on party
-          for each row execute function record_change();
-        create trigger district_is_on_record after insert or update or delete on district
-          for each row execute function record_change();
-        create trigger station_is_on_record after insert or update or delete on station
-          for each row execute function record_change()
-        """,
-    ),
-    db_rules.on_update("register_change_is_final", "register_change", "false"),
-    db_rules.on_delete("register_change_is_kept", "register_change", "false"),
-    db_rules.on_insert(
-      "changed_by_a_commissioner",
-      "register_change",
-      "(select role from account where id = new.by) = 'commissioner'",
-    ),
-    // During the count, what can't be recorded can't be done.
-    db_rules.on_insert(
-      "station_is_kept",
-      "register_change",
-      "not (new.kind = 'station' and new.action = 'delete')",
-    ),
-    // The trigger takes the election's lock before an annulment or a restoration gets its id.
-    db.step(
-      "create_annulment",
-      """
-        alter table register_change
-          add reason text,
-          add constraint ruling_has_a_reason
-            check ((reason is not null) = (action in ('annul', 'restore')));
-        create index register_change_by_subject on register_change (subject, id);
-        create function require_count() returns trigger language plpgsql as $$
-        begin
-          if not (select count_has_begun from election for update)
-          then raise check_violation using constraint = tg_name; end if;
-          return null;
-        end $$;
-        create trigger recorded_during_the_count before insert on register_change
-          for each statement execute function require_count()
-        """,
-    ),
-    db.step(
-      "annulled_station_has_no_sheet",
-      """
-        create function require_no_sheet() returns trigger language plpgsql as $$
-        begin
-          if (
-            select bool_or(status in ('pending', 'verified')) from sheet
-            where station = new.subject)
-          then raise check_violation using constraint = tg_name; end if;
-          return null;
-        end $$;
-        create trigger annulled_station_has_no_sheet after insert on register_change
-          for each row when (new.action = 'annul') execute function require_no_sheet()
-        """,
-    ),
+    first_sheet_begins_the_count,
+    count_begins_for_good,
+    election_is_kept,
+    create_register_change,
+    register_change_is_final,
+    register_change_is_kept,
+    changed_by_a_commissioner,
+    station_is_kept,
+    create_annulment,
+    annulled_station_has_no_sheet,
     annulled_station_gets_no_sheet,
     // The type `json` keeps a reply as it was written, where `jsonb` would reorder it.
     db.step(
@@ -413,20 +270,7 @@ pub Migrations is db.Schema {
     drop_sheet_only_moves_on,
     drop_sheet_keeps_its_history,
     new_sheet_meets_reinstatements,
-    // A correction reads its district's sheets. With this read in return, Postgres can't order it
-    // before a sheet that came to count while it was under way, so one of the two is run again.
-    db.step(
-      "counted_sheet_meets_corrections",
-      """
-        create function read_district() returns trigger language plpgsql as $$
-        begin
-          perform seats from district where id = (select district from station where id = new.station);
-          return null;
-        end $$;
-        create trigger counted_sheet_meets_corrections after update on sheet
-          for each row when (new.status = 'verified') execute function read_district()
-        """,
-    ),
+    counted_sheet_meets_corrections,
     // An annulled station keeps its row, which is suspended until its next restoration. The rows
     // that annulments had deleted come back in that state, and go by a sheet's time alone.
     db.step(
