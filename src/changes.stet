@@ -1,5 +1,5 @@
-// The record of changes to the register during the count. Triggers in src/database.stet record each
-// addition, correction and deletion, so no route can leave one out.
+// The record of changes to the register during the count. Triggers in src/database/register.stet
+// record each addition, correction and deletion, so no route can leave one out.
 import json { Json }
 import sql { Row }
 import server/db { Page }

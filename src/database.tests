@@ -522,7 +522,7 @@ test "a count that began under the first release goes on under these rules" {
     values ('w1', 'rejected', 9, 1, 0, 'ann', null, 'bo'), ('w1', 'verified', 9, 9, 0, 'ann', 'bo', null)
     """
 
-  after_upgrade(17, [begun], () => {
+  after_upgrade(:first, [begun], () => {
     center = open_center()
     expect center.observer.get("/totals").int_at("ballots_cast") == 9
     expect center.changes().first() == "cora: add party red"

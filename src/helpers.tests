@@ -7,7 +7,7 @@ import server/db { Schema }
 import server/scenarios { Reply, TestClient, as_user }
 import server/test_db
 import ./access { Role }
-import ./database
+import ./database { Release }
 import ./main
 
 const admin_token: Str = "the admin's token for tests"
@@ -19,10 +19,10 @@ pub fn test_keys() -> FakeKeys {
 
 pub fn with_server(scene: fn()) { test_db.run(main.main, database.Migrations.steps, scene) }
 
-// The database starts with these rows, under only its first migrations. Each of the rest takes 0.2
-// s of the simulated clock, and `autostart` would only wait for 10 s.
-pub fn after_upgrade(migrated: Size, inserts: [Sql], scene: fn()) {
-  steps = database.Migrations.steps[..migrated]
+// The database starts as that release left it, with these rows. Each later step takes 0.2 s of the
+// simulated clock, and `autostart` would only wait for 10 s.
+pub fn after_upgrade(last: Release, inserts: [Sql], scene: fn()) {
+  steps = Release.all[..=Int(last)].flat_map(release => release.new_steps())
   test_db.run(main.main, steps, autostart: false, inserts: inserts, () => {
     scenarios.main_host().start_service("PORT=8090")
     scene()

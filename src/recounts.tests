@@ -328,6 +328,7 @@ test "each time that it's restored, a station awaits the latest recount that nam
   })
 }
 
+// In the release that brought reinstatements, annulling a station still ended its wait.
 test "of the waits that an earlier release's annulments ended, a restoration brings back its own" {
   is_named_again = each(false, true)
   enter_at: Sql = """
@@ -368,7 +369,7 @@ test "of the waits that an earlier release's annulments ended, a restoration bri
     "{rule} 'restore' from station where id = 'restored'",
   ]
 
-  after_upgrade(62, inserts, () => {
+  after_upgrade(:reinstatements, inserts, () => {
     center = open_center()
     expect recounting(center) == 0
     expect not center.observer.get("/districts/west/stations").contains("recount_id")

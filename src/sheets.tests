@@ -293,7 +293,7 @@ test "sheets that were rejected under the first release can be reinstated" {
       ('w1', 'rejected', 8, 1, 0, 'ann', null, null, 'bo', now(), 'Short')
     """
 
-  after_upgrade(17, [rejected], () => {
+  after_upgrade(:first, [rejected], () => {
     center = open_center()
     for id in [2, 1] {
       (before, back) = (center.observer.get("/sheets/{id}"), center.reinstate(id))

@@ -5,6 +5,8 @@ part of database
 // They made a rejection final, and gave way to these two in sheets.stet:
 // - `sheet_only_moves_on`, to `sheet_only_changes_status`.
 // - `sheet_keeps_its_history`, to `sheet_keeps_who_and_when`.
+//
+// One more step has been replaced in part: see `create_awaited_recount`, in recounts.stet.
 
 const sheet_only_moves_on = db_rules.on_update(
   "sheet_only_moves_on",
