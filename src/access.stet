@@ -273,7 +273,7 @@ pub fn awaited_recounts() -> sql.Rows<AwaitedRecounts> {
   AwaitedRecounts.rows().read_only().where("not is_suspended")
 }
 
-// It has one row.
+// It has one row, which is a lock that the copies of the server share.
 pub type Turns {}
 Turns is tables.Shared { name = "turn" }
 

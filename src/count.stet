@@ -5,6 +5,7 @@ import json
 import sql { Row }
 import server/db { Tx }
 import ./access
+import ./queues { Queue }
 import ./register
 import ./rules
 import ./seats/contest { Contender }
@@ -21,7 +22,7 @@ pub data Count {
   declared: Map<Text?, Int>,
 }
 
-pub fn latest() -> Count { totals.in_turn(() => db.snapshot(tx => load(edit tx))) }
+pub fn latest() -> Count { Queue.sums.run(() => db.snapshot(tx => load(edit tx))) }
 
 pub fn load(edit tx: Tx) -> Count {
   in_force = rules_in_force(edit tx)

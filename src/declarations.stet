@@ -14,11 +14,11 @@ import ./count { Count, Status }
 import ./inputs { Code, Paging, Remark }
 import ./results
 import ./sheets
-import ./turns
+import ./queues
 
 pub fn add_routes(edit router: http.Router<Bearer>) {
-  turns.change(edit router, "POST /results/districts/:id/declarations", declare_district)
-  turns.change(edit router, "POST /results/declarations", declare_nation)
+  queues.add_order(edit router, "POST /results/districts/:id/declarations", declare_district)
+  queues.add_order(edit router, "POST /results/declarations", declare_nation)
   router.read("GET /declarations", list_declarations)
   router.query("GET /declarations/:id", show_declaration)
 }

@@ -12,11 +12,11 @@ import ./count
 import ./inputs { Code, Paging, Remark }
 import ./seats/contest { Contender }
 import ./seats/lots { Decision }
-import ./turns
+import ./queues
 
 pub fn add_routes(edit router: http.Router<Bearer>) {
-  turns.change(edit router, "POST /results/districts/:id/drawings", record_for_district)
-  turns.change(edit router, "POST /results/balancing/drawings", record_for_balancing)
+  queues.add_order(edit router, "POST /results/districts/:id/drawings", record_for_district)
+  queues.add_order(edit router, "POST /results/balancing/drawings", record_for_balancing)
   router.read("GET /drawings", list_drawings)
   router.query("GET /drawings/:id", show_drawing)
 }

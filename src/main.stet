@@ -21,11 +21,11 @@ import ./results
 import ./rules
 import ./sheets
 import ./totals
-import ./turns
+import ./queues
 
-// Summing sheets is slow, so whichever route does it has to wait its turn, or a crowd of callers
-// would take every connection.
-claim before totals.add_up(_, _) inside totals.in_turn, turns.one_at_a_time { true }
+// Summing sheets is slow, so whichever route does it has to queue, or a crowd of callers would take
+// every connection.
+claim before totals.add_up(_, _) inside queues.Queue.run { true }
 
 fn add_routes(edit router: http.Router<Bearer>) {
   accounts.add_routes(edit router)

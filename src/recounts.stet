@@ -12,12 +12,12 @@ import ./access { Bearer, Commissioner, Reader, Recounts }
 import ./inputs { Code, Paging, Remark }
 import ./register
 import ./sheets
-import ./turns
+import ./queues
 
 pub fn add_routes(edit router: http.Router<Bearer>) {
   // There's room to name over 20,000 stations, however long their ids are.
   router.with(http.Options { max_body: 1_000_000 }, group => {
-    turns.change(edit group, "POST /districts/:id/recounts", order_recount)
+    queues.add_order(edit group, "POST /districts/:id/recounts", order_recount)
   })
 
   router.read("GET /recounts", list_recounts)

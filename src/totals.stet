@@ -6,10 +6,10 @@ import sql { Row }
 import server/db { Page, Tx }
 import server/http
 import server/row_ids { Id }
-import server/slots
 import server/verbs { Verbs }
 import ./access { Bearer, Districts, Reader, Stations }
 import ./inputs { Code, Paging }
+import ./queues { Queue }
 import ./register { AnnulledStation, Annulment, District, Station }
 import ./sheets { Sheet }
 
@@ -35,17 +35,10 @@ pub data Totals is Json, Row {
 
 pub spec fn Totals.votes_of(self, party: Str) -> Int { @votes.value.get(party) else 0 }
 
-// Sums of sheets take turns, so that a crowd of observers leaves some of the database's connections
-// for the clerks. Even one district may have most of the nation's stations.
-pub fn in_turn<R>(read_all: fn() -> R fails error.Error) -> R {
-  slots.run_when_free("whole count", () => 4, 20s, read_all)
-    else fail error.new(429, "Too many are asking for results. Try again shortly.", code: "busy")
-}
-
 // ## The nation
 
 fn show_nation(_: Reader) -> Totals {
-  of_nation(in_turn(() => db.snapshot(tx => of_districts(edit tx))))
+  of_nation(Queue.sums.run(() => db.snapshot(tx => of_districts(edit tx))))
 }
 
 pub fn of_nation(districts: [CountedDistrict]) -> Totals {
@@ -133,7 +126,7 @@ pub fn of_district(edit tx: Tx, id: Str) -> CountedDistrict {
 }
 
 fn list_districts(_: Reader, paging: Paging) -> Page<CountedDistrict> {
-  in_turn(() => db.snapshot(tx => {
+  Queue.sums.run(() => db.snapshot(tx => {
     page = tx.page<District>(access.districts(), "id", paging.page())
     ids = page.items.map(district => copy district.id.value)
     Page { items: add_up(edit tx, access.districts().where("id = any({ids})")), next: page.next }
@@ -141,7 +134,7 @@ fn list_districts(_: Reader, paging: Paging) -> Page<CountedDistrict> {
 }
 
 fn show_district(_: Reader, id: Code) -> CountedDistrict {
-  in_turn(() => db.snapshot(tx => of_district(edit tx, id)))
+  Queue.sums.run(() => db.snapshot(tx => of_district(edit tx, id)))
 }
 
 // ## Stations

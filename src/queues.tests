@@ -5,7 +5,6 @@ import ./helpers {
   Center, Paper, after, hire, hold_up, nation, north, open_center, open_nation, open_north,
   read_out, rules_json, south, test_keys, with_server,
 }
-import ./totals
 
 with scenarios
 with Keys, keys.KeyChecks = test_keys()
@@ -15,7 +14,7 @@ with Keys, keys.KeyChecks = test_keys()
 test "four reads of the whole count run at once, and a fifth gives up after 20 seconds" {
   (each_takes, fifth) = each((19s, 200), (21s, 429))
   statuses = tasks.map_index(5, _ => {
-    totals.in_turn(() => { _ = tasks.sleep(each_takes) }) catch e { return Int(e.status) }
+    Queue.sums.run(() => { _ = tasks.sleep(each_takes) }) catch e { return Int(e.status) }
     200
   })
 
@@ -42,7 +41,7 @@ test "a crowd that asks for totals or results doesn't hold up an official" {
   })
 }
 
-test "each of a crowd of observers gets a turn" {
+test "each of a crowd of observers is answered" {
   with_server(() => {
     center = open_center()
     center.set_rules(rules_json())
