@@ -32,8 +32,8 @@ pub fn explain_refusal(take failure: error.Error) -> error.Error {
 // A reply is kept as it was written, so a later release's types can't change what was declared.
 type Kept = json.AsText<Map<Text, json.RawJson>>
 
-// By party. One that's left out has 0.
-type Seats = Map<Text, Int>
+// A party that's left out has 0.
+type SeatsByParty = Map<Text, Int>
 
 data Summary is Json, Row {
   id: Id<Declarations>,
@@ -42,7 +42,7 @@ data Summary is Json, Row {
   by: Text,
   at: Moment,
   replaces: Int?,
-  seat_changes: json.AsText<Seats>?,
+  seat_changes: json.AsText<SeatsByParty>?,
   set_aside_by: Int?,
 }
 
@@ -80,31 +80,8 @@ fn declare_district(
   id: Code,
   new: NewDeclaration,
 ) -> Created<Declaration> {
-  var now = count.load_for_district(edit tx, id)
-  at = now.find_district(id)
-  check_ready(now.declaration_of(id), now.district_status(at))
-
-  declaration_id = next_id(edit tx)
-  now.declared[id] = declaration_id
-  counted = sheets.counted_in(edit tx, id).map(sheet => sheet.id)
-  decision = now.parliament.districts[at]
-  seats = Map.of(
-    decision.contest.contenders,
-    each => (copy each.party, decision.seats_won_by(each.party)),
-  )
-  (replaces, changes) =
-    compare_with_latest(edit tx, access.declarations().where("district = {id}"), seats)
-  Created(row.required(tx.execute_one<Declaration>("""
-    insert into {commissioner.declarations()}
-      (id, district, closes_every_district, minutes, by, result, totals, sheets,
-        seats, replaces, seat_changes)
-    values (
-      {declaration_id}, {id}, {now.in_force.guards_district_seats()},
-      {new.minutes}, {commissioner.id}, {json.AsText(results.of_district(now, at))},
-      {json.AsText(now.districts[at].totals)}, {counted}::bigint[],
-      {json.AsText(seats)}, {replaces}, {changes})
-    returning *
-    """)))
+  now = count.load_for_district(edit tx, id)
+  Created(declare(commissioner, edit tx, now, id, new))
 }
 
 fn declare_nation(
@@ -112,61 +89,132 @@ fn declare_nation(
   edit tx: Tx,
   new: NewDeclaration,
 ) -> Created<Declaration> {
-  var now = count.load(edit tx)
-  check_ready(now.declaration_of(none), now.status())
-  if now.districts.any(district => now.declaration_of(district.id) is none) {
-    fail error.conflict("Every district has to be declared first.", code: "districts_undeclared")
-  }
-
-  declaration_id = next_id(edit tx)
-  now.declared[none] = declaration_id
-  seats = Map.of(now.parliament.parties, each => (copy each.party, each.seats))
-  (replaces, changes) =
-    compare_with_latest(edit tx, access.declarations().where("district is null"), seats)
-  Created(row.required(tx.execute_one<Declaration>("""
-    insert into {commissioner.declarations()}
-      (id, closes_every_district, minutes, by, result, balancing, seats, replaces, seat_changes)
-    values (
-      {declaration_id}, true, {new.minutes}, {commissioner.id},
-      {json.AsText(results.of_nation(now))}, {json.AsText(results.of_balancing(now))},
-      {json.AsText(seats)}, {replaces}, {changes})
-    returning *
-    """)))
+  now = count.load(edit tx)
+  Created(declare(commissioner, edit tx, now, none, new))
 }
 
-fn check_ready(standing: Int?, status: Status) {
-  if standing is not none {
+// Here and below, `district` is none for the nation.
+fn declare(
+  commissioner: Commissioner,
+  edit tx: Tx,
+  take now: Count,
+  district: Text?,
+  new: NewDeclaration,
+) -> Declaration {
+  check_ready(now, district)
+
+  // The result that's kept has to equal the live one, which will show this declaration's id. So
+  // it's taken from the count as that will be once this is saved.
+  id = next_id(edit tx)
+  now.declared[district] = id
+  content = if district is some(code) {
+    district_content(edit tx, now, code)
+  } else {
+    nation_content(now)
+  }
+
+  (replaces, changes) = compare_with_latest(edit tx, district, content.seats)
+  row.required(tx.execute_one<Declaration>("""
+    insert into {commissioner.declarations()}
+      (id, district, minutes, by, closes_every_district, result, totals, balancing, sheets,
+        seats, replaces, seat_changes)
+    values (
+      {id}, {district}, {new.minutes}, {commissioner.id}, {content.closes_every_district},
+      {content.result}, {content.totals}, {content.balancing},
+      case when {district is not none} then {content.sheets}::bigint[] end,
+      {json.AsText(content.seats)}, {replaces}, {changes})
+    returning *
+    """))
+}
+
+fn check_ready(now: Count, district: Text?) {
+  if now.declaration_of(district) is not none {
     fail error.conflict("This result has been declared already.", code: "already_declared")
+  }
+
+  status = if district is some(code) {
+    now.district_status(now.find_district(code))
+  } else {
+    now.status()
   }
 
   if status is not :complete | :seats_unfilled {
     fail error.conflict("This result is still {status}.", code: "not_ready")
   }
+
+  if district is none and now.districts.any(each => now.declaration_of(each.id) is none) {
+    fail error.conflict("Every district has to be declared first.", code: "districts_undeclared")
+  }
 }
 
-// The result that's kept has to show this id. Unlike a sequence's, these are committed in order, so
-// an observer who pages through them misses none.
+// Unlike a sequence's, these ids are committed in order, so an observer who pages through them
+// misses none.
 fn next_id(edit tx: Tx) -> Int {
   row.required(tx.one<Int>("select coalesce(max(id), 0) + 1 from {access.declarations()}"))
 }
 
+// ## What a declaration keeps
+
+// Any reply, as the JSON that observers are sent.
+type Encoded = json.AsText<json.RawJson>
+
+fn encode<T: Json>(reply: T) -> Encoded { json.AsText(json.encode_raw(reply)) }
+
+data Content {
+  closes_every_district: Bool,
+  seats: SeatsByParty,
+  result: Encoded,
+  totals: Encoded? = none,
+  balancing: Encoded? = none,
+  // A statement can't take an optional list, so it makes the nation's null.
+  sheets: List<Int> = [],
+}
+
+fn district_content(edit tx: Tx, now: Count, id: Str) -> Content {
+  at = now.find_district(id)
+  decision = now.parliament.districts[at]
+  Content {
+    closes_every_district: now.in_force.guards_district_seats(),
+    seats: Map.of(
+      decision.contest.contenders,
+      each => (copy each.party, decision.seats_won_by(each.party)),
+    ),
+    result: encode(results.of_district(now, at)),
+    totals: encode(now.districts[at].totals),
+    sheets: sheets.counted_in(edit tx, id).map(sheet => sheet.id),
+  }
+}
+
+fn nation_content(now: Count) -> Content {
+  Content {
+    closes_every_district: true,
+    seats: Map.of(now.parliament.parties, each => (copy each.party, each.seats)),
+    result: encode(results.of_nation(now)),
+    balancing: encode(results.of_balancing(now)),
+  }
+}
+
 // ## Replacing an earlier declaration
 
-data Replaced is Row { id: Int, seats: json.AsText<Seats> }
+data Replaced is Row { id: Int, seats: json.AsText<SeatsByParty> }
 
-// The id of the latest of these declarations, if there's one, and the changes since then.
+// The id of this result's latest declaration, if there's one, and the changes since then.
 fn compare_with_latest(
   edit tx: Tx,
-  earlier: sql.Rows<Declarations>,
-  seats: Seats,
-) -> (Int?, json.AsText<Seats>?) {
+  district: Text?,
+  seats: SeatsByParty,
+) -> (Int?, json.AsText<SeatsByParty>?) {
+  // `is not distinct from` would cover both, but it can't use the index.
+  earlier = access.declarations()
+    .where(if district is some(code) { "district = {code}" } else { "district is null" })
+
   latest = tx.one<Replaced>("select id, seats from {earlier} order by id desc limit 1")
     else return (none, none)
 
   (latest.id, json.AsText(seat_changes(latest.seats.value, seats)))
 }
 
-fn seat_changes(before: Seats, now: Seats) -> Seats {
+fn seat_changes(before: SeatsByParty, now: SeatsByParty) -> SeatsByParty {
   claim every party: Text {
     (before.get(party) else 0) + (result.get(party) else 0) == (now.get(party) else 0)
   }

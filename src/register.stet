@@ -68,9 +68,9 @@ pub fn party_ids(edit tx: Tx) -> List<Text> {
 
 // ## Districts
 
-type Seats = Int where 1 <= it <= 1000
+type DistrictSeats = Int where 1 <= it <= 1000
 
-data NewDistrict is Json { id: Code, name: Name, seats: Seats }
+data NewDistrict is Json { id: Code, name: Name, seats: DistrictSeats }
 pub data District is Json, Row { id: Id<Districts>, name: Text, seats: Size }
 
 fn add_district(commissioner: Commissioner, edit tx: Tx, new: NewDistrict) -> Created<District> {
@@ -85,7 +85,7 @@ fn add_district(commissioner: Commissioner, edit tx: Tx, new: NewDistrict) -> Cr
   Created(district)
 }
 
-data Correction is Json { name: Name, seats: Seats }
+data Correction is Json { name: Name, seats: DistrictSeats }
 
 // This mustn't be a way to change seats that have been awarded.
 fn correct_district(
