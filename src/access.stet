@@ -186,7 +186,17 @@ pub fn sheets() -> sql.Rows<Sheets> { Sheets.rows().read_only() }
 // The database allows a station one of these at most, and only one that adds up.
 pub fn counted_sheets() -> sql.Rows<Sheets> { sheets().where("status = 'verified'") }
 
-// A station has one of these at most too.
+pub data CountedSheet is Row { id: Int, station: Text }
+
+pub fn counted_sheets_in(district: Str) -> sql.Rows<CountedSheet> {
+  """
+    select sheet.id, sheet.station from {counted_sheets()}
+      join {stations()} on station.id = sheet.station
+    where station.district = {district}
+    """
+}
+
+// A station has one of these at most.
 pub fn pending_sheets() -> sql.Rows<Sheets> { sheets().where("status = 'pending'") }
 
 pub fn Clerk.sheets(self) -> sql.Writable<Sheets, sql.Everyone> {

@@ -28,7 +28,7 @@ fn annul(commissioner: Commissioner, edit tx: Tx, id: Code, ruling: Ruling) -> C
     )
   }
 
-  if sheets.has_pending_or_verified(edit tx, id) {
+  if sheets.at_station(edit tx, id).any(sheet => sheet.status is :pending | :verified) {
     fail error.conflict("A supervisor has to reject its sheet first.", code: "has_sheet")
   }
 

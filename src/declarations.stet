@@ -13,7 +13,6 @@ import ./access { Bearer, Commissioner, Declarations, Reader }
 import ./count { Count, Status }
 import ./inputs { Code, Paging, Remark }
 import ./results
-import ./sheets
 import ./queues
 
 pub fn add_routes(edit router: http.Router<Bearer>) {
@@ -181,7 +180,7 @@ fn district_content(edit tx: Tx, now: Count, id: Str) -> Content {
     ),
     result: encode(results.of_district(now, at)),
     totals: encode(now.districts[at].totals),
-    sheets: sheets.counted_in(edit tx, id).map(sheet => sheet.id),
+    sheets: tx.all<Int>("select id from {access.counted_sheets_in(id)} order by id"),
   }
 }
 

@@ -11,7 +11,6 @@ import server/verbs { Verbs }
 import ./access { Bearer, Commissioner, Reader, Recounts }
 import ./inputs { Code, Paging, Remark }
 import ./register
-import ./sheets
 import ./queues
 
 pub fn add_routes(edit router: http.Router<Bearer>) {
@@ -47,7 +46,7 @@ fn order_recount(
   new: NewRecount,
 ) -> Created<Recount> {
   _ = register.district(edit tx, id)
-  counted = Set.of(sheets.counted_in(edit tx, id).map(sheet => copy sheet.station))
+  counted = Set.of(tx.all<Text>("select station from {access.counted_sheets_in(id)}"))
   if new.stations.any(station => not counted.has(station)) {
     fail error.conflict(
       "Each station has to be in this district, and have a verified sheet.",

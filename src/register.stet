@@ -94,12 +94,7 @@ fn correct_district(
   id: Code,
   correction: Correction,
 ) -> District {
-  counted = tx.one<Int>("""
-    select sheet.id from {access.counted_sheets()}
-      join {access.stations()} on station.id = sheet.station
-    where station.district = {id} limit 1
-    """)
-  if counted is not none {
+  if tx.one<Int>("select id from {access.counted_sheets_in(id)} limit 1") is not none {
     fail error.conflict("This district has verified sheets.", code: "count_begun")
   }
 

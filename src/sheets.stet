@@ -73,19 +73,14 @@ pub fn counted_at(edit tx: Tx, stations: [Text]) -> List<Sheet> {
   tx.all<Sheet>("select * from {in_full(access.counted_sheets())} where station = any({stations})")
 }
 
-pub data CountedSheet is Row { id: Int, station: Text }
+pub data SheetState is Row { id: Int, status: Status, was_ever_verified: Bool }
 
-pub fn counted_in(edit tx: Tx, district: Str) -> List<CountedSheet> {
-  tx.all<CountedSheet>("""
-    select sheet.id, sheet.station from {access.counted_sheets()}
-      join {access.stations()} on station.id = sheet.station
-    where station.district = {district} order by sheet.id
+// Every sheet that was entered there, whatever has become of it.
+pub fn at_station(edit tx: Tx, station: Str) -> List<SheetState> {
+  tx.all<SheetState>("""
+    select id, status, verified_by is not null as was_ever_verified
+    from {access.sheets()} where station = {station}
     """)
-}
-
-pub fn has_pending_or_verified(edit tx: Tx, station: Str) -> Bool {
-  tx.all<Status>("select status from {access.sheets()} where station = {station}")
-    .any(status => status is :pending | :verified)
 }
 
 fn show_sheet(_: Reader, edit tx: Tx, id: Int) -> Sheet { find_sheet(edit tx, id) }
@@ -187,15 +182,13 @@ fn reinstate(supervisor: Supervisor, edit tx: Tx, id: Int, grounds: Grounds) -> 
     fail error.conflict("This sheet isn't rejected.", code: "not_rejected")
   }
 
-  verified_later = access.sheets().where("id > {id} and verified_by is not null")
-  if has_any(edit tx, sheet.station, verified_later) {
+  others = at_station(edit tx, sheet.station)
+  if others.any(other => other.id > id and other.was_ever_verified) {
     fail error.conflict("A later sheet has been verified at this station.", code: "replaced")
   }
 
   was_pending = sheet.verified_by is none
-  if was_pending and has_any(edit tx, sheet.station, access.pending_sheets()) {
-    fail already_pending()
-  }
+  if was_pending and others.any(other => other.status is :pending) { fail already_pending() }
 
   register.check_not_annulled(edit tx, sheet.station)
   tx.execute("""
@@ -204,8 +197,4 @@ fn reinstate(supervisor: Supervisor, edit tx: Tx, id: Int, grounds: Grounds) -> 
     """)
 
   find_sheet(edit tx, id)
-}
-
-fn has_any(edit tx: Tx, station: Str, rows: sql.Rows<Sheets>) -> Bool {
-  tx.one<Bool>("select exists (select 1 from {rows} where station = {station})") == true
 }
