@@ -69,7 +69,7 @@ fn election_of(
   claim are_drawings_of(none, stored, result.balancing_drawings)
   claim result.districts.size == districts.size and every at, district in districts {
     result.districts[at].seats == district.seats
-      and result.districts[at].votes == district.totals.votes.value
+      and result.districts[at].votes == district.totals.votes
       and are_drawings_of(district.id, stored, result.districts[at].drawings)
   }
 
@@ -78,7 +78,7 @@ fn election_of(
     parties,
     districts: districts.map(district => District {
       seats: district.seats,
-      votes: district.totals.votes.value,
+      votes: district.totals.votes,
       drawings: drawings_for(stored, district.id),
     }),
     balancing_drawings: drawings_for(stored, none),
@@ -137,9 +137,10 @@ fn status_of(decisions: [Decision], has_every_sheet: Bool) -> Status {
   if decisions.any(decision => decision.seats_left() > 0) { :seats_unfilled } else { :complete }
 }
 
-// A district with no stations is still being set up, and so is a nation with no districts. No
-// station is both counted and annulled, which the database sees to.
-fn is_counted(district: CountedDistrict) -> Bool {
+// A district whose stations are all annulled awaits none. But one with no stations is still being
+// set up, and so is a nation with no districts. No station is both counted and annulled, which the
+// database sees to.
+fn awaits_no_sheet(district: CountedDistrict) -> Bool {
   Totals { stations, stations_counted, stations_annulled, sheets_pending, .. } = district.totals
   stations > 0
     and stations_counted + stations_annulled == stations
@@ -147,7 +148,9 @@ fn is_counted(district: CountedDistrict) -> Bool {
     and district.totals.stations_recounting == 0
 }
 
-fn Count.is_all_counted(self) -> Bool { not @districts.is_empty() and @districts.all(is_counted) }
+fn Count.nation_awaits_no_sheet(self) -> Bool {
+  not @districts.is_empty() and @districts.all(awaits_no_sheet)
+}
 
 // Where the threshold guards district seats, a sheet from anywhere could still change them.
 pub fn Count.district_status(self, at: Size) -> Status {
@@ -160,10 +163,13 @@ pub fn Count.district_status(self, at: Size) -> Status {
     has_every_seat: is_full(@parliament.districts[at]),
   )
 
-  status_of([@parliament.districts[at]], match @in_force.rules.value.threshold_applies_to {
-    :balancing_seats => is_counted(@districts[at])
-    :all_seats => @is_all_counted()
-  })
+  has_every_sheet = if @in_force.guards_district_seats() {
+    @nation_awaits_no_sheet()
+  } else {
+    awaits_no_sheet(@districts[at])
+  }
+
+  status_of([@parliament.districts[at]], has_every_sheet)
 }
 
 pub fn Count.balancing_status(self) -> Status {
@@ -174,7 +180,7 @@ pub fn Count.balancing_status(self) -> Status {
   }
 
   balancing = @parliament.balancing else return :waiting_for_lots
-  status_of([balancing], @is_all_counted())
+  status_of([balancing], @nation_awaits_no_sheet())
 }
 
 pub fn Count.status(self) -> Status {
@@ -191,5 +197,5 @@ pub fn Count.status(self) -> Status {
   }
 
   balancing = @parliament.balancing else return :waiting_for_lots
-  status_of(@parliament.districts + [balancing], @is_all_counted())
+  status_of(@parliament.districts + [balancing], @nation_awaits_no_sheet())
 }

@@ -193,8 +193,8 @@ fn Model.expect_totals(self, shown: Totals, places: [Place]) {
   expect shown.sheets_pending == places.count(place => @has_sheet(place, :pending))
   expect shown.valid_votes == red + blue and shown.spoiled == spoiled
   expect shown.ballots_cast == red + blue + spoiled
-  expect (shown.votes.value.get("red") else 0) == red
-  expect (shown.votes.value.get("blue") else 0) == blue
+  expect (shown.votes.get("red") else 0) == red
+  expect (shown.votes.get("blue") else 0) == blue
 }
 
 fn Model.expect_every_level(self, center: Center) {

@@ -21,7 +21,7 @@ pub fn add_routes(edit router: http.Router<Bearer>) {
   router.query("GET /stations/:id", show_station)
 }
 
-pub data Totals is Json, Row {
+pub data Totals is Json {
   stations: Int,
   stations_counted: Int,
   stations_annulled: Int,
@@ -30,10 +30,10 @@ pub data Totals is Json, Row {
   ballots_cast: Int,
   spoiled: Int,
   valid_votes: Int,
-  votes: json.AsText<Map<Text, Size>>,
+  votes: Map<Text, Size>,
 }
 
-pub spec fn Totals.votes_of(self, party: Str) -> Int { @votes.value.get(party) else 0 }
+pub spec fn Totals.votes_of(self, party: Str) -> Int { @votes.get(party) else 0 }
 
 // ## The nation
 
@@ -48,7 +48,7 @@ pub fn of_nation(districts: [CountedDistrict]) -> Totals {
 
   var votes = Map<Text, Size>()
   for district in districts {
-    for party, polled in district.totals.votes.value { votes.get_or_insert(party, 0) += polled }
+    for party, polled in district.totals.votes { votes.get_or_insert(party, 0) += polled }
   }
 
   Totals {
@@ -60,13 +60,45 @@ pub fn of_nation(districts: [CountedDistrict]) -> Totals {
     ballots_cast: districts.sum(district => district.totals.ballots_cast),
     spoiled: districts.sum(district => district.totals.spoiled),
     valid_votes: districts.sum(district => district.totals.valid_votes),
-    votes: json.AsText(votes),
+    votes,
   }
 }
 
 // ## Districts
 
-pub data CountedDistrict is Json, Row { id: Text, name: Text, seats: Size, totals: Totals }
+pub data CountedDistrict is Json { id: Text, name: Text, seats: Size, totals: Totals }
+
+// A district with all its totals but the parties' votes, which take a statement of their own.
+data DistrictSums is Row {
+  id: Text,
+  name: Text,
+  seats: Size,
+  stations: Int,
+  stations_counted: Int,
+  stations_annulled: Int,
+  stations_recounting: Int,
+  sheets_pending: Int,
+  ballots_cast: Int,
+  spoiled: Int,
+  valid_votes: Int,
+}
+
+fn DistrictSums.with_votes(self, take votes: Map<Text, Size>) -> CountedDistrict {
+  totals = Totals {
+    stations: @stations,
+    stations_counted: @stations_counted,
+    stations_annulled: @stations_annulled,
+    stations_recounting: @stations_recounting,
+    sheets_pending: @sheets_pending,
+    ballots_cast: @ballots_cast,
+    spoiled: @spoiled,
+    valid_votes: @valid_votes,
+    votes,
+  }
+
+  CountedDistrict { id: @id, name: @name, seats: @seats, totals }
+}
+
 data DistrictVotes is Row { district: Text, votes: json.AsText<Map<Text, Size>> }
 
 // A station has one row at most in each left join. Each of these simpler forms had Postgres compare
@@ -75,15 +107,14 @@ data DistrictVotes is Row { district: Text, votes: json.AsText<Map<Text, Size>> 
 // - `station.id in (select …)`, in place of a left join;
 // - a left join to the stations, in place of the union with the districts that have none.
 fn add_up(edit tx: Tx, districts: sql.Rows<Districts>) -> List<CountedDistrict> {
-  var counted = tx.all<CountedDistrict>("""
+  sums = tx.all<DistrictSums>("""
     select district.id, district.name, district.seats,
       count(station.id) as stations, count(sheet.id) as stations_counted,
       count(annulled.station) as stations_annulled, count(awaited.station) as stations_recounting,
       count(pending.station) as sheets_pending,
       coalesce(sum(sheet.ballots_cast), 0)::bigint as ballots_cast,
       coalesce(sum(sheet.spoiled), 0)::bigint as spoiled,
-      coalesce(sum(sheet.valid_votes), 0)::bigint as valid_votes,
-      '\{}' as votes
+      coalesce(sum(sheet.valid_votes), 0)::bigint as valid_votes
     from {districts}
       join {access.stations()} on station.district = district.id
       left join {access.counted_sheets()} on sheet.station = station.id
@@ -92,7 +123,10 @@ fn add_up(edit tx: Tx, districts: sql.Rows<Districts>) -> List<CountedDistrict> 
       left join {register.annulled_stations()} annulled on annulled.station = station.id
     group by district.id, district.name, district.seats
     union all
-    select id, name, seats, 0, 0, 0, 0, 0, 0, 0, 0, '\{}' from {districts}
+    select id, name, seats,
+      0 as stations, 0 as stations_counted, 0 as stations_annulled, 0 as stations_recounting,
+      0 as sheets_pending, 0 as ballots_cast, 0 as spoiled, 0 as valid_votes
+    from {districts}
     where not exists (select 1 from {access.stations()} where station.district = district.id)
     order by id
     """)
@@ -109,13 +143,11 @@ fn add_up(edit tx: Tx, districts: sql.Rows<Districts>) -> List<CountedDistrict> 
     group by district
     """)
 
-  for edit district in counted {
-    if polled.first_where(each => each.district == district.id) is some(found) {
-      district.totals.votes = found.votes
-    }
-  }
+  var votes = Map<Text, Map<Text, Size>>()
+  for row in take polled { votes.put(take row.district, take row.votes.value) }
 
-  counted
+  // A district has no votes until a sheet that names a party counts there.
+  sums.map(district => district.with_votes(votes.swap_remove(district.id) else Map()))
 }
 
 pub fn of_districts(edit tx: Tx) -> List<CountedDistrict> { add_up(edit tx, access.districts()) }
