@@ -23,8 +23,6 @@ README.md explains the terms that are used here.
 
 ## Other rules
 ### Accounts
-- One database holds one election.
-- Observers are accredited, and need a token like everyone else.
 - The admin can change nothing but accounts.
 - One account's writes are saved one at a time.
 
@@ -39,8 +37,8 @@ README.md explains the terms that are used here.
 ### Sheets
 - A number on a sheet is at most 10,000,000.
 - A sheet that doesn't add up is saved, and shows its discrepancy, but it can only be rejected.
-- A station has one pending sheet at a time. A correction is a new sheet, and the last one counts until that's verified.
-- Rejecting a verified sheet leaves its station uncounted, and no earlier sheet comes back.
+- A station has one pending sheet at a time. While a correction is pending, the last verified sheet still counts.
+- Rejecting a verified sheet leaves its station uncounted.
 - A pending sheet can be reinstated beside one that was entered earlier, even if that was verified after the rejection.
 
 ### Seats
@@ -56,7 +54,7 @@ README.md explains the terms that are used here.
 ### Declarations and recounts
 - Declaring a district that doesn't exist, or asking for its result, gets 404, but `no_rules` comes first.
 - A recount can be ordered at any time, even before the rules are set or the count begins. Its district can't be deleted afterwards.
-- A recount has to have `stations`, even if that's empty. Its body may be up to 1 MB, where others' may be 64 KiB.
+- A recount has to have `stations`, even if that's empty. Its body may be up to 1,000,000 bytes, where others' may be 64 KiB.
 - A sheet was entered after a recount only if its `entered_at` isn't before the recount's `at`, even if the two raced. Reinstating an earlier sheet doesn't end a station's wait.
 - A station that has been recounted doesn't await that recount again if the new sheet is rejected. It's then just uncounted.
 - A station that was restored under a release in which annulling ended the wait awaits nothing. But if it's annulled and restored again, it awaits its recount like any other.
